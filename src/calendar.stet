@@ -71,3 +71,14 @@ pub fn Calendar.deadline(self, start: Day, window: Window) -> Day? {
 
   none
 }
+
+// A longer stretch of time never has fewer business days.
+pub proof fn longer_has_more(calendar: Calendar, start: Int, end: Int, earlier: Int, later: Int) {
+  require earlier <= start, end <= later
+  claim calendar.business_days(start, end) <= calendar.business_days(earlier, later)
+  decreases max(later - earlier, 0)
+
+  if later > earlier {
+    longer_has_more(calendar, start, min(end, later - 1), earlier, later - 1)
+  }
+}
