@@ -1,0 +1,86 @@
+// Finds the invoice numbers in a sentence.
+import ./words { Sentence, has_digit }
+
+// The same for every spelling of one number, such as INV-1001, inv1001 and "invoice 1001".
+pub type Key = Text
+
+pub data Invoice { key: Key, written: Text }
+
+// Words that may come between "invoice" and its number.
+const number_labels = ["#", "no", "nos", "nr", "n", "number", "numbers", "ref", "reference", "id"]
+
+pub fn Invoice.from_word(word: Str) -> Invoice {
+  written = word.upper_ascii()
+  rest = without_inv(written) else written
+  var key = List<u8>()
+  for at, byte in rest.bytes {
+    if not is_separator(byte) {
+      key.push(byte)
+    } else if key.last()?.is_digit() == true and rest.get(at + 1)?.is_digit() == true {
+      key.push('-')  // 1-23 and 12-3 are different invoices.
+    }
+  }
+
+  Invoice { key: key.into_text() else panic("only ASCII was removed"), written }
+}
+
+fn is_separator(byte: u8) -> Bool { byte is '-' | '/' | '_' | '.' }
+
+// Returns what follows INV or INVOICE, unless that's the rest of a longer word.
+fn without_inv(upper: Str) -> Str? {
+  rest = try (upper.strip_prefix("INVOICE") else upper.strip_prefix("INV"))
+  first = try rest.get(0)
+  if first.is_digit() or is_separator(first) { rest } else { none }
+}
+
+// Returns each number with its position in the sentence. A number begins with INV or one of
+// `prefixes`, or follows the word "invoice", or continues a list of invoices.
+pub fn find(sentence: Sentence, prefixes: [Text]) -> List<(Size, Invoice)> {
+  var found = List<(Size, Invoice)>()
+  for at, word in sentence {
+    if not has_digit(word) { continue }
+    upper = word.upper_ascii()
+    is_number = without_inv(upper) is not none
+      or prefixes.any(prefix => upper.starts_with(prefix))
+      or is_introduced(sentence[..at], word)
+      or found.last() is some((previous, _)) and continues_list(sentence[previous..at], word)
+    if is_number { found.push((at, Invoice.from_word(word))) }
+  }
+
+  found
+}
+
+// Without a label such as #, a short number is likelier to be a count, as in "invoice 30 days
+// late".
+fn is_introduced(before: [Text], word: Str) -> Bool {
+  at = before.find_last_where(each => each != ":" and not number_labels.has(each)) else return false
+  if before[at] is not "invoice" | "invoices" | "inv" or is_amount(word) { return false }
+  if before[at + 1..].any(each => each != ":") { return true }
+  digits = word.bytes.count(byte => byte.is_digit())
+  not is_date(word)
+    and (digits >= 3 or word[0].is_letter())
+    and word is not "q1" | "q2" | "q3" | "q4"
+}
+
+// `since` begins with the previous number. The next has to look like it, so that the 40 in
+// "invoice 1001 and 40 calls" isn't taken for an invoice.
+fn continues_list(since: [Text], word: Str) -> Bool {
+  since.size > 1
+    and since[1..].all(each => each is "," | "&" | "#" | "and" | "or")
+    and shape(Invoice.from_word(since[0]).key) == shape(Invoice.from_word(word).key)
+}
+
+// Replaces each digit with 9.
+fn shape(word: Str) -> List<u8> {
+  word.bytes.map(byte => if byte.is_digit() { '9' } else { byte })
+}
+
+fn is_amount(word: Str) -> Bool {
+  word.has(',') or word.count(".") == 1 and shape(word).ends_with("9.99")
+}
+
+fn is_date(word: Str) -> Bool {
+  sizes = word.split_in(ascii_set("-/.")).map(part => part.size)
+  word.bytes.all(byte => byte.is_digit() or is_separator(byte))
+    and sizes is [4, 2, 2] | [1..=2, 1..=2, 4]
+}

@@ -1,0 +1,28 @@
+fn shown(text: Str) -> Text {
+  sentences(text).map(sentence => sentence.join(" ")).join(" | ")
+}
+
+test "sentences end at punctuation and blank lines, but not where a line wraps" {
+  expect shown("Hi Ann,\r\n \r\nIt is\nlate. Why? Pay; now!")
+    == "hi ann , | it is late | why ? | pay | now"
+  expect shown(each("", " ...\n\n")) == ""
+}
+
+test "numbers and contractions stay whole" {
+  expect shown("(INV-2026/03) isn't 12,500.00.") == "inv-2026/03 isn't 12,500.00"
+  expect shown("INV-1/INV-2,INV-3.pdf") == "inv-1 inv-2 , inv-3 | pdf"
+}
+
+test "an abbreviation before a number doesn't end the sentence" {
+  expect shown("Inv. no. 77 is due") == "inv no 77 is due"
+  expect shown("No. It is due") == "no | it is due"
+}
+
+test "typography is undone" {
+  expect shown("\u{201c}INV\u{2011}10\u{200b}01\u{201d}\u{a0}isn\u{2019}t RÉGLÉ")
+    == "inv-1001 isn't réglé"
+}
+
+test "any text can be split" (text: Text) {
+  expect sentences(text).all(sentence => not sentence.is_empty() and not sentence.has(""))
+}
