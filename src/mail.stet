@@ -1,0 +1,125 @@
+// Reduces each message in the mailbox to the few facts that the tracker needs.
+import system
+import zone { Zone }
+import extra/mbox
+import extra/mime
+import ./calendar { Day }
+import ./invoices { Invoice }
+import ./own_text
+import ./wording { Statement }
+
+pub data Sent { moment: Moment, day: Day }
+
+pub data Message {
+  number: Int,  // its position in the mailbox, from 1
+  id: Text? = none,
+  ancestors: List<Text> = [],  // the IDs of the messages that it follows, nearest first
+  sender: Text? = none,
+  to: List<Text> = [],
+  copied_to: List<Text> = [],
+  sent: Sent? = none,
+  subject: Text = "",
+  is_reply: Bool = false,
+  is_draft: Bool = false,
+  subject_invoices: List<Invoice> = [],
+  body_invoices: List<Invoice> = [],
+  statements: List<Statement> = [],
+}
+
+// Only one message's bytes are in memory at a time. Days are those of the time zone `local`.
+pub fn read_mailbox<E>(
+  local: Zone,
+  prefixes: [Text],
+  next_chunk: fn() -> List<u8>? fails E | mbox.FormatError | mbox.TooLargeError,
+) -> List<Message> {
+  var reader = mbox.Reader.new(), messages = List<Message>()
+  reader.max_message_bytes = system.no_limit
+  while reader.next(next_chunk) is some(raw) {
+    if messages.is_empty() and raw.is_folder_data() { continue }
+    messages.push(read_message(messages.size + 1, raw.bytes, local, prefixes))
+  }
+
+  messages
+}
+
+fn read_message(number: Int, bytes: [u8], local: Zone, prefixes: [Text]) -> Message {
+  // A damaged message still shows that its sender wrote, so it's read as far as it goes.
+  (root, _) = mime.parse(bytes, mime.Limits {})
+  headers = root.headers
+  subject = headers.get_text("subject") else ""
+  ancestors = message_ids(headers, "in-reply-to") + message_ids(headers, "references").reversed()
+  is_reply = not ancestors.is_empty() or has_reply_prefix(subject)
+  in_subject = wording.read(subject, prefixes)
+  in_body = wording.read(own_body(root), prefixes)
+
+  Message {
+    number,
+    id: message_ids(headers, "message-id").first(),
+    ancestors,
+    sender: read_sender(headers),
+    to: addresses(headers, "to"),
+    copied_to: addresses(headers, "cc") + addresses(headers, "bcc"),
+    sent: read_sent(headers, local),
+    subject,
+    is_reply,
+    is_draft: is_draft(headers),
+    subject_invoices: in_subject.invoices,
+    body_invoices: in_body.invoices,
+    // A reply's subject is usually somebody else's words.
+    statements: if is_reply {
+      in_body.statements
+    } else {
+      in_subject.statements + in_body.statements
+    },
+  }
+}
+
+fn message_ids(headers: mime.Headers, field: Str) -> List<Text> {
+  mime.parse_message_ids(headers.get(field) else []).filter(id => not id.is_empty())
+}
+
+fn has_reply_prefix(subject: Str) -> Bool {
+  subject.lower_ascii().words().any(word => word is "re:" | "fw:" | "fwd:" | "aw:" | "sv:")
+}
+
+fn addresses(headers: mime.Headers, field: Str) -> List<Text> {
+  headers.get_all(field)
+    .flat_map(value => mime.parse_mailboxes_lossy(value).map(box => box.address))
+}
+
+// Returns none unless there's exactly one, since whose message it is decides the deadline.
+fn read_sender(headers: mime.Headers) -> Text? {
+  [value] = headers.get_all("from") else return none
+  [mailbox] = (mime.parse_mailboxes_strict(value) catch _ { return none }) else return none
+  mailbox.address
+}
+
+fn read_sent(headers: mime.Headers, local: Zone) -> Sent? {
+  parsed = try zone.parse_email_date(try headers.get_text("date"))
+  moment = match parsed.moment_in(local) {
+    :unique(only) | :ambiguous(_, only) | :skipped(_, only) => only
+  }
+
+  Sent { moment, day: local.to_local(moment).date.day_number() }
+}
+
+// Gmail and IMAP servers export drafts along with the mail that was sent.
+fn is_draft(headers: mime.Headers) -> Bool {
+  labels = headers.get_text("x-gmail-labels") else ""
+  status = headers.get_text("x-status") else ""
+  labels.split(',').any(label => label.trim() is "Draft" | "Drafts")
+    or (status.has('T') and status.bytes.all(flag => flag is 'A' | 'D' | 'F' | 'T'))
+}
+
+fn own_body(root: mime.Part) -> Text {
+  texts = root.body_parts("text/plain").map(part => {
+    text = part.text_lossy()
+    if part.headers.content_type() == "text/html" {
+      own_text.from_html(text)
+    } else {
+      own_text.from_plain(text)
+    }
+  })
+
+  texts.join("\n\n")
+}
