@@ -1,0 +1,60 @@
+// Sets aside the messages that aren't a dated exchange between two of the listed carriers.
+import ./calendar { Day }
+import ./carriers { Carriers, Name }
+import ./mail { Message }
+
+pub data Route { sender: Name, recipient: Name }
+
+pub table Flaw      | text: Str {
+  draft             | "it's a draft"
+  no_sender         | "its sender can't be read"
+  unknown_sender    | "its sender isn't a listed carrier"
+  no_date           | "its date can't be read"
+  after_report_date | "it's dated after the report"
+  no_other_carrier  | "it isn't addressed to another listed carrier"
+  several_carriers  | "it's addressed to more than one other carrier"
+}
+
+// A note between colleagues has no route, so it never counts as an answer to the other side.
+pub fn find_route(message: Message, carriers: Carriers, today: Day) -> Route fails Flaw {
+  claim if succeeds {
+    result.sender != result.recipient
+      and not message.is_draft
+      and message.sent is some(sent)
+      and sent.day <= today
+  }
+
+  if message.is_draft { fail Flaw.draft }
+  address = message.sender else fail Flaw.no_sender
+  sender = carriers.owner_of(address) else fail Flaw.unknown_sender
+  sent = message.sent else fail Flaw.no_date
+  if sent.day > today { fail Flaw.after_report_date }
+
+  // A third carrier on the Cc line doesn't make it unclear who is being answered.
+  addressed = other_carriers(message.to, sender, carriers)
+  recipients = if addressed.is_empty() {
+    other_carriers(message.copied_to, sender, carriers)
+  } else {
+    addressed
+  }
+
+  recipient = recipients.first() else fail Flaw.no_other_carrier
+  if recipients.any(other => other != recipient) { fail Flaw.several_carriers }
+  Route { sender, recipient }
+}
+
+fn other_carriers(addresses: [Text], sender: Str, carriers: Carriers) -> List<Name> {
+  addresses.filter_map(address => carriers.owner_of(address)).filter(name => name != sender)
+}
+
+// For each message that repeats an earlier one, returns that one's number. An export has a message
+// twice if it was in two folders. A shared ID isn't enough, since faulty mail programs reuse them.
+pub fn find_originals(messages: [Message]) -> List<Int?> {
+  var seen = Map<Message, Int>(), originals = List<Int?>()
+  for message in messages {
+    first = seen.get_or_insert(Message { ..message, number: 0 }, message.number)
+    originals.push(if message.id is not none and first != message.number { first } else { none })
+  }
+
+  originals
+}

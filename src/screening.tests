@@ -1,0 +1,40 @@
+import ./samples { message, monday, sent_on, three_carriers }
+
+fn route_of(tested: Message) -> Route { find_route(tested, three_carriers(), monday) }
+
+const north_to_harbor = Route { sender: "north.x", recipient: "harbor.x" }
+
+test "colleagues and outsiders among the recipients don't matter" {
+  expect route_of(message("north", "north harbor auditor harbor")) == north_to_harbor
+}
+
+test "Cc only counts if To has no other carrier" {
+  expect route_of(Message { ..message("north", "harbor"), copied_to: ["cy@south.x"] })
+    == north_to_harbor
+  expect route_of(Message { ..message("north", "north"), copied_to: ["cy@harbor.x"] })
+    == north_to_harbor
+}
+
+test "a message with no clear route is set aside" {
+  good = message("north", "harbor")
+  expect route_of(Message { ..good, is_draft: true }) fails :draft
+  expect route_of(Message { ..good, sender: none }) fails :no_sender
+  expect route_of(message("auditor", "harbor")) fails :unknown_sender
+  expect route_of(Message { ..good, sent: none }) fails :no_date
+  expect route_of(Message { ..good, sent: sent_on(monday + 1) }) fails :after_report_date
+  expect route_of(message("north", each("north", "auditor", ""))) fails :no_other_carrier
+  expect route_of(message("north", "harbor south")) fails :several_carriers
+}
+
+test "a copy has the same ID and says the same things" {
+  first = message("north", "harbor")
+  anonymous = Message { ..first, id: none }
+  messages = [
+    first,
+    Message { ..first, number: 2, sent: sent_on(monday + 1) },
+    Message { ..first, number: 3 },
+    Message { ..anonymous, number: 4 },
+    Message { ..anonymous, number: 5 },
+  ]
+  expect find_originals(messages) == [none, none, 1, none, none]
+}
