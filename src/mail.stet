@@ -4,9 +4,9 @@ import zone { Zone }
 import extra/mbox
 import extra/mime
 import ./calendar { Day }
-import ./invoices { Invoice }
+import ./invoices { Invoice, Key }
 import ./own_text
-import ./wording { Statement }
+import ./wording { Meaning, Statement }
 
 pub data Sent { moment: Moment, day: Day }
 
@@ -24,6 +24,14 @@ pub data Message {
   subject_invoices: List<Invoice> = [],
   body_invoices: List<Invoice> = [],
   statements: List<Statement> = [],
+}
+
+pub fn Message.says(self, meaning: Meaning, invoice: Key) -> Bool {
+  @statements.any(statement => statement.meaning == meaning and statement.applies_to(invoice))
+}
+
+pub fn Message.spellings_of(self, invoice: Key) -> List<Text> {
+  (@subject_invoices + @body_invoices).filter(each => each.key == invoice).map(each => each.written)
 }
 
 // Only one message's bytes are in memory at a time. Days are those of the time zone `local`.

@@ -1,0 +1,68 @@
+import ./invoices { Invoice }
+import ./samples { three_carriers }
+import ./wording
+
+// Each row has the sender, which is north or harbor, a subject and a body.
+fn identify_in(
+  number: Str,
+  rows: [(Str, Str, Str)],
+  carriers: Carriers = three_carriers(),
+) -> Parties {
+  invoice = Invoice.from_word(number)
+  var messages = List<Message>()
+  for at, (from, subject, body) in rows {
+    messages.push(Message {
+      number: at + 1,
+      sender: "{from}.x",
+      subject,
+      is_reply: subject.starts_with("Re:"),
+      subject_invoices: [invoice],
+      statements: wording.read(body, []).statements,
+    })
+  }
+
+  letters = messages.map(message => {
+    sender = message.sender else panic("it was set above")
+    recipient = if sender == "north.x" { "harbor.x" } else { "north.x" }
+    Letter { message, route: Route { sender, recipient } }
+  })
+
+  identify(invoice.key, letters, carriers)
+}
+
+fn north_invoices(evidence: Evidence) -> Parties {
+  Parties { invoicing: "north.x", disputing: "harbor.x", evidence }
+}
+
+test "a prefix decides, whoever wrote first and whatever they said" {
+  expect identify_in("NW-7", [("north", "", "We dispute your figures."), ("harbor", "", "")])
+    == north_invoices(:prefix("NW-"))
+  expect identify_in("NW-7", [("harbor", "", "")]) == north_invoices(:prefix("NW-"))
+}
+
+test "the longer prefix wins, and a shared one shows nothing" {
+  sharing = carriers.read("domain,window,invoice_prefix\nharbor.x,1,INV\nnorth.x,1,INV INV-7")
+  expect identify_in("INV-7", [("harbor", "", "")], sharing) == north_invoices(:prefix("INV-7"))
+  expect identify_in("INV-8", [("harbor", "", "")], sharing) fails :no_evidence
+}
+
+test "without a prefix, either side's words can show it" {
+  expect identify_in("INV-7", [("north", "", ""), ("harbor", "", "We dispute this.")])
+    == north_invoices(:message(2))
+  expect identify_in("INV-7", [("north", "Dispute", "Our invoice is right.")])
+    == north_invoices(:message(1))
+  expect identify_in("INV-7", [("harbor", "Billing dispute", "")]) == north_invoices(:message(1))
+}
+
+test "the invoicing carrier isn't guessed" {
+  expect identify_in("INV-7", [("harbor", each("Query", "Re: Dispute"), "")]) fails :no_evidence
+  expect identify_in("INV-7", [("harbor", "", "See our invoice INV-8.")]) fails :no_evidence
+  expect identify_in("INV-7", [
+    ("harbor", "", "We dispute it."),
+    ("north", "", "We dispute it."),
+  ]) fails :both_sides
+}
+
+test "an invoice that nobody answered isn't a dispute" {
+  expect identify_in("NW-7", [("north", "March", "")]) fails :undisputed
+}
