@@ -52,7 +52,7 @@ fn other_carriers(addresses: [Text], sender: Str, carriers: Carriers) -> List<Na
 pub fn find_originals(messages: [Message]) -> List<Int?> {
   var seen = Map<Message, Int>(), originals = List<Int?>()
   for message in messages {
-    first = seen.get_or_insert(Message { ..message, number: 0 }, message.number)
+    first = seen.get_or_insert(Message { ..copy message, number: 0 }, message.number)
     originals.push(if message.id is not none and first != message.number { first } else { none })
   }
 
