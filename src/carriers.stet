@@ -102,3 +102,7 @@ pub fn Carriers.window_for(self, invoicing: Str, disputing: Str) -> Window {
 
   @get(invoicing).window else @get(disputing).window else panic("only one carrier has no window")
 }
+
+pub fn Carriers.invoice_prefixes(self) -> List<Text> {
+  @by_name.values().flat_map(carrier => carrier.invoice_prefixes)
+}

@@ -1,0 +1,127 @@
+// Words the outcome for the analyst. Text from the mail only ever goes into a table's cell, where
+// control characters are replaced.
+import time
+import unicode
+import zone { Zone }
+import ./calendar { Day }
+import ./disputes { Dispute, Entry, Outcome, Unplaced }
+import ./mail { Message }
+import ./placing { Reason }
+import ./standing { Label, Stance }
+
+// Returns the summary, each dispute and the unplaced messages, with blank lines between them.
+pub fn render(outcome: Outcome, today: Day, local: Zone) -> Text {
+  var sections: List<Text> = [summary(outcome, today, local)]
+  for dispute in outcome.disputes { sections.push(dispute_section(dispute, local)) }
+  if not outcome.unplaced.is_empty() { sections.push(unplaced_section(outcome.unplaced, local)) }
+  sections.join("\n")
+}
+
+fn summary(outcome: Outcome, today: Day, local: Zone) -> Text {
+  counts = Label.all.map(label => {
+    "{outcome.disputes.count(dispute => dispute.standing.label == label)} {label.name}"
+  })
+
+  placed = outcome.disputes.sum(dispute => dispute.history.size)
+  zone_name = local.name() else panic("main loads the zone by its name")
+  "Disputes as of {date(today)} ({zone_name}): {counts.join(", ")}\n"
+    + "Messages: {placed} placed, {outcome.unplaced.size} unplaced\n"
+}
+
+fn dispute_section(dispute: Dispute, local: Zone) -> Text {
+  parties = dispute.case.parties
+  evidence = match parties.evidence {
+    :prefix(prefix) => "going by the prefix {prefix}"
+    :message(number) => "going by message #{number}"
+  }
+
+  last = dispute.history.last() else panic("a history is never empty")
+  facts: List<List<Text>> = [
+    ["Invoiced by", "{parties.invoicing}, {evidence}"],
+    ["Disputed by", parties.disputing],
+    ["Wrote last", "{author(dispute, last)} ({last.turn.side.name}), on {date(last.turn.day)}"],
+    ["Window closes", window_text(dispute)],
+  ]
+  history = dispute.history.map(entry => history_row(entry, local))
+  title = "Invoice {dispute.case.invoice.written}: {dispute.standing.label.name.upper_ascii()}"
+  unicode.format_table([[title]], []) + indented(facts) + indented(history)
+}
+
+fn author(dispute: Dispute, entry: Entry) -> Text {
+  match entry.turn.side {
+    :invoicing => dispute.case.parties.invoicing
+    :disputing => dispute.case.parties.disputing
+  }
+}
+
+fn window_text(dispute: Dispute) -> Text {
+  deadline = dispute.standing.deadline.map(day => date(day)) else "after the year 9999"
+  window = dispute.window.with_noun("business day", "business days")
+  start = date(dispute.standing.clock_start)
+  invoicing = dispute.case.parties.invoicing
+  if dispute.history.any(entry => entry.turn.side == :invoicing) {
+    "{deadline}, {window} after {invoicing} last wrote, on {start}"
+  } else {
+    "{deadline}, {window} after the first message, as {invoicing} has never written"
+  }
+}
+
+table stance_mark(stance: Stance) -> Str {
+  :settles => "settles"
+  :objects => "objects"
+  :neither => "-"
+}
+
+fn history_row(entry: Entry, local: Zone) -> List<Text> {
+  message = entry.message
+  [
+    "#{message.number}",
+    sent_text(message, local),
+    entry.turn.side.name,
+    stance_mark(entry.turn.stance),
+    sender_text(message),
+    subject_text(message),
+  ]
+}
+
+fn unplaced_section(unplaced: [Unplaced], local: Zone) -> Text {
+  var section = "Unplaced messages\n"
+  for each in unplaced {
+    message = each.message
+    section += indented([
+      ["#{message.number}", sent_text(message, local), sender_text(message), subject_text(message)],
+    ])
+    section += "    {reason_text(each.reason)}\n"
+  }
+
+  section
+}
+
+fn reason_text(reason: Reason) -> Text {
+  match reason {
+    :copy_of(number) => "it's a copy of #{number}"
+    :flaw(flaw) => flaw.text
+    :no_invoice => "it names no invoice, and nor does its reply chain"
+    :several_invoices => "it names more than one invoice"
+    :contradiction => "it answers one dispute, but only names other invoices"
+    :mixed_chain => "it names no invoice, and its reply chain is about more than one"
+    :doubt(doubt) => doubt.text
+  }
+}
+
+fn sent_text(message: Message, local: Zone) -> Text {
+  message.sent.map(sent => local.format("%Y-%m-%d %H:%M", sent.moment)) else "(no date)"
+}
+
+fn sender_text(message: Message) -> Text { message.sender else "(no sender)" }
+
+// A long subject is often folded with a tab, which a table would show as damage.
+fn subject_text(message: Message) -> Text {
+  if message.subject.is_blank() { "(no subject)" } else { message.subject.words().list().join(" ") }
+}
+
+fn date(day: Day) -> Text { "{time.Date.from_day_number(day)}" }
+
+fn indented(rows: [List<Text>]) -> Text {
+  unicode.format_table(rows, []).lines().map(line => "  {line}\n").join("")
+}
