@@ -50,6 +50,10 @@ pub fn find(sentence: Sentence, prefixes: [Text]) -> List<(Size, Invoice)> {
   found
 }
 
+// Whether a word such as "nw-2041" could be an invoice's number, though nothing here says that it
+// is.
+pub fn is_code(word: Str) -> Bool { has_digit(word) and word.bytes.any(byte => byte.is_letter()) }
+
 // Without a label such as #, a short number is likelier to be a count, as in "invoice 30 days
 // late".
 fn is_introduced(before: [Text], word: Str) -> Bool {

@@ -23,11 +23,17 @@ pub data Message {
   is_draft: Bool = false,
   subject_invoices: List<Invoice> = [],
   body_invoices: List<Invoice> = [],
+  subject_codes: List<Key> = [],  // words that only count if other mail shows that they're invoices
+  body_codes: List<Key> = [],
   statements: List<Statement> = [],
 }
 
 pub fn Message.says(self, meaning: Meaning, invoice: Key) -> Bool {
   @statements.any(statement => statement.meaning == meaning and statement.applies_to(invoice))
+}
+
+pub fn Message.invoice_keys(self) -> List<Key> {
+  (@subject_invoices + @body_invoices).map(invoice => invoice.key)
 }
 
 pub fn Message.spellings_of(self, invoice: Key) -> List<Text> {
@@ -73,6 +79,8 @@ fn read_message(number: Int, bytes: [u8], local: Zone, prefixes: [Text]) -> Mess
     is_draft: is_draft(headers),
     subject_invoices: in_subject.invoices,
     body_invoices: in_body.invoices,
+    subject_codes: in_subject.codes,
+    body_codes: in_body.codes,
     // A reply's subject is usually somebody else's words.
     statements: if is_reply {
       in_body.statements

@@ -74,7 +74,8 @@ fn sort_by_invoice(
   exchange: [Candidate],
   edit placements: [Placement?],
 ) -> Map<Key, List<Candidate>> {
-  findings = chains.find_invoices(exchange.map(candidate => link_of(messages[candidate.at])))
+  known = Set.of(exchange.flat_map(candidate => messages[candidate.at].invoice_keys()))
+  findings = chains.find_invoices(exchange.map(each => link_of(messages[each.at], known)))
   var groups = Map<Key, List<Candidate>>()
   for index, candidate in exchange {
     match findings[index] {
@@ -89,16 +90,19 @@ fn sort_by_invoice(
   groups
 }
 
-fn link_of(message: Message) -> Link {
+// Once either carrier has written "invoice AB-7", a bare AB-7 names it too.
+fn link_of(message: Message, known: Set<Key>) -> Link {
   Link {
     id: message.id,
     ancestors: message.ancestors,
-    in_subject: distinct_keys(message.subject_invoices),
-    in_body: distinct_keys(message.body_invoices),
+    in_subject: named_keys(message.subject_invoices, message.subject_codes, known),
+    in_body: named_keys(message.body_invoices, message.body_codes, known),
   }
 }
 
-fn distinct_keys(named: [Invoice]) -> List<Key> { Set.of(named.map(invoice => invoice.key)).keys() }
+fn named_keys(named: [Invoice], codes: [Key], known: Set<Key>) -> List<Key> {
+  Set.of(named.map(invoice => invoice.key) + codes.filter(code => known.has(code))).keys()
+}
 
 fn place_group(
   messages: [Message],
@@ -113,8 +117,8 @@ fn place_group(
     return
   }
 
-  written = letters.flat_map(letter => letter.message.spellings_of(key)).first()
-    else panic("a chain only finds an invoice that one of its messages names")
+  // The message that called it an invoice may be in another dispute, or in none.
+  written = letters.flat_map(letter => letter.message.spellings_of(key)).first() else key
   case = Case { invoice: Invoice { key, written }, parties: identified }
   for candidate in group {
     side: Side = if candidate.route.sender == identified.invoicing {

@@ -7,6 +7,7 @@ fn letter(number: Int, from: Str, to: Str, subject: Str, answers: Str = "") -> M
     ancestors: answers.words().map(id => copy id),
     subject,
     subject_invoices: wording.read(subject, ["NW-"]).invoices,
+    subject_codes: wording.read(subject, ["NW-"]).codes,
   }
 }
 
@@ -49,4 +50,15 @@ test "a reply to colleagues or to a third carrier stays out of the dispute" {
 test "every message about an invoice is listed if its sender is unknown" {
   messages = [letter(1, "harbor", "north", "INV-7"), letter(2, "north", "harbor", "INV-7")]
   expect outcomes(messages) == ["doubt(no_evidence)", "doubt(no_evidence)"]
+}
+
+test "a bare code names an invoice only if the same two carriers have called it one" {
+  messages = [
+    letter(1, "harbor", "north", "Dispute: invoice AB-7"),
+    letter(2, "north", "harbor", "AB-7 update"),
+    letter(3, "north", "harbor", "AB-8 update"),
+    letter(4, "south", "harbor", "AB-7 update"),
+  ]
+  expect outcomes(messages)
+    == ["AB-7 of north.x, disputing", "AB-7 of north.x, invoicing", "no_invoice", "no_invoice"]
 }

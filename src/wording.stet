@@ -11,7 +11,12 @@ pub data Statement { meaning: Meaning, about: List<Key> }
 // "Invoice 7 is settled" says nothing about invoice 8, even in invoice 8's thread.
 pub fn Statement.applies_to(self, invoice: Key) -> Bool { @about.is_empty() or @about.has(invoice) }
 
-pub data Reading { invoices: List<Invoice> = [], statements: List<Statement> = [] }
+// `codes` are the other words that could be invoice numbers.
+pub data Reading {
+  invoices: List<Invoice> = [],
+  codes: List<Key> = [],
+  statements: List<Statement> = [],
+}
 
 pub fn read(text: Str, prefixes: [Text]) -> Reading {
   var reading = Reading {}
@@ -21,6 +26,10 @@ pub fn read(text: Str, prefixes: [Text]) -> Reading {
       plain[at] = "invoice"  // "INV-7 is settled" then reads like "invoice is settled".
       about.push(invoice.key)
       reading.invoices.push(invoice)
+    }
+
+    for word in plain {
+      if invoices.is_code(word) { reading.codes.push(Invoice.from_word(word).key) }
     }
 
     for meaning in meanings(plain) { reading.statements.push(Statement { meaning, about }) }
