@@ -1,11 +1,12 @@
 Disputes as of 2026-04-10 (UTC): 1 open, 1 settled, 1 lapsed
 Messages: 8 placed, 2 unplaced
 
-Invoice NW-2041: LAPSED
+Invoice NW-2041: LAPSED, to be checked
   Invoiced by    north.example, going by the prefix NW-
   Disputed by    harbor.example
   Wrote last     harbor.example (disputing), on 2026-03-24
   Window closes  2026-03-25, 10 business days after north.example last wrote, on 2026-03-11
+  Check          #9 isn't in this history, but would restart the clock if it belongs here
   #1  2026-03-09 09:15  disputing  -  ann@harbor.example  Dispute: invoice NW-2041
   #2  2026-03-11 13:02  invoicing  -  raj@north.example   Re: Dispute: invoice NW-2041
   #6  2026-03-24 16:45  disputing  -  ann@harbor.example  Any news?

@@ -8,6 +8,7 @@ import zone { Zone }
 import extra/mbox
 import ./calendar { Calendar }
 import ./carriers { Carriers }
+import ./cautions
 import ./disputes
 import ./mail { Message }
 import ./report
@@ -65,7 +66,8 @@ fn run(options: Options) {
   business_days = load_calendar(options.holidays)
   messages = load_messages(options.mailbox, local, listed.invoice_prefixes())
   outcome = disputes.track(messages, listed, business_days, today)
-  io.with_stdout(print => print(report.render(outcome, today, local))) catch e {
+  text = report.render(outcome, cautions.find(outcome, listed), today, local)
+  io.with_stdout(print => print(text)) catch e {
     fail Failure.write_failed("the report is incomplete: {e.text()}")
   }
 }

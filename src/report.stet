@@ -4,15 +4,21 @@ import time
 import unicode
 import zone { Zone }
 import ./calendar { Day }
+import ./cautions { Caution }
 import ./disputes { Dispute, Entry, Outcome, Unplaced }
 import ./mail { Message }
+import ./parties { Parties }
 import ./placing { Reason }
 import ./standing { Label, Stance }
 
 // Returns the summary, each dispute and the unplaced messages, with blank lines between them.
-pub fn render(outcome: Outcome, today: Day, local: Zone) -> Text {
+// `cautions` has a list for each dispute.
+pub fn render(outcome: Outcome, cautions: [List<Caution>], today: Day, local: Zone) -> Text {
   var sections: List<Text> = [summary(outcome, today, local)]
-  for dispute in outcome.disputes { sections.push(dispute_section(dispute, local)) }
+  for at, dispute in outcome.disputes {
+    sections.push(dispute_section(dispute, cautions[at], local))
+  }
+
   if not outcome.unplaced.is_empty() { sections.push(unplaced_section(outcome.unplaced, local)) }
   sections.join("\n")
 }
@@ -28,7 +34,7 @@ fn summary(outcome: Outcome, today: Day, local: Zone) -> Text {
     + "Messages: {placed} placed, {outcome.unplaced.size} unplaced\n"
 }
 
-fn dispute_section(dispute: Dispute, local: Zone) -> Text {
+fn dispute_section(dispute: Dispute, cautions: [Caution], local: Zone) -> Text {
   parties = dispute.case.parties
   evidence = match parties.evidence {
     :prefix(prefix) => "going by the prefix {prefix}"
@@ -36,14 +42,17 @@ fn dispute_section(dispute: Dispute, local: Zone) -> Text {
   }
 
   last = dispute.history.last() else panic("a history is never empty")
-  facts: List<List<Text>> = [
+  var facts: List<List<Text>> = [
     ["Invoiced by", "{parties.invoicing}, {evidence}"],
     ["Disputed by", parties.disputing],
     ["Wrote last", "{author(dispute, last)} ({last.turn.side.name}), on {date(last.turn.day)}"],
     ["Window closes", window_text(dispute)],
   ]
+  for caution in cautions { facts.push(["Check", caution_text(caution, parties)]) }
+
   history = dispute.history.map(entry => history_row(entry, local))
-  title = "Invoice {dispute.case.invoice.written}: {dispute.standing.label.name.upper_ascii()}"
+  var title = "Invoice {dispute.case.invoice.written}: {dispute.standing.label.name.upper_ascii()}"
+  if not cautions.is_empty() { title += ", to be checked" }
   unicode.format_table([[title]], []) + indented(facts) + indented(history)
 }
 
@@ -63,6 +72,17 @@ fn window_text(dispute: Dispute) -> Text {
     "{deadline}, {window} after {invoicing} last wrote, on {start}"
   } else {
     "{deadline}, {window} after the first message, as {invoicing} has never written"
+  }
+}
+
+fn caution_text(caution: Caution, parties: Parties) -> Text {
+  match caution {
+    :may_restart(number) =>
+      "#{number} isn't in this history, but would restart the clock if it belongs here"
+    :may_belong(number) => "#{number} isn't in this history, but may belong here"
+    :may_settle(number) => "#{number} may settle this, but doesn't say so plainly"
+    :one_sided => "only {parties.invoicing} says that this is settled"
+    :raised_late => "the window had closed before {parties.disputing} first wrote"
   }
 }
 

@@ -1,9 +1,9 @@
-// Reads what a message says about a dispute. It only knows plain English statements, and takes
-// anything that's hedged for no statement at all.
+// Reads what a message says about a dispute. It only knows plain English statements, and nothing
+// that's hedged settles a dispute.
 import ./invoices { Invoice, Key }
 import ./words { Sentence }
 
-pub type Meaning = settles | objects | sender_invoices | sender_disputes
+pub type Meaning = settles | may_settle | objects | sender_invoices | sender_disputes
 
 // `about` has the invoices that the same sentence names.
 pub data Statement { meaning: Meaning, about: List<Key> }
@@ -53,6 +53,8 @@ const withdrawals = phrases(
     + "withdrawing our dispute, withdrawn the dispute, withdrawn our dispute, withdraw our claim"
 )
 
+const settlement_hints = phrases("settled, resolved, closed, withdraw, withdrawn, credit note")
+
 const conditions = phrases(
   "?, if, unless, until, once, when, whether, provided, assuming, pending, subject to, but, except,"
     + "apart from, part, partly, partially, portion, undisputed, protest, other, previous, earlier,"
@@ -80,6 +82,8 @@ fn meanings(sentence: Sentence) -> List<Meaning> {
     found.push(:objects)
   } else if declares_settlement(sentence, line) {
     found.push(:settles)
+  } else if has_any(line, settlement_hints) {
+    found.push(:may_settle)
   }
 
   // "If you dispute a charge" is small print, and says nothing about who is who.

@@ -35,7 +35,7 @@ test "a hope, a question or a condition doesn't settle" {
     "We do not withdraw the dispute.",
     "Please withdraw the dispute.",
   )
-  expect meanings_of(text) == []
+  expect meanings_of(text) == [:may_settle]
 }
 
 test "a denial objects" {

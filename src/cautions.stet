@@ -1,0 +1,114 @@
+// Finds what the analyst should read before relying on a dispute's label. None of it changes one.
+import ./carriers { Carriers }
+import ./disputes { Dispute, Outcome, Unplaced }
+import ./invoices { Key }
+import ./mail { Message }
+import ./standing
+
+// A message is given by its number.
+pub type Caution = may_restart(Int) | may_belong(Int) | may_settle(Int) | one_sided | raised_late
+
+// Finds the messages that may concern a dispute, by an invoice that they name or an ID they answer.
+type Index {
+  messages: Map<Int, read Message> = Map(),
+  naming: Map<Key, List<Int>> = Map(),
+  answering: Map<Text, List<Int>> = Map(),
+}
+
+// Returns a list for each dispute.
+pub fn find(outcome: Outcome, carriers: Carriers) -> List<List<Caution>> {
+  index = build_index(outcome, carriers)
+  outcome.disputes.map(
+    dispute => about_other_mail(dispute, index, carriers) + about_history(dispute)
+  )
+}
+
+fn build_index(outcome: Outcome, carriers: Carriers) -> Index {
+  var index = Index {}
+  for dispute in outcome.disputes {
+    for entry in dispute.history {
+      index.messages[entry.message.number] = entry.message
+      index.add_names(entry.message, except: dispute.case.invoice.key)
+    }
+  }
+
+  for each in outcome.unplaced {
+    if not could_count(each, carriers) { continue }
+    index.messages[each.message.number] = each.message
+    index.add_names(each.message)
+    for id in each.message.ancestors {
+      index.answering.get_or_insert(id, []).push(each.message.number)
+    }
+  }
+
+  index
+}
+
+fn Index.add_names(edit self, message: Message, except: Key? = none) {
+  for key in message.invoice_keys() + message.subject_codes + message.body_codes {
+    if except != key { @naming.get_or_insert(key, []).push(message.number) }
+  }
+}
+
+// Copies, drafts, later mail and notes between colleagues wouldn't count, whatever they're about.
+fn could_count(each: Unplaced, carriers: Carriers) -> Bool {
+  match each.reason {
+    :copy_of(_) | :flaw(:draft) | :flaw(:after_report_date) => false
+    :flaw(:no_other_carrier) => {
+      recipients = each.message.to + each.message.copied_to
+      recipients.is_empty() or recipients.any(address => carriers.owner_of(address) is none)
+    }
+    else => true
+  }
+}
+
+// Mail from before the clock started can't move the deadline, so it isn't worth a caution.
+fn about_other_mail(dispute: Dispute, index: Index, carriers: Carriers) -> List<Caution> {
+  var numbers = Set.of(index.naming.get(dispute.case.invoice.key) else [])
+  for entry in dispute.history {
+    if entry.message.id is some(id) { numbers.extend(index.answering.get(id) else []) }
+  }
+
+  parties = dispute.case.parties
+  var cautions = List<Caution>()
+  for number in numbers.keys().sorted() {
+    message = index.messages.get(number) else panic("each listed number is indexed")
+    if message.sent is some(sent) and sent.day < dispute.standing.clock_start { continue }
+    owner = if message.sender is some(address) { carriers.owner_of(address) } else { none }
+    if owner == parties.invoicing {
+      cautions.push(:may_restart(number))
+    } else if owner is none or owner == parties.disputing {
+      cautions.push(:may_belong(number))
+    }
+  }
+
+  cautions
+}
+
+fn about_history(dispute: Dispute) -> List<Caution> {
+  turns = dispute.history.map(entry => entry.turn)
+  if standing.find_settlement(turns) is not none {
+    last_word = turns.last_where(turn => {
+      turn.stance == :objects or (turn.stance == :settles and turn.side == :disputing)
+    })
+
+    return if last_word?.stance == :settles { [] } else { [:one_sided] }
+  }
+
+  var cautions = List<Caution>()
+  last_hint = dispute.history.last_where(entry => {
+    entry.turn.stance == :objects or entry.message.says(:may_settle, dispute.case.invoice.key)
+  })
+
+  if last_hint is some(entry) and entry.turn.stance != :objects {
+    cautions.push(:may_settle(entry.message.number))
+  }
+
+  if turns.first_where(turn => turn.side == :disputing) is some(first)
+      and dispute.standing.deadline is some(deadline)
+      and first.day > deadline {
+    cautions.push(:raised_late)
+  }
+
+  cautions
+}

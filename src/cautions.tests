@@ -1,0 +1,73 @@
+import ./calendar { Calendar }
+import ./samples { message, monday, sent_on, three_carriers }
+import ./wording
+
+// Message number n is sent n days after Monday. North's window is three business days.
+fn letter(number: Int, from: Str, to: Str, subject: Str, body: Str = "") -> Message {
+  in_body = wording.read(body, ["NW-"])
+  Message {
+    ..message(from, to, number),
+    sent: sent_on(monday + number),
+    subject_invoices: wording.read(subject, ["NW-"]).invoices,
+    body_invoices: in_body.invoices,
+    statements: in_body.statements,
+  }
+}
+
+// The cautions for NW-7, which north sends and harbor then disputes.
+fn cautions_after(more: List<Message>) -> List<Caution> {
+  opening: List<Message> = [
+    letter(1, "north", "harbor", "NW-7"),
+    letter(2, "harbor", "north", "NW-7"),
+  ]
+  outcome = disputes.track(opening + more, three_carriers(), Calendar {}, monday + 30)
+  find(outcome, three_carriers())[0]
+}
+
+test "mail from the invoicing carrier that's left out of the history is pointed out" {
+  stray = each(
+    letter(3, "north", "harbor", "NW-7 and NW-8"),
+    letter(3, "north", "harbor", "Dispute NW-8", "As for NW-7, we're still looking."),
+    letter(3, "north", "harbor south", "NW-7"),
+    letter(3, "north", "", "NW-7"),
+    Message { ..letter(3, "north", "harbor", ""), ancestors: ["2@harbor"], sent: none },
+  )
+  expect cautions_after([stray]) == [:may_restart(3)]
+}
+
+test "so is mail from the disputing side, or from a domain that isn't listed" {
+  expect cautions_after([letter(3, each("harbor", "agent"), "north", "NW-7 and NW-8")])
+    == [:may_belong(3)]
+}
+
+test "mail that couldn't move the deadline isn't" {
+  stray = each(
+    letter(0, "north", "harbor", "NW-7 and NW-8"),
+    letter(3, "north", "north", "NW-7"),
+    letter(3, "south", "harbor", "NW-7 and NW-8"),
+    letter(31, "north", "harbor", "NW-7"),
+    Message { ..letter(3, "north", "harbor", "NW-7"), is_draft: true },
+  )
+  expect cautions_after([stray]) == []
+}
+
+test "a settlement that only the invoicing carrier has declared is pointed out" {
+  declared = letter(4, "north", "harbor", "NW-7", "This is settled.")
+  expect cautions_after([declared]) == [:one_sided]
+  expect cautions_after([declared, letter(each(3, 5), "harbor", "north", "NW-7", "Settled.")]) == []
+}
+
+test "a hint of a settlement is pointed out until someone objects" {
+  hint = letter(3, "north", "harbor", "NW-7", "We will send a credit note.")
+  expect cautions_after([hint]) == [:may_settle(3)]
+  expect cautions_after([hint, letter(4, "harbor", "north", "NW-7", "We disagree.")]) == []
+}
+
+test "a dispute that lapsed before it was raised is pointed out" {
+  messages: List<Message> = [
+    letter(1, "north", "harbor", "NW-7"),
+    letter(9, "harbor", "north", "NW-7"),
+  ]
+  outcome = disputes.track(messages, three_carriers(), Calendar {}, monday + 9)
+  expect find(outcome, three_carriers()) == [[:raised_late]]
+}
