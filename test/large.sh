@@ -1,0 +1,31 @@
+#!/bin/sh
+# Runs a mailbox of 60,000 messages, newest first, through the built program, $PROGRAM.
+set -eu
+
+printf 'domain,window,invoice_prefix\nharbor.example,own,\nnorth.example,10,NW-\n' > carriers.csv
+
+# Each dispute has six messages, of which only the first names the invoice. North's last is on
+# Thursday, March 5, or a day later in every third dispute. Another third are settled.
+awk 'BEGIN {
+  filler = "Our call records for the Lisbon route differ from yours by 2,250 minutes this month.\n"
+  for (i = 0; i < 3; i++) filler = filler filler
+  for (turn = 5; turn >= 0; turn--) for (n = 0; n < 10000; n++) {
+    north = turn == 1 || turn == 3 || (turn == 4 && n % 3 == 0)
+    print "From a@b Mon Mar  2 10:00:00 2026"
+    print "From: ann@" (north ? "north" : "harbor") ".example"
+    print "To: bo@" (north ? "harbor" : "north") ".example"
+    print "Date: " (2 + turn) " Mar 2026 10:00:00 +0000"
+    print "Message-ID: <" n "." turn "@x>"
+    if (turn > 0) print "In-Reply-To: <" n "." (turn - 1) "@x>"
+    print "Subject: " (turn == 0 ? "NW-" n : "Re: traffic") "\n"
+    print filler (turn == 5 && n % 3 == 1 ? "This is settled.\n" : "")
+  }
+}' > large.mbox
+
+"$PROGRAM" large.mbox --carriers carriers.csv --as-of 2026-03-20 > out
+cat > expected <<'END'
+Disputes as of 2026-03-20 (UTC): 3334 open, 3333 settled, 3333 lapsed
+Messages: 60000 placed, 0 unplaced
+END
+head -n 2 out | diff expected -
+test "$(grep -c '^  #' out)" = 60000
