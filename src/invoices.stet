@@ -67,9 +67,9 @@ fn is_introduced(before: [Text], word: Str) -> Bool {
 }
 
 // `since` begins with the previous number. The next has to look like it, so that the 40 in
-// "invoice 1001 and 40 calls" isn't taken for an invoice.
+// "invoice 1001 and 40 calls" isn't taken for an invoice. At most ", and #" comes between.
 fn continues_list(since: [Text], word: Str) -> Bool {
-  since.size > 1
+  2 <= since.size <= 4
     and since[1..].all(each => each is "," | "&" | "#" | "and" | "or")
     and shape(Invoice.from_word(since[0]).key) == shape(Invoice.from_word(word).key)
 }

@@ -47,3 +47,7 @@ test "dates, amounts and counts aren't invoice numbers" {
 }
 
 test "a label makes a short number count" { expect keys_in("invoice #7") == "7" }
+
+test "a run of commas doesn't continue a list" {
+  expect keys_in("INV-1" + ", ".repeat(20_000) + "2 ".repeat(20_000)) == "1"
+}
