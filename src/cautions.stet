@@ -65,9 +65,8 @@ fn could_count(each: Unplaced, carriers: Carriers) -> Bool {
 // Mail from before the clock started can't move the deadline, so it isn't worth a caution.
 fn about_other_mail(dispute: Dispute, index: Index, carriers: Carriers) -> List<Caution> {
   var numbers = Set.of(index.naming.get(dispute.case.invoice.key) else [])
-  for entry in dispute.history {
-    if entry.message.id is some(id) { numbers.extend(index.answering.get(id) else []) }
-  }
+  ids = Set.of(dispute.history.filter_map(entry => entry.message.id))
+  for id in ids { numbers.extend(index.answering.get(id) else []) }
 
   parties = dispute.case.parties
   var cautions = List<Caution>()
