@@ -94,12 +94,15 @@ fn about_history(dispute: Dispute) -> List<Caution> {
     return if last_word?.stance == :settles { [] } else { [:one_sided] }
   }
 
+  // A message that both settles and objects counts as an objection, but it may be misread.
   var cautions = List<Caution>()
+  invoice = dispute.case.invoice.key
   last_hint = dispute.history.last_where(entry => {
-    entry.turn.stance == :objects or entry.message.says(:may_settle, dispute.case.invoice.key)
+    entry.turn.stance == :objects or entry.message.says(:may_settle, invoice)
   })
 
-  if last_hint is some(entry) and entry.turn.stance != :objects {
+  if last_hint is some(entry)
+      and (entry.turn.stance != :objects or entry.message.says(:settles, invoice)) {
     cautions.push(:may_settle(entry.message.number))
   }
 

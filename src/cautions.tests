@@ -71,3 +71,8 @@ test "a dispute that lapsed before it was raised is pointed out" {
   outcome = disputes.track(messages, three_carriers(), Calendar {}, monday + 9)
   expect find(outcome, three_carriers()) == [[:raised_late]]
 }
+
+test "a message that both settles and objects is pointed out" {
+  mixed = letter(3, "harbor", "north", "NW-7", "We disagree on the rate. Still, this is settled.")
+  expect cautions_after([mixed]) == [:may_settle(3)]
+}
