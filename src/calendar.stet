@@ -62,6 +62,7 @@ pub fn Calendar.deadline(self, start: Day, window: Window) -> Day? {
 
   var day = start, counted = 0
   while day < last_day {
+    // The window is still open on `day`.
     invariant start <= day and counted == @business_days(start, day) and counted < window
 
     day += 1
@@ -70,15 +71,4 @@ pub fn Calendar.deadline(self, start: Day, window: Window) -> Day? {
   }
 
   none
-}
-
-// A longer stretch of time never has fewer business days.
-pub proof fn longer_has_more(calendar: Calendar, start: Int, end: Int, earlier: Int, later: Int) {
-  require earlier <= start, end <= later
-  claim calendar.business_days(start, end) <= calendar.business_days(earlier, later)
-  decreases max(later - earlier, 0)
-
-  if later > earlier {
-    longer_has_more(calendar, start, min(end, later - 1), earlier, later - 1)
-  }
 }

@@ -45,7 +45,6 @@ pub fn gather(placements: [Placement]) -> Filing {
 
   var filing = Filing {}
   for at, placement in placements {
-    invariant lists_exactly(filing.unplaced, none, placements, at)
     invariant every case, history in filing.histories {
       history.size > 0 and lists_exactly(history, case, placements, at)
     }

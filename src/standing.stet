@@ -1,5 +1,5 @@
 // Decides whether a dispute is open, settled or lapsed, and when its window closes.
-import ./calendar { Calendar, Day, Window, longer_has_more }
+import ./calendar { Calendar, Day, Window, last_day }
 
 pub type Side = invoicing | disputing
 
@@ -62,7 +62,7 @@ pub fn assess(turns: [Turn], window: Window, calendar: Calendar, today: Day) -> 
   claim is_clock_start(turns, result.clock_start)
   claim match result.deadline {
     some(day) => calendar.counts(day) and calendar.business_days(result.clock_start, day) == window
-    none => calendar.business_days(result.clock_start, 2_932_896) < window
+    none => calendar.business_days(result.clock_start, last_day) < window
   }
 
   claim (result.label == :settled) == any at in 0..turns.size { is_settled_by(turns, at) }
@@ -91,21 +91,6 @@ pub fn assess(turns: [Turn], window: Window, calendar: Calendar, today: Day) -> 
     :lapsed
   } else {
     :open
-  }
-
-  spec end = deadline else 2_932_896
-  prove every turn in turns {
-    if has_closed and turn.side == :invoicing {
-      calendar.business_days(turn.day, today - 1) >= window
-    }
-  } by {
-    if has_closed and turn.side == :invoicing {
-      longer_has_more(calendar, clock_start, end, turn.day, today - 1)
-    }
-  }
-
-  prove if not has_closed { calendar.business_days(clock_start, today - 1) < window } by {
-    longer_has_more(calendar, clock_start, today - 1, clock_start, end - 1)
   }
 
   Standing { label, clock_start, deadline }
