@@ -5,15 +5,45 @@
   there is none. The window is then counted from the dispute's first message, so that a dispute that
   is simply ignored can lapse. The report says when it has done that.
 - **Should the invoice itself start the clock?** The spec says "always", so it does. A dispute that
-  is raised long after the invoice was mailed is therefore lapsed from its first day.
+  is raised long after the invoice was mailed is therefore lapsed from its first day, and gets a
+  Check line.
 - **Is a lapse final?** The spec counts from the *last* message, so a late reply opens it again.
+- **Should a message about two invoices restart both clocks?** It can only be in one dispute, so if
+  it's unplaced it restarts neither. Each dispute may then be labeled lapsed, with a Check line.
+- **Can the invoicing carrier settle a dispute alone?** The spec doesn't say what settles one. Either
+  side's word does, and there's a Check line if the disputing side hasn't said so too.
+- **Do holidays differ by contract?** One list, one time zone and one weekend apply to all of them.
 
 ## Rules that must always hold
 1. Every message is in exactly one dispute, or else is listed as unplaced with the reason.
 2. A message that could belong to two disputes, or to none, is listed and never guessed.
 3. The deadline is the invoicing carrier's last message plus exactly the window, in business days
    that skip weekends and declared holidays.
-4. A dispute lapses only when the invoicing carrier has written nothing for longer than its window.
+4. A dispute lapses only when the invoicing carrier has written nothing in it for longer than its
+   window.
 5. Nothing that the disputing side writes restarts the clock.
 6. A dispute is only called settled if one side has said so, and nobody has objected since.
 7. Each history is in the order that its messages were sent, whatever their order in the mailbox.
+
+## Other rules
+- The day of a message isn't counted in its window. A dispute is open for all of its deadline, and
+  lapsed from the next calendar day.
+- A message's time comes from its Date header, in `--zone` if that has no zone. Without a readable
+  date, or with one after the report's, it's unplaced.
+- A dispute is one invoice between two carriers. The other carrier is the one in To, or in Cc or Bcc
+  if To has none. Mail to several other carriers, or only to colleagues or outsiders, is unplaced.
+- Drafts and second copies of a message are unplaced. An automatic reply counts like any other.
+- An invoice number has a digit, and begins with INV or a listed prefix, or follows "invoice". Once
+  two carriers have used one that has a letter, it's recognized by itself in their other mail.
+- Case, separators and a leading INV don't matter, so INV-1001 is "invoice 1001". Leading zeros do.
+- Only the subject and the sender's own text are read: not quotes, forwarded mail or attachments.
+- An invoice in the subject outranks the reply chain. A message with none there follows the one that
+  it answers, unless its text names only other invoices, which leaves it unplaced.
+- Messages that come before a thread names an invoice join it, if the thread names no other.
+- An invoice is a dispute once the billed carrier has written anything about it, or a subject says
+  "dispute". Until then its mail is unplaced.
+- With no prefix and no telling phrase, whoever began the mail with "dispute" in the subject is the
+  disputing side. If the phrases point both ways, the invoice's mail is unplaced.
+- A question, a condition or a promise doesn't settle a dispute, and nor does a sentence about another
+  invoice. Words such as "not settled", "we disagree" and "reopen" object, from either side.
+- Disputes are printed in the order that they began, and unplaced messages in the mailbox's order.
