@@ -1,0 +1,128 @@
+// Whole reports on one thread of mail between Harbor and North.
+import server/scenarios { CommandResult, run_command }
+import ./main
+
+const carrier_list =
+  "domain,window,invoice_prefix\nharbor.example,own,HB-\nnorth.example,10,NW-\nsouth.example,15,\n"
+
+const harbor = "ann@harbor.example"
+const north = "raj@north.example"
+
+// Each row has the sender, a day in 2026 and a body, and answers the row before it.
+fn thread(subject: Str, rows: [(Str, Str, Str)], first_id: Int = 1) -> Text {
+  var mailbox = ""
+  for at, (from, day, body) in rows {
+    to = if from == north { harbor } else { north }
+    mailbox += "From x Thu Jan  1 00:00:00 2026\nFrom: {from}\nTo: {to}\n"
+    mailbox += "Date: {day} 2026 10:00:00 +0000\nMessage-ID: <{first_id + at}@x>\n"
+    if at > 0 { mailbox += "In-Reply-To: <{first_id + at - 1}@x>\n" }
+    mailbox += "Subject: {if at > 0 { "Re: " } else { "" }}{subject}\n\n{body}\n\n"
+  }
+
+  mailbox
+}
+
+fn expect_report(mailbox: Str, as_of: Str, expected: Str) {
+  files = [("mail", mailbox.bytes), ("carriers", carrier_list.bytes)]
+  scenarios.run(main.main, autostart: false, files: files, () => {
+    expect run_command("mail --carriers carriers --as-of {as_of}")
+      == CommandResult { stdout: expected }
+  })
+}
+
+fn dispute_then(rows: List<(Str, Str, Str)>) -> Text {
+  opening: List<(Str, Str, Str)> = [(harbor, "2 Mar", "We dispute 4,200 minutes to UK mobile.")]
+  thread("Dispute: invoice NW-2041", opening + rows)
+}
+
+test "a chaser doesn't settle a dispute" with scenarios {
+  mailbox = dispute_then([(harbor, "4 Mar", "Please let us know as soon as this is resolved.")])
+  report = """
+    Disputes as of 2026-04-10 (UTC): 0 open, 0 settled, 1 lapsed
+    Messages: 2 placed, 0 unplaced
+
+    Invoice NW-2041: LAPSED, to be checked
+      Invoiced by    north.example, going by the prefix NW-
+      Disputed by    harbor.example
+      Wrote last     harbor.example (disputing), on 2026-03-04
+      Window closes  2026-03-16, 10 business days after the first message, as north.example has never written
+      Check          #2 may settle this, but doesn't say so plainly
+      #1  2026-03-02 10:00  disputing  objects  ann@harbor.example  Dispute: invoice NW-2041
+      #2  2026-03-04 10:00  disputing  -        ann@harbor.example  Re: Dispute: invoice NW-2041
+
+    """
+  expect_report(mailbox, "2026-04-10", report)
+}
+
+test "a demand for payment doesn't settle a dispute" with scenarios {
+  mailbox = dispute_then([(north, "4 Mar", "We ask that this invoice is settled within 7 days.")])
+  report = """
+    Disputes as of 2026-03-18 (UTC): 1 open, 0 settled, 0 lapsed
+    Messages: 2 placed, 0 unplaced
+
+    Invoice NW-2041: OPEN, to be checked
+      Invoiced by    north.example, going by the prefix NW-
+      Disputed by    harbor.example
+      Wrote last     north.example (invoicing), on 2026-03-04
+      Window closes  2026-03-18, 10 business days after north.example last wrote, on 2026-03-04
+      Check          #2 may settle this, but doesn't say so plainly
+      #1  2026-03-02 10:00  disputing  objects  ann@harbor.example  Dispute: invoice NW-2041
+      #2  2026-03-04 10:00  invoicing  -        raj@north.example   Re: Dispute: invoice NW-2041
+
+    """
+  expect_report(mailbox, "2026-03-18", report)
+}
+
+test "no other talk of resolving settles a dispute" with scenarios {
+  mailbox = dispute_then([
+    (harbor, "9 Mar", "We are withholding payment till this dispute is resolved."),
+    (harbor, "10 Mar", "Please mark this dispute as resolved."),
+    (harbor, "11 Mar", "We look forward to having this resolved."),
+    (harbor, "12 Mar", "We doubt this is resolved."),
+    (harbor, "13 Mar", "Your portal shows this dispute as resolved, which is wrong."),
+  ])
+  report = """
+    Disputes as of 2026-03-17 (UTC): 0 open, 0 settled, 1 lapsed
+    Messages: 6 placed, 0 unplaced
+
+    Invoice NW-2041: LAPSED, to be checked
+      Invoiced by    north.example, going by the prefix NW-
+      Disputed by    harbor.example
+      Wrote last     harbor.example (disputing), on 2026-03-13
+      Window closes  2026-03-16, 10 business days after the first message, as north.example has never written
+      Check          #6 may settle this, but doesn't say so plainly
+      #1  2026-03-02 10:00  disputing  objects  ann@harbor.example  Dispute: invoice NW-2041
+      #2  2026-03-09 10:00  disputing  -        ann@harbor.example  Re: Dispute: invoice NW-2041
+      #3  2026-03-10 10:00  disputing  -        ann@harbor.example  Re: Dispute: invoice NW-2041
+      #4  2026-03-11 10:00  disputing  -        ann@harbor.example  Re: Dispute: invoice NW-2041
+      #5  2026-03-12 10:00  disputing  -        ann@harbor.example  Re: Dispute: invoice NW-2041
+      #6  2026-03-13 10:00  disputing  -        ann@harbor.example  Re: Dispute: invoice NW-2041
+
+    """
+  expect_report(mailbox, "2026-03-17", report)
+}
+
+test "a plain sentence in a longer letter settles a dispute" with scenarios {
+  mailbox = dispute_then([
+    (
+      harbor,
+      "4 Mar",
+      "Hello Raj,\n\nThe credit has arrived. The dispute on invoice NW-2041 is now\n"
+        + "settled in full.\n\nRegards,\nAnn",
+    ),
+  ])
+  report = """
+    Disputes as of 2026-04-10 (UTC): 0 open, 1 settled, 0 lapsed
+    Messages: 2 placed, 0 unplaced
+
+    Invoice NW-2041: SETTLED
+      Invoiced by    north.example, going by the prefix NW-
+      Disputed by    harbor.example
+      Wrote last     harbor.example (disputing), on 2026-03-04
+      Window closes  2026-03-16, 10 business days after the first message, as north.example has never written
+      #1  2026-03-02 10:00  disputing  objects  ann@harbor.example  Dispute: invoice NW-2041
+      #2  2026-03-04 10:00  disputing  settles  ann@harbor.example  Re: Dispute: invoice NW-2041
+
+    """
+  expect_report(mailbox, "2026-04-10", report)
+}
