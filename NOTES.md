@@ -22,7 +22,8 @@
 4. A dispute lapses only when the invoicing carrier has written nothing in it for longer than its
    window.
 5. Nothing that the disputing side writes restarts the clock.
-6. A dispute is only called settled if one side has said so, and nobody has objected since.
+6. A dispute is only called settled when a whole sentence in one of README.md's forms says so,
+   whatever other words people use, and nobody has objected since.
 7. Each history is in the order that its messages were sent, whatever their order in the mailbox.
 
 ## Other rules
@@ -44,6 +45,8 @@
   "dispute". Until then its mail is unplaced.
 - With no prefix and no telling phrase, whoever began the mail with "dispute" in the subject is the
   disputing side. If the phrases point both ways, the invoice's mail is unplaced.
-- A question, a condition or a promise doesn't settle a dispute, and nor does a sentence about another
-  invoice. Words such as "not settled", "we disagree" and "reopen" object, from either side.
+- A sentence about another invoice doesn't settle a dispute. Words such as "not settled", "we disagree"
+  and "reopen" object, from either side, and a message that objects settles nothing.
+- The "may settle" Check line names the last message that speaks of settling, resolving or withdrawing,
+  unless a later one objects. "Closed" and "credit note" get it too, in a message that doesn't object.
 - Disputes are printed in the order that they began, and unplaced messages in the mailbox's order.

@@ -36,8 +36,25 @@ report couldn't be written.
   between. It's the sure way to say who sent an invoice, and may be a whole number. Without it the
   tool goes by wording such as "we dispute" or "our invoice", and lists the mail if that's unclear.
 
-A dispute is settled when either side plainly says so in English, as in "This dispute is settled" or
-"We withdraw the dispute", and nobody objects later. [NOTES.md](NOTES.md) has the finer rules.
+## What settles a dispute
+
+A dispute is settled when either side writes one of these as a whole sentence, and nobody objects
+later:
+
+- Settled.
+- This is settled.
+- This dispute is settled. (Also "the" for "this", and "matter" or "claim" for "dispute".)
+- NW-2041 is settled. (Also "Invoice NW-2041", and "The dispute on invoice NW-2041".)
+- We consider the matter settled. (Also "this" for "the", and "dispute" or "claim" for "matter".)
+- We withdraw the dispute. (Also "our" or "this" for "the", and "We hereby withdraw".)
+
+Each may have "resolved" for "settled", "has been" for "is", "now" anywhere and "in full" at the end.
+
+**The tool doesn't understand any other way of saying it.** Any other sentence about settling,
+resolving or withdrawing settles nothing, even "Thanks, this is settled". The dispute stays open or
+lapses, with a Check line that says which message may settle it.
+
+[NOTES.md](NOTES.md) has the finer rules.
 
 ## What's proved, and what isn't
 

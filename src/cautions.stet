@@ -94,15 +94,18 @@ fn about_history(dispute: Dispute) -> List<Caution> {
     return if last_word?.stance == :settles { [] } else { [:one_sided] }
   }
 
-  // A message that both settles and objects counts as an objection, but it may be misread.
+  // A message that objects and also speaks of settling counts as an objection, but it may be
+  // misread.
   var cautions = List<Caution>()
   invoice = dispute.case.invoice.key
   last_hint = dispute.history.last_where(entry => {
-    entry.turn.stance == :objects or entry.message.says(:may_settle, invoice)
+    entry.turn.stance == :objects
+      or speaks_of_settling(entry.message, invoice)
+      or entry.message.says(:hints_at_end, invoice)
   })
 
   if last_hint is some(entry)
-      and (entry.turn.stance != :objects or entry.message.says(:settles, invoice)) {
+      and (entry.turn.stance != :objects or speaks_of_settling(entry.message, invoice)) {
     cautions.push(:may_settle(entry.message.number))
   }
 
@@ -113,4 +116,8 @@ fn about_history(dispute: Dispute) -> List<Caution> {
   }
 
   cautions
+}
+
+fn speaks_of_settling(message: Message, invoice: Key) -> Bool {
+  message.says(:settles, invoice) or message.says(:may_settle, invoice)
 }

@@ -63,6 +63,11 @@ test "a hint of a settlement is pointed out until someone objects" {
   expect cautions_after([hint, letter(4, "harbor", "north", "NW-7", "We disagree.")]) == []
 }
 
+test "a settlement of something that may not be an invoice is pointed out" {
+  expect cautions_after([letter(3, "north", "harbor", "NW-7", "TT-1 is resolved.")])
+    == [:may_settle(3)]
+}
+
 test "a dispute that lapsed before it was raised is pointed out" {
   messages: List<Message> = [
     letter(1, "north", "harbor", "NW-7"),
@@ -75,4 +80,9 @@ test "a dispute that lapsed before it was raised is pointed out" {
 test "a message that both settles and objects is pointed out" {
   mixed = letter(3, "harbor", "north", "NW-7", "We disagree on the rate. Still, this is settled.")
   expect cautions_after([mixed]) == [:may_settle(3)]
+}
+
+test "an objection that only asks for a credit note isn't" {
+  demand = letter(3, "harbor", "north", "NW-7", "We disagree. Please send a credit note.")
+  expect cautions_after([demand]) == []
 }

@@ -40,3 +40,8 @@ test "only a clear statement about this invoice settles it" {
   expect label_after("NW-8 is settled.") == :open
   expect label_after("The claim is settled. The invoice is not settled.") == :open
 }
+
+test "a bare number settles only the invoice that has it" {
+  expect label_after("NW7 is settled.") == :settled
+  expect label_after(each("TT-7 is resolved.", "7 is settled.")) == :open
+}

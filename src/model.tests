@@ -18,6 +18,7 @@ table Saying | text: Str {
   settled    | "This is settled."
   denied     | "This is not settled."
   question   | "Is this settled?"
+  chaser     | "Tell us as soon as this is resolved."
   quoted     | "> This is settled."
 }
 

@@ -1,9 +1,15 @@
-// Reads what a message says about a dispute. It only knows plain English statements, and nothing
-// that's hedged settles a dispute.
+// Reads what a message says about a dispute. It only knows plain English statements, and only a
+// short list of them settles a dispute.
 import ./invoices { Invoice, Key }
-import ./words { Sentence }
+import ./words { Sentence, has_digit }
 
-pub type Meaning = settles | may_settle | objects | sender_invoices | sender_disputes
+pub type Meaning =
+  | settles
+  | may_settle    // any other sentence about settling, resolving or withdrawing
+  | hints_at_end  // it mentions closing, or a credit note
+  | objects
+  | sender_invoices
+  | sender_disputes
 
 // `about` has the invoices that the same sentence names.
 pub data Statement { meaning: Meaning, about: List<Key> }
@@ -21,7 +27,7 @@ pub data Reading {
 pub fn read(text: Str, prefixes: [Text]) -> Reading {
   var reading = Reading {}
   for sentence in take words.sentences(text) {
-    var plain = sentence, about = List<Key>()
+    var plain = copy sentence, about = List<Key>()
     for (at, invoice) in invoices.find(plain, prefixes) {
       plain[at] = "invoice"  // "INV-7 is settled" then reads like "invoice is settled".
       about.push(invoice.key)
@@ -32,7 +38,17 @@ pub fn read(text: Str, prefixes: [Text]) -> Reading {
       if invoices.is_code(word) { reading.codes.push(Invoice.from_word(word).key) }
     }
 
-    for meaning in meanings(plain) { reading.statements.push(Statement { meaning, about }) }
+    var found = meanings(plain)
+    if is_plain_settlement(sentence) {
+      numbers = sentence.filter(word => has_digit(word)).map(word => Invoice.from_word(word).key)
+      reading.statements.push(Statement { meaning: :settles, about: numbers })
+
+      // "AB-7 is settled" settles invoice AB-7. In other disputes it still may, since nothing here
+      // says that AB-7 is an invoice.
+      if numbers == about { found.retain(meaning => meaning != :may_settle) }
+    }
+
+    for meaning in found { reading.statements.push(Statement { meaning, about }) }
   }
 
   reading
@@ -48,20 +64,16 @@ const objections = phrases(
     + "reopening, re-open, re-opened, re-opening"
 )
 
-const withdrawals = phrases(
-  "withdraw the dispute, withdraw our dispute, withdraw this dispute, withdrawing the dispute,"
-    + "withdrawing our dispute, withdrawn the dispute, withdrawn our dispute, withdraw our claim"
+const settling_words = phrases(
+  "settle, settles, settled, settling, resolve, resolves, resolved, resolving, resolution, withdraw,"
+    + "withdraws, withdrew, withdrawn, withdrawing, withdrawal"
 )
 
-const settlement_hints = phrases("settled, resolved, closed, withdraw, withdrawn, credit note")
+// In a signature, "settlement" is only somebody's job.
+const job_titles =
+  phrases("settlement analyst, settlement manager, settlement team, settlement department")
 
-const conditions = phrases(
-  "?, if, unless, until, once, when, whether, provided, assuming, pending, subject to, but, except,"
-    + "apart from, part, partly, partially, portion, undisputed, protest, other, previous, earlier,"
-    + "will, would, could, should, may be, might, hope, hopefully, please confirm, you confirm,"
-    + "you say, you said, you claim, you consider, think, believe, assume, before, after,"
-    + "want, need, get, getting, expect, like, see, wish, ensure, make sure"
-)
+const ending_hints = phrases("closed, credit note")
 
 const invoicing_phrases = phrases(
   "our invoice, we invoiced, we billed, your dispute, you dispute, you are disputing,"
@@ -80,10 +92,10 @@ fn meanings(sentence: Sentence) -> List<Meaning> {
   var found = List<Meaning>()
   if has_any(line, objections) or denies_settlement(sentence) {
     found.push(:objects)
-  } else if declares_settlement(sentence, line) {
-    found.push(:settles)
-  } else if has_any(line, settlement_hints) {
+  } else if mentions_settling(line) {
     found.push(:may_settle)
+  } else if has_any(line, ending_hints) {
+    found.push(:hints_at_end)
   }
 
   // "If you dispute a charge" is small print, and says nothing about who is who.
@@ -111,27 +123,33 @@ fn denies_settlement(sentence: Sentence) -> Bool {
   })
 }
 
-fn declares_settlement(sentence: Sentence, line: Str) -> Bool {
-  at = sentence.find_last_where(word => is_settled_word(word) or word.starts_with("withdraw"))
-    else return false
-  if has_any(line, conditions) { return false }
-  before = sentence[..at]
-  if is_settled_word(sentence[at]) { return is_about_dispute(before) }
-  has_any(line, withdrawals)
-    and not before.any(word => is_negation(word) or word is "you" | "please" | "to")
+fn mentions_settling(line: Str) -> Bool {
+  has_any(line, settling_words) or (line.contains(" settlement ") and not has_any(line, job_titles))
 }
 
-const linking_words = [
-  "is", "has", "been", "now", "hereby", "therefore", "fully", "as", "considered", ":",
-]
+// These are the forms that README.md lists. Every word has to fit one, since any other word could
+// make the sentence a request, a condition or a doubt.
+fn is_plain_settlement(sentence: Sentence) -> Bool {
+  if not sentence.any(word => is_settled_word(word) or word == "withdraw") { return false }
+  var form = sentence.filter(word => word != "now")
+  if form is [.., "in", "full"] { form.truncate(form.size - 2) }
+  match form {
+    ["settled" | "resolved"] => true
+    [.., "is", "settled" | "resolved"] => names_dispute(form[..form.size - 2])
+    [.., "has", "been", "settled" | "resolved"] => names_dispute(form[..form.size - 3])
+    ["we", "consider", "this" | "the", "dispute" | "matter" | "claim", "settled" | "resolved"] =>
+      true
+    ["we", "withdraw", "the" | "our" | "this", "dispute"] => true
+    ["we", "hereby", "withdraw", "the" | "our" | "this", "dispute"] => true
+    else => false
+  }
+}
 
-const dispute_nouns = ["dispute", "matter", "case", "claim", "invoice", "this"]
-
-// It has to be the dispute that's resolved, and not a routing fault. "Settled." alone counts too,
-// and so does "The dispute over March is settled."
-fn is_about_dispute(before: [Text]) -> Bool {
-  subject = before.last_where(word => not linking_words.has(word)) else return true
-  dispute_nouns.has(subject)
-    or (before is ["the" | "our" | "your" | "this", "dispute", ..] | ["invoice", "invoice", ..]
-      and before.last() is some("is" | "now" | "been"))
+fn names_dispute(subject: [Text]) -> Bool {
+  match subject {
+    ["this"] | ["this" | "the", "dispute" | "matter" | "claim"] => true
+    [number] | ["invoice", number] | ["the", "dispute", "on", "invoice", number] =>
+      has_digit(number)
+    else => false
+  }
 }

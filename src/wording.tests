@@ -8,14 +8,28 @@ test "a plain statement settles" {
     "Thanks. This dispute is now settled.",
     "We consider the matter\nresolved.",
     "INV-1001 has been settled in full.",
-    "The dispute on invoice 1001 is resolved, no further action is needed.",
-    "The dispute over March is settled.",
-    "Invoice 1001 for March has been settled.",
-    "No problem, this is settled.",
     "We withdraw the dispute.",
   )
   expect meanings_of(text) == [:settles]
 }
+
+test "a statement that isn't in a listed form only may settle" {
+  text = each(
+    "The dispute on invoice 1001 is resolved, no further action is needed.",
+    "The dispute over March is settled.",
+    "Invoice 1001 for March has been settled.",
+    "No problem, this is settled.",
+    "This invoice is settled.",
+    "We are withdrawing the dispute.",
+    "We withdrew it.",
+    "That settles it.",
+    "Please resolve this.",
+    "We accept this in full and final settlement.",
+  )
+  expect meanings_of(text) == [:may_settle]
+}
+
+test "a job title isn't about settling" { expect meanings_of("Ann Lee\nSettlement Analyst") == [] }
 
 test "a hope, a question or a condition doesn't settle" {
   text = each(
