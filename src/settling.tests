@@ -84,3 +84,42 @@ test "whatever words are changed, only a listed form settles" (index: u16, chang
 
   expect_settles_only_if_listed(sentence)
 }
+
+test "a form doesn't settle when it's only a piece of a sentence" {
+  setting = each(
+    "Send the credit; FORM.",
+    "FORM; provided that the credit arrives.",
+    "FORM... if you pay.",
+    "FORM!?",
+    "FORM\u{ff1f}",
+    "Tell us when it's paid, i.e. FORM.",
+    "Please tell north ltd. FORM.",
+    "See the file march.FORM.xlsx",
+    "Please confirm the following:\n\nFORM.",
+    "Please let us know as soon as\n\nFORM.",
+    "FORM\n\nonce the credit arrives.",
+    "Your portal says \"Ticket 12. FORM.\" It isn't.",
+    "You wrote \u{201c}We checked. FORM. Please pay.\u{201d}",
+  )
+  for form in forms {
+    text = setting.replace("FORM", form.join(" "))
+    expect not says(text, :settles) and says(text, :may_settle)
+  }
+}
+
+test "a form settles among other sentences" {
+  setting = each(
+    "FORM",
+    "thanks. FORM! goodbye",
+    "Hi Raj\n\nFORM\n\nAnn",
+    "Dear Raj;\r\n\r\nThank you.\r\nFORM.\r\n\r\nwww.harbor.example",
+    "Did the \"March\" credit arrive? Yes; today. *FORM.* Anything else?",
+    "A stray \" mark.\n\nFORM.",
+    "On Monday, Raj wrote:\n\n\nFORM.",
+    "Thank you, North Ltd. FORM.",
+  )
+  for form in forms {
+    sentence = form.join(" ")
+    expect says(setting.replace("FORM", sentence[..1].upper_ascii() + sentence[1..]), :settles)
+  }
+}

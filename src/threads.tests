@@ -35,23 +35,24 @@ fn dispute_then(rows: List<(Str, Str, Str)>) -> Text {
   thread("Dispute: invoice NW-2041", opening + rows)
 }
 
+const chaser_report = """
+  Disputes as of 2026-04-10 (UTC): 0 open, 0 settled, 1 lapsed
+  Messages: 2 placed, 0 unplaced
+
+  Invoice NW-2041: LAPSED, to be checked
+    Invoiced by    north.example, going by the prefix NW-
+    Disputed by    harbor.example
+    Wrote last     harbor.example (disputing), on 2026-03-04
+    Window closes  2026-03-16, 10 business days after the first message, as north.example has never written
+    Check          #2 may settle this, but doesn't say so plainly
+    #1  2026-03-02 10:00  disputing  objects  ann@harbor.example  Dispute: invoice NW-2041
+    #2  2026-03-04 10:00  disputing  -        ann@harbor.example  Re: Dispute: invoice NW-2041
+
+  """
+
 test "a chaser doesn't settle a dispute" with scenarios {
   mailbox = dispute_then([(harbor, "4 Mar", "Please let us know as soon as this is resolved.")])
-  report = """
-    Disputes as of 2026-04-10 (UTC): 0 open, 0 settled, 1 lapsed
-    Messages: 2 placed, 0 unplaced
-
-    Invoice NW-2041: LAPSED, to be checked
-      Invoiced by    north.example, going by the prefix NW-
-      Disputed by    harbor.example
-      Wrote last     harbor.example (disputing), on 2026-03-04
-      Window closes  2026-03-16, 10 business days after the first message, as north.example has never written
-      Check          #2 may settle this, but doesn't say so plainly
-      #1  2026-03-02 10:00  disputing  objects  ann@harbor.example  Dispute: invoice NW-2041
-      #2  2026-03-04 10:00  disputing  -        ann@harbor.example  Re: Dispute: invoice NW-2041
-
-    """
-  expect_report(mailbox, "2026-04-10", report)
+  expect_report(mailbox, "2026-04-10", chaser_report)
 }
 
 test "a demand for payment doesn't settle a dispute" with scenarios {
@@ -125,4 +126,10 @@ test "a plain sentence in a longer letter settles a dispute" with scenarios {
 
     """
   expect_report(mailbox, "2026-04-10", report)
+}
+
+test "a chaser that's wrapped in HTML doesn't settle a dispute" with scenarios {
+  mailbox = dispute_then([(harbor, "4 Mar", "Please let us know as soon as<br>this is resolved.")])
+    .replace("In-Reply-To:", "Content-Type: text/html\nIn-Reply-To:")
+  expect_report(mailbox, "2026-04-10", chaser_report)
 }
