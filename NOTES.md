@@ -45,6 +45,9 @@
   "dispute". Until then its mail is unplaced.
 - With no prefix and no telling phrase, whoever began the mail with "dispute" in the subject is the
   disputing side. If the phrases point both ways, the invoice's mail is unplaced.
+- A form isn't a whole sentence if it's in double quotation marks, next to a semicolon or after a
+  colon. A sentence also runs on past a blank line, "..." or an abbreviation such as "i.e.", if no stop
+  has ended it and the next word has no capital.
 - A sentence about another invoice doesn't settle a dispute. Words such as "not settled", "we disagree"
   and "reopen" object, from either side, and a message that objects settles nothing.
 - The "may settle" Check line names the last message that speaks of settling, resolving or withdrawing,

@@ -1,7 +1,7 @@
-import ./words { sentences }
+import ./words { passages }
 
 fn keys_in(text: Str) -> Text {
-  found = sentences(text).flat_map(sentence => find(sentence, ["NW-"]))
+  found = passages(text).flat_map(passage => find(passage.sentence, ["NW-"]))
   found.map(((_, invoice)) => invoice.key).join(" ")
 }
 

@@ -86,7 +86,7 @@ fn by_opening(first: Letter) -> Parties? {
 }
 
 fn has_dispute_in_subject(message: Message) -> Bool {
-  words.sentences(message.subject).any(sentence => {
-    sentence.any(word => word is "dispute" | "disputed" | "disputing")
+  words.passages(message.subject).any(passage => {
+    passage.sentence.any(word => word is "dispute" | "disputed" | "disputing")
   })
 }

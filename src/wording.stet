@@ -26,7 +26,8 @@ pub data Reading {
 
 pub fn read(text: Str, prefixes: [Text]) -> Reading {
   var reading = Reading {}
-  for sentence in take words.sentences(text) {
+  for passage in words.passages(text) {
+    sentence = passage.sentence
     var plain = copy sentence, about = List<Key>()
     for (at, invoice) in invoices.find(plain, prefixes) {
       plain[at] = "invoice"  // "INV-7 is settled" then reads like "invoice is settled".
@@ -39,7 +40,7 @@ pub fn read(text: Str, prefixes: [Text]) -> Reading {
     }
 
     var found = meanings(plain)
-    if is_plain_settlement(sentence) {
+    if passage.is_whole and is_plain_settlement(sentence) {
       numbers = sentence.filter(word => has_digit(word)).map(word => Invoice.from_word(word).key)
       reading.statements.push(Statement { meaning: :settles, about: numbers })
 

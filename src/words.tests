@@ -1,5 +1,5 @@
 fn shown(text: Str) -> Text {
-  sentences(text).map(sentence => sentence.join(" ")).join(" | ")
+  passages(text).map(passage => passage.sentence.join(" ")).join(" | ")
 }
 
 test "sentences end at punctuation and blank lines, but not where a line wraps" {
@@ -24,5 +24,5 @@ test "typography is undone" {
 }
 
 test "any text can be split" (text: Text) {
-  expect sentences(text).all(sentence => not sentence.is_empty() and not sentence.has(""))
+  expect passages(text).all(each => not each.sentence.is_empty() and not each.sentence.has(""))
 }
