@@ -13,19 +13,43 @@ const carrier_list = "domain,window,invoice_prefix\nharbor.x,own,HB-\nnorth.x,3,
 
 type Form = in_subject | in_body | reply | two_invoices | to_colleague | from_stranger
 
-table Saying | text: Str {
-  chatter    | "We are checking."
-  settled    | "This is settled."
-  denied     | "This is not settled."
-  question   | "Is this settled?"
-  chaser     | "Tell us as soon as this is resolved."
-  quoted     | "> This is settled."
+// The carrier from which a saying shows that there's a dispute.
+type Speaker = nobody | billed | either
+
+table Saying    | text: Str                              | shows_dispute: Speaker {
+  chatter       | "We are checking."                     | :nobody
+  paid          | "Received, thanks. Paid today."        | :nobody
+  settled       | "This is settled."                     | :nobody
+  denied        | "This is not settled."                 | :billed
+  question      | "Is this settled?"                     | :nobody
+  chaser        | "Tell us as soon as this is resolved." | :nobody
+  quoted        | "> This is settled."                   | :nobody
+  complaint     | "The rate is wrong."                   | :billed
+  old_complaint | "> The rate is wrong."                 | :nobody
+  marking       | "You billed 400 minutes."              | :billed
+  small_print   | "If you dispute a charge, tell us."    | :billed
+  logged        | "We have your dispute."                | :either
+}
+
+table Heading | text: Str {
+  march       | "March"
+  rates       | "Rates"
+  payment     | "Payment"
+  dispute     | "Dispute"
 }
 
 type Offset = Int where 0 <= it <= 20  // days since March 1, 2026
 type Hour = Int where 0 <= it <= 23
 
-data Mail { topic: Topic, by_invoicing: Bool, form: Form, saying: Saying, day: Offset, hour: Hour }
+data Mail {
+  topic: Topic,
+  by_invoicing: Bool,
+  form: Form,
+  heading: Heading,
+  saying: Saying,
+  day: Offset,
+  hour: Hour,
+}
 
 fn date_of(offset: Int) -> Date {
   Date.of(2026, 3, 1)?.plus_days(offset) else panic("the offset is small")
@@ -51,15 +75,21 @@ fn belongs(mails: [Mail], at: Size) -> Bool {
   }
 }
 
+fn Mail.shows_dispute(self) -> Bool {
+  @heading == :dispute
+    or @saying.shows_dispute == :either
+    or (@saying.shows_dispute == :billed and not @by_invoicing)
+}
+
 fn mailbox_entry(mails: [Mail], at: Size) -> Text {
   mail = mails[at]
   other = if mail.by_invoicing { mail.topic.disputing } else { mail.topic.invoicing }
   from = if mail.form == :from_stranger { "stranger.x" } else { mail.author() }
   to = if mail.form == :to_colleague { from } else { other }
   subject = match mail.form {
-    :in_body | :reply => "Dispute"
-    :two_invoices => "Dispute {mail.topic.invoice} and NW-9"
-    else => "Dispute {mail.topic.invoice}"
+    :in_body | :reply => copy mail.heading.text
+    :two_invoices => "{mail.heading.text} {mail.topic.invoice} and NW-9"
+    else => "{mail.heading.text} {mail.topic.invoice}"
   }
 
   // The minute is the position, so that no two are sent at once.
@@ -102,15 +132,28 @@ fn model_dispute(mails: [Mail], history: [Int], holidays: [Offset], today: Int) 
 
 fn model_report(mails: [Mail], holidays: [Offset], today: Int) -> List<Text> {
   positions = List.filled_by(mails.size, i => i)
-  placed =
-    positions.filter(at => belongs(mails, at)).sorted_by(at => (mails[at].day, mails[at].hour, at))
+  threaded = positions.filter(at => belongs(mails, at))
+  disputed = threaded.filter(at => mails[at].shows_dispute()).map(at => mails[at].topic)
+  answered = threaded.filter(at => not mails[at].by_invoicing).map(at => mails[at].topic)
+  placed = threaded
+    .filter(at => disputed.has(mails[at].topic))
+    .sorted_by(at => (mails[at].day, mails[at].hour, at))
   var lines = List<Text>()
   for topic in Set.of(placed.map(at => mails[at].topic)) {
     lines += model_dispute(mails, placed.filter(at => mails[at].topic == topic), holidays, today)
   }
 
   if placed.size < mails.size { lines.push("Unplaced messages") }
-  lines + positions.filter(at => not belongs(mails, at)).map(at => "#{at + 1}")
+  for at in positions.filter(at => not placed.has(at)) {
+    lines.push("#{at + 1}")
+    if threaded.has(at) {
+      lines.push(
+        if answered.has(mails[at].topic) { "its invoice was" } else { "nobody has disputed" }
+      )
+    }
+  }
+
+  lines
 }
 
 // Keeps the start of each line that the spec asks for.
@@ -119,6 +162,7 @@ fn essentials(report: Str) -> List<Text> {
     words = line.cut(',').0.words().list()
     match try words.first() {
       "Invoice" | "Invoiced" | "Wrote" | "Window" | "Unplaced" => words.first_items(3).join(" ")
+      "its" | "nobody" if words[1] != "sender" => words.first_items(3).join(" ")
       else => if words[0].starts_with("#") { copy words[0] } else { none }
     }
   })

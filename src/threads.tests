@@ -1,6 +1,12 @@
-// Whole reports on one thread of mail between Harbor and North.
+// What the tool makes of one thread of mail between Harbor and North.
+import zone { Zone }
 import server/scenarios { CommandResult, run_command }
+import ./calendar { Calendar }
+import ./carriers
+import ./disputes
+import ./mail
 import ./main
+import ./samples { monday }
 
 const carrier_list =
   "domain,window,invoice_prefix\nharbor.example,own,HB-\nnorth.example,10,NW-\nsouth.example,15,\n"
@@ -28,6 +34,13 @@ fn expect_report(mailbox: Str, as_of: Str, expected: Str) {
     expect run_command("mail --carriers carriers --as-of {as_of}")
       == CommandResult { stdout: expected }
   })
+}
+
+fn is_dispute(mailbox: Str) -> Bool {
+  listed = carriers.read(carrier_list)
+  var chunks: List<List<u8>> = [copy mailbox.bytes]
+  messages = mail.read_mailbox(Zone.new_utc(), listed.invoice_prefixes(), () => chunks.pop())
+  not disputes.track(messages, listed, Calendar {}, monday + 30).disputes.is_empty()
 }
 
 fn dispute_then(rows: List<(Str, Str, Str)>) -> Text {
@@ -203,4 +216,33 @@ test "the invoicing carrier can show that there's a dispute" with scenarios {
 
     """
   expect_report(mailbox, "2026-03-20", report)
+}
+
+test "each word of complaint makes a dispute, but only in the billed carrier's own text" {
+  complaints = "dispute disputes disputed disputing contest contests contested contesting disagree "
+    + "disagrees disagreed disagreeing disagreement disagreements reject rejects rejected rejecting "
+    + "rejection rejections overcharge overcharges overcharged overcharging overbill overbills "
+    + "overbilled overbilling discrepancy discrepancies incorrect incorrectly wrong wrongly WRONG "
+    + "wrongful over-charged wrongly-rated missing/incorrect"
+  for word in complaints.words() {
+    expect is_dispute(paid_invoice_then([(harbor, "5 Mar", "If so, line 4: {word}?")]))
+    expect not is_dispute(paid_invoice_then([(harbor, "5 Mar", "> Line 4: {word}")]))
+    expect not is_dispute(paid_invoice_then([(north, "5 Mar", "Line 4: {word}")]))
+  }
+
+  lookalike = each("undisputed", "uncontested", "contestant", "correct", "wrongdoing")
+  expect not is_dispute(paid_invoice_then([(harbor, "5 Mar", "It is {lookalike}.")]))
+}
+
+test "a complaint in a subject counts for the carrier that wrote it" {
+  expect is_dispute(thread("Overcharge on NW-2041", [(harbor, "2 Mar", "See line 4.")]))
+  expect not is_dispute(thread("NW-2041 replaces an incorrect one", [
+    (north, "2 Mar", ""),
+    (harbor, "3 Mar", "Paid."),
+  ]))
+}
+
+test "a complaint counts wherever it is in the invoice's mail" {
+  expect is_dispute(paid_invoice_then([(harbor, "5 Mar", "The rate is wrong, as in NW-2040.")]))
+  expect is_dispute(paid_invoice_then([(north, "5 Mar", "Call us if your dispute is urgent.")]))
 }
