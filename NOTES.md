@@ -25,6 +25,8 @@
 6. A dispute is only called settled when a whole sentence in one of README.md's forms says so,
    whatever other words people use, and nobody has objected since.
 7. Each history is in the order that its messages were sent, whatever their order in the mailbox.
+8. An invoice is only given a label when its mail shows a dispute. Its mail is otherwise listed,
+   never dropped.
 
 ## Other rules
 - The day of a message isn't counted in its window. A dispute is open for all of its deadline, and
@@ -41,8 +43,9 @@
 - An invoice in the subject outranks the reply chain. A message with none there follows the one that
   it answers, unless its text names only other invoices, which leaves it unplaced.
 - Messages that come before a thread names an invoice join it, if the thread names no other.
-- An invoice is a dispute once the billed carrier has written anything about it, or a subject says
-  "dispute". Until then its mail is unplaced.
+- A word of complaint counts whatever is around it, so "no discrepancies" makes a dispute. It also
+  counts in a subject that isn't a reply's. An objection has to be about that invoice, or name none.
+- A phrase such as "you billed" marks no side in a sentence that has "if".
 - With no prefix and no telling phrase, whoever began the mail with "dispute" in the subject is the
   disputing side. If the phrases point both ways, the invoice's mail is unplaced.
 - A form isn't a whole sentence if it's in double quotation marks, next to a semicolon or after a

@@ -36,6 +36,21 @@ report couldn't be written.
   between. It's the sure way to say who sent an invoice, and may be a whole number. Without it the
   tool goes by wording such as "we dispute" or "our invoice", and lists the mail if that's unclear.
 
+## What makes an invoice a dispute
+
+An invoice is a dispute only when one of these is true, somewhere in its mail:
+
+- A subject says "dispute", "disputed" or "disputing".
+- The invoicing carrier writes "your dispute".
+- The billed carrier objects, as in "not settled" or "we don't accept", or uses a phrase that marks
+  the disputing side, such as "you billed" or "you invoiced".
+- The billed carrier's own text has one of these words, with any usual ending: dispute, contest,
+  disagree, reject, overcharge, overbill, discrepancy, incorrect, wrong.
+
+Then all of its mail is in the history. Otherwise it gets no label, and all of its mail is unplaced.
+**A dispute that's raised in other words is found among the unplaced messages,** with the reason "its
+invoice was answered, but nothing says that it's disputed".
+
 ## What settles a dispute
 
 A dispute is settled when either side writes one of these as a whole sentence, and nobody objects

@@ -18,7 +18,7 @@ fn letter(number: Int, from: Str, to: Str, subject: Str, body: Str = "") -> Mess
 fn cautions_after(more: List<Message>) -> List<Caution> {
   opening: List<Message> = [
     letter(1, "north", "harbor", "NW-7"),
-    letter(2, "harbor", "north", "NW-7"),
+    letter(2, "harbor", "north", "NW-7", "The rate is wrong."),
   ]
   outcome = disputes.track(opening + more, three_carriers(), Calendar {}, monday + 30)
   find(outcome, three_carriers())[0]
@@ -71,7 +71,7 @@ test "a settlement of something that may not be an invoice is pointed out" {
 test "a dispute that lapsed before it was raised is pointed out" {
   messages: List<Message> = [
     letter(1, "north", "harbor", "NW-7"),
-    letter(9, "harbor", "north", "NW-7"),
+    letter(9, "harbor", "north", "NW-7", "The rate is wrong."),
   ]
   outcome = disputes.track(messages, three_carriers(), Calendar {}, monday + 9)
   expect find(outcome, three_carriers()) == [[:raised_late]]

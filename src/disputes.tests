@@ -9,6 +9,7 @@ fn track_rows(days_later: Int, rows: [(Str, Str, Int, Str, Str)]) -> Outcome {
     messages.push(Message {
       ..message(from, to, at + 1),
       sent: sent_on(monday + days),
+      subject: "Dispute",
       subject_invoices: [Invoice.from_word(invoice)],
       statements: wording.read(body, ["NW-"]).statements,
     })

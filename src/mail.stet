@@ -32,6 +32,10 @@ pub fn Message.says(self, meaning: Meaning, invoice: Key) -> Bool {
   @statements.any(statement => statement.meaning == meaning and statement.applies_to(invoice))
 }
 
+pub fn Message.says_of_any_invoice(self, meaning: Meaning) -> Bool {
+  @statements.any(statement => statement.meaning == meaning)
+}
+
 pub fn Message.invoice_keys(self) -> List<Key> {
   (@subject_invoices + @body_invoices).map(invoice => invoice.key)
 }

@@ -37,7 +37,8 @@ test "a message is reduced to its facts" {
   expect message.copied_to == ["di@north.example"]
   expect message.subject_invoices.map(invoice => invoice.written) == ["INV-7"]
   expect message.body_invoices.map(invoice => invoice.written) == ["INV-8"]
-  expect message.statements == [Statement { meaning: :objects, about: [] }]
+  expect message.statements
+    == [Statement { meaning: :objects, about: [] }, Statement { meaning: :complains, about: [] }]
 }
 
 test "a subject only speaks for the sender if it isn't a reply's" {

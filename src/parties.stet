@@ -17,6 +17,7 @@ pub table Doubt | text: Str {
   no_evidence   | "nothing shows which carrier sent its invoice"
   both_sides    | "both carriers seem to have sent its invoice"
   undisputed    | "nobody has disputed its invoice"
+  only_answered | "its invoice was answered, but nothing says that it's disputed"
 }
 
 // `letters` are all those about this invoice between two carriers, in the order they were sent.
@@ -27,12 +28,23 @@ pub fn identify(invoice: Key, letters: [Letter], carriers: Carriers) -> Parties 
     else by_statements(invoice, letters)
     else by_opening(letters[0])
     else fail Doubt.no_evidence
-  is_disputed = letters.any(letter => {
-    letter.route.sender == parties.disputing or has_dispute_in_subject(letter.message)
-  })
+  if letters.any(letter => shows_dispute(letter, invoice, parties)) { return parties }
+  if letters.any(letter => letter.route.sender == parties.disputing) { fail Doubt.only_answered }
+  fail Doubt.undisputed
+}
 
-  if not is_disputed { fail Doubt.undisputed }
-  parties
+// The invoicing carrier's other words show nothing, since an invoice's small print speaks of
+// disputes.
+fn shows_dispute(letter: Letter, invoice: Key, parties: Parties) -> Bool {
+  message = letter.message
+  if has_dispute_in_subject(message) { return true }
+  if letter.route.sender == parties.invoicing {
+    return message.says_of_any_invoice(:acknowledges_dispute)
+  }
+
+  message.says(:objects, invoice)
+    or message.says(:sender_disputes, invoice)
+    or message.says_of_any_invoice(:complains)
 }
 
 fn sender_invoices(route: Route, evidence: Evidence) -> Parties {

@@ -17,7 +17,7 @@ fn identify_in(
       subject,
       is_reply: subject.starts_with("Re:"),
       subject_invoices: [invoice],
-      statements: wording.read(body, []).statements,
+      statements: wording.read(body, ["NW-"]).statements,
     })
   }
 
@@ -35,14 +35,17 @@ fn north_invoices(evidence: Evidence) -> Parties {
 }
 
 test "a prefix decides, whoever wrote first and whatever they said" {
-  expect identify_in("NW-7", [("north", "", "We dispute your figures."), ("harbor", "", "")])
-    == north_invoices(:prefix("NW-"))
-  expect identify_in("NW-7", [("harbor", "", "")]) == north_invoices(:prefix("NW-"))
+  expect identify_in("NW-7", [
+    ("north", "", "We dispute your figures."),
+    ("harbor", "", "It's wrong."),
+  ]) == north_invoices(:prefix("NW-"))
+  expect identify_in("NW-7", [("harbor", "", "It's wrong.")]) == north_invoices(:prefix("NW-"))
 }
 
 test "the longer prefix wins, and a shared one shows nothing" {
   sharing = carriers.read("domain,window,invoice_prefix\nharbor.x,1,INV\nnorth.x,1,INV INV-7")
-  expect identify_in("INV-7", [("harbor", "", "")], sharing) == north_invoices(:prefix("INV-7"))
+  expect identify_in("INV-7", [("harbor", "", "It's wrong.")], sharing)
+    == north_invoices(:prefix("INV-7"))
   expect identify_in("INV-8", [("harbor", "", "")], sharing) fails :no_evidence
 }
 
@@ -65,4 +68,13 @@ test "the invoicing carrier isn't guessed" {
 
 test "an invoice that nobody answered isn't a dispute" {
   expect identify_in("NW-7", [("north", "March", "")]) fails :undisputed
+}
+
+test "nor is one whose answer raises nothing" {
+  answer =
+    each("Paid today.", "Settled.", "If you billed us by post, it's lost.", "NW-8 remains open.")
+  expect identify_in("NW-7", [
+    ("north", "March", "We disagree."),
+    ("harbor", "Re: March", answer),
+  ]) fails :only_answered
 }

@@ -20,7 +20,7 @@ fn outcomes(messages: [Message]) -> List<Text> {
 
 test "both sides' messages meet in one dispute" {
   messages = [
-    letter(1, "harbor", "north", "NW-7"),
+    letter(1, "harbor", "north", "Dispute NW-7"),
     letter(2, "north", "harbor", "Noted", answers: "1@harbor"),
     letter(3, "north", "harbor", "Invoice nw7"),
   ]
@@ -38,10 +38,10 @@ test "two carriers may use the same invoice number" {
 
 test "a reply to colleagues or to a third carrier stays out of the dispute" {
   messages = [
-    letter(1, "harbor", "north", "NW-7"),
+    letter(1, "harbor", "north", "Dispute NW-7"),
     letter(2, "north", "north", "Re: NW-7", answers: "1@harbor"),
     letter(3, "north", "south", "Look", answers: "1@harbor"),
-    Message { ..letter(1, "harbor", "north", "NW-7"), number: 4 },
+    Message { ..letter(1, "harbor", "north", "Dispute NW-7"), number: 4 },
   ]
   expect outcomes(messages)
     == ["NW-7 of north.x, disputing", "flaw(no_other_carrier)", "no_invoice", "copy_of(1)"]

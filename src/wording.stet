@@ -10,6 +10,8 @@ pub type Meaning =
   | objects
   | sender_invoices
   | sender_disputes
+  | complains             // it has a word such as "overcharged" or "wrong"
+  | acknowledges_dispute  // it says "your dispute"
 
 // `about` has the invoices that the same sentence names.
 pub data Statement { meaning: Meaning, about: List<Key> }
@@ -88,6 +90,16 @@ const disputing_phrases = phrases(
     + "our dispute, you invoiced, you billed, we were billed, we were overcharged, overcharged us"
 )
 
+// Every stem takes every ending, as it does no harm that "wrongment" isn't a word.
+const complaint_stems =
+  "disput contest disagree reject overcharg overbill discrepanc incorrect wrong"
+
+const endings = ",e,s,es,d,ed,ing,ings,y,ies,ly,ion,ions,ment,ments,ness,ful,fully,able"
+
+const complaint_words = Set.of(
+  complaint_stems.words().list().flat_map(stem => endings.split(',').map(ending => stem + ending))
+)
+
 fn meanings(sentence: Sentence) -> List<Meaning> {
   line = " {sentence.join(" ")} "
   var found = List<Meaning>()
@@ -105,7 +117,15 @@ fn meanings(sentence: Sentence) -> List<Meaning> {
     if has_any(line, disputing_phrases) { found.push(:sender_disputes) }
   }
 
+  if sentence.any(word => is_complaint(word)) { found.push(:complains) }
+  if line.contains(" your dispute ") { found.push(:acknowledges_dispute) }
   found
+}
+
+// "Over-charged" and "missing/incorrect" count too.
+fn is_complaint(word: Str) -> Bool {
+  complaint_words.has(word.replace("-", ""))
+    or word.split_in(ascii_set("-/_'")).any(part => complaint_words.has(part))
 }
 
 fn has_any(line: Str, list: [Text]) -> Bool { list.any(phrase => line.contains(phrase)) }

@@ -1,5 +1,6 @@
+// Leaves out complaints, which any mention of a dispute is. threads.tests tries those.
 fn meanings_of(text: Str) -> List<Meaning> {
-  read(text, []).statements.map(statement => statement.meaning)
+  read(text, []).statements.map(statement => statement.meaning).filter(each => each != :complains)
 }
 
 test "a plain statement settles" {

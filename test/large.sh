@@ -18,7 +18,7 @@ awk 'BEGIN {
     print "Message-ID: <" n "." turn "@x>"
     if (turn > 0) print "In-Reply-To: <" n "." (turn - 1) "@x>"
     print "Subject: " (turn == 0 ? "NW-" n : "Re: traffic") "\n"
-    print filler (turn == 5 && n % 3 == 1 ? "This is settled.\n" : "")
+    print filler (turn == 0 ? "The total is wrong.\n" : "") (turn == 5 && n % 3 == 1 ? "This is settled.\n" : "")
   }
 }' > large.mbox
 
