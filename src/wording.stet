@@ -1,7 +1,7 @@
 // Reads what a message says about a dispute. It only knows plain English statements, and only a
 // short list of them settles a dispute.
 import ./invoices { Invoice, Key }
-import ./words { Sentence, has_digit }
+import ./words { Passage, Sentence, has_digit }
 
 pub type Meaning =
   | settles
@@ -28,11 +28,11 @@ pub data Reading {
 
 pub fn read(text: Str, prefixes: [Text]) -> Reading {
   var reading = Reading {}
-  for passage in words.passages(text) {
-    sentence = passage.sentence
-    var plain = copy sentence, about = List<Key>()
+  for passage in take words.passages(text) {
+    settlement = find_settlement(passage)
+    var plain = take passage.sentence, about = List<Key>()
     for (at, invoice) in invoices.find(plain, prefixes) {
-      plain[at] = "invoice"  // "INV-7 is settled" then reads like "invoice is settled".
+      plain[at] = "invoice"  // "Our INV-7" then reads like "our invoice".
       about.push(invoice.key)
       reading.invoices.push(invoice)
     }
@@ -42,13 +42,11 @@ pub fn read(text: Str, prefixes: [Text]) -> Reading {
     }
 
     var found = meanings(plain)
-    if passage.is_whole and is_plain_settlement(sentence) {
-      numbers = sentence.filter(word => has_digit(word)).map(word => Invoice.from_word(word).key)
-      reading.statements.push(Statement { meaning: :settles, about: numbers })
-
+    if settlement is some(statement) {
       // "AB-7 is settled" settles invoice AB-7. In other disputes it still may, since nothing here
       // says that AB-7 is an invoice.
-      if numbers == about { found.retain(meaning => meaning != :may_settle) }
+      if statement.about == about { found.retain(meaning => meaning != :may_settle) }
+      reading.statements.push(statement)
     }
 
     for meaning in found { reading.statements.push(Statement { meaning, about }) }
@@ -65,11 +63,6 @@ const objections = phrases(
     + "can't accept, remains open, still open, still dispute, still disputed, still in dispute,"
     + "remains disputed, remains in dispute, we dispute, we reject, reopen, reopens, reopened,"
     + "reopening, re-open, re-opened, re-opening"
-)
-
-const settling_words = phrases(
-  "settle, settles, settled, settling, resolve, resolves, resolved, resolving, resolution, withdraw,"
-    + "withdraws, withdrew, withdrawn, withdrawing, withdrawal"
 )
 
 // In a signature, "settlement" is only somebody's job.
@@ -91,21 +84,22 @@ const disputing_phrases = phrases(
 )
 
 // Every stem takes every ending, as it does no harm that "wrongment" isn't a word.
-const complaint_stems =
-  "disput contest disagree reject overcharg overbill discrepanc incorrect wrong"
+const complaint_stems = [
+  "disput", "contest", "disagree", "reject", "overcharg", "overbill", "discrepanc", "incorrect",
+  "wrong",
+]
 
 const endings = ",e,s,es,d,ed,ing,ings,y,ies,ly,ion,ions,ment,ments,ness,ful,fully,able"
 
-const complaint_words = Set.of(
-  complaint_stems.words().list().flat_map(stem => endings.split(',').map(ending => stem + ending))
-)
+const complaint_words =
+  Set.of(complaint_stems.flat_map(stem => endings.split(',').map(ending => stem + ending)))
 
 fn meanings(sentence: Sentence) -> List<Meaning> {
   line = " {sentence.join(" ")} "
   var found = List<Meaning>()
   if has_any(line, objections) or denies_settlement(sentence) {
     found.push(:objects)
-  } else if mentions_settling(line) {
+  } else if mentions_settling(sentence, line) {
     found.push(:may_settle)
   } else if has_any(line, ending_hints) {
     found.push(:hints_at_end)
@@ -117,15 +111,16 @@ fn meanings(sentence: Sentence) -> List<Meaning> {
     if has_any(line, disputing_phrases) { found.push(:sender_disputes) }
   }
 
-  if sentence.any(word => is_complaint(word)) { found.push(:complains) }
+  if has_complaint(line) { found.push(:complains) }
   if line.contains(" your dispute ") { found.push(:acknowledges_dispute) }
   found
 }
 
 // "Over-charged" and "missing/incorrect" count too.
-fn is_complaint(word: Str) -> Bool {
-  complaint_words.has(word.replace("-", ""))
-    or word.split_in(ascii_set("-/_'")).any(part => complaint_words.has(part))
+fn has_complaint(line: Str) -> Bool {
+  joined = line.replace("over-", "over")
+  complaint_stems.any(stem => joined.contains(stem))  // This spares most lines the split.
+    and joined.split_in(ascii_set(" -/_'")).any(word => complaint_words.has(word))
 }
 
 fn has_any(line: Str, list: [Text]) -> Bool { list.any(phrase => line.contains(phrase)) }
@@ -144,8 +139,20 @@ fn denies_settlement(sentence: Sentence) -> Bool {
   })
 }
 
-fn mentions_settling(line: Str) -> Bool {
-  has_any(line, settling_words) or (line.contains(" settlement ") and not has_any(line, job_titles))
+fn mentions_settling(sentence: Sentence, line: Str) -> Bool {
+  sentence.any(word => match word {
+    "settle" | "settles" | "settled" | "settling" => true
+    "resolve" | "resolves" | "resolved" | "resolving" | "resolution" => true
+    "withdraw" | "withdraws" | "withdrew" | "withdrawn" | "withdrawing" | "withdrawal" => true
+    "settlement" => not has_any(line, job_titles)
+    else => false
+  })
+}
+
+fn find_settlement(passage: Passage) -> Statement? {
+  if not passage.is_whole or not is_plain_settlement(passage.sentence) { return none }
+  numbers = passage.sentence.filter(word => has_digit(word))
+  Statement { meaning: :settles, about: numbers.map(word => Invoice.from_word(word).key) }
 }
 
 // These are the forms that README.md lists. Every word has to fit one, since any other word could
