@@ -1,18 +1,9 @@
 # Notes
 
 ## Open questions for the owner
-- **What if the invoicing carrier has never written?** The spec counts from its last message, and
-  there is none. The window is then counted from the dispute's first message, so that a dispute that
-  is simply ignored can lapse. The report says when it has done that.
-- **Should the invoice itself start the clock?** The spec says "always", so it does. A dispute that
-  is raised long after the invoice was mailed is therefore lapsed from its first day, and gets a
-  Check line.
-- **Is a lapse final?** The spec counts from the *last* message, so a late reply opens it again.
-- **Should a message about two invoices restart both clocks?** It can only be in one dispute, so if
-  it's unplaced it restarts neither. Each dispute may then be labeled lapsed, with a Check line.
-- **Can the invoicing carrier settle a dispute alone?** The spec doesn't say what settles one. Either
-  side's word does, and there's a Check line if the disputing side hasn't said so too.
-- **Do holidays differ by contract?** One list, one time zone and one weekend apply to all of them.
+- **Should a complaint about another invoice make this one a dispute?** The rule says "somewhere in
+  its mail", so "NW-2041 is paid. NW-2077 is wrong." in NW-2041's thread does. Ignoring such sentences
+  would also hide "The rate is wrong, as in NW-2040."
 
 ## Rules that must always hold
 1. Every message is in exactly one dispute, or else is listed as unplaced with the reason.
@@ -29,6 +20,15 @@
    never dropped.
 
 ## Other rules
+- If the invoicing carrier has never written, the window is counted from the dispute's first message,
+  and the report says so.
+- The mail that sends the invoice starts the clock. A dispute that's raised long after it is lapsed
+  from its first day, with a Check line if the billed carrier hadn't written within the window.
+- A lapse isn't final: a late reply from the invoicing carrier opens the dispute again.
+- A message that's unplaced because it's about two invoices restarts neither clock. Each dispute may
+  then be labeled lapsed, with a Check line.
+- Either side can settle a dispute alone. There's a Check line if the disputing side hasn't said so.
+- One list of holidays, one time zone and one weekend apply to every contract.
 - The day of a message isn't counted in its window. A dispute is open for all of its deadline, and
   lapsed from the next calendar day.
 - A message's time comes from its Date header, in `--zone` if that has no zone. Without a readable

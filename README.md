@@ -91,6 +91,8 @@ About placing messages, it's proved that:
   one while its subject names another.
 
 The rest is only tested: reading the mail and the lists, finding invoice numbers, parents and the
-invoicing carrier, placing the start of a thread, understanding the wording, choosing the window,
-sorting by time, the Check lines and the printing. The tests compare the whole program with a plain
-model on generated mailboxes, and run it on one of 60,000 messages. No real carrier's mail was tried.
+invoicing carrier, placing the start of a thread, which sentences settle or object, which invoices are
+disputes, choosing the window, sorting by time, the Check lines and the printing. The tests try every
+form that settles, and those forms with words added, changed or removed. They compare the whole
+program with a plain model on generated mailboxes, and run it on one of 60,000 messages. No real
+carrier's mail was tried.
