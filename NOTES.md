@@ -4,6 +4,8 @@
 - **Should a complaint about another invoice make this one a dispute?** The rule says "somewhere in
   its mail", so "NW-2041 is paid. NW-2077 is wrong." in NW-2041's thread does. Ignoring such sentences
   would also hide "The rate is wrong, as in NW-2040."
+- **Should a late complaint get a Check line after an early "Received, thanks"?** The line says that
+  the window had closed before the billed carrier first wrote, so that dispute is lapsed without one.
 
 ## Rules that must always hold
 1. Every message is in exactly one dispute, or else is listed as unplaced with the reason.
