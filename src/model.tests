@@ -1,187 +1,220 @@
-// Compares the whole program with a slow model of the spec, on generated mailboxes.
-import time { Date }
+// Compares the whole program with a slow model of README.md and NOTES.md, on generated mailboxes.
+// The model shares no code with the program.
 import server/scenarios { run_command }
+import ./mailboxes { Letter, Mails, Offset, Party, carrier_list, clock_time, date_of, letters_of }
 import ./main
 
-table Topic | invoice: Str | invoicing: Str | disputing: Str | window: Int {
-  first     | "NW-1"       | "north.x"      | "harbor.x"     | 3
-  second    | "NW-2"       | "north.x"      | "harbor.x"     | 3
-  ours      | "HB-1"       | "harbor.x"     | "south.x"      | 7
+// One run's input. Days are counted from March 1, 2026.
+data World { letters: List<Letter>, holidays: List<Offset>, today: Int }
+
+// A letter's invoice, or the reason that it has none.
+type Filed = under(Text) | unplaced(Text)
+
+data Dispute { invoice: Text, invoicing: Party, disputing: Party, history: List<Letter> }
+
+fn World.day(self, letter: Letter) -> Int? { letter.minute.map(minute => minute.floor_div(1440)) }
+
+fn Letter.other_carriers(self) -> List<Party> {
+  carriers = Party.all.filter(party => party != :stranger and @from != party)
+  addressed = carriers.filter(party => @to.has(party))
+  if addressed.is_empty() { carriers.filter(party => (@cc + @bcc).has(party)) } else { addressed }
 }
 
-const carrier_list = "domain,window,invoice_prefix\nharbor.x,own,HB-\nnorth.x,3,NW-\nsouth.x,7,\n"
-
-type Form = in_subject | in_body | reply | two_invoices | to_colleague | from_stranger
-
-// The carrier from which a saying shows that there's a dispute.
-type Speaker = nobody | billed | either
-
-table Saying    | text: Str                              | shows_dispute: Speaker {
-  chatter       | "We are checking."                     | :nobody
-  paid          | "Received, thanks. Paid today."        | :nobody
-  settled       | "This is settled."                     | :nobody
-  denied        | "This is not settled."                 | :billed
-  question      | "Is this settled?"                     | :nobody
-  chaser        | "Tell us as soon as this is resolved." | :nobody
-  quoted        | "> This is settled."                   | :nobody
-  complaint     | "The rate is wrong."                   | :billed
-  old_complaint | "> The rate is wrong."                 | :nobody
-  marking       | "You billed 400 minutes."              | :billed
-  small_print   | "If you dispute a charge, tell us."    | :billed
-  logged        | "We have your dispute."                | :either
+fn Letter.pair(self) -> List<Party> {
+  Party.all.filter(party => @from == party or @other_carriers().has(party))
 }
 
-table Heading | text: Str {
-  march       | "March"
-  rates       | "Rates"
-  payment     | "Payment"
-  dispute     | "Dispute"
-}
-
-type Offset = Int where 0 <= it <= 20  // days since March 1, 2026
-type Hour = Int where 0 <= it <= 23
-
-data Mail {
-  topic: Topic,
-  by_invoicing: Bool,
-  form: Form,
-  heading: Heading,
-  saying: Saying,
-  day: Offset,
-  hour: Hour,
-}
-
-fn date_of(offset: Int) -> Date {
-  Date.of(2026, 3, 1)?.plus_days(offset) else panic("the offset is small")
-}
-
-fn Mail.author(self) -> Str {
-  if @by_invoicing { @topic.invoicing } else { @topic.disputing }
-}
-
-// A reply answers the nearest earlier mail in the file that's in the same dispute.
-fn parent_of(mails: [Mail], at: Size) -> Size? {
-  List
-    .filled_by(at, i => i)
-    .last_where(earlier => mails[earlier].topic == mails[at].topic and belongs(mails, earlier))
-}
-
-fn belongs(mails: [Mail], at: Size) -> Bool {
-  match mails[at].form {
-    :in_subject | :in_body => true
-    :reply =>
-      mails[..at].any(each => each.topic == mails[at].topic and each.form is :in_subject | :in_body)
-    :two_invoices | :to_colleague | :from_stranger => false
+// Why a letter doesn't count, whatever it's about.
+fn World.flaw(self, letter: Letter) -> Text? {
+  original = @letters.filter(each => Letter { ..each, number: letter.number } == letter)[0]
+  if original.number != letter.number { return "it's a copy of #{original.number}" }
+  if letter.is_draft { return "it's a draft" }
+  if letter.from is none { return "its sender can't be read" }
+  if letter.from == :stranger { return "its sender isn't a listed carrier" }
+  day = @day(letter) else return "its date can't be read"
+  if day > @today { return "it's dated after the report" }
+  match letter.other_carriers().size {
+    0 => "it isn't addressed to another listed carrier"
+    1 => none
+    else => "it's addressed to more than one other carrier"
   }
 }
 
-fn Mail.shows_dispute(self) -> Bool {
-  @heading == :dispute
-    or @saying.shows_dispute == :either
-    or (@saying.shows_dispute == :billed and not @by_invoicing)
+// `exchange` has all the mail that counts between the letter's two carriers.
+fn file(letter: Letter, exchange: [Letter]) -> Filed {
+  if letter.in_subject.size > 1 { return :unplaced("it names more than one invoice") }
+  if letter.in_subject + letter.in_body is [only] { return :under(only) }
+  parent = exchange.first_where(each => letter.ancestors.has(each.id))
+    else return :unplaced("it names no invoice, and nor does its reply chain")
+  file(parent, exchange)
 }
 
-fn mailbox_entry(mails: [Mail], at: Size) -> Text {
-  mail = mails[at]
-  other = if mail.by_invoicing { mail.topic.disputing } else { mail.topic.invoicing }
-  from = if mail.form == :from_stranger { "stranger.x" } else { mail.author() }
-  to = if mail.form == :to_colleague { from } else { other }
-  subject = match mail.form {
-    :in_body | :reply => copy mail.heading.text
-    :two_invoices => "{mail.heading.text} {mail.topic.invoice} and NW-9"
-    else => "{mail.heading.text} {mail.topic.invoice}"
-  }
-
-  // The minute is the position, so that no two are sent at once.
-  var entry = "From a@b\nFrom: a@{from}\nTo: b@{to}\nSubject: {subject}\nMessage-ID: <{at}@x>\n"
-  entry += "Date: {mail.day + 1} Mar 2026 {mail.hour.zero_pad(2)}:{at.zero_pad(2)} +0000\n"
-  if mail.form == :reply and parent_of(mails, at) is some(parent) {
-    entry += "In-Reply-To: <{parent}@x>\n"
-  }
-
-  if mail.form == :in_body { entry += "\nAbout {mail.topic.invoice}." }
-  "{entry}\n{mail.saying.text}\n\n"
+fn shows_dispute(letter: Letter, invoicing: Party) -> Bool {
+  letter.heading == :dispute
+    or letter.saying.shows_dispute == :either
+    or (letter.saying.shows_dispute == :billed and letter.from != invoicing)
 }
 
-fn model_deadline(start: Int, window: Int, holidays: [Offset]) -> Int {
+type Verdict = disputed(Dispute) | unplaced(Text)
+
+// `history` has all of the invoice's mail between two carriers.
+fn judge(invoice: Str, history: List<Letter>) -> Verdict {
+  invoicing: Party = if invoice.starts_with("NW-") { :north } else { :harbor }
+  disputing = history[0].pair().filter(party => party != invoicing)[0]
+  if history.any(letter => shows_dispute(letter, invoicing)) {
+    :disputed(Dispute { invoice, invoicing, disputing, history })
+  } else if history.any(letter => letter.from == disputing) {
+    :unplaced("its invoice was answered, but nothing says that it's disputed")
+  } else {
+    :unplaced("nobody has disputed its invoice")
+  }
+}
+
+// Returns each letter's verdict, in the mailbox's order.
+fn World.verdicts(self) -> List<Verdict> {
+  counted =
+    @letters.filter(letter => @flaw(letter) is none).sorted_by(letter => letter.minute else 0)
+  exchanges = counted.group_by(letter => letter.pair())
+  var verdicts = @letters.map(letter => Verdict.unplaced(@flaw(letter) else ""))
+  for _, exchange in exchanges {
+    for filed, history in exchange.group_by(letter => file(letter, exchange)) {
+      verdict: Verdict = match filed {
+        :under(invoice) => judge(invoice, history)
+        :unplaced(reason) => :unplaced(reason)
+      }
+
+      for letter in history { verdicts[letter.number - 1] = verdict }
+    }
+  }
+
+  verdicts
+}
+
+fn Dispute.window(self) -> Int {
+  @invoicing.window else @disputing.window else panic("only harbor has none")
+}
+
+fn Dispute.last_answer(self) -> Letter? { @history.last_where(letter => letter.from == @invoicing) }
+
+fn World.clock_start(self, dispute: Dispute) -> Int {
+  @day(dispute.last_answer() else dispute.history[0]) else panic("a history's mail is dated")
+}
+
+fn World.deadline(self, dispute: Dispute) -> Int {
+  start = @clock_start(dispute)
   later_days = List.filled_by(60, i => start + 1 + i)
   later_days.filter(
-    day => date_of(day).weekday() <= 5 and not holidays.any(each => each == day)
-  )[window - 1]
+    day => date_of(day).weekday() <= 5 and not @holidays.any(each => each == day)
+  )[dispute.window() - 1]
 }
 
-fn model_dispute(mails: [Mail], history: [Int], holidays: [Offset], today: Int) -> List<Text> {
-  topic = mails[history[0]].topic
-  var start: Int = mails[history[0]].day, is_settled = false
-  for at in history {
-    if mails[at].by_invoicing { start = mails[at].day }
-    if mails[at].saying == :settled { is_settled = true }
-    if mails[at].saying == :denied { is_settled = false }
+fn Dispute.is_settled(self) -> Bool {
+  @history.last_where(letter => letter.saying is :settled | :denied)?.saying == :settled
+}
+
+fn World.label(self, dispute: Dispute) -> Text {
+  if dispute.is_settled() {
+    "settled"
+  } else if @today > @deadline(dispute) {
+    "lapsed"
+  } else {
+    "open"
+  }
+}
+
+fn World.sent_text(self, letter: Letter) -> Text {
+  minute = letter.minute else return "(no date)"
+  "{date_of(minute.floor_div(1440))} {clock_time(minute)}"
+}
+
+fn Dispute.side(self, letter: Letter) -> Text {
+  if letter.from == @invoicing { "invoicing" } else { "disputing" }
+}
+
+fn World.dispute_lines(self, dispute: Dispute) -> List<Text> {
+  invoicing = dispute.invoicing.domain
+  last = dispute.history[dispute.history.size - 1]
+  since = if dispute.last_answer() is none {
+    "the first message, as {invoicing} has never written"
+  } else {
+    "{invoicing} last wrote, on {date_of(@clock_start(dispute))}"
   }
 
-  deadline = model_deadline(start, topic.window, holidays)
-  label = if is_settled { "SETTLED" } else if today > deadline { "LAPSED" } else { "OPEN" }
   facts: List<Text> = [
-    "Invoice {topic.invoice}: {label}",
-    "Invoiced by {topic.invoicing}",
-    "Wrote last {mails[history[history.size - 1]].author()}",
-    "Window closes {date_of(deadline)}",
+    "Invoice {dispute.invoice}: {@label(dispute).upper_ascii()}",
+    "Invoiced by {invoicing}, going by the prefix {dispute.invoice[..3]}",
+    "Disputed by {dispute.disputing.domain}",
+    "Wrote last {last.from?.domain else ""} ({dispute.side(last)}), on {@sent_text(last)[..10]}",
+    "Window closes {date_of(@deadline(dispute))}, {dispute.window()} business days after {since}",
   ]
-  facts + history.map(at => "#{at + 1}")
+  facts + dispute.history.map(letter => {
+    stance = match letter.saying {
+      :settled => "settles"
+      :denied => "objects"
+      else => "-"
+    }
+
+    "#{letter.number} {@sent_text(letter)} {dispute.side(letter)} {stance} "
+      + "{letter.sender() else ""} {letter.subject()}"
+  })
 }
 
-fn model_report(mails: [Mail], holidays: [Offset], today: Int) -> List<Text> {
-  positions = List.filled_by(mails.size, i => i)
-  threaded = positions.filter(at => belongs(mails, at))
-  disputed = threaded.filter(at => mails[at].shows_dispute()).map(at => mails[at].topic)
-  answered = threaded.filter(at => not mails[at].by_invoicing).map(at => mails[at].topic)
-  placed = threaded
-    .filter(at => disputed.has(mails[at].topic))
-    .sorted_by(at => (mails[at].day, mails[at].hour, at))
-  var lines = List<Text>()
-  for topic in Set.of(placed.map(at => mails[at].topic)) {
-    lines += model_dispute(mails, placed.filter(at => mails[at].topic == topic), holidays, today)
-  }
+// In the order that they began.
+fn disputes_in(verdicts: [Verdict]) -> List<Dispute> {
+  all = verdicts.filter_map(verdict => if verdict is :disputed(dispute) { dispute } else { none })
+  Set.of(all).keys().sorted_by(dispute => dispute.history[0].minute else 0)
+}
 
-  if placed.size < mails.size { lines.push("Unplaced messages") }
-  for at in positions.filter(at => not placed.has(at)) {
-    lines.push("#{at + 1}")
-    if threaded.has(at) {
-      lines.push(
-        if answered.has(mails[at].topic) { "its invoice was" } else { "nobody has disputed" }
-      )
-    }
+fn World.report(self) -> List<Text> {
+  verdicts = @verdicts()
+  disputes = disputes_in(verdicts)
+  unplaced = verdicts.count(verdict => verdict is :unplaced(_))
+  counts = ["open", "settled", "lapsed"].map(label => {
+    "{disputes.count(dispute => @label(dispute) == label)} {label}"
+  })
+
+  var lines: List<Text> = [
+    "Disputes as of {date_of(@today)} (UTC): {counts.join(", ")}",
+    "Messages: {@letters.size - unplaced} placed, {unplaced} unplaced",
+  ]
+  for dispute in disputes { lines += @dispute_lines(dispute) }
+  if unplaced > 0 { lines.push("Unplaced messages") }
+  for at, letter in @letters {
+    :unplaced(reason) = verdicts[at] else continue
+    sender = letter.sender() else "(no sender)"
+    lines.push("#{letter.number} {@sent_text(letter)} {sender} {letter.subject()}")
+    lines.push(reason)
   }
 
   lines
 }
 
-// Keeps the start of each line that the spec asks for.
+// Leaves out the layout and the Check lines.
 fn essentials(report: Str) -> List<Text> {
-  report.lines().filter_map(line => {
-    words = line.cut(',').0.words().list()
-    match try words.first() {
-      "Invoice" | "Invoiced" | "Wrote" | "Window" | "Unplaced" => words.first_items(3).join(" ")
-      "its" | "nobody" if words[1] != "sender" => words.first_items(3).join(" ")
-      else => if words[0].starts_with("#") { copy words[0] } else { none }
-    }
-  })
+  report.replace(", to be checked", "")
+    .lines()
+    .map(line => line.words().list().join(" "))
+    .filter(line => not line.is_empty() and not line.starts_with("Check "))
 }
 
-type Mails = List<Mail> where it.size <= 60  // Each needs a minute of its own.
-
-test "the report matches the model" (mails: Mails, holidays: List<Offset>, wait: Offset)
-    with scenarios {
-  today = (mails.map(mail => mail.day).max() else 0) + wait / 2
-  mailbox = List.filled_by(mails.size, i => i).map(at => mailbox_entry(mails, at)).join("")
+// The report's date is up to ten days after the last letter's, or up to ten before it.
+test "the report matches the model" (
+  mails: Mails,
+  holidays: List<Offset>,
+  wait: Offset,
+  is_early: Bool,
+) with scenarios {
+  letters = letters_of(mails)
+  last_day = (letters.filter_map(letter => letter.minute).max() else 0) / 1440
+  world = World { letters, holidays, today: last_day + if is_early { -wait / 2 } else { wait / 2 } }
   holiday_list = holidays.map(day => "{date_of(day)}\n").join("")
   files = [("carriers", carrier_list.bytes), ("holidays", holiday_list.bytes)]
   scenarios.run(main.main, autostart: false, files: files, () => {
     run = run_command(
-      "- --carriers carriers --holidays holidays --as-of {date_of(today)}",
-      input: mailbox,
+      "- --carriers carriers --holidays holidays --as-of {date_of(world.today)}",
+      input: letters.map(letter => letter.mailbox_entry()).join(""),
     )
     expect run.exit_code == 0
-    expect essentials(run.stdout) == model_report(mails, holidays, today)
+    expect essentials(run.stdout) == world.report()
   })
 }

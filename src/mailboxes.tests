@@ -1,0 +1,199 @@
+// Generated mailboxes. Each letter is plain data, so the model never has to read any mail.
+import time { Date }
+
+pub table Party | domain: Str  | window: Int? {
+  harbor        | "harbor.x"   | none
+  north         | "north.x"    | 3
+  south         | "south.x"    | 7
+  stranger      | "stranger.x" | none
+}
+
+pub const carrier_list =
+  "domain,window,invoice_prefix\nharbor.x,own,HB-\nnorth.x,3,NW-\nsouth.x south-billing.x,7,\n"
+
+// A letter about two invoices names `other` too.
+table Topic | invoice: Str | other: Str | invoicing: Party | billed: Party {
+  first     | "NW-1"       | "NW-2"     | :north           | :harbor
+  second    | "NW-2"       | "NW-9"     | :north           | :harbor
+  ours      | "HB-1"       | "NW-1"     | :harbor          | :south
+}
+
+// The carrier from which a saying shows that there's a dispute.
+pub type Speaker = nobody | billed | either
+
+pub table Saying | text: Str                              | shows_dispute: Speaker {
+  chatter        | "We are checking."                     | :nobody
+  paid           | "Received, thanks. Paid today."        | :nobody
+  settled        | "This is settled."                     | :nobody
+  denied         | "This is not settled."                 | :billed
+  question       | "Is this settled?"                     | :nobody
+  chaser         | "Tell us as soon as this is resolved." | :nobody
+  quoted         | "> This is settled."                   | :nobody
+  complaint      | "The rate is wrong."                   | :billed
+  old_complaint  | "> The rate is wrong."                 | :nobody
+  marking        | "You billed 400 minutes."              | :billed
+  small_print    | "If you dispute a charge, tell us."    | :billed
+  logged         | "We have your dispute."                | :either
+}
+
+pub table Heading | text: Str {
+  march           | "March"
+  rates           | "Rates"
+  payment         | "Payment"
+  dispute         | "Dispute"
+}
+
+type Form = in_subject | in_body | reply | two_invoices
+
+type Quirk =
+  | from_stranger
+  | from_nobody
+  | from_other_domain
+  | to_colleague
+  | to_stranger
+  | to_nobody
+  | to_crowd
+  | to_both_carriers
+  | third_carrier_in_cc
+  | only_in_cc
+  | only_in_bcc
+  | both_carriers_in_cc
+  | undated
+  | draft
+  | twice
+  | with_draft
+
+pub type Offset = Int where 0 <= it <= 20  // days since March 1, 2026
+type Hour = Int where 0 <= it <= 23
+
+data Mail {
+  topic: Topic,
+  by_invoicing: Bool,
+  form: Form,
+  quirk: Quirk?,
+  has_quirk: Bool,  // Most mail has to be ordinary, or there would be few disputes.
+  heading: Heading,
+  saying: Saying,
+  day: Offset,
+  hour: Hour,
+}
+
+pub type Mails = List<Mail> where it.size <= 60  // Each needs a minute of its own.
+
+pub data Letter {
+  number: Int = 0,
+  id: Int,
+  ancestors: List<Int>,  // nearest first
+  from: Party?,
+  uses_other_domain: Bool = false,
+  to: List<Party>,
+  cc: List<Party> = [],
+  bcc: List<Party> = [],
+  minute: Int?,  // since the start of March 1, 2026
+  is_draft: Bool = false,
+  heading: Heading,
+  in_subject: List<Text>,
+  in_body: List<Text>,
+  saying: Saying,
+}
+
+pub fn date_of(offset: Int) -> Date {
+  Date.of(2026, 3, 1)?.plus_days(offset) else panic("the offset is small")
+}
+
+// Returns the letters in the mailbox's order.
+pub fn letters_of(mails: [Mail]) -> List<Letter> {
+  var letters = List<Letter>(), extras = List<Letter>()
+  for at, mail in mails {
+    letter = plain_letter(mails, at)
+    quirk = if mail.has_quirk { mail.quirk } else { none }
+    letters.push(if quirk is some(each) { with_quirk(letter, each, mail.topic) } else { letter })
+    if quirk == :twice { extras.push(letter) }
+    if quirk == :with_draft { extras.push(Letter { ..letter, is_draft: true }) }
+  }
+
+  letters += extras
+  for at in 0..letters.size { letters[at].number = at + 1 }
+  letters
+}
+
+fn plain_letter(mails: [Mail], at: Size) -> Letter {
+  mail = mails[at]
+  topic = mail.topic
+  parent = mails[..at].find_last_where(each => {
+    each.topic == topic and each.form != :two_invoices and not each.has_quirk
+  })
+
+  Letter {
+    id: at,
+    ancestors: if mail.form == :reply and parent is some(id) { [id] } else { [] },
+    from: if mail.by_invoicing { topic.invoicing } else { topic.billed },
+    to: [if mail.by_invoicing { topic.billed } else { topic.invoicing }],
+    // The minute is the position, so that no two are sent at once.
+    minute: (mail.day * 24 + mail.hour) * 60 + at,
+    heading: mail.heading,
+    in_subject: match mail.form {
+      :in_subject => [topic.invoice]
+      :two_invoices => [topic.invoice, topic.other]
+      :in_body | :reply => []
+    },
+    in_body: if mail.form == :in_body { [topic.invoice] } else { [] },
+    saying: mail.saying,
+  }
+}
+
+fn with_quirk(letter: Letter, quirk: Quirk, topic: Topic) -> Letter {
+  from = letter.from else panic("a plain letter has a sender")
+  to = letter.to[0]
+  third = Party.all.filter(each => each != topic.invoicing and each != topic.billed)[0]
+  match quirk {
+    :from_stranger => Letter { ..letter, from: :stranger }
+    :from_nobody => Letter { ..letter, from: none }
+    :from_other_domain => Letter { ..letter, uses_other_domain: true }
+    :to_colleague => Letter { ..letter, to: [from] }
+    :to_stranger => Letter { ..letter, to: [from, :stranger] }
+    :to_nobody => Letter { ..letter, to: [] }
+    :to_crowd => Letter { ..letter, to: [from, :stranger, to, to] }
+    :to_both_carriers => Letter { ..letter, to: [to, third] }
+    :third_carrier_in_cc => Letter { ..letter, cc: [third] }
+    :only_in_cc => Letter { ..letter, to: [from], cc: [to] }
+    :only_in_bcc => Letter { ..letter, to: [:stranger], bcc: [to] }
+    :both_carriers_in_cc => Letter { ..letter, to: [], cc: [to], bcc: [third] }
+    :undated => Letter { ..letter, minute: none }
+    :draft => Letter { ..letter, is_draft: true }
+    :twice | :with_draft => letter
+  }
+}
+
+pub fn Letter.sender(self) -> Text? {
+  from = try @from
+  if not @uses_other_domain { return "a@{from.domain}" }
+  if from == :south { "a@south-billing.x" } else { "a@Accounts.{from.domain.upper_ascii()}" }
+}
+
+pub fn Letter.subject(self) -> Text {
+  if @in_subject.is_empty() { @heading.text } else { "{@heading.text} {@in_subject.join(" and ")}" }
+}
+
+pub fn clock_time(minute: Int) -> Text {
+  "{(minute.floor_mod(1440) / 60).zero_pad(2)}:{minute.floor_mod(60).zero_pad(2)}"
+}
+
+fn address_line(field: Str, parties: [Party]) -> Text {
+  if parties.is_empty() { return "" }
+  "{field}: {parties.map(party => "b@{party.domain}").join(", ")}\n"
+}
+
+pub fn Letter.mailbox_entry(self) -> Text {
+  var entry = "From a@b\nSubject: {@subject()}\nMessage-ID: <{@id}@x>\n"
+  if @sender() is some(address) { entry += "From: {address}\n" }
+  entry += address_line("To", @to) + address_line("Cc", @cc) + address_line("Bcc", @bcc)
+  if @minute is some(minute) {
+    entry += "Date: {minute / 1440 + 1} Mar 2026 {clock_time(minute)} +0000\n"
+  }
+
+  if @ancestors.first() is some(parent) { entry += "In-Reply-To: <{parent}@x>\n" }
+  if @is_draft { entry += "X-Gmail-Labels: Drafts\n" }
+  if not @in_body.is_empty() { entry += "\nAbout {@in_body.join(" and ")}." }
+  "{entry}\n{@saying.text}\n\n"
+}
