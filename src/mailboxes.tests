@@ -43,6 +43,26 @@ pub table Heading | text: Str {
   dispute         | "Dispute"
 }
 
+// The report's time zone. New York's clocks go forward at 07:00 UTC on March 8, 2026, and the
+// offsets are in minutes before and after that.
+pub table Place | zone: Str          | early: Int | late: Int {
+  utc           | "UTC"              | 0          | 0
+  new_york      | "America/New_York" | -300       | -240
+  auckland      | "Pacific/Auckland" | 780        | 780
+}
+
+pub fn Place.local_minute(self, minute: Int) -> Int {
+  minute + if minute < (7 * 24 + 7) * 60 { @early } else { @late }
+}
+
+// The zone in a Date header. One that has none gives the time in the report's zone.
+pub table Stamp | text: Str | offset: Int? {
+  utc           | "+0000"   | 0
+  delhi         | "+0530"   | 330
+  pacific       | "PST"     | -480
+  missing       | ""        | none
+}
+
 type Form = in_subject | in_body | reply | two_invoices
 
 type Quirk =
@@ -76,6 +96,7 @@ data Mail {
   saying: Saying,
   day: Offset,
   hour: Hour,
+  stamp: Stamp,
 }
 
 pub type Mails = List<Mail> where it.size <= 60  // Each needs a minute of its own.
@@ -89,7 +110,8 @@ pub data Letter {
   to: List<Party>,
   cc: List<Party> = [],
   bcc: List<Party> = [],
-  minute: Int?,  // since the start of March 1, 2026
+  minute: Int?,  // since the start of March 1, 2026, in UTC
+  stamp: Stamp,
   is_draft: Bool = false,
   heading: Heading,
   in_subject: List<Text>,
@@ -131,6 +153,7 @@ fn plain_letter(mails: [Mail], at: Size) -> Letter {
     to: [if mail.by_invoicing { topic.billed } else { topic.invoicing }],
     // The minute is the position, so that no two are sent at once.
     minute: (mail.day * 24 + mail.hour) * 60 + at,
+    stamp: mail.stamp,
     heading: mail.heading,
     in_subject: match mail.form {
       :in_subject => [topic.invoice]
@@ -184,12 +207,15 @@ fn address_line(field: Str, parties: [Party]) -> Text {
   "{field}: {parties.map(party => "b@{party.domain}").join(", ")}\n"
 }
 
-pub fn Letter.mailbox_entry(self) -> Text {
+pub fn Letter.mailbox_entry(self, place: Place) -> Text {
   var entry = "From a@b\nSubject: {@subject()}\nMessage-ID: <{@id}@x>\n"
   if @sender() is some(address) { entry += "From: {address}\n" }
   entry += address_line("To", @to) + address_line("Cc", @cc) + address_line("Bcc", @bcc)
   if @minute is some(minute) {
-    entry += "Date: {minute / 1440 + 1} Mar 2026 {clock_time(minute)} +0000\n"
+    local = if @stamp.offset is some(offset) { minute + offset } else { place.local_minute(minute) }
+    day = local.floor_div(1440)
+    date = if day < 0 { "28 Feb" } else { "{day + 1} Mar" }
+    entry += "Date: {date} 2026 {clock_time(local)} {@stamp.text}\n"
   }
 
   if @ancestors.first() is some(parent) { entry += "In-Reply-To: <{parent}@x>\n" }

@@ -1,18 +1,22 @@
 // Compares the whole program with a slow model of README.md and NOTES.md, on generated mailboxes.
 // The model shares no code with the program.
 import server/scenarios { run_command }
-import ./mailboxes { Letter, Mails, Offset, Party, carrier_list, clock_time, date_of, letters_of }
+import ./mailboxes {
+  Letter, Mails, Offset, Party, Place, carrier_list, clock_time, date_of, letters_of,
+}
 import ./main
 
 // One run's input. Days are counted from March 1, 2026.
-data World { letters: List<Letter>, holidays: List<Offset>, today: Int }
+data World { letters: List<Letter>, holidays: List<Offset>, today: Int, place: Place }
 
 // A letter's invoice, or the reason that it has none.
 type Filed = under(Text) | unplaced(Text)
 
 data Dispute { invoice: Text, invoicing: Party, disputing: Party, history: List<Letter> }
 
-fn World.day(self, letter: Letter) -> Int? { letter.minute.map(minute => minute.floor_div(1440)) }
+fn World.day(self, letter: Letter) -> Int? {
+  letter.minute.map(minute => @place.local_minute(minute).floor_div(1440))
+}
 
 fn Letter.other_carriers(self) -> List<Party> {
   carriers = Party.all.filter(party => party != :stranger and @from != party)
@@ -123,7 +127,7 @@ fn World.label(self, dispute: Dispute) -> Text {
 }
 
 fn World.sent_text(self, letter: Letter) -> Text {
-  minute = letter.minute else return "(no date)"
+  minute = @place.local_minute(letter.minute else return "(no date)")
   "{date_of(minute.floor_div(1440))} {clock_time(minute)}"
 }
 
@@ -174,7 +178,7 @@ fn World.report(self) -> List<Text> {
   })
 
   var lines: List<Text> = [
-    "Disputes as of {date_of(@today)} (UTC): {counts.join(", ")}",
+    "Disputes as of {date_of(@today)} ({@place.zone}): {counts.join(", ")}",
     "Messages: {@letters.size - unplaced} placed, {unplaced} unplaced",
   ]
   for dispute in disputes { lines += @dispute_lines(dispute) }
@@ -203,16 +207,19 @@ test "the report matches the model" (
   holidays: List<Offset>,
   wait: Offset,
   is_early: Bool,
+  place: Place,
 ) with scenarios {
   letters = letters_of(mails)
-  last_day = (letters.filter_map(letter => letter.minute).max() else 0) / 1440
-  world = World { letters, holidays, today: last_day + if is_early { -wait / 2 } else { wait / 2 } }
+  last_minute = letters.filter_map(letter => letter.minute).max() else 0
+  last_day = place.local_minute(last_minute).floor_div(1440)
+  today = last_day + if is_early { -wait / 2 } else { wait / 2 }
+  world = World { letters, holidays, today, place }
   holiday_list = holidays.map(day => "{date_of(day)}\n").join("")
   files = [("carriers", carrier_list.bytes), ("holidays", holiday_list.bytes)]
   scenarios.run(main.main, autostart: false, files: files, () => {
     run = run_command(
-      "- --carriers carriers --holidays holidays --as-of {date_of(world.today)}",
-      input: letters.map(letter => letter.mailbox_entry()).join(""),
+      "- --carriers carriers --holidays holidays --as-of {date_of(today)} --zone {place.zone}",
+      input: letters.map(letter => letter.mailbox_entry(place)).join(""),
     )
     expect run.exit_code == 0
     expect essentials(run.stdout) == world.report()
