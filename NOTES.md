@@ -41,6 +41,8 @@
 - An invoice number has a digit, and begins with INV or a listed prefix, or follows "invoice". Once
   two carriers have used one that has a letter, it's recognized by itself in their other mail.
 - Case, separators and a leading INV don't matter, so INV-1001 is "invoice 1001". Leading zeros do.
+- A dispute's title has the number as its history first spelled it. If only other mail called it an
+  invoice, the separators are left out.
 - Only the subject and the sender's own text are read: not quotes, forwarded mail or attachments.
 - An invoice in the subject outranks the reply chain. A message with none there follows the one that
   it answers, unless its text names only other invoices, which leaves it unplaced.

@@ -1,11 +1,11 @@
 // Generated mailboxes. Each letter is plain data, so the model never has to read any mail.
 import time { Date }
 
-pub table Party | domain: Str  | window: Int? {
-  harbor        | "harbor.x"   | none
-  north         | "north.x"    | 3
-  south         | "south.x"    | 7
-  stranger      | "stranger.x" | none
+pub table Party | domain: Str  | window: Int? | prefix: Str? {
+  harbor        | "harbor.x"   | none         | "HB-"
+  north         | "north.x"    | 3            | "NW-"
+  south         | "south.x"    | 7            | none
+  stranger      | "stranger.x" | none         | none
 }
 
 pub const carrier_list =
@@ -16,24 +16,34 @@ table Topic | invoice: Str | other: Str | invoicing: Party | billed: Party {
   first     | "NW-1"       | "NW-2"     | :north           | :harbor
   second    | "NW-2"       | "NW-9"     | :north           | :harbor
   ours      | "HB-1"       | "NW-1"     | :harbor          | :south
+  unmarked  | "INV-5"      | "AB-7"     | :south           | :harbor
+  coded     | "AB-7"       | "HB-1"     | :harbor          | :south
+  namesake  | "INV-5"      | "NW-1"     | :south           | :north
 }
+
+// Only the word "invoice" shows that this is an invoice's number.
+pub const code = "AB-7"
 
 // The carrier from which a saying shows that there's a dispute.
 pub type Speaker = nobody | billed | either
 
-pub table Saying | text: Str                              | shows_dispute: Speaker {
-  chatter        | "We are checking."                     | :nobody
-  paid           | "Received, thanks. Paid today."        | :nobody
-  settled        | "This is settled."                     | :nobody
-  denied         | "This is not settled."                 | :billed
-  question       | "Is this settled?"                     | :nobody
-  chaser         | "Tell us as soon as this is resolved." | :nobody
-  quoted         | "> This is settled."                   | :nobody
-  complaint      | "The rate is wrong."                   | :billed
-  old_complaint  | "> The rate is wrong."                 | :nobody
-  marking        | "You billed 400 minutes."              | :billed
-  small_print    | "If you dispute a charge, tell us."    | :billed
-  logged         | "We have your dispute."                | :either
+// The side that a saying puts its writer on.
+pub type Mark = nothing | invoicing | disputing
+
+pub table Saying | text: Str                              | shows_dispute: Speaker | marks: Mark {
+  chatter        | "We are checking."                     | :nobody                | :nothing
+  paid           | "Received, thanks. Paid today."        | :nobody                | :nothing
+  settled        | "This is settled."                     | :nobody                | :nothing
+  denied         | "This is not settled."                 | :billed                | :nothing
+  question       | "Is this settled?"                     | :nobody                | :nothing
+  chaser         | "Tell us as soon as this is resolved." | :nobody                | :nothing
+  quoted         | "> This is settled."                   | :nobody                | :nothing
+  complaint      | "The rate is wrong."                   | :billed                | :nothing
+  old_complaint  | "> The rate is wrong."                 | :nobody                | :nothing
+  marking        | "You billed 400 minutes."              | :billed                | :disputing
+  small_print    | "If you dispute a charge, tell us."    | :billed                | :nothing
+  logged         | "We have your dispute."                | :either                | :invoicing
+  reminder       | "Our invoice is overdue."              | :nobody                | :invoicing
 }
 
 pub table Heading | text: Str {
@@ -90,6 +100,7 @@ data Mail {
   topic: Topic,
   by_invoicing: Bool,
   form: Form,
+  says_invoice: Bool,
   quirk: Quirk?,
   has_quirk: Bool,  // Most mail has to be ordinary, or there would be few disputes.
   heading: Heading,
@@ -116,6 +127,7 @@ pub data Letter {
   heading: Heading,
   in_subject: List<Text>,
   in_body: List<Text>,
+  says_invoice: Bool,  // before each number
   saying: Saying,
 }
 
@@ -161,6 +173,7 @@ fn plain_letter(mails: [Mail], at: Size) -> Letter {
       :in_body | :reply => []
     },
     in_body: if mail.form == :in_body { [topic.invoice] } else { [] },
+    says_invoice: mail.says_invoice,
     saying: mail.saying,
   }
 }
@@ -194,8 +207,12 @@ pub fn Letter.sender(self) -> Text? {
   if from == :south { "a@south-billing.x" } else { "a@Accounts.{from.domain.upper_ascii()}" }
 }
 
+fn Letter.listed(self, numbers: [Text]) -> Text {
+  numbers.map(number => if @says_invoice { "invoice {number}" } else { number }).join(" and ")
+}
+
 pub fn Letter.subject(self) -> Text {
-  if @in_subject.is_empty() { @heading.text } else { "{@heading.text} {@in_subject.join(" and ")}" }
+  if @in_subject.is_empty() { @heading.text } else { "{@heading.text} {@listed(@in_subject)}" }
 }
 
 pub fn clock_time(minute: Int) -> Text {
@@ -220,6 +237,6 @@ pub fn Letter.mailbox_entry(self, place: Place) -> Text {
 
   if @ancestors.first() is some(parent) { entry += "In-Reply-To: <{parent}@x>\n" }
   if @is_draft { entry += "X-Gmail-Labels: Drafts\n" }
-  if not @in_body.is_empty() { entry += "\nAbout {@in_body.join(" and ")}." }
+  if not @in_body.is_empty() { entry += "\nAbout {@listed(@in_body)}." }
   "{entry}\n{@saying.text}\n\n"
 }

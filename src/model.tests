@@ -2,7 +2,7 @@
 // The model shares no code with the program.
 import server/scenarios { run_command }
 import ./mailboxes {
-  Letter, Mails, Offset, Party, Place, carrier_list, clock_time, date_of, letters_of,
+  Letter, Mails, Offset, Party, Place, carrier_list, clock_time, code, date_of, letters_of,
 }
 import ./main
 
@@ -12,7 +12,13 @@ data World { letters: List<Letter>, holidays: List<Offset>, today: Int, place: P
 // A letter's invoice, or the reason that it has none.
 type Filed = under(Text) | unplaced(Text)
 
-data Dispute { invoice: Text, invoicing: Party, disputing: Party, history: List<Letter> }
+data Dispute {
+  invoice: Text,
+  invoicing: Party,
+  disputing: Party,
+  evidence: Text,
+  history: List<Letter>,
+}
 
 fn World.day(self, letter: Letter) -> Int? {
   letter.minute.map(minute => @place.local_minute(minute).floor_div(1440))
@@ -44,10 +50,19 @@ fn World.flaw(self, letter: Letter) -> Text? {
   }
 }
 
-// `exchange` has all the mail that counts between the letter's two carriers.
+// `exchange` has all the mail that counts between two carriers.
+fn recognized(numbers: [Text], exchange: [Letter]) -> List<Text> {
+  numbers.filter(number => {
+    number != code or exchange.any(each => each.says_invoice and each.numbers().has(code))
+  })
+}
+
+fn Letter.numbers(self) -> List<Text> { @in_subject + @in_body }
+
 fn file(letter: Letter, exchange: [Letter]) -> Filed {
-  if letter.in_subject.size > 1 { return :unplaced("it names more than one invoice") }
-  if letter.in_subject + letter.in_body is [only] { return :under(only) }
+  named = recognized(letter.numbers(), exchange)
+  if named.size > 1 { return :unplaced("it names more than one invoice") }
+  if named is [only] { return :under(only) }
   parent = exchange.first_where(each => letter.ancestors.has(each.id))
     else return :unplaced("it names no invoice, and nor does its reply chain")
   file(parent, exchange)
@@ -61,12 +76,45 @@ fn shows_dispute(letter: Letter, invoicing: Party) -> Bool {
 
 type Verdict = disputed(Dispute) | unplaced(Text)
 
+// The carrier that a letter's words point to as the invoice's sender.
+fn Letter.points_to(self) -> Party? {
+  match @saying.marks {
+    :nothing => none
+    :invoicing => @from
+    :disputing => @other_carriers()[0]
+  }
+}
+
+type Issuer = known(Party, Text) | unclear(Text)
+
+fn find_issuer(invoice: Str, history: [Letter]) -> Issuer {
+  first = history[0]
+  for party in first.pair() {
+    if party.prefix is some(prefix) and invoice.starts_with(prefix) {
+      return :known(party, "the prefix {prefix}")
+    }
+  }
+
+  telling = history.filter(letter => letter.points_to() is not none)
+  match Set.of(history.filter_map(letter => letter.points_to())).keys() {
+    [only] => :known(only, "message #{telling[0].number}")
+    [] if first.heading == :dispute and first.ancestors.is_empty() =>
+      :known(first.other_carriers()[0], "message #{first.number}")
+    [] => :unclear("nothing shows which carrier sent its invoice")
+    else => :unclear("both carriers seem to have sent its invoice")
+  }
+}
+
 // `history` has all of the invoice's mail between two carriers.
 fn judge(invoice: Str, history: List<Letter>) -> Verdict {
-  invoicing: Party = if invoice.starts_with("NW-") { :north } else { :harbor }
+  (invoicing, evidence) = match find_issuer(invoice, history) {
+    :known(party, why) => (party, why)
+    :unclear(reason) => return :unplaced(reason)
+  }
+
   disputing = history[0].pair().filter(party => party != invoicing)[0]
   if history.any(letter => shows_dispute(letter, invoicing)) {
-    :disputed(Dispute { invoice, invoicing, disputing, history })
+    :disputed(Dispute { invoice, invoicing, disputing, evidence, history })
   } else if history.any(letter => letter.from == disputing) {
     :unplaced("its invoice was answered, but nothing says that it's disputed")
   } else {
@@ -135,6 +183,15 @@ fn Dispute.side(self, letter: Letter) -> Text {
   if letter.from == @invoicing { "invoicing" } else { "disputing" }
 }
 
+// The spelling comes from the history's own mail.
+fn Dispute.title(self) -> Text {
+  is_spelled = @history.any(letter => {
+    letter.numbers().has(@invoice) and (letter.says_invoice or @invoice != code)
+  })
+
+  if is_spelled { @invoice } else { @invoice.replace("INV", "").replace("-", "") }
+}
+
 fn World.dispute_lines(self, dispute: Dispute) -> List<Text> {
   invoicing = dispute.invoicing.domain
   last = dispute.history[dispute.history.size - 1]
@@ -145,8 +202,8 @@ fn World.dispute_lines(self, dispute: Dispute) -> List<Text> {
   }
 
   facts: List<Text> = [
-    "Invoice {dispute.invoice}: {@label(dispute).upper_ascii()}",
-    "Invoiced by {invoicing}, going by the prefix {dispute.invoice[..3]}",
+    "Invoice {dispute.title()}: {@label(dispute).upper_ascii()}",
+    "Invoiced by {invoicing}, going by {dispute.evidence}",
     "Disputed by {dispute.disputing.domain}",
     "Wrote last {last.from?.domain else ""} ({dispute.side(last)}), on {@sent_text(last)[..10]}",
     "Window closes {date_of(@deadline(dispute))}, {dispute.window()} business days after {since}",
