@@ -73,7 +73,17 @@ pub table Stamp | text: Str | offset: Int? {
   missing       | ""        | none
 }
 
-type Form = in_subject | in_body | reply | two_invoices
+// Where a letter names invoices.
+type Form = in_subject | in_body | nowhere | two_in_subject | two_in_body | other_in_body
+
+// What a letter answers.
+type Answer =
+  | nothing
+  | latest          // the latest letter on its topic, named in In-Reply-To alone
+  | whole_chain     // the same, with its ancestors in References
+  | missing_parent  // a letter that isn't in the mailbox, and which answered that one
+  | missing_start   // a letter that isn't in the mailbox, and which began the topic
+  | previous        // the letter before it, whatever its topic
 
 type Quirk =
   | from_stranger
@@ -92,6 +102,8 @@ type Quirk =
   | draft
   | twice
   | with_draft
+  | no_id
+  | reused_id
 
 pub type Offset = Int where 0 <= it <= 20  // days since March 1, 2026
 type Hour = Int where 0 <= it <= 23
@@ -100,6 +112,7 @@ data Mail {
   topic: Topic,
   by_invoicing: Bool,
   form: Form,
+  answers: Answer,
   says_invoice: Bool,
   quirk: Quirk?,
   has_quirk: Bool,  // Most mail has to be ordinary, or there would be few disputes.
@@ -114,7 +127,7 @@ pub type Mails = List<Mail> where it.size <= 60  // Each needs a minute of its o
 
 pub data Letter {
   number: Int = 0,
-  id: Int,
+  id: Int?,
   ancestors: List<Int>,  // nearest first
   from: Party?,
   uses_other_domain: Bool = false,
@@ -136,31 +149,51 @@ pub fn date_of(offset: Int) -> Date {
 }
 
 // Returns the letters in the mailbox's order.
-pub fn letters_of(mails: [Mail]) -> List<Letter> {
+pub fn letters_of(mails: [Mail], is_reversed: Bool) -> List<Letter> {
   var letters = List<Letter>(), extras = List<Letter>()
-  for at, mail in mails {
-    letter = plain_letter(mails, at)
-    quirk = if mail.has_quirk { mail.quirk } else { none }
-    letters.push(if quirk is some(each) { with_quirk(letter, each, mail.topic) } else { letter })
-    if quirk == :twice { extras.push(letter) }
-    if quirk == :with_draft { extras.push(Letter { ..letter, is_draft: true }) }
+  for mail in mails {
+    var letter = plain_letter(mails, letters)
+    if mail.has_quirk and mail.quirk is some(quirk) {
+      letter = with_quirk(letter, quirk, mail.topic, letters.last()?.id)
+      if quirk == :twice { extras.push(letter) }
+      if quirk == :with_draft { extras.push(Letter { ..letter, is_draft: true }) }
+    }
+
+    letters.push(letter)
   }
 
   letters += extras
+  if is_reversed { letters.reverse() }
   for at in 0..letters.size { letters[at].number = at + 1 }
   letters
 }
 
-fn plain_letter(mails: [Mail], at: Size) -> Letter {
+// No letter has an ID from 100 up.
+fn ancestors_of(mails: [Mail], earlier: [Letter]) -> List<Int> {
+  mail = mails[earlier.size]
+  var chain = List<Int>()
+  if mails[..earlier.size].find_last_where(each => each.topic == mail.topic) is some(at) {
+    chain = [earlier[at].id else (100 + at)] + earlier[at].ancestors
+  }
+
+  match mail.answers {
+    :nothing => []
+    :latest => chain.first_items(1)
+    :whole_chain => chain
+    :missing_parent => [200 + earlier.size] + chain
+    :missing_start => [300 + Int(mail.topic)]
+    :previous => earlier.last_items(1).filter_map(letter => letter.id)
+  }
+}
+
+// Makes the letter that comes after `earlier`.
+fn plain_letter(mails: [Mail], earlier: [Letter]) -> Letter {
+  at = earlier.size
   mail = mails[at]
   topic = mail.topic
-  parent = mails[..at].find_last_where(each => {
-    each.topic == topic and each.form != :two_invoices and not each.has_quirk
-  })
-
   Letter {
     id: at,
-    ancestors: if mail.form == :reply and parent is some(id) { [id] } else { [] },
+    ancestors: ancestors_of(mails, earlier),
     from: if mail.by_invoicing { topic.invoicing } else { topic.billed },
     to: [if mail.by_invoicing { topic.billed } else { topic.invoicing }],
     // The minute is the position, so that no two are sent at once.
@@ -168,17 +201,22 @@ fn plain_letter(mails: [Mail], at: Size) -> Letter {
     stamp: mail.stamp,
     heading: mail.heading,
     in_subject: match mail.form {
-      :in_subject => [topic.invoice]
-      :two_invoices => [topic.invoice, topic.other]
-      :in_body | :reply => []
+      :in_subject | :other_in_body => [topic.invoice]
+      :two_in_subject => [topic.invoice, topic.other]
+      :in_body | :nowhere | :two_in_body => []
     },
-    in_body: if mail.form == :in_body { [topic.invoice] } else { [] },
+    in_body: match mail.form {
+      :in_body => [topic.invoice]
+      :two_in_body => [topic.invoice, topic.other]
+      :other_in_body => [topic.other]
+      :in_subject | :nowhere | :two_in_subject => []
+    },
     says_invoice: mail.says_invoice,
     saying: mail.saying,
   }
 }
 
-fn with_quirk(letter: Letter, quirk: Quirk, topic: Topic) -> Letter {
+fn with_quirk(letter: Letter, quirk: Quirk, topic: Topic, previous_id: Int?) -> Letter {
   from = letter.from else panic("a plain letter has a sender")
   to = letter.to[0]
   third = Party.all.filter(each => each != topic.invoicing and each != topic.billed)[0]
@@ -197,6 +235,8 @@ fn with_quirk(letter: Letter, quirk: Quirk, topic: Topic) -> Letter {
     :both_carriers_in_cc => Letter { ..letter, to: [], cc: [to], bcc: [third] }
     :undated => Letter { ..letter, minute: none }
     :draft => Letter { ..letter, is_draft: true }
+    :no_id => Letter { ..letter, id: none }
+    :reused_id => Letter { ..letter, id: previous_id }
     :twice | :with_draft => letter
   }
 }
@@ -225,7 +265,8 @@ fn address_line(field: Str, parties: [Party]) -> Text {
 }
 
 pub fn Letter.mailbox_entry(self, place: Place) -> Text {
-  var entry = "From a@b\nSubject: {@subject()}\nMessage-ID: <{@id}@x>\n"
+  var entry = "From a@b\nSubject: {@subject()}\n"
+  if @id is some(id) { entry += "Message-ID: <{id}@x>\n" }
   if @sender() is some(address) { entry += "From: {address}\n" }
   entry += address_line("To", @to) + address_line("Cc", @cc) + address_line("Bcc", @bcc)
   if @minute is some(minute) {
@@ -236,6 +277,10 @@ pub fn Letter.mailbox_entry(self, place: Place) -> Text {
   }
 
   if @ancestors.first() is some(parent) { entry += "In-Reply-To: <{parent}@x>\n" }
+  if @ancestors.size > 1 {
+    entry += "References: {@ancestors.reversed().map(id => "<{id}@x>").join("\n ")}\n"
+  }
+
   if @is_draft { entry += "X-Gmail-Labels: Drafts\n" }
   if not @in_body.is_empty() { entry += "\nAbout {@listed(@in_body)}." }
   "{entry}\n{@saying.text}\n\n"

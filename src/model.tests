@@ -12,6 +12,10 @@ data World { letters: List<Letter>, holidays: List<Offset>, today: Int, place: P
 // A letter's invoice, or the reason that it has none.
 type Filed = under(Text) | unplaced(Text)
 
+const no_invoice = "it names no invoice, and nor does its reply chain"
+const several_invoices = "it names more than one invoice"
+const mixed_chain = "it names no invoice, and its reply chain is about more than one"
+
 data Dispute {
   invoice: Text,
   invoicing: Party,
@@ -59,13 +63,63 @@ fn recognized(numbers: [Text], exchange: [Letter]) -> List<Text> {
 
 fn Letter.numbers(self) -> List<Text> { @in_subject + @in_body }
 
+fn holders(id: Int, exchange: [Letter]) -> List<Letter> { exchange.filter(each => each.id == id) }
+
+// Goes by the letter's own words and the letters that it follows.
+fn follow(letter: Letter, exchange: [Letter]) -> Filed {
+  match recognized(letter.in_subject, exchange) {
+    [] => {}
+    [only] => return :under(only)
+    else => return :unplaced(several_invoices)
+  }
+
+  var inherited = Filed.unplaced(no_invoice)
+  nearest =
+    letter.ancestors.first_where(id => { letter.id != id and exchange.any(each => each.id == id) })
+
+  if nearest is some(id) and holders(id, exchange) is [parent] {
+    inherited = follow(parent, exchange)
+  }
+
+  named = recognized(letter.in_body, exchange)
+  if inherited is :under(invoice) {
+    if named.is_empty() or named.has(invoice) { return inherited }
+    return :unplaced("it answers one dispute, but only names other invoices")
+  }
+
+  match named {
+    [] => if inherited == :unplaced(no_invoice) { inherited } else { :unplaced(mixed_chain) }
+    [only] => :under(only)
+    else => :unplaced(several_invoices)
+  }
+}
+
+fn Letter.ids(self) -> List<Int> {
+  if @id is some(id) { [id] + @ancestors } else { @ancestors }
+}
+
+// The letters that replies connect with this one, in either direction.
+fn thread_of(letter: Letter, exchange: [Letter]) -> List<Letter> {
+  var thread: List<Letter> = [letter]
+  loop {
+    ids = Set.of(thread.flat_map(each => each.ids()))
+      .keys()
+      .filter(id => exchange.count(each => each.id == id) < 2)
+    wider = exchange.filter(each => each == letter or each.ids().any(id => ids.has(id)))
+    if wider.size == thread.size { return thread }
+    thread = wider
+  }
+}
+
 fn file(letter: Letter, exchange: [Letter]) -> Filed {
-  named = recognized(letter.numbers(), exchange)
-  if named.size > 1 { return :unplaced("it names more than one invoice") }
-  if named is [only] { return :under(only) }
-  parent = exchange.first_where(each => letter.ancestors.has(each.id))
-    else return :unplaced("it names no invoice, and nor does its reply chain")
-  file(parent, exchange)
+  followed = follow(letter, exchange)
+  if followed != :unplaced(no_invoice) { return followed }
+  numbers = thread_of(letter, exchange).flat_map(each => each.numbers())
+  match Set.of(recognized(numbers, exchange)).keys() {
+    [] => followed
+    [only] => :under(only)
+    else => :unplaced(mixed_chain)
+  }
 }
 
 fn shows_dispute(letter: Letter, invoicing: Party) -> Bool {
@@ -264,9 +318,10 @@ test "the report matches the model" (
   holidays: List<Offset>,
   wait: Offset,
   is_early: Bool,
+  is_reversed: Bool,
   place: Place,
 ) with scenarios {
-  letters = letters_of(mails)
+  letters = letters_of(mails, is_reversed)
   last_minute = letters.filter_map(letter => letter.minute).max() else 0
   last_day = place.local_minute(last_minute).floor_div(1440)
   today = last_day + if is_early { -wait / 2 } else { wait / 2 }
