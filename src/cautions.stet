@@ -1,4 +1,5 @@
 // Finds what the analyst should read before relying on a dispute's label. None of it changes one.
+import ./calendar { Day }
 import ./carriers { Carriers }
 import ./disputes { Dispute, Outcome, Unplaced }
 import ./invoices { Key }
@@ -16,14 +17,14 @@ type Index {
 }
 
 // Returns a list for each dispute.
-pub fn find(outcome: Outcome, carriers: Carriers) -> List<List<Caution>> {
-  index = build_index(outcome, carriers)
+pub fn find(outcome: Outcome, carriers: Carriers, today: Day) -> List<List<Caution>> {
+  index = build_index(outcome, carriers, today)
   outcome.disputes.map(
     dispute => about_other_mail(dispute, index, carriers) + about_history(dispute)
   )
 }
 
-fn build_index(outcome: Outcome, carriers: Carriers) -> Index {
+fn build_index(outcome: Outcome, carriers: Carriers, today: Day) -> Index {
   var index = Index {}
   for dispute in outcome.disputes {
     for entry in dispute.history {
@@ -33,7 +34,7 @@ fn build_index(outcome: Outcome, carriers: Carriers) -> Index {
   }
 
   for each in outcome.unplaced {
-    if not could_count(each, carriers) { continue }
+    if not could_count(each, carriers, today) { continue }
     index.messages[each.message.number] = each.message
     index.add_names(each.message)
     for id in each.message.ancestors {
@@ -51,9 +52,11 @@ fn Index.add_names(edit self, message: Message, except: Key? = none) {
 }
 
 // Copies, drafts, later mail and notes between colleagues wouldn't count, whatever they're about.
-fn could_count(each: Unplaced, carriers: Carriers) -> Bool {
+fn could_count(each: Unplaced, carriers: Carriers, today: Day) -> Bool {
+  // Later mail may have been set aside for another reason.
+  if each.message.sent is some(sent) and sent.day > today { return false }
   match each.reason {
-    :copy_of(_) | :flaw(:draft) | :flaw(:after_report_date) => false
+    :copy_of(_) | :flaw(:draft) => false
     :flaw(:no_other_carrier) => {
       recipients = each.message.to + each.message.copied_to
       recipients.is_empty() or recipients.any(address => carriers.owner_of(address) is none)

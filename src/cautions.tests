@@ -21,7 +21,7 @@ fn cautions_after(more: List<Message>) -> List<Caution> {
     letter(2, "harbor", "north", "NW-7", "The rate is wrong."),
   ]
   outcome = disputes.track(opening + more, three_carriers(), Calendar {}, monday + 30)
-  find(outcome, three_carriers())[0]
+  find(outcome, three_carriers(), monday + 30)[0]
 }
 
 test "mail from the invoicing carrier that's left out of the history is pointed out" {
@@ -46,6 +46,7 @@ test "mail that couldn't move the deadline isn't" {
     letter(3, "north", "north", "NW-7"),
     letter(3, "south", "harbor", "NW-7 and NW-8"),
     letter(31, "north", "harbor", "NW-7"),
+    letter(31, "agent", "harbor", "NW-7"),
     Message { ..letter(3, "north", "harbor", "NW-7"), is_draft: true },
   )
   expect cautions_after([stray]) == []
@@ -74,7 +75,7 @@ test "a dispute that lapsed before it was raised is pointed out" {
     letter(9, "harbor", "north", "NW-7", "The rate is wrong."),
   ]
   outcome = disputes.track(messages, three_carriers(), Calendar {}, monday + 9)
-  expect find(outcome, three_carriers()) == [[:raised_late]]
+  expect find(outcome, three_carriers(), monday + 9) == [[:raised_late]]
 }
 
 test "a message that both settles and objects is pointed out" {

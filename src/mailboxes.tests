@@ -30,20 +30,33 @@ pub type Speaker = nobody | billed | either
 // The side that a saying puts its writer on.
 pub type Mark = nothing | invoicing | disputing
 
-pub table Saying | text: Str                              | shows_dispute: Speaker | marks: Mark {
-  chatter        | "We are checking."                     | :nobody                | :nothing
-  paid           | "Received, thanks. Paid today."        | :nobody                | :nothing
-  settled        | "This is settled."                     | :nobody                | :nothing
-  denied         | "This is not settled."                 | :billed                | :nothing
-  question       | "Is this settled?"                     | :nobody                | :nothing
-  chaser         | "Tell us as soon as this is resolved." | :nobody                | :nothing
-  quoted         | "> This is settled."                   | :nobody                | :nothing
-  complaint      | "The rate is wrong."                   | :billed                | :nothing
-  old_complaint  | "> The rate is wrong."                 | :nobody                | :nothing
-  marking        | "You billed 400 minutes."              | :billed                | :disputing
-  small_print    | "If you dispute a charge, tell us."    | :billed                | :nothing
-  logged         | "We have your dispute."                | :either                | :invoicing
-  reminder       | "Our invoice is overdue."              | :nobody                | :invoicing
+// What a saying means for the dispute's end. `both` objects, and also speaks of settling.
+pub type Tone = plain | settles | may_settle | hints | objects | both
+
+pub table Saying | text: Str                              | shows_dispute: Speaker | marks: Mark | tone: Tone {
+  chatter        | "We are checking."                     | :nobody                | :nothing    | :plain
+  paid           | "Received, thanks. Paid today."        | :nobody                | :nothing    | :plain
+  settled        | "This is settled."                     | :nobody                | :nothing    | :settles
+  denied         | "This is not settled."                 | :billed                | :nothing    | :objects
+  question       | "Is this settled?"                     | :nobody                | :nothing    | :may_settle
+  chaser         | "Tell us as soon as this is resolved." | :nobody                | :nothing    | :may_settle
+  quoted         | "> This is settled."                   | :nobody                | :nothing    | :plain
+  complaint      | "The rate is wrong."                   | :billed                | :nothing    | :plain
+  old_complaint  | "> The rate is wrong."                 | :nobody                | :nothing    | :plain
+  marking        | "You billed 400 minutes."              | :billed                | :disputing  | :plain
+  small_print    | "If you dispute a charge, tell us."    | :billed                | :nothing    | :plain
+  logged         | "We have your dispute."                | :either                | :invoicing  | :plain
+  reminder       | "Our invoice is overdue."              | :nobody                | :invoicing  | :plain
+  credit         | "A credit note follows."               | :nobody                | :nothing    | :hints
+  demand         | "We disagree. Send a credit note."     | :billed                | :nothing    | :objects
+  torn           | "We disagree. This is settled."        | :billed                | :nothing    | :both
+  one_settled    | "NW-2 is settled."                     | :nobody                | :nothing    | :settles
+  one_denied     | "NW-2 is not settled."                 | :billed                | :nothing    | :objects
+}
+
+// The invoice that a saying names.
+pub fn Saying.about(self) -> Text? {
+  if self is :one_settled | :one_denied { "NW-2" } else { none }
 }
 
 pub table Heading | text: Str {

@@ -66,7 +66,7 @@ fn run(options: Options) {
   business_days = load_calendar(options.holidays)
   messages = load_messages(options.mailbox, local, listed.invoice_prefixes())
   outcome = disputes.track(messages, listed, business_days, today)
-  text = report.render(outcome, cautions.find(outcome, listed), today, local)
+  text = report.render(outcome, cautions.find(outcome, listed, today), today, local)
   io.with_stdout(print => print(text)) catch e {
     fail Failure.write_failed("the report is incomplete: {e.text()}")
   }

@@ -2,7 +2,7 @@
 // The model shares no code with the program.
 import server/scenarios { run_command }
 import ./mailboxes {
-  Letter, Mails, Offset, Party, Place, carrier_list, clock_time, code, date_of, letters_of,
+  Letter, Mails, Offset, Party, Place, Tone, carrier_list, clock_time, code, date_of, letters_of,
 }
 import ./main
 
@@ -61,7 +61,26 @@ fn recognized(numbers: [Text], exchange: [Letter]) -> List<Text> {
   })
 }
 
-fn Letter.numbers(self) -> List<Text> { @in_subject + @in_body }
+fn Letter.body_numbers(self) -> List<Text> {
+  if @saying.about() is some(number) and not @in_body.has(number) { return @in_body + [number] }
+  @in_body
+}
+
+fn Letter.numbers(self) -> List<Text> { @in_subject + @body_numbers() }
+
+fn Letter.speaks_of(self, invoice: Str) -> Bool { (@saying.about() else invoice) == invoice }
+
+fn Letter.tone(self, invoice: Str) -> Tone {
+  if @speaks_of(invoice) { @saying.tone } else { :plain }
+}
+
+fn Letter.stance(self, invoice: Str) -> Text {
+  match @tone(invoice) {
+    :settles => "settles"
+    :objects | :both => "objects"
+    :plain | :may_settle | :hints => "-"
+  }
+}
 
 fn holders(id: Int, exchange: [Letter]) -> List<Letter> { exchange.filter(each => each.id == id) }
 
@@ -81,7 +100,7 @@ fn follow(letter: Letter, exchange: [Letter]) -> Filed {
     inherited = follow(parent, exchange)
   }
 
-  named = recognized(letter.in_body, exchange)
+  named = recognized(letter.body_numbers(), exchange)
   if inherited is :under(invoice) {
     if named.is_empty() or named.has(invoice) { return inherited }
     return :unplaced("it answers one dispute, but only names other invoices")
@@ -122,10 +141,12 @@ fn file(letter: Letter, exchange: [Letter]) -> Filed {
   }
 }
 
-fn shows_dispute(letter: Letter, invoicing: Party) -> Bool {
+fn shows_dispute(letter: Letter, invoice: Str, invoicing: Party) -> Bool {
   letter.heading == :dispute
     or letter.saying.shows_dispute == :either
-    or (letter.saying.shows_dispute == :billed and letter.from != invoicing)
+    or (letter.saying.shows_dispute == :billed
+      and letter.from != invoicing
+      and letter.speaks_of(invoice))
 }
 
 type Verdict = disputed(Dispute) | unplaced(Text)
@@ -167,7 +188,7 @@ fn judge(invoice: Str, history: List<Letter>) -> Verdict {
   }
 
   disputing = history[0].pair().filter(party => party != invoicing)[0]
-  if history.any(letter => shows_dispute(letter, invoicing)) {
+  if history.any(letter => shows_dispute(letter, invoice, invoicing)) {
     :disputed(Dispute { invoice, invoicing, disputing, evidence, history })
   } else if history.any(letter => letter.from == disputing) {
     :unplaced("its invoice was answered, but nothing says that it's disputed")
@@ -215,7 +236,7 @@ fn World.deadline(self, dispute: Dispute) -> Int {
 }
 
 fn Dispute.is_settled(self) -> Bool {
-  @history.last_where(letter => letter.saying is :settled | :denied)?.saying == :settled
+  @history.map(letter => letter.stance(@invoice)).last_where(stance => stance != "-") == "settles"
 }
 
 fn World.label(self, dispute: Dispute) -> Text {
@@ -237,6 +258,72 @@ fn Dispute.side(self, letter: Letter) -> Text {
   if letter.from == @invoicing { "invoicing" } else { "disputing" }
 }
 
+// Whether a letter could be part of any dispute, if only it were clearer.
+fn World.is_correspondence(self, letter: Letter) -> Bool {
+  recipients = letter.to + letter.cc + letter.bcc
+  is_note = not recipients.is_empty() and recipients.all(party => letter.from == party)
+  is_copy = @flaw(letter)?.contains("a copy") == true
+  not (is_note or is_copy or letter.is_draft or (@day(letter) else @today) > @today)
+}
+
+// The letters outside a history that name its invoice, or are unplaced and answer it. Another pair
+// of carriers may have a dispute of their own on the same number.
+fn World.strays(self, dispute: Dispute, verdicts: [Verdict]) -> List<Letter> {
+  ids = dispute.history.filter_map(letter => letter.id)
+  @letters.filter(letter => {
+    names_it = letter.numbers().has(dispute.invoice)
+    match verdicts[letter.number - 1] {
+      :disputed(other) => names_it and other.invoice != dispute.invoice
+      :unplaced(_) =>
+        (names_it or letter.ancestors.any(id => ids.has(id))) and @is_correspondence(letter)
+    }
+  })
+}
+
+fn World.stray_check(self, letter: Letter, dispute: Dispute) -> Text? {
+  if @day(letter) is some(day) and day < @clock_start(dispute) { return none }
+  start = "#{letter.number} isn't in this history, but"
+  if letter.from == dispute.invoicing {
+    return "{start} would restart the clock if it belongs here"
+  }
+
+  is_unlisted = letter.from is none or letter.from == :stranger
+  if is_unlisted or letter.from == dispute.disputing { "{start} may belong here" } else { none }
+}
+
+fn World.history_checks(self, dispute: Dispute) -> List<Text> {
+  var has_agreed = false, hint: Int? = none
+  for letter in dispute.history {
+    tone = letter.tone(dispute.invoice)
+    if tone is :objects | :both { has_agreed = false }
+    if tone == :settles and letter.from == dispute.disputing { has_agreed = true }
+    if tone != :plain {
+      hint = if tone == :objects { none } else { letter.number }
+    }
+  }
+
+  if dispute.is_settled() {
+    return if has_agreed {
+      []
+    } else {
+      ["only {dispute.invoicing.domain} says that this is settled"]
+    }
+  }
+
+  var checks = List<Text>()
+  if hint is some(number) {
+    checks.push("#{number} may settle this, but doesn't say so plainly")
+  }
+
+  days =
+    dispute.history.filter(each => each.from == dispute.disputing).filter_map(each => @day(each))
+  if days.first() is some(day) and day > @deadline(dispute) {
+    checks.push("the window had closed before {dispute.disputing.domain} first wrote")
+  }
+
+  checks
+}
+
 // The spelling comes from the history's own mail.
 fn Dispute.title(self) -> Text {
   is_spelled = @history.any(letter => {
@@ -246,7 +333,10 @@ fn Dispute.title(self) -> Text {
   if is_spelled { @invoice } else { @invoice.replace("INV", "").replace("-", "") }
 }
 
-fn World.dispute_lines(self, dispute: Dispute) -> List<Text> {
+fn World.dispute_lines(self, dispute: Dispute, verdicts: [Verdict]) -> List<Text> {
+  checks = @strays(dispute, verdicts).filter_map(letter => @stray_check(letter, dispute))
+    + @history_checks(dispute)
+  warning = if checks.is_empty() { "" } else { ", to be checked" }
   invoicing = dispute.invoicing.domain
   last = dispute.history[dispute.history.size - 1]
   since = if dispute.last_answer() is none {
@@ -256,21 +346,15 @@ fn World.dispute_lines(self, dispute: Dispute) -> List<Text> {
   }
 
   facts: List<Text> = [
-    "Invoice {dispute.title()}: {@label(dispute).upper_ascii()}",
+    "Invoice {dispute.title()}: {@label(dispute).upper_ascii()}{warning}",
     "Invoiced by {invoicing}, going by {dispute.evidence}",
     "Disputed by {dispute.disputing.domain}",
     "Wrote last {last.from?.domain else ""} ({dispute.side(last)}), on {@sent_text(last)[..10]}",
     "Window closes {date_of(@deadline(dispute))}, {dispute.window()} business days after {since}",
   ]
-  facts + dispute.history.map(letter => {
-    stance = match letter.saying {
-      :settled => "settles"
-      :denied => "objects"
-      else => "-"
-    }
-
-    "#{letter.number} {@sent_text(letter)} {dispute.side(letter)} {stance} "
-      + "{letter.sender() else ""} {letter.subject()}"
+  facts + checks.map(check => "Check {check}") + dispute.history.map(letter => {
+    "#{letter.number} {@sent_text(letter)} {dispute.side(letter)} "
+      + "{letter.stance(dispute.invoice)} {letter.sender() else ""} {letter.subject()}"
   })
 }
 
@@ -292,7 +376,7 @@ fn World.report(self) -> List<Text> {
     "Disputes as of {date_of(@today)} ({@place.zone}): {counts.join(", ")}",
     "Messages: {@letters.size - unplaced} placed, {unplaced} unplaced",
   ]
-  for dispute in disputes { lines += @dispute_lines(dispute) }
+  for dispute in disputes { lines += @dispute_lines(dispute, verdicts) }
   if unplaced > 0 { lines.push("Unplaced messages") }
   for at, letter in @letters {
     :unplaced(reason) = verdicts[at] else continue
@@ -304,12 +388,8 @@ fn World.report(self) -> List<Text> {
   lines
 }
 
-// Leaves out the layout and the Check lines.
-fn essentials(report: Str) -> List<Text> {
-  report.replace(", to be checked", "")
-    .lines()
-    .map(line => line.words().list().join(" "))
-    .filter(line => not line.is_empty() and not line.starts_with("Check "))
+fn without_layout(report: Str) -> List<Text> {
+  report.lines().map(line => line.words().list().join(" ")).filter(line => not line.is_empty())
 }
 
 // The report's date is up to ten days after the last letter's, or up to ten before it.
@@ -334,6 +414,6 @@ test "the report matches the model" (
       input: letters.map(letter => letter.mailbox_entry(place)).join(""),
     )
     expect run.exit_code == 0
-    expect essentials(run.stdout) == world.report()
+    expect without_layout(run.stdout) == world.report()
   })
 }
