@@ -35,6 +35,8 @@
   lapsed from the next calendar day.
 - A message's time comes from its Date header, in `--zone` if that has no zone. Without a readable
   date, or with one after the report's, it's unplaced.
+- Among messages with the same time, a reply comes after what it answers. Otherwise the one that's
+  less deep in its reply chain comes first, and then the one that's earlier in the mailbox.
 - A dispute is one invoice between two carriers. The other carrier is the one in To, or in Cc or Bcc
   if To has none. Mail to several other carriers, or only to colleagues or outsiders, is unplaced.
 - Drafts and second copies of a message are unplaced. An automatic reply counts like any other.

@@ -80,22 +80,31 @@ fn find_parent(link: Link, holders: Holders) -> Size? {
   if holders.get(nearest) is some([only]) { only } else { none }
 }
 
-// Decides each message after its parent, even if a wrong clock dated it earlier. Forged IDs can
-// make a cycle, and then the first to be decided inherits nothing.
-fn follow_replies(links: [Link], parents: [Size?]) -> List<Finding> {
-  var findings = List.filled(links.size, Finding.nothing), is_seen = List.filled(links.size, false)
-  for start in 0..links.size {
-    var undecided = List<Size>(), next: Size? = start
+// Returns each position after its parent's. Forged IDs can make a cycle, and then one of them has
+// to come before its parent.
+pub fn parents_first(parents: [Size?]) -> List<Size> {
+  var order = List<Size>(), is_seen = List.filled(parents.size, false)
+  for start in 0..parents.size {
+    var unseen = List<Size>(), next: Size? = start
     while next is some(at) and not is_seen[at] {
       is_seen[at] = true
-      undecided.push(at)
+      unseen.push(at)
       next = parents[at]
     }
 
-    for at in undecided.reversed() {
-      inherited: Finding = if parents[at] is some(parent) { findings[parent] } else { :nothing }
-      findings[at] = decide(links[at], inherited)
-    }
+    order += unseen.reversed()
+  }
+
+  order
+}
+
+// Decides each message after its parent, even if a wrong clock dated it earlier. In a cycle, the
+// first to be decided inherits nothing.
+fn follow_replies(links: [Link], parents: [Size?]) -> List<Finding> {
+  var findings = List.filled(links.size, Finding.nothing)
+  for at in parents_first(parents) {
+    inherited: Finding = if parents[at] is some(parent) { findings[parent] } else { :nothing }
+    findings[at] = decide(links[at], inherited)
   }
 
   findings

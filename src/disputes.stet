@@ -4,6 +4,7 @@ import ./carriers { Carriers }
 import ./filing
 import ./invoices { Key }
 import ./mail { Message }
+import ./ordering
 import ./placing { Case, Placement, Reason }
 import ./standing { Stance, Standing, Turn }
 
@@ -21,10 +22,7 @@ pub fn track(
   calendar: Calendar,
   today: Day,
 ) -> Outcome {
-  // Within one second, a reply comes after what it answers. Undated messages come first.
-  messages.sort_by(
-    message => (message.sent?.moment.micros() else Int.min_value(), message.ancestors.size)
-  )
+  ordering.sort(edit messages)
   placements = placing.place(messages, carriers, today)
   filed = filing.gather(placements)
 

@@ -46,3 +46,23 @@ test "a bare number settles only the invoice that has it" {
   expect label_after("NW7 is settled.") == :settled
   expect label_after(each("TT-7 is resolved.", "7 is settled.")) == :open
 }
+
+test "an objection that's sent in the same second as the settlement it answers still counts" {
+  settlement = Message {
+    ..message("north", "harbor", 2),
+    ancestors: ["missing"],
+    subject: "Dispute",
+    subject_invoices: [Invoice.from_word("NW-7")],
+    statements: wording.read("This is settled.", []).statements,
+  }
+
+  objection = Message {
+    ..message("harbor", "north", 1),
+    ancestors: ["2@north"],
+    statements: wording.read("This is not settled.", []).statements,
+  }
+
+  dispute = track([objection, settlement], three_carriers(), Calendar {}, monday).disputes[0]
+  expect dispute.history.map(entry => entry.message.number) == [2, 1]
+  expect dispute.standing.label == :open
+}

@@ -1,0 +1,39 @@
+// Puts messages in the order that they were sent.
+import ./chains
+import ./mail { Message }
+
+// Within one second, a reply comes after what it answers. Undated messages come first.
+pub fn sort(edit messages: List<Message>) {
+  corrected = correct_depths(messages)
+  messages.sort_by(message => {
+    (time_of(message), corrected.get(message.number) else message.ancestors.size)
+  })
+}
+
+fn time_of(message: Message) -> Int { message.sent?.moment.micros() else Int.min_value() }
+
+// A reply usually lists more ancestors than its parent does, but some mail programs only give the
+// nearest. Returns a greater depth for each reply that needs one, by its number.
+fn correct_depths(messages: [Message]) -> Map<Int, Int> {
+  parents = parents_in_same_second(messages)
+  var corrected = Map<Int, Int>()
+  for at in chains.parents_first(parents) {
+    parent = messages[parents[at] else continue]
+    depth = corrected.get(parent.number) else parent.ancestors.size
+    if messages[at].ancestors.size <= depth { corrected[messages[at].number] = depth + 1 }
+  }
+
+  corrected
+}
+
+fn parents_in_same_second(messages: [Message]) -> List<Size?> {
+  var holders = Map<(Int, Str), Size>()
+  for at, message in messages {
+    if message.id is some(id) { _ = holders.get_or_insert((time_of(message), id), at) }
+  }
+
+  messages.map(message => {
+    others = message.ancestors.filter(id => message.id != id)
+    others.filter_map(id => holders.get((time_of(message), id))).first()
+  })
+}
