@@ -4,7 +4,7 @@ import ./carriers { Carriers }
 import ./disputes { Dispute, Outcome, Unplaced }
 import ./invoices { Key }
 import ./mail { Message }
-import ./standing
+import ./standing { Turn }
 
 // A message is given by its number.
 pub type Caution = may_restart(Int) | may_belong(Int) | may_settle(Int) | one_sided | raised_late
@@ -65,26 +65,50 @@ fn could_count(each: Unplaced, carriers: Carriers, today: Day) -> Bool {
   }
 }
 
-// Mail from before the clock started can't move the deadline, so it isn't worth a caution.
 fn about_other_mail(dispute: Dispute, index: Index, carriers: Carriers) -> List<Caution> {
   var numbers = Set.of(index.naming.get(dispute.case.invoice.key) else [])
   ids = Set.of(dispute.history.filter_map(entry => entry.message.id))
   for id in ids { numbers.extend(index.answering.get(id) else []) }
 
   parties = dispute.case.parties
+  past = summarize(dispute)
   var cautions = List<Caution>()
   for number in numbers.keys().sorted() {
     message = index.messages.get(number) else panic("each listed number is indexed")
-    if message.sent is some(sent) and sent.day < dispute.standing.clock_start { continue }
+    is_early = message.sent is some(sent) and sent.day < dispute.standing.clock_start
+    if is_early and not matters_early(message, dispute.case.invoice.key, past) { continue }
     owner = if message.sender is some(address) { carriers.owner_of(address) } else { none }
-    if owner == parties.invoicing {
+    if owner == parties.invoicing and not is_early {
       cautions.push(:may_restart(number))
-    } else if owner is none or owner == parties.disputing {
+    } else if owner is none or owner == parties.invoicing or owner == parties.disputing {
       cautions.push(:may_belong(number))
     }
   }
 
   cautions
+}
+
+// `last_word` is the last message that settled the dispute or objected.
+data Past { was_answered: Bool, last_word: Turn? }
+
+fn summarize(dispute: Dispute) -> Past {
+  turns = dispute.history.map(entry => entry.turn)
+  Past {
+    was_answered: turns.any(turn => turn.side == :invoicing),
+    last_word: turns.last_where(turn => turn.stance != :neither),
+  }
+}
+
+// Mail from before the clock started can't restart it. But it may have the last word on whether the
+// dispute is settled, and it would start the clock if the invoicing carrier has never written.
+fn matters_early(message: Message, invoice: Key, past: Past) -> Bool {
+  if not past.was_answered { return true }
+  if past.last_word is some(turn) {
+    if message.sent is some(sent) and sent.day < turn.day { return false }
+    if turn.stance == :settles { return message.says(:objects, invoice) }
+  }
+
+  speaks_of_settling(message, invoice)
 }
 
 fn about_history(dispute: Dispute) -> List<Caution> {

@@ -52,6 +52,32 @@ test "mail that couldn't move the deadline isn't" {
   expect cautions_after([stray]) == []
 }
 
+test "an objection that's left out is pointed out, though the clock has restarted since" {
+  settlement = letter(4, "harbor", "north", "NW-7", "Settled.")
+  thanks = letter(6, "north", "harbor", "NW-7", "Thanks.")
+  objection = letter(5, "harbor", "north", "NW-7 and NW-8", "NW-7 is not settled.")
+  expect cautions_after([settlement, objection, thanks]) == [:may_belong(5)]
+  expect cautions_after([settlement, Message { ..objection, sent: sent_on(monday + 3) }, thanks])
+    == []
+}
+
+test "so is a settlement that's left out, until someone objects" {
+  settlement =
+    letter(3, each("harbor", "north"), "harbor north", "NW-7 and NW-8", "Both are settled.")
+  expect cautions_after([settlement, letter(4, "north", "harbor", "NW-7", "Thanks.")])
+    == [:may_belong(3)]
+  expect cautions_after([settlement, letter(4, "north", "harbor", "NW-7", "We disagree.")]) == []
+}
+
+test "earlier mail is pointed out if the invoicing carrier has never written" {
+  messages: List<Message> = [
+    letter(1, "north", "harbor", "NW-7 and NW-8"),
+    letter(9, "harbor", "north", "NW-7", "The rate is wrong."),
+  ]
+  outcome = disputes.track(messages, three_carriers(), Calendar {}, monday + 9)
+  expect find(outcome, three_carriers(), monday + 9) == [[:may_belong(1)]]
+}
+
 test "a settlement that only the invoicing carrier has declared is pointed out" {
   declared = letter(4, "north", "harbor", "NW-7", "This is settled.")
   expect cautions_after([declared]) == [:one_sided]

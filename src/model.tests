@@ -281,14 +281,31 @@ fn World.strays(self, dispute: Dispute, verdicts: [Verdict]) -> List<Letter> {
 }
 
 fn World.stray_check(self, letter: Letter, dispute: Dispute) -> Text? {
-  if @day(letter) is some(day) and day < @clock_start(dispute) { return none }
   start = "#{letter.number} isn't in this history, but"
-  if letter.from == dispute.invoicing {
+  if letter.from is some(party)
+      and party != :stranger
+      and not dispute.history[0].pair().has(party) {
+    return none
+  }
+
+  if @day(letter) is some(day) and day < @clock_start(dispute) {
+    tone = letter.tone(dispute.invoice)
+    differs = if dispute.is_settled() {
+      tone is :objects | :both
+    } else {
+      tone is :settles | :may_settle | :both
+    }
+
+    is_outdated = dispute.history.any(each => {
+      each.stance(dispute.invoice) != "-" and (@day(each) else day) > day
+    })
+
+    if dispute.last_answer() is not none and (is_outdated or not differs) { return none }
+  } else if letter.from == dispute.invoicing {
     return "{start} would restart the clock if it belongs here"
   }
 
-  is_unlisted = letter.from is none or letter.from == :stranger
-  if is_unlisted or letter.from == dispute.disputing { "{start} may belong here" } else { none }
+  "{start} may belong here"
 }
 
 fn World.history_checks(self, dispute: Dispute) -> List<Text> {
@@ -392,6 +409,26 @@ fn without_layout(report: Str) -> List<Text> {
   report.lines().map(line => line.words().list().join(" ")).filter(line => not line.is_empty())
 }
 
+// Takes no notice of the rule for Check lines. It tries each stray letter in the history, to see
+// what it would do there. One from an unknown sender could be from either side.
+fn World.expect_warnings(self) {
+  verdicts = @verdicts()
+  for dispute in disputes_in(verdicts) {
+    lines = @dispute_lines(dispute, verdicts)
+    for stray in @strays(dispute, verdicts) {
+      for from in [dispute.invoicing, dispute.disputing] {
+        if (stray.from else :stranger) != :stranger and stray.from != from { continue }
+        letter = Letter { ..stray, from, minute: stray.minute else (@today * 1440) }
+        history = (dispute.history + [letter]).sorted_by(each => each.minute else 0)
+        wider = Dispute { ..dispute, history }
+        if @label(wider) != @label(dispute) or @deadline(wider) != @deadline(dispute) {
+          expect lines.any(line => line.starts_with("Check #{stray.number} isn't in this history"))
+        }
+      }
+    }
+  }
+}
+
 // The report's date is up to ten days after the last letter's, or up to ten before it.
 test "the report matches the model" (
   mails: Mails,
@@ -416,4 +453,6 @@ test "the report matches the model" (
     expect run.exit_code == 0
     expect without_layout(run.stdout) == world.report()
   })
+
+  world.expect_warnings()
 }
