@@ -30,8 +30,10 @@
 - A message that's unplaced because it's about two invoices restarts neither clock. Each dispute may
   then be labeled lapsed, with a Check line.
 - Mail outside a history gets a Check line if it names the invoice, or is unplaced and answers the
-  history. Copies, drafts, mail after the report's date, notes between colleagues and a third
-  carrier's mail don't. Mail from before the clock started only does if the invoicing carrier has never
+  history. So does a reply that's unplaced for naming no invoice, if it answers such mail, or
+  something that the history or such mail answers.
+- Copies, drafts, mail after the report's date, notes between colleagues and a third carrier's mail get
+  no Check line. Mail from before the clock started only gets one if the invoicing carrier has never
   written, or if it may have the last word on whether the dispute is settled.
 - Either side can settle a dispute alone. There's a Check line if the disputing side hasn't said so.
 - One list of holidays, one time zone and one weekend apply to every contract.

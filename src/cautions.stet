@@ -14,6 +14,7 @@ type Index {
   messages: Map<Int, read Message> = Map(),
   naming: Map<Key, List<Int>> = Map(),
   answering: Map<Text, List<Int>> = Map(),
+  plain_replies: Map<Text, List<Int>> = Map(),  // those in `answering` that name no invoice
 }
 
 // Returns a list for each dispute.
@@ -39,6 +40,9 @@ fn build_index(outcome: Outcome, carriers: Carriers, today: Day) -> Index {
     index.add_names(each.message)
     for id in each.message.ancestors {
       index.answering.get_or_insert(id, []).push(each.message.number)
+      if each.reason is :no_invoice | :mixed_chain {
+        index.plain_replies.get_or_insert(id, []).push(each.message.number)
+      }
     }
   }
 
@@ -65,16 +69,37 @@ fn could_count(each: Unplaced, carriers: Carriers, today: Day) -> Bool {
   }
 }
 
-fn about_other_mail(dispute: Dispute, index: Index, carriers: Carriers) -> List<Caution> {
-  var numbers = Set.of(index.naming.get(dispute.case.invoice.key) else [])
-  ids = Set.of(dispute.history.filter_map(entry => entry.message.id))
-  for id in ids { numbers.extend(index.answering.get(id) else []) }
+fn Index.message(self, number: Int) -> read Message {
+  @messages.get(number) else panic("each listed number is indexed")
+}
 
+// Returns the messages outside a dispute's history that may concern it.
+fn Index.strays(self, dispute: Dispute) -> List<Int> {
+  var numbers = Set.of(@naming.get(dispute.case.invoice.key) else [])
+  own_ids = Set.of(dispute.history.filter_map(entry => entry.message.id))
+  for id in own_ids { numbers.extend(@answering.get(id) else []) }
+
+  // A plain reply may be about whatever its chain is, as when it answers mail about two invoices.
+  var pending = dispute.history.map(entry => entry.message.number) + numbers.keys()
+  var seen = Set<Text>()
+  while pending.pop() is some(current) {
+    for id in @message(current).chain_ids() {
+      if not seen.add(id) { continue }
+      for number in @plain_replies.get(id) else [] {
+        if numbers.add(number) { pending.push(number) }
+      }
+    }
+  }
+
+  numbers.keys().sorted()
+}
+
+fn about_other_mail(dispute: Dispute, index: Index, carriers: Carriers) -> List<Caution> {
   parties = dispute.case.parties
   past = summarize(dispute)
   var cautions = List<Caution>()
-  for number in numbers.keys().sorted() {
-    message = index.messages.get(number) else panic("each listed number is indexed")
+  for number in index.strays(dispute) {
+    message = index.message(number)
     is_early = message.sent is some(sent) and sent.day < dispute.standing.clock_start
     if is_early and not matters_early(message, dispute.case.invoice.key, past) { continue }
     owner = if message.sender is some(address) { carriers.owner_of(address) } else { none }

@@ -52,6 +52,26 @@ test "mail that couldn't move the deadline isn't" {
   expect cautions_after([stray]) == []
 }
 
+test "so is a plain reply to mail about two invoices, however far down the chain" {
+  more: List<Message> = [
+    letter(3, "harbor", "north", "Open items", "See NW-7 and NW-8."),
+    letter(4, "north", "harbor", "NW-7"),
+    Message { ..letter(5, "harbor", "north", "Re: Open items"), ancestors: ["3@harbor"] },
+    Message { ..letter(6, "north", "harbor", "Re: Open items"), ancestors: ["5@harbor"] },
+    Message { ..letter(7, "north", "harbor", "NW-8"), ancestors: ["3@harbor"] },
+  ]
+  expect cautions_after(more) == [:may_belong(5), :may_restart(6)]
+}
+
+test "and one in a thread that split into two disputes" {
+  more: List<Message> = [
+    Message { ..letter(3, "harbor", "north", "NW-7"), ancestors: ["start"] },
+    Message { ..letter(4, "harbor", "north", "NW-8"), ancestors: ["start"] },
+    Message { ..letter(5, "north", "harbor", "Re: March"), ancestors: ["start"] },
+  ]
+  expect cautions_after(more) == [:may_restart(5)]
+}
+
 test "an objection that's left out is pointed out, though the clock has restarted since" {
   settlement = letter(4, "harbor", "north", "NW-7", "Settled.")
   thanks = letter(6, "north", "harbor", "NW-7", "Thanks.")

@@ -36,6 +36,11 @@ pub fn Message.says_of_any_invoice(self, meaning: Meaning) -> Bool {
   @statements.any(statement => statement.meaning == meaning)
 }
 
+// Its own ID, and then its ancestors'.
+pub fn Message.chain_ids(self) -> List<Text> {
+  if @id is some(id) { [id] + @ancestors } else { @ancestors }
+}
+
 pub fn Message.invoice_keys(self) -> List<Key> {
   (@subject_invoices + @body_invoices).map(invoice => invoice.key)
 }

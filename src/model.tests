@@ -270,7 +270,7 @@ fn World.is_correspondence(self, letter: Letter) -> Bool {
 // of carriers may have a dispute of their own on the same number.
 fn World.strays(self, dispute: Dispute, verdicts: [Verdict]) -> List<Letter> {
   ids = dispute.history.filter_map(letter => letter.id)
-  @letters.filter(letter => {
+  var strays = @letters.filter(letter => {
     names_it = letter.numbers().has(dispute.invoice)
     match verdicts[letter.number - 1] {
       :disputed(other) => names_it and other.invoice != dispute.invoice
@@ -278,6 +278,19 @@ fn World.strays(self, dispute: Dispute, verdicts: [Verdict]) -> List<Letter> {
         (names_it or letter.ancestors.any(id => ids.has(id))) and @is_correspondence(letter)
     }
   })
+
+  // So may an unplaced letter that names no invoice, if it answers the same chain as any of those.
+  nameless = @letters.filter(letter => {
+    verdicts[letter.number - 1] is :unplaced(reason)
+      and (reason == no_invoice or reason == mixed_chain)
+  })
+
+  loop {
+    chain = (dispute.history + strays).flat_map(letter => letter.ids())
+    more = nameless.filter(each => each.ancestors.any(id => chain.has(id)) and not strays.has(each))
+    if more.is_empty() { return strays.sorted_by(letter => letter.number) }
+    strays += more
+  }
 }
 
 fn World.stray_check(self, letter: Letter, dispute: Dispute) -> Text? {
