@@ -11,6 +11,7 @@ pub data Carrier {
 }
 
 pub type Carriers { by_name: Map<Name, Carrier> = Map(), by_domain: Map<Text, Name> = Map() }
+  claim every name, _ in @by_name { @by_domain.has(name) }
 
 // A mistake in the list, worded for the analyst.
 pub data BadList { message: Text }
@@ -49,9 +50,26 @@ pub fn read(text: Str) -> Carriers fails BadList {
 }
 
 fn Carriers.add_row(edit self, domain_cell: Str, window_cell: Str, prefix_cell: Str) {
-  domains = domain_cell.words().map(word => normalize_domain(word))
+  // A row gives all of its domains to one new carrier, with the window that's written beside them.
+  claim if succeeds {
+    any name, carrier in @by_name {
+      not (old @by_name).has(name)
+        and is_written_as(carrier.window, window_cell.trim())
+        and every domain in read_domains(domain_cell) { @by_domain.get(domain) == name }
+    }
+  }
+
+  // It never takes a domain from an earlier row, or changes that row's window.
+  claim every domain, name in old @by_domain { @by_domain.get(domain) == name }
+  claim every name, carrier in old @by_name { @by_name.get(name) == carrier }
+
+  domains = read_domains(domain_cell)
   name = domains.first() else fail BadList { message: "the domain is missing" }
-  for domain in domains {
+  for at, domain in domains {
+    invariant every done in 0..at { @by_domain.get(domains[done]) == name }
+    invariant every listed, owner in old @by_domain { @by_domain.get(listed) == owner }
+    invariant at == 0 or not (old @by_domain).has(name)
+
     if not is_domain(domain) { fail BadList { message: "{domain} isn't a domain" } }
     if @by_domain.has(domain) { fail BadList { message: "{domain} is listed twice" } }
     @by_domain[domain] = name
@@ -63,7 +81,16 @@ fn Carriers.add_row(edit self, domain_cell: Str, window_cell: Str, prefix_cell: 
   }
 
   invoice_prefixes = prefix_cell.words().map(prefix => prefix.upper_ascii())
+  prove not @by_name.has(name)
+  prove is_written_as(window, window_cell.trim())
   @by_name[name] = Carrier { window, invoice_prefixes }
+  prove @by_name.get(name) is some(carrier) and carrier.window == window
+}
+
+fn read_domains(cell: Str) -> List<Text> { cell.words().map(word => normalize_domain(word)) }
+
+spec fn is_written_as(window: Window?, cell: Str) -> Bool {
+  if window is some(days) { parsed_int(cell) == days } else { cell.equals_no_case_ascii("own") }
 }
 
 fn read_window(cell: Str) -> Window? {
@@ -80,12 +107,42 @@ fn is_domain(text: Str) -> Bool {
   })
 }
 
+// Whether `domain` is `listed` itself, or one of its subdomains.
+spec fn is_within(domain: [u8], listed: [u8]) -> Bool {
+  start = domain.size - listed.size
+  start >= 0 and domain[start..] == listed and (start == 0 or domain[start - 1] == '.')
+}
+
 // A subdomain belongs to the carrier with the longest domain that it ends with.
 pub fn Carriers.owner_of(self, address: Str) -> Name? {
+  claim never panics
+  claim terminates
+
   (_, after_at) = address.cut_last('@')
-  domain = normalize_domain(try after_at)
+  @owner_of_domain(normalize_domain(try after_at))
+}
+
+fn Carriers.owner_of_domain(self, domain: Str) -> Name? {
+  claim never panics
+  claim terminates
+  claim match result {
+    some(name) => any listed, owner in @by_domain {
+      owner == name and is_within(domain, listed) and every other, _ in @by_domain {
+        if is_within(domain, other) { other.size <= listed.size }
+      }
+    }
+    none => every listed, _ in @by_domain { not is_within(domain, listed) }
+  }
+
   var rest = domain[..]
   loop {
+    invariant is_within(domain, rest)
+    invariant every listed, _ in @by_domain {
+      if is_within(domain, listed) { listed.size <= rest.size }
+    }
+
+    decreases rest.size
+
     if @by_domain.get(rest) is some(name) { return name }
     rest = try rest.cut('.').1
   }
@@ -95,10 +152,24 @@ pub fn Carriers.get(self, name: Str) -> read Carrier {
   @by_name.get(name) else panic("a Name comes from owner_of")
 }
 
+// The window in a carrier's row of the list, unless the row says "own".
+pub spec fn Carriers.listed_window(self, name: Str) -> Window? {
+  if @by_name.get(name) is some(carrier) { carrier.window } else { none }
+}
+
+// The contract for an invoice is in the row of the carrier that sent it, or else in the other's.
+pub spec fn Carriers.is_contract_window(self, invoicing: Str, disputing: Str, window: Int) -> Bool {
+  match @listed_window(invoicing) {
+    some(days) => window == days
+    none => @listed_window(disputing) is some(days) and window == days
+  }
+}
+
 // The invoicing carrier's window. The team's own carrier has a different one in each contract,
 // which is listed beside the other party.
 pub fn Carriers.window_for(self, invoicing: Str, disputing: Str) -> Window {
   require invoicing != disputing
+  claim @is_contract_window(invoicing, disputing, result)
 
   @get(invoicing).window else @get(disputing).window else panic("only one carrier has no window")
 }

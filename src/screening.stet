@@ -15,13 +15,57 @@ pub table Flaw      | text: Str {
   several_carriers  | "it's addressed to more than one other carrier"
 }
 
+// Whether the message's From address belongs to `carrier`.
+pub spec fn is_from(message: Message, carrier: Name, carriers: Carriers) -> Bool {
+  message.sender is some(address) and carriers.owner_of(address) == carrier
+}
+
+// Whether `addresses` have one of `recipient`'s, and no other carrier's but the sender's.
+spec fn reach_only(addresses: [Text], sender: Name, recipient: Name, carriers: Carriers) -> Bool {
+  (any address in addresses { carriers.owner_of(address) == recipient })
+    and every address in addresses {
+      if carriers.owner_of(address) is some(owner) { owner == sender or owner == recipient }
+    }
+}
+
+spec fn reach_another(addresses: [Text], sender: Name, carriers: Carriers) -> Bool {
+  any address in addresses {
+    carriers.owner_of(address) is some(owner) and owner != sender
+  }
+}
+
+// Whether a message went from one carrier to one other. Cc and Bcc only count if To has no other
+// carrier.
+pub spec fn goes(message: Message, sender: Name, recipient: Name, carriers: Carriers) -> Bool {
+  opaque
+  sender != recipient
+    and is_from(message, sender, carriers)
+    and if reach_another(message.to, sender, carriers) {
+      reach_only(message.to, sender, recipient, carriers)
+    } else {
+      reach_only(message.copied_to, sender, recipient, carriers)
+    }
+}
+
+pub spec fn was_sent_by(message: Message, today: Day) -> Bool {
+  not message.is_draft and message.sent is some(sent) and sent.day <= today
+}
+
 // A note between colleagues has no route, so it never counts as an answer to the other side.
 pub fn find_route(message: Message, carriers: Carriers, today: Day) -> Route fails Flaw {
   claim if succeeds {
     result.sender != result.recipient
-      and not message.is_draft
-      and message.sent is some(sent)
-      and sent.day <= today
+      and was_sent_by(message, today)
+      and goes(message, result.sender, result.recipient, carriers)
+  }
+
+  // No mail from one carrier to another is set aside.
+  claim every sender: Name {
+    every recipient: Name {
+      if was_sent_by(message, today) and goes(message, sender, recipient, carriers) {
+        succeeds and result.sender == sender and result.recipient == recipient
+      }
+    }
   }
 
   if message.is_draft { fail Flaw.draft }
@@ -44,6 +88,14 @@ pub fn find_route(message: Message, carriers: Carriers, today: Day) -> Route fai
 }
 
 fn other_carriers(addresses: [Text], sender: Str, carriers: Carriers) -> List<Name> {
+  claim every name in result {
+    name != sender and any address in addresses { carriers.owner_of(address) == name }
+  }
+
+  claim every address in addresses {
+    if carriers.owner_of(address) is some(name) and name != sender { result.has(name) }
+  }
+
   addresses.filter_map(address => carriers.owner_of(address)).filter(name => name != sender)
 }
 
