@@ -20,22 +20,71 @@ pub table Doubt | text: Str {
   only_answered | "its invoice was answered, but nothing says that it's disputed"
 }
 
+pub spec fn Parties.are_ends_of(self, route: Route) -> Bool {
+  (@invoicing == route.sender and @disputing == route.recipient)
+    or (@invoicing == route.recipient and @disputing == route.sender)
+}
+
+// The four signs in README.md.
+pub spec fn has_sign_of_dispute(message: Message, invoice: Key, is_from_invoicing: Bool) -> Bool {
+  opaque
+  has_dispute_in_subject(message) or any statement in message.statements {
+    match statement.meaning {
+      :acknowledges_dispute => is_from_invoicing
+      :complains => not is_from_invoicing
+      :objects | :sender_disputes =>
+        not is_from_invoicing and (statement.about.size == 0 or statement.about.has(invoice))
+      :settles | :may_settle | :hints_at_end | :sender_invoices => false
+    }
+  }
+}
+
 // `letters` are all those about this invoice between two carriers, in the order they were sent.
 pub fn identify(invoice: Key, letters: [Letter], carriers: Carriers) -> Parties fails Doubt {
   require letters.size > 0
+  claim if succeeds {
+    any letter in letters { result.are_ends_of(letter.route) }
+  }
 
-  parties = by_prefix(invoice, letters, carriers)
-    else by_statements(invoice, letters)
-    else by_opening(letters[0])
-    else fail Doubt.no_evidence
+  claim if succeeds {
+    any letter in letters {
+      has_sign_of_dispute(letter.message, invoice, letter.route.sender == result.invoicing)
+    }
+  }
+
+  // Once it's known who sent the invoice, one sign is enough.
+  claim if find_parties(invoice, letters, carriers) returns parties {
+    every letter in letters {
+      if has_sign_of_dispute(letter.message, invoice, letter.route.sender == parties.invoicing) {
+        succeeds and result == parties
+      }
+    }
+  }
+
+  parties = find_parties(invoice, letters, carriers)
   if letters.any(letter => shows_dispute(letter, invoice, parties)) { return parties }
   if letters.any(letter => letter.route.sender == parties.disputing) { fail Doubt.only_answered }
   fail Doubt.undisputed
 }
 
+fn find_parties(invoice: Key, letters: [Letter], carriers: Carriers) -> Parties fails Doubt {
+  require letters.size > 0
+  claim if succeeds {
+    any letter in letters { result.are_ends_of(letter.route) }
+  }
+
+  by_prefix(invoice, letters, carriers)
+    else by_statements(invoice, letters)
+    else by_opening(letters[0])
+    else fail Doubt.no_evidence
+}
+
 // The invoicing carrier's other words show nothing, since an invoice's small print speaks of
 // disputes.
 fn shows_dispute(letter: Letter, invoice: Key, parties: Parties) -> Bool {
+  claim result
+    == has_sign_of_dispute(letter.message, invoice, letter.route.sender == parties.invoicing)
+
   message = letter.message
   if has_dispute_in_subject(message) { return true }
   if letter.route.sender == parties.invoicing {
@@ -74,8 +123,16 @@ fn longest_prefix(prefixes: [Text], spellings: Set<Text>) -> Text {
 
 // Every statement has to point the same way.
 fn by_statements(invoice: Key, letters: [Letter]) -> Parties? fails Doubt {
+  claim if succeeds and result is some(parties) {
+    any letter in letters { parties.are_ends_of(letter.route) }
+  }
+
   var shown = List<Parties>()
   for letter in letters {
+    invariant every parties in shown {
+      any each in letters { parties.are_ends_of(each.route) }
+    }
+
     evidence = Evidence.message(letter.message.number)
     if letter.message.says(:sender_invoices, invoice) {
       shown.push(sender_invoices(letter.route, evidence))
