@@ -1,11 +1,13 @@
 // Gives each message its dispute, or the reason that it has none.
+part proofs/placing
+
 import ./calendar { Day }
 import ./carriers { Carriers, Name }
 import ./chains { Finding, Link }
 import ./invoices { Invoice, Key }
 import ./mail { Message }
-import ./parties { Doubt, Letter, Parties }
-import ./screening { Flaw, Route }
+import ./parties { Doubt, Letter, Parties, has_sign_of_dispute }
+import ./screening { Flaw, Route, goes, was_sent_by }
 import ./standing { Side }
 
 // What a dispute is about. Other carriers may use the same invoice number.
@@ -25,16 +27,51 @@ pub type Placement = placed(Case, Side) | unplaced(Reason)
 // A message that's still to be placed, by its position in the list of messages.
 data Candidate { at: Size, route: Route }
 
+// Whether a message went from the carrier on `side` to the other one.
+pub spec fn is_from_side(
+  message: Message,
+  side: Side,
+  parties: Parties,
+  carriers: Carriers,
+) -> Bool {
+  match side {
+    :invoicing => goes(message, parties.invoicing, parties.disputing, carriers)
+    :disputing => goes(message, parties.disputing, parties.invoicing, carriers)
+  }
+}
+
 // `messages` are in the order that they were sent.
 pub fn place(messages: [Message], carriers: Carriers, today: Day) -> List<Placement> {
-  var placements = List<Placement?>.filled(messages.size, none)
-  for _, exchange in sort_by_pair(messages, carriers, today, edit placements) {
-    for key, group in sort_by_invoice(messages, exchange, edit placements) {
-      place_group(messages, key, group, carriers, edit placements)
+  claim result.size == messages.size
+  claim every at in 0..messages.size {
+    if result[at] is :placed(case, side) {
+      was_sent_by(messages[at], today) and is_from_side(messages[at], side, case.parties, carriers)
     }
   }
 
+  // A message is only placed along with one that shows the dispute.
+  claim every placement in result {
+    if placement is :placed(case, _) {
+      any at in 0..messages.size { shows_case(messages[at], result[at], case) }
+    }
+  }
+
+  var placements = List<Placement?>.filled(messages.size, none)
+  exchanges = sort_by_pair(messages, carriers, today, edit placements)
+  for _, exchange in exchanges {
+    invariant is_sound(messages, placements, carriers, today)
+    invariant every _, later in _rest { are_waiting(later, placements) }
+
+    place_exchange(messages, exchange, carriers, proof_only(today), edit placements)
+  }
+
   placements.map(placement => placement else panic("each step places a message or passes it on"))
+}
+
+pub spec fn shows_case(message: Message, placement: Placement?, case: Case) -> Bool {
+  placement is some(:placed(own, side))
+    and own == case
+    and has_sign_of_dispute(message, case.invoice.key, side == :invoicing)
 }
 
 // Reply chains are followed within one pair of carriers, so mail that's forwarded to a third
@@ -45,8 +82,36 @@ fn sort_by_pair(
   today: Day,
   edit placements: [Placement?],
 ) -> Map<(Name, Name), List<Candidate>> {
+  proved require placements.size == messages.size and every each in placements { each is none }
+  claim placements.size == messages.size
+    and every each in placements { each is not some(:placed(_, _)) }
+  claim every _, exchange in result {
+    is_exchange(exchange, messages, carriers, today) and are_waiting(exchange, placements)
+  }
+
+  claim every pair, exchange in result {
+    every other_pair, other in result { pair == other_pair or are_apart(exchange, other) }
+  }
+
   var exchanges = Map<(Name, Name), List<Candidate>>()
   for at, original in screening.find_originals(messages) {
+    invariant placements.size == messages.size
+      and every each in placements { each is not some(:placed(_, _)) }
+    invariant every later in at..placements.size { placements[later] is none }
+    invariant every pair, exchange in exchanges {
+      every each in exchange {
+        each.at < at and is_same_pair(each.route, Route { sender: pair.0, recipient: pair.1 })
+      }
+    }
+
+    invariant every _, exchange in exchanges {
+      is_exchange(exchange, messages, carriers, today) and are_waiting(exchange, placements)
+    }
+
+    invariant every pair, exchange in exchanges {
+      every other_pair, other in exchanges { pair == other_pair or are_apart(exchange, other) }
+    }
+
     if original is some(number) {
       placements[at] = :unplaced(:copy_of(number))
       continue
@@ -69,15 +134,61 @@ fn sort_by_pair(
   exchanges
 }
 
+fn place_exchange(
+  messages: [Message],
+  exchange: [Candidate],
+  carriers: Carriers,
+  today: ProofOnly<Day>,
+  edit placements: [Placement?],
+) {
+  proved require is_exchange(exchange, messages, carriers, today)
+    and are_waiting(exchange, placements)
+  proved require is_sound(messages, placements, carriers, today)
+  claim is_sound(messages, placements, carriers, today)
+  claim leaves_others(placements, old placements, exchange)
+
+  groups = sort_by_invoice(messages, exchange, edit placements)
+  for key, group in groups {
+    invariant is_sound(messages, placements, carriers, today)
+    invariant leaves_others(placements, old placements, exchange)
+    invariant every _, later in _rest { are_waiting(later, placements) }
+
+    place_group(messages, key, group, carriers, today, edit placements)
+  }
+}
+
 fn sort_by_invoice(
   messages: [Message],
   exchange: [Candidate],
   edit placements: [Placement?],
 ) -> Map<Key, List<Candidate>> {
+  proved require are_waiting(exchange, placements)
+  proved require is_ascending(exchange)
+  claim leaves_others(placements, old placements, exchange)
+  claim every each in exchange { placements[each.at] is not some(:placed(_, _)) }
+  claim every _, group in result {
+    are_waiting(group, placements)
+      and is_ascending(group)
+      and every each in group { exchange.has(each) }
+  }
+
+  claim every key, group in result {
+    every other_key, other in result { key == other_key or are_apart(group, other) }
+  }
+
   known = Set.of(exchange.flat_map(candidate => messages[candidate.at].invoice_keys()))
   findings = chains.find_invoices(exchange.map(each => link_of(messages[each.at], known)))
   var groups = Map<Key, List<Candidate>>()
   for index, candidate in exchange {
+    invariant leaves_others(placements, old placements, exchange)
+    invariant every each in exchange { placements[each.at] is not some(:placed(_, _)) }
+    invariant every later in index..exchange.size { placements[exchange[later].at] is none }
+    invariant every key, group in groups {
+      are_waiting(group, placements) and is_ascending(group) and every each in group {
+        any done in 0..index { exchange[done] == each and findings[done] == :invoice(key) }
+      }
+    }
+
     match findings[index] {
       :invoice(key) => groups.get_or_insert(key, []).push(candidate)
       :nothing => placements[candidate.at] = :unplaced(:no_invoice)
@@ -109,8 +220,14 @@ fn place_group(
   key: Key,
   group: [Candidate],
   carriers: Carriers,
+  today: ProofOnly<Day>,
   edit placements: [Placement?],
 ) {
+  proved require is_exchange(group, messages, carriers, today) and are_waiting(group, placements)
+  proved require is_sound(messages, placements, carriers, today)
+  claim is_sound(messages, placements, carriers, today)
+  claim leaves_others(placements, old placements, group)
+
   letters = group.map(each => Letter { message: messages[each.at], route: each.route })
   identified = parties.identify(key, letters, carriers) catch doubt {
     for candidate in group { placements[candidate.at] = :unplaced(:doubt(doubt)) }
@@ -120,7 +237,19 @@ fn place_group(
   // The message that called it an invoice may be in another dispute, or in none.
   written = letters.flat_map(letter => letter.message.spellings_of(key)).first() else key
   case = Case { invoice: Invoice { key, written }, parties: identified }
-  for candidate in group {
+  prove every each in group { identified.are_ends_of(each.route) }
+  prove any each in group {
+    has_sign_of_dispute(messages[each.at], key, each.route.sender == identified.invoicing)
+  }
+
+  for index, candidate in group {
+    invariant leaves_others(placements, old placements, group)
+    invariant every done in 0..index {
+      placements[group[done].at] is some(:placed(own, side))
+        and own == case
+        and (side == :invoicing) == (group[done].route.sender == identified.invoicing)
+    }
+
     side: Side = if candidate.route.sender == identified.invoicing {
       :invoicing
     } else {
@@ -129,4 +258,6 @@ fn place_group(
 
     placements[candidate.at] = :placed(case, side)
   }
+
+  prove any at in 0..messages.size { shows_case(messages[at], placements[at], case) }
 }

@@ -102,6 +102,8 @@ fn other_carriers(addresses: [Text], sender: Str, carriers: Carriers) -> List<Na
 // For each message that repeats an earlier one, returns that one's number. An export has a message
 // twice if it was in two folders. A shared ID isn't enough, since faulty mail programs reuse them.
 pub fn find_originals(messages: [Message]) -> List<Int?> {
+  claim result.size == messages.size
+
   var seen = Map<Message, Int>(), originals = List<Int?>()
   for message in messages {
     first = seen.get_or_insert(Message { ..copy message, number: 0 }, message.number)
