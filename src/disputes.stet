@@ -4,8 +4,10 @@ import ./carriers { Carriers }
 import ./filing
 import ./invoices { Key }
 import ./mail { Message }
-import ./ordering
-import ./placing { Case, Placement, Reason }
+import ./ordering { is_later }
+import ./parties { has_sign_of_dispute }
+import ./placing { Case, Placement, Reason, is_from_side }
+import ./screening { is_from, was_sent_by }
 import ./standing { Stance, Standing, Turn }
 
 pub data Entry { message: Message, turn: Turn }
@@ -16,29 +18,137 @@ pub data Unplaced { message: Message, reason: Reason }
 
 pub data Outcome { disputes: List<Dispute>, unplaced: List<Unplaced> }
 
+// Each message went between the dispute's two carriers, and its side, day and stance are its own.
+pub spec fn Dispute.is_true(self, carriers: Carriers, today: Day) -> Bool {
+  opaque
+  every entry in @history {
+    was_sent_by(entry.message, today)
+      and is_from_side(entry.message, entry.turn.side, @case.parties, carriers)
+      and (entry.message.sent is some(sent) and entry.turn.day == sent.day)
+      and is_stance(entry.turn.stance, entry.message, @case.invoice.key)
+  }
+}
+
+spec fn is_stance(stance: Stance, message: Message, invoice: Key) -> Bool {
+  match stance {
+    :objects => message.says(:objects, invoice)
+    :settles => message.says(:settles, invoice) and not message.says(:objects, invoice)
+    :neither => not message.says(:settles, invoice) and not message.says(:objects, invoice)
+  }
+}
+
+pub spec fn Dispute.is_in_order(self) -> Bool {
+  opaque
+  every at in 1..@history.size { not is_later(@history[at - 1].message, @history[at].message) }
+}
+
+pub spec fn Dispute.is_shown(self) -> Bool {
+  opaque
+  any entry in @history {
+    has_sign_of_dispute(entry.message, @case.invoice.key, entry.turn.side == :invoicing)
+  }
+}
+
+// The label and the deadline follow from the whole history, and the window in its own contract.
+pub spec fn Dispute.follows_contract(
+  self,
+  carriers: Carriers,
+  calendar: Calendar,
+  today: Day,
+) -> Bool {
+  opaque
+  carriers.is_contract_window(@case.parties.invoicing, @case.parties.disputing, @window)
+    and @standing.follows_rules(@history.map(entry => entry.turn), @window, calendar, today)
+}
+
+pub spec fn Dispute.has(self, message: Message) -> Bool {
+  opaque
+  any entry in @history { identical(entry.message, message) }
+}
+
 pub fn track(
   take messages: List<Message>,
   carriers: Carriers,
   calendar: Calendar,
   today: Day,
 ) -> Outcome {
+  // Every message is in a history or the unplaced list, and those have no room for a repeat.
+  claim every message in old messages {
+    (any each in result.unplaced { identical(each.message, message) })
+      or any dispute in result.disputes { dispute.has(message) }
+  }
+
+  claim result.unplaced.size + result.disputes.sum(dispute => dispute.history.size)
+    == (old messages).size
+
+  claim every dispute in result.disputes {
+    dispute.is_in_order()
+      and dispute.is_shown()
+      and dispute.is_true(carriers, today)
+      and dispute.follows_contract(carriers, calendar, today)
+  }
+
   ordering.sort(edit messages)
   placements = placing.place(messages, carriers, today)
   filed = filing.gather(placements)
 
-  disputes = filed.histories.map((case, positions) => {
-    history = positions.map(at => entry_for(messages[at], placements[at]))
-    window = carriers.window_for(case.parties.invoicing, case.parties.disputing)
-    turns = history.map(entry => entry.turn)
-    Dispute { case, history, window, standing: standing.assess(turns, window, calendar, today) }
-  })
+  var disputes = List<Dispute>()
+  for case, positions in filed.histories {
+    invariant every dispute in disputes {
+      dispute.is_in_order()
+        and dispute.is_shown()
+        and dispute.is_true(carriers, today)
+        and dispute.follows_contract(carriers, calendar, today)
+    }
+
+    invariant _rest.entry_list().size == filed.histories.size - disputes.size
+    invariant every i in 0..disputes.size {
+      positions_of = filed.histories.entry_list()[i].value
+      disputes[i].history.size == positions_of.size
+        and every at in positions_of { disputes[i].has(messages[at]) }
+    }
+
+    disputes.push(rebuild(case, positions, messages, placements, carriers, calendar, today))
+  }
 
   unplaced = filed.unplaced.map(at => {
     :unplaced(reason) = placements[at] else panic("only unplaced messages are listed")
     Unplaced { message: messages[at], reason }
   })
 
+  prove every at in 0..messages.size {
+    (any each in unplaced { identical(each.message, messages[at]) })
+      or any dispute in disputes { dispute.has(messages[at]) }
+  }
+
   Outcome { disputes, unplaced: unplaced.sorted_by(each => each.message.number) }
+}
+
+fn rebuild(
+  case: Case,
+  positions: [Size],
+  messages: [Message],
+  placements: [Placement],
+  carriers: Carriers,
+  calendar: Calendar,
+  today: Day,
+) -> Dispute {
+  proved require placing.are_sound(placements, messages, carriers, today)
+  proved require ordering.is_sorted(messages)
+  proved require positions.size > 0
+    and filing.lists_exactly(positions, case, placements, placements.size)
+  claim result.case == case and result.history.size == positions.size
+  claim every at in positions { result.has(messages[at]) }
+  claim result.is_in_order() and result.is_shown() and result.is_true(carriers, today)
+  claim result.follows_contract(carriers, calendar, today)
+
+  history = positions.map(at => entry_for(messages[at], placements[at]))
+  prove every i in 0..positions.size { identical(history[i].message, messages[positions[i]]) }
+  prove placements[positions[0]] is :placed(own, _) and own == case
+  prove any at in positions { placing.shows_case(messages[at], placements[at], case) }
+  window = carriers.window_for(case.parties.invoicing, case.parties.disputing)
+  turns = history.map(entry => entry.turn)
+  Dispute { case, history, window, standing: standing.assess(turns, window, calendar, today) }
 }
 
 fn entry_for(message: Message, placement: Placement) -> Entry {

@@ -43,8 +43,12 @@ pub fn gather(placements: [Placement]) -> Filing {
     }
   }
 
+  claim result.unplaced.size + result.histories.values().sum(history => history.size)
+    == placements.size
+
   var filing = Filing {}
   for at, placement in placements {
+    invariant filing.unplaced.size + filing.histories.values().sum(history => history.size) == at
     invariant every case, history in filing.histories {
       history.size > 0 and lists_exactly(history, case, placements, at)
     }

@@ -2,8 +2,22 @@
 import ./chains
 import ./mail { Message }
 
+// Whether both are dated, and `first` is the later.
+pub spec fn is_later(first: Message, second: Message) -> Bool {
+  first.sent is some(a) and second.sent is some(b) and a.moment > b.moment
+}
+
+pub spec fn is_sorted(messages: [Message]) -> Bool {
+  every j in 0..messages.size {
+    every i in 0..j { not is_later(messages[i], messages[j]) }
+  }
+}
+
 // Within one second, a reply comes after what it answers. Undated messages come first.
 pub fn sort(edit messages: List<Message>) {
+  claim is_permutation(messages, old messages)
+  claim is_sorted(messages)
+
   corrected = correct_depths(messages)
   messages.sort_by(message => {
     (time_of(message), corrected.get(message.number) else message.ancestors.size)

@@ -40,21 +40,31 @@ pub spec fn is_from_side(
   }
 }
 
+pub spec fn shows_case(message: Message, placement: Placement?, case: Case) -> Bool {
+  placement is some(:placed(own, side))
+    and own == case
+    and has_sign_of_dispute(message, case.invoice.key, side == :invoicing)
+}
+
+// A placed message is from its side to the other, and is placed with one that shows the dispute.
+pub spec fn are_sound(
+  placements: [Placement],
+  messages: [Message],
+  carriers: Carriers,
+  today: Day,
+) -> Bool {
+  placements.size == messages.size and every at in 0..messages.size {
+    if placements[at] is :placed(case, side) {
+      was_sent_by(messages[at], today)
+        and is_from_side(messages[at], side, case.parties, carriers)
+        and any other in 0..messages.size { shows_case(messages[other], placements[other], case) }
+    }
+  }
+}
+
 // `messages` are in the order that they were sent.
 pub fn place(messages: [Message], carriers: Carriers, today: Day) -> List<Placement> {
-  claim result.size == messages.size
-  claim every at in 0..messages.size {
-    if result[at] is :placed(case, side) {
-      was_sent_by(messages[at], today) and is_from_side(messages[at], side, case.parties, carriers)
-    }
-  }
-
-  // A message is only placed along with one that shows the dispute.
-  claim every placement in result {
-    if placement is :placed(case, _) {
-      any at in 0..messages.size { shows_case(messages[at], result[at], case) }
-    }
-  }
+  claim are_sound(result, messages, carriers, today)
 
   var placements = List<Placement?>.filled(messages.size, none)
   exchanges = sort_by_pair(messages, carriers, today, edit placements)
@@ -66,12 +76,6 @@ pub fn place(messages: [Message], carriers: Carriers, today: Day) -> List<Placem
   }
 
   placements.map(placement => placement else panic("each step places a message or passes it on"))
-}
-
-pub spec fn shows_case(message: Message, placement: Placement?, case: Case) -> Bool {
-  placement is some(:placed(own, side))
-    and own == case
-    and has_sign_of_dispute(message, case.invoice.key, side == :invoicing)
 }
 
 // Reply chains are followed within one pair of carriers, so mail that's forwarded to a third

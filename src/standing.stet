@@ -56,19 +56,27 @@ pub fn find_settlement(turns: [Turn]) -> Size? {
   if turns[position].stance == :settles { position } else { none }
 }
 
-// `turns` are in the order that they were sent. The window stays open for all of its last day.
+// The window stays open for all of its last day.
+pub spec fn Standing.follows_rules(
+  self,
+  turns: [Turn],
+  window: Window,
+  calendar: Calendar,
+  today: Day,
+) -> Bool {
+  is_clock_start(turns, @clock_start)
+    and (match @deadline {
+      some(day) => calendar.counts(day) and calendar.business_days(@clock_start, day) == window
+      none => calendar.business_days(@clock_start, last_day) < window
+    })
+    and (@label == :settled) == (any at in 0..turns.size { is_settled_by(turns, at) })
+    and (@label == :settled or (@label == :lapsed) == (@deadline is some(day) and today > day))
+}
+
+// `turns` are in the order that they were sent.
 pub fn assess(turns: [Turn], window: Window, calendar: Calendar, today: Day) -> Standing {
   require turns.size > 0
-  claim is_clock_start(turns, result.clock_start)
-  claim match result.deadline {
-    some(day) => calendar.counts(day) and calendar.business_days(result.clock_start, day) == window
-    none => calendar.business_days(result.clock_start, last_day) < window
-  }
-
-  claim (result.label == :settled) == any at in 0..turns.size { is_settled_by(turns, at) }
-  claim if result.label != :settled {
-    (result.label == :lapsed) == (result.deadline is some(day) and today > day)
-  }
+  claim result.follows_rules(turns, window, calendar, today)
 
   // A carrier never loses a dispute until it has had its whole window since each time it wrote.
   claim every turn in turns {
