@@ -56,6 +56,11 @@ fn decide(link: Link, inherited: Finding) -> Finding {
 
 // Returns a finding for each link.
 pub fn find_invoices(links: [Link]) -> List<Finding> {
+  claim result.size == links.size
+  claim every at, link in links {
+    if link.in_subject is [only] { result[at] == :invoice(only) }
+  }
+
   holders = id_holders(links)
   var findings = follow_replies(links, links.map(link => find_parent(link, holders)))
   fill_from_threads(edit findings, links, label_threads(links, holders))
@@ -83,10 +88,25 @@ fn find_parent(link: Link, holders: Holders) -> Size? {
 // Returns each position after its parent's. Forged IDs can make a cycle, and then one of them has
 // to come before its parent.
 pub fn parents_first(parents: [Size?]) -> List<Size> {
+  claim every at in 0..parents.size { result.has(at) }
+
   var order = List<Size>(), is_seen = List.filled(parents.size, false)
   for start in 0..parents.size {
+    invariant is_seen.size == parents.size
+    invariant every at in 0..start { is_seen[at] }
+    invariant every at in 0..parents.size {
+      if is_seen[at] { order.has(at) }
+    }
+
     var unseen = List<Size>(), next: Size? = start
     while next is some(at) and not is_seen[at] {
+      invariant is_seen.size == parents.size
+      invariant every done in 0..start { is_seen[done] }
+      invariant is_seen[start] or next == start
+      invariant every done in 0..parents.size {
+        if is_seen[done] { order.has(done) or unseen.has(done) }
+      }
+
       is_seen[at] = true
       unseen.push(at)
       next = parents[at]
@@ -101,8 +121,25 @@ pub fn parents_first(parents: [Size?]) -> List<Size> {
 // Decides each message after its parent, even if a wrong clock dated it earlier. In a cycle, the
 // first to be decided inherits nothing.
 fn follow_replies(links: [Link], parents: [Size?]) -> List<Finding> {
+  require parents.size == links.size
+  claim result.size == links.size
+  claim every at, link in links {
+    if link.in_subject is [only] { result[at] == :invoice(only) }
+  }
+
   var findings = List.filled(links.size, Finding.nothing)
-  for at in parents_first(parents) {
+  order = parents_first(parents)
+  for index, at in order {
+    invariant findings.size == links.size
+    invariant every i in 0..index {
+      order[i] < links.size
+        and if links[order[i]].in_subject is [only] {
+          findings[order[i]] == :invoice(only)
+        } else {
+          true
+        }
+    }
+
     inherited: Finding = if parents[at] is some(parent) { findings[parent] } else { :nothing }
     findings[at] = decide(links[at], inherited)
   }
@@ -127,6 +164,9 @@ fn label_threads(links: [Link], holders: Holders) -> List<Size> {
 // A thread often begins before anyone gives the invoice's number. Those messages join its dispute,
 // but only if the whole thread names no other invoice.
 fn fill_from_threads(edit findings: List<Finding>, links: [Link], threads: [Size]) {
+  claim findings.size == (old findings).size
+  claim every at, finding in old findings { finding is :nothing or findings[at] == finding }
+
   var named = List.filled(links.size, Set<Key>())
   for at, link in links { named[threads[at]].extend(link.in_subject + link.in_body) }
 

@@ -36,6 +36,18 @@ pub fn Message.says_of_any_invoice(self, meaning: Meaning) -> Bool {
   @statements.any(statement => statement.meaning == meaning)
 }
 
+// Whether the subject has this invoice's number, and no other word that could be one.
+pub spec fn Message.is_headed(self, invoice: Key) -> Bool {
+  @subject_invoices.size > 0
+    and (every each in @subject_invoices { each.key == invoice })
+    and every code in @subject_codes { code == invoice }
+}
+
+// Whether two messages differ only in their place in the mailbox.
+pub spec fn Message.is_like(self, other: Message) -> Bool {
+  Message { ..self, number: 0 } == Message { ..other, number: 0 }
+}
+
 // Its own ID, and then its ancestors'.
 pub fn Message.chain_ids(self) -> List<Text> {
   if @id is some(id) { [id] + @ancestors } else { @ancestors }

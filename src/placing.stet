@@ -207,6 +207,10 @@ fn sort_by_invoice(
 
 // Once either carrier has written "invoice AB-7", a bare AB-7 names it too.
 fn link_of(message: Message, known: Set<Key>) -> Link {
+  claim every key: Key {
+    if message.is_headed(key) { result.in_subject is [only] and only == key }
+  }
+
   Link {
     id: message.id,
     ancestors: message.ancestors,

@@ -99,13 +99,30 @@ fn other_carriers(addresses: [Text], sender: Str, carriers: Carriers) -> List<Na
   addresses.filter_map(address => carriers.owner_of(address)).filter(name => name != sender)
 }
 
+pub spec fn is_first(messages: [Message], at: Int) -> Bool {
+  opaque
+  0 <= at < messages.size and every earlier in 0..at { not messages[earlier].is_like(messages[at]) }
+}
+
 // For each message that repeats an earlier one, returns that one's number. An export has a message
 // twice if it was in two folders. A shared ID isn't enough, since faulty mail programs reuse them.
 pub fn find_originals(messages: [Message]) -> List<Int?> {
   claim result.size == messages.size
+  claim every at in 0..messages.size {
+    if is_first(messages, at) { result[at] is none }
+  }
 
   var seen = Map<Message, Int>(), originals = List<Int?>()
-  for message in messages {
+  for at, message in messages {
+    invariant originals.size == at
+    invariant every key, _ in seen {
+      any done in 0..at { key == Message { ..messages[done], number: 0 } }
+    }
+
+    invariant every done in 0..at {
+      if is_first(messages, done) { originals[done] is none }
+    }
+
     first = seen.get_or_insert(Message { ..copy message, number: 0 }, message.number)
     originals.push(if message.id is not none and first != message.number { first } else { none })
   }
