@@ -6,7 +6,7 @@ import ./invoices { Key }
 import ./mail { Message }
 import ./ordering { is_later }
 import ./parties { has_sign_of_dispute }
-import ./placing { Case, Placement, Reason, is_from_side }
+import ./placing { Case, Placement, Reason, is_from_side, plainly_belongs }
 import ./screening { is_from, was_sent_by }
 import ./standing { Stance, Standing, Turn }
 
@@ -66,6 +66,27 @@ pub spec fn Dispute.has(self, message: Message) -> Bool {
   any entry in @history { identical(entry.message, message) }
 }
 
+// Whether the history has the message, or a copy of it.
+pub spec fn Dispute.has_like(self, message: Message) -> Bool {
+  opaque
+  any entry in @history { entry.message.is_like(message) }
+}
+
+// If the dispute has lapsed, its invoicing carrier has had a whole window since it last wrote.
+pub spec fn Dispute.lapses_fairly(
+  self,
+  carriers: Carriers,
+  calendar: Calendar,
+  today: Day,
+) -> Bool {
+  opaque
+  @standing.label != :lapsed or every entry in @history {
+    if is_from(entry.message, @case.parties.invoicing, carriers) {
+      entry.message.sent is some(sent) and calendar.business_days(sent.day, today - 1) >= @window
+    }
+  }
+}
+
 pub fn track(
   take messages: List<Message>,
   carriers: Carriers,
@@ -88,6 +109,13 @@ pub fn track(
       and dispute.follows_contract(carriers, calendar, today)
   }
 
+  // No carrier loses a dispute over an answer that was left out, if its subject named the invoice.
+  claim every dispute in result.disputes {
+    dispute.lapses_fairly(carriers, calendar, today) and every message in old messages {
+      if plainly_belongs(message, dispute.case, carriers, today) { dispute.has_like(message) }
+    }
+  }
+
   ordering.sort(edit messages)
   placements = placing.place(messages, carriers, today)
   filed = filing.gather(placements)
@@ -99,6 +127,12 @@ pub fn track(
         and dispute.is_shown()
         and dispute.is_true(carriers, today)
         and dispute.follows_contract(carriers, calendar, today)
+    }
+
+    invariant every dispute in disputes {
+      dispute.lapses_fairly(carriers, calendar, today) and every message in messages {
+        if plainly_belongs(message, dispute.case, carriers, today) { dispute.has_like(message) }
+      }
     }
 
     invariant _rest.entry_list().size == filed.histories.size - disputes.size
@@ -134,6 +168,7 @@ fn rebuild(
   today: Day,
 ) -> Dispute {
   proved require placing.are_sound(placements, messages, carriers, today)
+  proved require placing.are_complete(placements, messages, carriers, today)
   proved require ordering.is_sorted(messages)
   proved require positions.size > 0
     and filing.lists_exactly(positions, case, placements, placements.size)
@@ -141,11 +176,39 @@ fn rebuild(
   claim every at in positions { result.has(messages[at]) }
   claim result.is_in_order() and result.is_shown() and result.is_true(carriers, today)
   claim result.follows_contract(carriers, calendar, today)
+  claim result.lapses_fairly(carriers, calendar, today)
+  claim every message in messages {
+    if plainly_belongs(message, case, carriers, today) { result.has_like(message) }
+  }
 
   history = positions.map(at => entry_for(messages[at], placements[at]))
   prove every i in 0..positions.size { identical(history[i].message, messages[positions[i]]) }
   prove placements[positions[0]] is :placed(own, _) and own == case
   prove any at in positions { placing.shows_case(messages[at], placements[at], case) }
+  prove every at in 0..messages.size {
+    if plainly_belongs(messages[at], case, carriers, today) {
+      any entry in history { entry.message.is_like(messages[at]) }
+    }
+  } by {
+    screening.has_first(messages, at)
+    prove every first in 0..messages.size {
+      if screening.is_first(messages, first) and messages[first].is_like(messages[at]) {
+        any entry in history { entry.message.is_like(messages[at]) }
+      }
+    } by {
+      prove plainly_belongs(messages[first], case, carriers, today)
+      prove positions.has(first)
+    }
+  }
+
+  prove every entry in history {
+    if is_from(entry.message, case.parties.invoicing, carriers) {
+      entry.turn.side == :invoicing
+        and entry.message.sent is some(sent)
+        and entry.turn.day == sent.day
+    }
+  }
+
   window = carriers.window_for(case.parties.invoicing, case.parties.disputing)
   turns = history.map(entry => entry.turn)
   Dispute { case, history, window, standing: standing.assess(turns, window, calendar, today) }

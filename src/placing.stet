@@ -7,7 +7,7 @@ import ./chains { Finding, Link }
 import ./invoices { Invoice, Key }
 import ./mail { Message }
 import ./parties { Doubt, Letter, Parties, has_sign_of_dispute }
-import ./screening { Flaw, Route, goes, was_sent_by }
+import ./screening { Flaw, Route, goes, is_first, was_sent_by }
 import ./standing { Side }
 
 // What a dispute is about. Other carriers may use the same invoice number.
@@ -46,6 +46,14 @@ pub spec fn shows_case(message: Message, placement: Placement?, case: Case) -> B
     and has_sign_of_dispute(message, case.invoice.key, side == :invoicing)
 }
 
+// Mail that no history may leave out.
+pub spec fn plainly_belongs(message: Message, case: Case, carriers: Carriers, today: Day) -> Bool {
+  was_sent_by(message, today)
+    and message.is_headed(case.invoice.key)
+    and (is_from_side(message, :invoicing, case.parties, carriers)
+      or is_from_side(message, :disputing, case.parties, carriers))
+}
+
 // A placed message is from its side to the other, and is placed with one that shows the dispute.
 pub spec fn are_sound(
   placements: [Placement],
@@ -62,14 +70,34 @@ pub spec fn are_sound(
   }
 }
 
+// A dispute has all the mail that plainly belongs in it, apart from second copies.
+pub spec fn are_complete(
+  placements: [Placement],
+  messages: [Message],
+  carriers: Carriers,
+  today: Day,
+) -> Bool {
+  placements.size == messages.size and every placement in placements {
+    if placement is :placed(case, _) {
+      every at in 0..messages.size {
+        if is_first(messages, at) and plainly_belongs(messages[at], case, carriers, today) {
+          placements[at] is :placed(own, _) and own == case
+        }
+      }
+    }
+  }
+}
+
 // `messages` are in the order that they were sent.
 pub fn place(messages: [Message], carriers: Carriers, today: Day) -> List<Placement> {
   claim are_sound(result, messages, carriers, today)
+  claim are_complete(result, messages, carriers, today)
 
   var placements = List<Placement?>.filled(messages.size, none)
   exchanges = sort_by_pair(messages, carriers, today, edit placements)
   for _, exchange in exchanges {
     invariant is_sound(messages, placements, carriers, today)
+    invariant is_complete(messages, placements, carriers, today)
     invariant every _, later in _rest { are_waiting(later, placements) }
 
     place_exchange(messages, exchange, carriers, proof_only(today), edit placements)
@@ -97,14 +125,22 @@ fn sort_by_pair(
     every other_pair, other in result { pair == other_pair or are_apart(exchange, other) }
   }
 
+  claim every _, exchange in result { has_whole_pair(exchange, messages, carriers, today) }
+
   var exchanges = Map<(Name, Name), List<Candidate>>()
   for at, original in screening.find_originals(messages) {
     invariant placements.size == messages.size
       and every each in placements { each is not some(:placed(_, _)) }
     invariant every later in at..placements.size { placements[later] is none }
     invariant every pair, exchange in exchanges {
-      every each in exchange {
-        each.at < at and is_same_pair(each.route, Route { sender: pair.0, recipient: pair.1 })
+      every each in exchange { each.at < at and pair_of(each.route) == pair }
+    }
+
+    invariant every done in 0..at {
+      every route: Route {
+        if is_between(messages, done, route, carriers, today) {
+          exchanges.get(pair_of(route)) is some(exchange) and includes(exchange, done)
+        }
       }
     }
 
@@ -126,16 +162,19 @@ fn sort_by_pair(
       continue
     }
 
-    pair = if route.sender < route.recipient {
-      (route.sender, route.recipient)
-    } else {
-      (route.recipient, route.sender)
-    }
-
-    exchanges.get_or_insert(pair, []).push(Candidate { at, route })
+    exchanges.get_or_insert(pair_of(route), []).push(Candidate { at, route })
   }
 
   exchanges
+}
+
+// The same in both directions.
+fn pair_of(route: Route) -> (Name, Name) {
+  if route.sender < route.recipient {
+    (route.sender, route.recipient)
+  } else {
+    (route.recipient, route.sender)
+  }
 }
 
 fn place_exchange(
@@ -147,13 +186,18 @@ fn place_exchange(
 ) {
   proved require is_exchange(exchange, messages, carriers, today)
     and are_waiting(exchange, placements)
+  proved require has_whole_pair(exchange, messages, carriers, today)
   proved require is_sound(messages, placements, carriers, today)
+  proved require is_complete(messages, placements, carriers, today)
   claim is_sound(messages, placements, carriers, today)
+  claim is_complete(messages, placements, carriers, today)
   claim leaves_others(placements, old placements, exchange)
 
   groups = sort_by_invoice(messages, exchange, edit placements)
+  prove every key, group in groups { has_whole_invoice(group, key, messages, carriers, today) }
   for key, group in groups {
     invariant is_sound(messages, placements, carriers, today)
+    invariant is_complete(messages, placements, carriers, today)
     invariant leaves_others(placements, old placements, exchange)
     invariant every _, later in _rest { are_waiting(later, placements) }
 
@@ -180,6 +224,14 @@ fn sort_by_invoice(
     every other_key, other in result { key == other_key or are_apart(group, other) }
   }
 
+  claim every each in exchange {
+    every key: Key {
+      if each.at < messages.size and messages[each.at].is_headed(key) {
+        result.get(key) is some(group) and includes(group, each.at)
+      }
+    }
+  }
+
   known = Set.of(exchange.flat_map(candidate => messages[candidate.at].invoice_keys()))
   findings = chains.find_invoices(exchange.map(each => link_of(messages[each.at], known)))
   var groups = Map<Key, List<Candidate>>()
@@ -190,6 +242,12 @@ fn sort_by_invoice(
     invariant every key, group in groups {
       are_waiting(group, placements) and is_ascending(group) and every each in group {
         any done in 0..index { exchange[done] == each and findings[done] == :invoice(key) }
+      }
+    }
+
+    invariant every done in 0..index {
+      if findings[done] is :invoice(key) {
+        groups.get(key) is some(group) and includes(group, exchange[done].at)
       }
     }
 
@@ -232,8 +290,11 @@ fn place_group(
   edit placements: [Placement?],
 ) {
   proved require is_exchange(group, messages, carriers, today) and are_waiting(group, placements)
+  proved require has_whole_invoice(group, key, messages, carriers, today)
   proved require is_sound(messages, placements, carriers, today)
+  proved require is_complete(messages, placements, carriers, today)
   claim is_sound(messages, placements, carriers, today)
+  claim is_complete(messages, placements, carriers, today)
   claim leaves_others(placements, old placements, group)
 
   letters = group.map(each => Letter { message: messages[each.at], route: each.route })

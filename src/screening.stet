@@ -104,6 +104,21 @@ pub spec fn is_first(messages: [Message], at: Int) -> Bool {
   0 <= at < messages.size and every earlier in 0..at { not messages[earlier].is_like(messages[at]) }
 }
 
+pub proof fn has_first(messages: [Message], at: Int) {
+  require 0 <= at < messages.size
+  claim any first in 0..messages.size {
+    is_first(messages, first) and messages[first].is_like(messages[at])
+  }
+
+  decreases at
+
+  if messages[..at].find_where(each => each.is_like(messages[at])) is some(earlier) {
+    has_first(messages, earlier)
+  } else {
+    prove is_first(messages, at)
+  }
+}
+
 // For each message that repeats an earlier one, returns that one's number. An export has a message
 // twice if it was in two folders. A shared ID isn't enough, since faulty mail programs reuse them.
 pub fn find_originals(messages: [Message]) -> List<Int?> {

@@ -65,3 +65,64 @@ spec fn leaves_others(after: [Placement?], before: [Placement?], candidates: [Ca
   after.size == before.size
     and every at in 0..after.size { includes(candidates, at) or identical(after[at], before[at]) }
 }
+
+spec fn is_complete(
+  messages: [Message],
+  placements: [Placement?],
+  carriers: Carriers,
+  today: Day,
+) -> Bool {
+  placements.size == messages.size and every placement in placements {
+    if placement is some(:placed(case, _)) {
+      every at in 0..messages.size {
+        if is_first(messages, at) and plainly_belongs(messages[at], case, carriers, today) {
+          placements[at] is some(:placed(own, _)) and own == case
+        }
+      }
+    }
+  }
+}
+
+// Whether the message at `at` counts, and is between the two ends of `route`.
+spec fn is_between(
+  messages: [Message],
+  at: Int,
+  route: Route,
+  carriers: Carriers,
+  today: Day,
+) -> Bool {
+  0 <= at < messages.size
+    and is_first(messages, at)
+    and was_sent_by(messages[at], today)
+    and (goes(messages[at], route.sender, route.recipient, carriers)
+      or goes(messages[at], route.recipient, route.sender, carriers))
+}
+
+spec fn has_whole_pair(
+  exchange: [Candidate],
+  messages: [Message],
+  carriers: Carriers,
+  today: Day,
+) -> Bool {
+  every each in exchange {
+    every at in 0..messages.size {
+      if is_between(messages, at, each.route, carriers, today) { includes(exchange, at) }
+    }
+  }
+}
+
+spec fn has_whole_invoice(
+  group: [Candidate],
+  key: Key,
+  messages: [Message],
+  carriers: Carriers,
+  today: Day,
+) -> Bool {
+  every each in group {
+    every at in 0..messages.size {
+      if is_between(messages, at, each.route, carriers, today) and messages[at].is_headed(key) {
+        includes(group, at)
+      }
+    }
+  }
+}
