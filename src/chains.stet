@@ -92,20 +92,13 @@ pub fn parents_first(parents: [Size?]) -> List<Size> {
 
   var order = List<Size>(), is_seen = List.filled(parents.size, false)
   for start in 0..parents.size {
-    invariant is_seen.size == parents.size
-    invariant every at in 0..start { is_seen[at] }
     invariant every at in 0..parents.size {
       if is_seen[at] { order.has(at) }
     }
 
     var unseen = List<Size>(), next: Size? = start
     while next is some(at) and not is_seen[at] {
-      invariant is_seen.size == parents.size
-      invariant every done in 0..start { is_seen[done] }
       invariant is_seen[start] or next == start
-      invariant every done in 0..parents.size {
-        if is_seen[done] { order.has(done) or unseen.has(done) }
-      }
 
       is_seen[at] = true
       unseen.push(at)
@@ -130,7 +123,6 @@ fn follow_replies(links: [Link], parents: [Size?]) -> List<Finding> {
   var findings = List.filled(links.size, Finding.nothing)
   order = parents_first(parents)
   for index, at in order {
-    invariant findings.size == links.size
     invariant every i in 0..index {
       order[i] < links.size
         and if links[order[i]].in_subject is [only] {

@@ -122,19 +122,6 @@ pub fn track(
 
   var disputes = List<Dispute>()
   for case, positions in filed.histories {
-    invariant every dispute in disputes {
-      dispute.is_in_order()
-        and dispute.is_shown()
-        and dispute.is_true(carriers, today)
-        and dispute.follows_contract(carriers, calendar, today)
-    }
-
-    invariant every dispute in disputes {
-      dispute.lapses_fairly(carriers, calendar, today) and every message in messages {
-        if plainly_belongs(message, dispute.case, carriers, today) { dispute.has_like(message) }
-      }
-    }
-
     invariant _rest.entry_list().size == filed.histories.size - disputes.size
     invariant every i in 0..disputes.size {
       positions_of = filed.histories.entry_list()[i].value

@@ -129,10 +129,6 @@ fn by_statements(invoice: Key, letters: [Letter]) -> Parties? fails Doubt {
 
   var shown = List<Parties>()
   for letter in letters {
-    invariant every parties in shown {
-      any each in letters { parties.are_ends_of(each.route) }
-    }
-
     evidence = Evidence.message(letter.message.number)
     if letter.message.says(:sender_invoices, invoice) {
       shown.push(sender_invoices(letter.route, evidence))

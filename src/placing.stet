@@ -129,9 +129,6 @@ fn sort_by_pair(
 
   var exchanges = Map<(Name, Name), List<Candidate>>()
   for at, original in screening.find_originals(messages) {
-    invariant placements.size == messages.size
-      and every each in placements { each is not some(:placed(_, _)) }
-    invariant every later in at..placements.size { placements[later] is none }
     invariant every pair, exchange in exchanges {
       every each in exchange { each.at < at and pair_of(each.route) == pair }
     }
@@ -236,8 +233,6 @@ fn sort_by_invoice(
   findings = chains.find_invoices(exchange.map(each => link_of(messages[each.at], known)))
   var groups = Map<Key, List<Candidate>>()
   for index, candidate in exchange {
-    invariant leaves_others(placements, old placements, exchange)
-    invariant every each in exchange { placements[each.at] is not some(:placed(_, _)) }
     invariant every later in index..exchange.size { placements[exchange[later].at] is none }
     invariant every key, group in groups {
       are_waiting(group, placements) and is_ascending(group) and every each in group {

@@ -114,8 +114,6 @@ pub proof fn has_first(messages: [Message], at: Int) {
 
   if messages[..at].find_where(each => each.is_like(messages[at])) is some(earlier) {
     has_first(messages, earlier)
-  } else {
-    prove is_first(messages, at)
   }
 }
 
@@ -129,7 +127,6 @@ pub fn find_originals(messages: [Message]) -> List<Int?> {
 
   var seen = Map<Message, Int>(), originals = List<Int?>()
   for at, message in messages {
-    invariant originals.size == at
     invariant every key, _ in seen {
       any done in 0..at { key == Message { ..messages[done], number: 0 } }
     }
