@@ -11,6 +11,7 @@ pub data Carrier {
 }
 
 pub type Carriers { by_name: Map<Name, Carrier> = Map(), by_domain: Map<Text, Name> = Map() }
+  // So a row whose domains are all new never replaces another.
   claim every name, _ in @by_name { @by_domain.has(name) }
 
 // A mistake in the list, worded for the analyst.

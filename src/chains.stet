@@ -123,13 +123,10 @@ fn follow_replies(links: [Link], parents: [Size?]) -> List<Finding> {
   var findings = List.filled(links.size, Finding.nothing)
   order = parents_first(parents)
   for index, at in order {
-    invariant every i in 0..index {
-      order[i] < links.size
-        and if links[order[i]].in_subject is [only] {
-          findings[order[i]] == :invoice(only)
-        } else {
-          true
-        }
+    invariant every done in order[..index] { done < links.size }
+
+    invariant every done in order[..index] {
+      if links[done].in_subject is [only] { findings[done] == :invoice(only) }
     }
 
     inherited: Finding = if parents[at] is some(parent) { findings[parent] } else { :nothing }

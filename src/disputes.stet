@@ -19,7 +19,7 @@ pub data Unplaced { message: Message, reason: Reason }
 pub data Outcome { disputes: List<Dispute>, unplaced: List<Unplaced> }
 
 // Each message went between the dispute's two carriers, and its side, day and stance are its own.
-pub spec fn Dispute.is_true(self, carriers: Carriers, today: Day) -> Bool {
+pub spec fn Dispute.has_true_turns(self, carriers: Carriers, today: Day) -> Bool {
   opaque
   every entry in @history {
     was_sent_by(entry.message, today)
@@ -42,7 +42,7 @@ pub spec fn Dispute.is_in_order(self) -> Bool {
   every at in 1..@history.size { not is_later(@history[at - 1].message, @history[at].message) }
 }
 
-pub spec fn Dispute.is_shown(self) -> Bool {
+pub spec fn Dispute.has_sign(self) -> Bool {
   opaque
   any entry in @history {
     has_sign_of_dispute(entry.message, @case.invoice.key, entry.turn.side == :invoicing)
@@ -87,6 +87,7 @@ pub spec fn Dispute.lapses_fairly(
   }
 }
 
+// The claims here are the rules in NOTES.md, for the messages as they were read.
 pub fn track(
   take messages: List<Message>,
   carriers: Carriers,
@@ -104,8 +105,8 @@ pub fn track(
 
   claim every dispute in result.disputes {
     dispute.is_in_order()
-      and dispute.is_shown()
-      and dispute.is_true(carriers, today)
+      and dispute.has_sign()
+      and dispute.has_true_turns(carriers, today)
       and dispute.follows_contract(carriers, calendar, today)
   }
 
@@ -124,9 +125,9 @@ pub fn track(
   for case, positions in filed.histories {
     invariant _rest.entry_list().size == filed.histories.size - disputes.size
     invariant every i in 0..disputes.size {
-      positions_of = filed.histories.entry_list()[i].value
-      disputes[i].history.size == positions_of.size
-        and every at in positions_of { disputes[i].has(messages[at]) }
+      listed = filed.histories.entry_list()[i].value
+      disputes[i].history.size == listed.size
+        and every at in listed { disputes[i].has(messages[at]) }
     }
 
     disputes.push(rebuild(case, positions, messages, placements, carriers, calendar, today))
@@ -145,6 +146,7 @@ pub fn track(
   Outcome { disputes, unplaced: unplaced.sorted_by(each => each.message.number) }
 }
 
+// Makes one dispute from the positions of its messages.
 fn rebuild(
   case: Case,
   positions: [Size],
@@ -161,7 +163,7 @@ fn rebuild(
     and filing.lists_exactly(positions, case, placements, placements.size)
   claim result.case == case and result.history.size == positions.size
   claim every at in positions { result.has(messages[at]) }
-  claim result.is_in_order() and result.is_shown() and result.is_true(carriers, today)
+  claim result.is_in_order() and result.has_sign() and result.has_true_turns(carriers, today)
   claim result.follows_contract(carriers, calendar, today)
   claim result.lapses_fairly(carriers, calendar, today)
   claim every message in messages {

@@ -47,6 +47,7 @@ pub spec fn goes(message: Message, sender: Name, recipient: Name, carriers: Carr
     }
 }
 
+// Whether a message isn't a draft, and is dated no later than `today`.
 pub spec fn was_sent_by(message: Message, today: Day) -> Bool {
   not message.is_draft and message.sent is some(sent) and sent.day <= today
 }
@@ -99,6 +100,7 @@ fn other_carriers(addresses: [Text], sender: Str, carriers: Carriers) -> List<Na
   addresses.filter_map(address => carriers.owner_of(address)).filter(name => name != sender)
 }
 
+// Whether no earlier message is a copy of this one.
 pub spec fn is_first(messages: [Message], at: Int) -> Bool {
   opaque
   0 <= at < messages.size and every earlier in 0..at { not messages[earlier].is_like(messages[at]) }

@@ -1,7 +1,7 @@
 // What each step of placing keeps true, for the proof of `place`.
 part of placing
 
-// Each message that's been placed so far meets the claims of `place`.
+// `are_sound`, for the messages that have been placed so far.
 spec fn is_sound(
   messages: [Message],
   placements: [Placement?],
@@ -17,6 +17,7 @@ spec fn is_sound(
   }
 }
 
+// Each step only writes where nothing is yet, so it can't undo an earlier one.
 spec fn are_waiting(candidates: [Candidate], placements: [Placement?]) -> Bool {
   every each in candidates { each.at < placements.size and placements[each.at] is none }
 }
@@ -66,6 +67,7 @@ spec fn leaves_others(after: [Placement?], before: [Placement?], candidates: [Ca
     and every at in 0..after.size { includes(candidates, at) or identical(after[at], before[at]) }
 }
 
+// `are_complete`, for the disputes that have been found so far.
 spec fn is_complete(
   messages: [Message],
   placements: [Placement?],
@@ -98,6 +100,7 @@ spec fn is_between(
       or goes(messages[at], route.recipient, route.sender, carriers))
 }
 
+// Nothing between the two carriers is left out.
 spec fn has_whole_pair(
   exchange: [Candidate],
   messages: [Message],
@@ -111,6 +114,7 @@ spec fn has_whole_pair(
   }
 }
 
+// Nothing between them is left out if its subject has just this invoice.
 spec fn has_whole_invoice(
   group: [Candidate],
   key: Key,
