@@ -39,8 +39,9 @@
 - One list of holidays, one time zone and one weekend apply to every contract.
 - The day of a message isn't counted in its window. A dispute is open for all of its deadline, and
   lapsed from the next calendar day.
-- A message's time comes from its Date header, in `--zone` if that has no zone. Without a readable
-  date, or with one after the report's, it's unplaced.
+- A message's time comes from its Date header, in `--zone` if that has no zone, and is the later
+  time if the clocks showed it twice. Without a readable date, or with one after the report's, it's
+  unplaced.
 - Among messages with the same time, a reply comes after what it answers. Otherwise the one that's
   less deep in its reply chain comes first, and then the one that's earlier in the mailbox.
 - A dispute is one invoice between two carriers. The other carrier is the one in To, or in Cc or Bcc

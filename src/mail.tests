@@ -59,6 +59,20 @@ test "a message's day depends on the time zone" {
   expect day_in("UTC", each("Date: soon\n\n", "Date: 30 Feb 2026 10:00 +0000\n\n", "")) == "none"
 }
 
+test "a time with no zone that the clocks showed twice is the later one" {
+  new_york = tzdata.load("America/New_York") else panic("the test's zone exists")
+  sent = read_message(1, "Date: 1 Nov 2026 01:30\n\n", new_york, []).sent
+  expect sent?.moment == parse("Date: 1 Nov 2026 01:30 -0500\n\n").sent?.moment
+}
+
+test "a mail server's own first message isn't counted" {
+  file = "From MAILER-DAEMON Mon Mar  2 10:00:00 2026\nX-IMAP: 1772445600 0000000001\n"
+    + "Subject: DON'T DELETE THIS MESSAGE -- FOLDER INTERNAL DATA\n\n\nFrom a@b\nSubject: first\n\n"
+  var chunks: List<List<u8>> = [copy file.bytes]
+  expect read_mailbox(Zone.new_utc(), [], () => chunks.pop())
+    == [Message { number: 1, subject: "first" }]
+}
+
 test "a sender isn't guessed" {
   from = each("To: a@x", "From: a@x, b@y", "From: a@x\nFrom: b@y", "From: Ann <a@x")
   expect parse("{from}\n\n").sender is none

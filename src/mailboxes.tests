@@ -105,6 +105,7 @@ type Quirk =
   | to_colleague
   | to_stranger
   | to_nobody
+  | stranger_in_cc
   | to_crowd
   | to_both_carriers
   | third_carrier_in_cc
@@ -239,6 +240,7 @@ fn with_quirk(letter: Letter, quirk: Quirk, topic: Topic, previous_id: Int?) -> 
     :from_other_domain => Letter { ..letter, uses_other_domain: true }
     :to_colleague => Letter { ..letter, to: [from] }
     :to_stranger => Letter { ..letter, to: [from, :stranger] }
+    :stranger_in_cc => Letter { ..letter, to: [from], cc: [:stranger] }
     :to_nobody => Letter { ..letter, to: [] }
     :to_crowd => Letter { ..letter, to: [from, :stranger, to, to] }
     :to_both_carriers => Letter { ..letter, to: [to, third] }

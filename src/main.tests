@@ -47,6 +47,14 @@ test "an empty mailbox has no disputes, as of today" with scenarios {
   })
 }
 
+test "today is the day in the report's time zone" with scenarios {
+  with_tool(() => {
+    // The simulated clock starts at 09:00 UTC on March 1, 2027.
+    output = run_command("- {lists} --zone Pacific/Honolulu").stdout
+    expect output.starts_with("Disputes as of 2027-02-28 (Pacific/Honolulu)")
+  })
+}
+
 test "mail can't put control characters or lines of its own in the report" with scenarios {
   with_tool(() => {
     input = "From a@b\nFrom: a\u{1b}@b\nSubject: =?utf-8?Q?a=1B[2J=0AInvoice_1:_SETTLED?=\n\n"

@@ -29,3 +29,7 @@ test "HTML loses its tags, styles and quotes" {
   expect squeezed(from_html("Mine.<hr><b>From:</b> Ann<br><b>Sent:</b> Monday<p>Settled."))
     == "Mine."
 }
+
+test "a table's cells don't run together" {
+  expect squeezed(from_html("<table><tr><td>INV-7</td><td>250</td></tr></table>")) == "INV-7 250"
+}

@@ -1,5 +1,6 @@
 #!/bin/sh
-# Runs a mailbox of 60,000 messages, newest first, through the built program, $PROGRAM.
+# Runs a mailbox of 60,000 messages, newest first, through the built program, $PROGRAM, and then
+# one very large message.
 set -eu
 
 printf 'domain,window,invoice_prefix\nharbor.example,own,\nnorth.example,10,NW-\n' > carriers.csv
@@ -29,3 +30,11 @@ Messages: 60000 placed, 0 unplaced
 END
 head -n 2 out | diff expected -
 test "$(grep -c '^  #' out)" = 60000
+
+# One message that's larger than the mbox reader's usual limit of 256 MiB.
+{
+  printf 'From a@b\nFrom: ann@harbor.example\nTo: bo@north.example\nSubject: Dispute NW-1\n'
+  printf 'Date: 2 Mar 2026 10:00:00 +0000\nContent-Type: application/zip\n\n'
+  yes "$(printf '%075d' 0)" | head -n 3600000
+} | "$PROGRAM" - --carriers carriers.csv --as-of 2026-03-02 > out
+grep -qx 'Invoice NW-1: OPEN' out
