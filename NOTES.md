@@ -6,6 +6,9 @@
   would also hide "The rate is wrong, as in NW-2040."
 - **Should a late complaint get a Check line after an early "Received, thanks"?** The line says that
   the window had closed before the billed carrier first wrote, so that dispute is lapsed without one.
+- **Should an objection win a tie?** If a settlement and an objection have the same time, and neither
+  answers the other, nothing says which was later. They're ordered as below, so the mailbox's order may
+  decide the label.
 
 ## Rules that must always hold
 1. Every message is in exactly one dispute, or else is listed as unplaced with the reason.

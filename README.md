@@ -73,26 +73,52 @@ lapses, with a Check line that says which message may settle it.
 
 ## What's proved, and what isn't
 
-Given a dispute's messages, each with its side, its day and whether it settles or objects, it's
-proved that:
+The proofs begin once the mail has been read, with each message's addresses, time, day, invoice
+numbers and statements. They end before the Check lines are found and the report is printed. For any
+messages, it's **proved** that:
 
+- Every message is in exactly one history, or else in the unplaced list, once.
+- Every message in a history went from one of its two carriers to the other, and its side is its
+  sender's. None is a draft or is dated after the report.
+- A history has every such message whose subject has its invoice's number and no other word that
+  could be one, or else a copy of that message.
+- A history is in the order of its messages' times.
+- An invoice only gets a label if a message in its history has one of the four signs of a dispute.
+- The window is the invoicing carrier's, or the other carrier's if the invoicing one's row says `own`.
 - The deadline is exactly the window's number of business days after the invoicing carrier's last
-  message, or after the first message if that carrier has never written.
+  message in the history, or after the first message if that carrier has none there.
 - A dispute that isn't settled is lapsed exactly when its deadline has passed. It never lapses until
-  the invoicing carrier has had a whole window since each of its messages.
-- No message from the disputing side, after the dispute's first message, moves the deadline.
-- It's settled exactly when a message settles it and no later one objects.
+  the invoicing carrier has had a whole window since each of its messages in the history.
+- A dispute is settled exactly when a message in its history settles it and no later one objects.
 
-About placing messages, it's proved that:
+These are proved of single steps, and the code that joins the steps is only tested:
 
-- Once each message has been given a dispute or none, gathering them puts it in exactly that history
-  or in the unplaced list, once.
-- Following replies only files a message under an invoice that it names or answers, and never under
-  one while its subject names another.
+- A row of the list gives its domains to one carrier, with the window that's written there, and changes
+  no earlier row. A domain belongs to the carrier that lists it, or else its longest listed parent.
+- Once an invoice's mail has been gathered and its sender found, one sign makes it a dispute.
+- Given what its parent is about, a message is only filed under an invoice that it names or answers,
+  and never under one while its subject names another.
+- Adding a message from the disputing side to a history, after its first, doesn't move the deadline.
 
-The rest is only tested: reading the mail and the lists, finding invoice numbers, parents and the
-invoicing carrier, placing the start of a thread, which sentences settle or object, which invoices are
-disputes, choosing the window, sorting by time, the Check lines and the printing. The tests try every
-form that settles, and those forms with words added, changed or removed. They compare the whole
-program with a plain model on generated mailboxes, and run it on one of 60,000 messages. No real
+The proofs are about runs that finish. That placing has given each message a dispute or a reason is
+**checked on every run**, and the tool would stop with no report if it hadn't.
+
+The rest is **only tested**:
+
+- Reading: the mailbox, the lists, an address's domain, dates and time zones, invoice numbers, and
+  which words settle, object or show a dispute. The tests try every form that settles, and those forms
+  with words added, changed or removed.
+- Placing: which carrier sent an invoice, where mail goes if its subject doesn't say, which reason an
+  unplaced message gets, the order of messages with the same time, and that a real dispute is found
+  at all.
+- The Check lines and the printing.
+
+The tests compare every line of the report with a plain model's, on generated mailboxes. Those have
+three time zones, invoices with and without a prefix, several recipients, missing parents, reused
+IDs, drafts, copies and mail after the report's date. They're all plain text, with a few fixed
+sentences. Mail that names a dispute's invoice or answers its chain, but is left out, is also tried in
+the history, and has to have a Check line if that changes the label or the deadline. **Mail that does
+neither gets no Check line,** and is only in the unplaced list.
+
+The built program is run on a mailbox of 60,000 messages, and on one message of 260 MiB. No real
 carrier's mail was tried.
