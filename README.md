@@ -116,9 +116,10 @@ The rest is **only tested**:
 The tests compare every line of the report with a plain model's, on generated mailboxes. Those have
 three time zones, invoices with and without a prefix, several recipients, missing parents, reused
 IDs, drafts, copies and mail after the report's date. They're all plain text, with a few fixed
-sentences. Mail that names a dispute's invoice or answers its chain, but is left out, is also tried in
-the history, and has to have a Check line if that changes the label or the deadline. **Mail that does
-neither gets no Check line,** and is only in the unplaced list.
+sentences. Correspondence that names a dispute's invoice but is left out, or is unplaced and answers
+its history, is also tried in the history, and has to have a Check line if that changes the label or
+the deadline. **Other mail may get no Check line,** so read the unplaced list too. NOTES.md says which
+does.
 
 The built program is run on a mailbox of 60,000 messages, and on one message of 260 MiB. No real
 carrier's mail was tried.
