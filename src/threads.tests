@@ -3,6 +3,7 @@ import zone { Zone }
 import server/scenarios { CommandResult, run_command }
 import ./calendar { Calendar }
 import ./carriers
+import ./cautions
 import ./disputes
 import ./mail
 import ./main
@@ -36,12 +37,21 @@ fn expect_report(mailbox: Str, as_of: Str, expected: Str) {
   })
 }
 
-fn is_dispute(mailbox: Str) -> Bool {
+// Each dispute's invoice and label, followed by any cautions, a month after the mail began.
+fn labels(mailbox: Str) -> List<Text> {
   listed = carriers.read(carrier_list)
   var chunks: List<List<u8>> = [copy mailbox.bytes]
   messages = mail.read_mailbox(Zone.new_utc(), listed.invoice_prefixes(), () => chunks.pop())
-  not disputes.track(messages, listed, Calendar {}, monday + 30).disputes.is_empty()
+  outcome = disputes.track(messages, listed, Calendar {}, monday + 30)
+  checks = cautions.find(outcome, listed, monday + 30)
+  List.filled_by(checks.size, at => {
+    dispute = outcome.disputes[at]
+    "{dispute.case.invoice.written} {dispute.standing.label.name}"
+      + checks[at].map(caution => ", {caution}").join("")
+  })
 }
+
+fn is_dispute(mailbox: Str) -> Bool { not labels(mailbox).is_empty() }
 
 fn dispute_then(rows: List<(Str, Str, Str)>) -> Text {
   opening: List<(Str, Str, Str)> = [(harbor, "2 Mar", "We dispute 4,200 minutes to UK mobile.")]
@@ -245,4 +255,11 @@ test "a complaint in a subject counts for the carrier that wrote it" {
 test "a complaint counts wherever it is in the invoice's mail" {
   expect is_dispute(paid_invoice_then([(harbor, "5 Mar", "The rate is wrong, as in NW-2040.")]))
   expect is_dispute(paid_invoice_then([(north, "5 Mar", "Call us if your dispute is urgent.")]))
+}
+
+// Outlook writes each of a table's cells as a paragraph.
+test "a column that's headed Settled doesn't settle a dispute" {
+  body = "Our figures:\n\nInvoice\n\nDisputed\n\nSettled\n\nOutstanding\n\n"
+    + "NW-2041\n\n4,200.00\n\n0.00\n\n4,200.00"
+  expect labels(dispute_then([(harbor, "4 Mar", body)])) == ["NW-2041 lapsed, may_settle(2)"]
 }
