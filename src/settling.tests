@@ -123,3 +123,22 @@ test "a form settles among other sentences" {
     expect says(setting.replace("FORM", sentence[..1].upper_ascii() + sentence[1..]), :settles)
   }
 }
+
+table Cell | text: Str {
+  settled  | "Settled"
+  resolved | "RESOLVED"
+  in_full  | "Settled in full"
+  now      | "Now resolved"
+  disputed | "Disputed"
+  invoice  | "NW-2077"
+  amount   | "4,200.00"
+  remark   | "The routing fault was fixed."
+  empty    | ""
+}
+
+// Whatever else a table or a list with headings has, it has a figure or a remark.
+test "no heading or table's cell settles" (before: List<Cell>, after: List<Cell>) {
+  cells = before + [each(Cell.amount, :remark)] + after
+  text = cells.map(cell => cell.text).join(each("\n\n", "\r\n \r\n", "\t", " | "))
+  expect not says(text, :settles)
+}
