@@ -67,6 +67,8 @@
 - A form isn't a whole sentence if it's in double quotation marks, next to a semicolon or after a
   colon. A sentence also runs on past a blank line, "..." or an abbreviation such as "i.e.", if no stop
   has ended it and the next word has no capital.
+- "Settled" or "Resolved" with no stop after it may be a heading or a table's cell, so it only settles
+  in a text that has no stops and no numbers at all.
 - A sentence about another invoice doesn't settle a dispute. Words such as "not settled", "we disagree"
   and "reopen" object, from either side, and a message that objects settles nothing.
 - The "may settle" Check line names the last message that speaks of settling, resolving or withdrawing,

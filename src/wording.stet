@@ -27,9 +27,17 @@ pub data Reading {
 }
 
 pub fn read(text: Str, prefixes: [Text]) -> Reading {
+  // A short note may do without stops, but anything that has a table or headings has one or a
+  // number.
+  is_note = not text.bytes.any(byte => byte is '.' | '!' | '?' | '0'..='9')
   var reading = Reading {}
   for passage in take words.passages(text) {
-    settlement = find_settlement(passage)
+    settlement = if is_note or not may_be_heading(passage) {
+      find_settlement(passage)
+    } else {
+      none
+    }
+
     var plain = take passage.sentence, about = List<Key>()
     for (at, invoice) in invoices.find(plain, prefixes) {
       plain[at] = "invoice"  // "Our INV-7" then reads like "our invoice".
@@ -147,6 +155,12 @@ fn mentions_settling(sentence: Sentence, line: Str) -> Bool {
     "settlement" => not has_any(line, job_titles)
     else => false
   })
+}
+
+// "Settled" may be a heading or a table's cell, unless a stop makes it a sentence.
+fn may_be_heading(passage: Passage) -> Bool {
+  not passage.has_stop
+    and passage.sentence.all(word => is_settled_word(word) or word is "now" | "in" | "full")
 }
 
 fn find_settlement(passage: Passage) -> Statement? {

@@ -5,8 +5,9 @@ import unicode
 pub type Sentence = List<Text>
 
 // `is_whole` is false if the sentence is in quotation marks, or if a reader would take it for part
-// of a longer one, as after a semicolon.
-pub data Passage { sentence: Sentence, is_whole: Bool }
+// of a longer one, as after a semicolon. `has_stop` is false if only a blank line or the end of the
+// text ends it.
+pub data Passage { sentence: Sentence, is_whole: Bool, has_stop: Bool }
 
 // A full stop after one of these doesn't end the sentence, if a number follows.
 const abbreviations = ["no", "nos", "nr", "inv", "ref"]
@@ -38,11 +39,16 @@ pub fn passages(text: Str) -> List<Passage> {
 
     is_cut =
       last_word.take() is some(start) and runs_on(cased, start, word_end(folded, start), byte)
-    all.push(Passage { sentence: replace(edit sentence, []), is_whole: is_whole and not is_cut })
+    all.push(Passage {
+      sentence: replace(edit sentence, []),
+      is_whole: is_whole and not is_cut,
+      has_stop: byte != '\n',
+    })
+
     is_whole = not is_cut
   }
 
-  if not sentence.is_empty() { all.push(Passage { sentence, is_whole }) }
+  if not sentence.is_empty() { all.push(Passage { sentence, is_whole, has_stop: false }) }
   all
 }
 
