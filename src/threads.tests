@@ -263,3 +263,29 @@ test "a column that's headed Settled doesn't settle a dispute" {
     + "NW-2041\n\n4,200.00\n\n0.00\n\n4,200.00"
   expect labels(dispute_then([(harbor, "4 Mar", body)])) == ["NW-2041 lapsed, may_settle(2)"]
 }
+
+// Harbor disputes NW-2041, and then writes each of `bodies`, the last with one more header line.
+fn harbor_then_writes(bodies: [Str], header: Str) -> Text {
+  dispute_then(bodies.map(body => (harbor, "4 Mar", body)))
+    .replace("In-Reply-To: <{bodies.size}@x>", "{header}\nIn-Reply-To: <{bodies.size}@x>")
+}
+
+test "a line break in HTML doesn't cut a sentence in two" {
+  header = "Content-Type: text/html"
+  chaser = "Please let us know as soon as<br>Invoice NW-2041 is settled."
+  expect labels(harbor_then_writes([chaser], header)) == ["NW-2041 lapsed, may_settle(2)"]
+  expect labels(
+    harbor_then_writes(["Settled.", "No credit came, so this is not<br>settled."], header)
+  ) == ["NW-2041 lapsed"]
+}
+
+test "quoted lines in preformatted HTML aren't the sender's" {
+  body = "<pre>Why do you say so?\n\n&gt; Hello.\n&gt; This is settled.\n</pre>"
+  expect labels(harbor_then_writes([body], "Content-Type: text/html")) == ["NW-2041 lapsed"]
+}
+
+test "an objection in HTML is read if the plain version is blank" {
+  body = "--b\nContent-Type: text/plain\n\n\n--b\nContent-Type: text/html\n\nNot settled.\n--b--"
+  header = "Content-Type: multipart/alternative; boundary=b"
+  expect labels(harbor_then_writes(["Settled.", body], header)) == ["NW-2041 lapsed"]
+}
