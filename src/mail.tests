@@ -101,3 +101,34 @@ test "a damaged message neither hangs nor crashes the reader" (position: u16, ne
   )
   expect number == 1
 }
+
+table Line | text: Str {
+  blank    | ""
+  lead_in  | "Tell us as soon as"
+  form     | "Invoice INV-7 is settled."
+  negation | "This is not"
+  ending   | "settled."
+  label    | "See invoice"
+  number   | "1001 & INV-8."
+  quote    | "> We disagree."
+}
+
+fn html_part(page: Str) -> Text { "Content-Type: text/html\n\n{page}" }
+
+fn with_blank_plain_version(part: Str) -> Text {
+  "Content-Type: multipart/alternative; boundary=b\n\n"
+    + "--b\nContent-Type: text/plain\n\n \n--b\n{part}\n--b--"
+}
+
+test "the same lines say the same in HTML as in plain text" (lines: List<Line>) {
+  escaped = lines.map(line => line.text.replace("&", "&amp;").replace(">", "&gt;"))
+  part = html_part(
+    each(
+      "<div>{escaped.join("<br>")}</div>",
+      "<p>{escaped.join("<br />\r\n")}</p>",
+      "<pre>{escaped.join("\r\n")}</pre>",
+    )
+  )
+  expect parse(each(part, with_blank_plain_version(part)))
+    == parse("\n" + lines.map(line => line.text).join("\n"))
+}
