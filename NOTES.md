@@ -56,6 +56,8 @@
 - A dispute's title has the number as its history first spelled it. If only other mail called it an
   invoice, the separators are left out.
 - Only the subject and the sender's own text are read: not quotes, forwarded mail or attachments.
+- A message's HTML version is only read if its plain one is missing or blank. A single line break
+  doesn't end a sentence in either.
 - An invoice in the subject outranks the reply chain. A message with none there follows the one that
   it answers, unless its text names only other invoices, which leaves it unplaced.
 - Messages that come before a thread names an invoice join it, if the thread names no other.

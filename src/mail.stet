@@ -149,7 +149,11 @@ fn is_draft(headers: mime.Headers) -> Bool {
 }
 
 fn own_body(root: mime.Part) -> Text {
-  texts = root.body_parts("text/plain").map(part => {
+  // Some ticket systems leave the plain version blank.
+  plain = root.body_parts("text/plain")
+  is_blank = plain.all(part => part.text_lossy().is_blank())
+  parts = if is_blank { root.body_parts("text/html") } else { plain }
+  texts = parts.map(part => {
     text = part.text_lossy()
     if part.headers.content_type() == "text/html" {
       own_text.from_html(text)

@@ -34,15 +34,16 @@ fn ends_own_text(line: Str, following: [Str]) -> Bool {
 
 const included_titles = ["original message", "forwarded message", "begin forwarded message"]
 
-const block_tags = ["p", "div", "br", "li", "tr", "hr", "h1", "h2", "h3", "blockquote"]
+const block_tags = ["p", "div", "pre", "li", "tr", "hr", "h1", "h2", "h3", "blockquote"]
 
 pub fn from_html(page: Str) -> Text {
-  var text = "", quote_depth = 0, is_hidden = false
+  var text = "", quote_depth = 0, is_hidden = false, keeps_lines = false
   for token in html.tokenizer(page) {
     match token {
       :start(tag) => {
         text.add(break_for(tag.name))
         is_hidden = tag.name is "style" | "script" | "title"
+        if tag.name == "pre" { keeps_lines = true }
         if tag.name == "blockquote" {
           quote_depth += 1
           text.add(">\n")
@@ -51,10 +52,11 @@ pub fn from_html(page: Str) -> Text {
       :end(name) => {
         text.add(break_for(name))
         is_hidden = false
+        if name == "pre" { keeps_lines = false }
         if name == "blockquote" and quote_depth > 0 { quote_depth -= 1 }
       }
       :text(run) => if quote_depth == 0 and not is_hidden {
-        text.add(run.replace("\r", "").replace("\n", " "))
+        text.add(run.replace("\r", "").replace("\n", if keeps_lines { "\n" } else { " " }))
       }
       :comment(_) => {}
     }
@@ -64,5 +66,9 @@ pub fn from_html(page: Str) -> Text {
 }
 
 fn break_for(tag: Str) -> Str {
-  if block_tags.has(tag) { "\n\n" } else if tag is "td" | "th" { " " } else { "" }
+  match tag {
+    "br" => "\n"
+    "td" | "th" => " "
+    else => if block_tags.has(tag) { "\n\n" } else { "" }
+  }
 }
