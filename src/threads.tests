@@ -289,3 +289,27 @@ test "an objection in HTML is read if the plain version is blank" {
   header = "Content-Type: multipart/alternative; boundary=b"
   expect labels(harbor_then_writes(["Settled.", body], header)) == ["NW-2041 lapsed"]
 }
+
+test "mail that's included under a German or a French header isn't the sender's" {
+  german =
+    "The credit has not come.\n\nVon: Raj <raj@north.example>\nGesendet: 4. März 2026 10:00\n"
+      + "An: Ann\nBetreff: Re: Dispute\n\nThis is settled."
+  expect labels(dispute_then([(north, "4 Mar", "This is settled."), (harbor, "5 Mar", german)]))
+    == ["NW-2041 settled, one_sided"]
+
+  french = "Thanks.\n\nDe\u{a0}: Ann <ann@harbor.example>\nEnvoyé\u{a0}: 2 mars 2026 10:00\n"
+    + "À\u{a0}: Raj\nObjet\u{a0}: Dispute\n\nWe dispute 4,200 minutes."
+  expect labels(dispute_then([(harbor, "4 Mar", "This is settled."), (north, "5 Mar", french)]))
+    == ["NW-2041 settled"]
+}
+
+test "the name of whoever is quoted isn't a complaint" {
+  body = "Paid.\n\nOn Mon, 2 Mar 2026 at 10:00, North <disputes@north.example> wrote:\n> Attached."
+  expect not is_dispute(paid_invoice_then([(harbor, "5 Mar", body)]))
+}
+
+test "a billing period isn't an included message's header" {
+  body = "From: 1 March\nTo: 31 March\n\nThis is not settled."
+  expect labels(dispute_then([(harbor, "4 Mar", "Settled."), (harbor, "5 Mar", body)]))
+    == ["NW-2041 lapsed"]
+}
