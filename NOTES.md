@@ -56,6 +56,8 @@
 - A dispute's title has the number as its history first spelled it. If only other mail called it an
   invoice, the separators are left out.
 - Only the subject and the sender's own text are read: not quotes, forwarded mail or attachments.
+- A quote is found by ">", by "On Monday at 10:00, Ann wrote:" or by a copy of its header, in English,
+  German, French, Spanish, Italian, Portuguese or Dutch. Any other is read as the sender's own text.
 - A message's HTML version is only read if its plain one is missing or blank. A single line break
   doesn't end a sentence in either.
 - An invoice in the subject outranks the reply chain. A message with none there follows the one that
