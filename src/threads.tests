@@ -313,3 +313,8 @@ test "a billing period isn't an included message's header" {
   expect labels(dispute_then([(harbor, "4 Mar", "Settled."), (harbor, "5 Mar", body)]))
     == ["NW-2041 lapsed"]
 }
+
+test "a withdrawal that was drafted in Thunderbird and never sent settles nothing" {
+  header = "X-Mozilla-Draft-Info: internal/draft; vcard=0; receipt=0"
+  expect labels(harbor_then_writes(["We withdraw the dispute."], header)) == ["NW-2041 lapsed"]
+}
