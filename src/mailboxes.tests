@@ -86,6 +86,15 @@ pub table Stamp | text: Str | offset: Int? {
   missing       | ""        | none
 }
 
+// How the letter's mail program would mark it as a draft.
+pub table Mailer | draft_mark: Str {
+  gmail          | "X-Gmail-Labels: Drafts"
+  imap           | "X-Status: T"
+  thunderbird    | "X-Mozilla-Draft-Info: internal/draft; vcard=0"
+  apple          | "X-Uniform-Type-Identifier: com.apple.mail-draft"
+  outlook        | "X-Unsent: 1"
+}
+
 // Where a letter names invoices.
 type Form = in_subject | in_body | nowhere | two_in_subject | two_in_body | other_in_body
 
@@ -135,6 +144,7 @@ data Mail {
   day: Offset,
   hour: Hour,
   stamp: Stamp,
+  mailer: Mailer,
 }
 
 pub type Mails = List<Mail> where it.size <= 60  // Each needs a minute of its own.
@@ -150,6 +160,7 @@ pub data Letter {
   bcc: List<Party> = [],
   minute: Int?,  // since the start of March 1, 2026, in UTC
   stamp: Stamp,
+  mailer: Mailer,
   is_draft: Bool = false,
   heading: Heading,
   in_subject: List<Text>,
@@ -213,6 +224,7 @@ fn plain_letter(mails: [Mail], earlier: [Letter]) -> Letter {
     // The minute is the position, so that no two are sent at once.
     minute: (mail.day * 24 + mail.hour) * 60 + at,
     stamp: mail.stamp,
+    mailer: mail.mailer,
     heading: mail.heading,
     in_subject: match mail.form {
       :in_subject | :other_in_body => [topic.invoice]
@@ -296,7 +308,7 @@ pub fn Letter.mailbox_entry(self, place: Place) -> Text {
     entry += "References: {@ancestors.reversed().map(id => "<{id}@x>").join("\n ")}\n"
   }
 
-  if @is_draft { entry += "X-Gmail-Labels: Drafts\n" }
+  if @is_draft { entry += "{@mailer.draft_mark}\n" }
   if not @in_body.is_empty() { entry += "\nAbout {@listed(@in_body)}." }
   "{entry}\n{@saying.text}\n\n"
 }
