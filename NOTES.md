@@ -50,6 +50,7 @@
 - A dispute is one invoice between two carriers. The other carrier is the one in To, or in Cc or Bcc
   if To has none. Mail to several other carriers, or only to colleagues or outsiders, is unplaced.
 - Drafts and second copies of a message are unplaced. An automatic reply counts like any other.
+- A draft is known by the mark of Gmail, an IMAP server, Thunderbird, Apple Mail or Outlook.
 - An invoice number has a digit, and begins with INV or a listed prefix, or follows "invoice". Once
   two carriers have used one that has a letter, it's recognized by itself in their other mail.
 - Case, separators and a leading INV don't matter, so INV-1001 is "invoice 1001". Leading zeros do.

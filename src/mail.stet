@@ -140,12 +140,20 @@ fn read_sent(headers: mime.Headers, local: Zone) -> Sent? {
   Sent { moment, day: local.to_local(moment).date.day_number() }
 }
 
-// Gmail and IMAP servers export drafts along with the mail that was sent.
+// Drafts are exported along with the mail that was sent.
 fn is_draft(headers: mime.Headers) -> Bool {
   labels = headers.get_text("x-gmail-labels") else ""
   status = headers.get_text("x-status") else ""
   labels.split(',').any(label => label.trim() is "Draft" | "Drafts")
     or (status.has('T') and status.bytes.all(flag => flag is 'A' | 'D' | 'F' | 'T'))
+    or (has_writers_draft_mark(headers) and headers.get("received") is none)
+}
+
+// Thunderbird, Apple Mail and Outlook put these in the message itself, so one may be sent with it.
+fn has_writers_draft_mark(headers: mime.Headers) -> Bool {
+  headers.get("x-mozilla-draft-info") is not none
+    or headers.get_text("x-uniform-type-identifier") == "com.apple.mail-draft"
+    or headers.get_text("x-unsent") == "1"
 }
 
 fn own_body(root: mime.Part) -> Text {

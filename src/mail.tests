@@ -83,6 +83,10 @@ test "drafts are recognized" {
   expect not parse("{each("X-Gmail-Labels: Draft contracts", "X-Status: SENT")}\n\n").is_draft
 }
 
+test "mail that arrived isn't a draft, though its writer's mark was left in it" {
+  expect not parse("Received: from north.example\nX-Unsent: 1\n\n").is_draft
+}
+
 test "a mailbox can arrive in chunks of any size" {
   separator = "From ann@north.example Mon Mar  2 10:00:00 2026\n"
   file = "{separator}{sample}\n\n{separator}Subject: second\n\n>From here on\n"
