@@ -318,3 +318,20 @@ test "a withdrawal that was drafted in Thunderbird and never sent settles nothin
   header = "X-Mozilla-Draft-Info: internal/draft; vcard=0; receipt=0"
   expect labels(harbor_then_writes(["We withdraw the dispute."], header)) == ["NW-2041 lapsed"]
 }
+
+test "saying that an invoice is settled isn't an objection" {
+  sentence = each(
+    "Invoice No. NW-2041 has been settled by transfer.",
+    "As far as we are concerned this is settled.",
+  )
+  expect not is_dispute(paid_invoice_then([(harbor, "5 Mar", sentence)]))
+  expect labels(dispute_then([(harbor, "4 Mar", sentence)])) == ["NW-2041 lapsed, may_settle(2)"]
+}
+
+test "a sentence that objects to one thing and settles another gets a Check line" {
+  sentence = each(
+    "We have no further claims and consider this settled.",
+    "We disagree with the rate, but we withdraw the dispute.",
+  )
+  expect labels(dispute_then([(harbor, "4 Mar", sentence)])) == ["NW-2041 lapsed, may_settle(2)"]
+}
