@@ -142,3 +142,30 @@ test "no heading or table's cell settles" (before: List<Cell>, after: List<Cell>
   text = cells.map(cell => cell.text).join(each("\n\n", "\r\n \r\n", "\t", " | "))
   expect not says(text, :settles)
 }
+
+test "a form that's reworded without being denied may settle, and doesn't object" {
+  lead_in = each("As far as we are concerned", "So far as we know", "Under credit note no. 88")
+  label = each("invoice no.", "Invoice No:", "Inv. No", "ref no #")
+  for form in forms {
+    text = "{lead_in} {form.join(" ").replace("invoice", label)}."
+    expect says(text, :may_settle) and not says(text, :objects)
+  }
+}
+
+test "a form may settle, whatever another clause of its sentence denies" {
+  other = each("we have no further claims", "we will not reopen it", "we disagree with the rate")
+  link = each(",", " and", ", but", " so", " because", " although")
+  for form in forms {
+    expect says("{other}{link} {form.join(" ")}.", :may_settle)
+    expect says("{form.join(" ")}{link} {other}.", :may_settle)
+  }
+}
+
+test "a form that's denied objects" {
+  denial = each("not", "far from", "by no means", "no longer", "not yet reviewed and")
+  for form in forms.filter(form => form.has("is")) {
+    expect says("{form.join(" ").replace(" is ", " is {denial} ")}.", :objects)
+  }
+
+  expect says("No NW-2041 charges are settled.", :objects)
+}
