@@ -77,5 +77,6 @@
 - A sentence about another invoice doesn't settle a dispute. Words such as "not settled", "we disagree"
   and "reopen" object, from either side, and a message that objects settles nothing.
 - The "may settle" Check line names the last message that speaks of settling, resolving or withdrawing,
-  unless a later one objects. "Closed" and "credit note" get it too, in a message that doesn't object.
+  in a clause that doesn't object, unless a later message objects. "Closed" and "credit note" get it
+  too, in a message that doesn't object.
 - Disputes are printed in the order that they began, and unplaced messages in the mailbox's order.

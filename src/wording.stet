@@ -38,7 +38,7 @@ pub fn read(text: Str, prefixes: [Text]) -> Reading {
       none
     }
 
-    var plain = take passage.sentence, about = List<Key>()
+    var plain = spell_out_number(take passage.sentence), about = List<Key>()
     for (at, invoice) in invoices.find(plain, prefixes) {
       plain[at] = "invoice"  // "Our INV-7" then reads like "our invoice".
       about.push(invoice.key)
@@ -61,6 +61,21 @@ pub fn read(text: Str, prefixes: [Text]) -> Reading {
   }
 
   reading
+}
+
+const numbered_things = [
+  "invoice", "inv", "note", "dispute", "claim", "case", "ticket", "ref", "reference", "account",
+]
+
+// The "no" in "invoice no. 7" denies nothing.
+fn spell_out_number(take sentence: Sentence) -> Sentence {
+  for at in 1..sentence.size {
+    if sentence[at] != "no" or not numbered_things.has(sentence[at - 1]) { continue }
+    next = sentence[at + 1..].first_where(word => word is not ":" | "#")
+    if next is some(word) and has_digit(word) { sentence[at] = "number" }
+  }
+
+  sentence
 }
 
 // Each phrase has a space at both ends, so that it only matches whole words.
@@ -103,10 +118,11 @@ const complaint_words =
   Set.of(complaint_stems.flat_map(stem => endings.split(',').map(ending => stem + ending)))
 
 fn meanings(sentence: Sentence) -> List<Meaning> {
-  line = " {sentence.join(" ")} "
+  line = as_line(sentence)
   var found = List<Meaning>()
-  if has_any(line, objections) or denies_settlement(sentence) {
+  if objects(sentence, line) {
     found.push(:objects)
+    if settles_in_passing(sentence) { found.push(:may_settle) }
   } else if mentions_settling(sentence, line) {
     found.push(:may_settle)
   } else if has_any(line, ending_hints) {
@@ -131,23 +147,40 @@ fn has_complaint(line: Str) -> Bool {
     and joined.split_in(ascii_set(" -/_'")).any(word => complaint_words.has(word))
 }
 
+fn as_line(sentence: [Text]) -> Text { " {sentence.join(" ")} " }
+
+fn objects(sentence: [Text], line: Str) -> Bool {
+  has_any(line, objections) or denies_settlement(sentence)
+}
+
+// In "We have no other claims and consider this settled", the denial may be of something else.
+fn settles_in_passing(sentence: Sentence) -> Bool {
+  sentence
+    .split_where(word => word is "," | "and" | "but" | "so" | "because" | "although")
+    .any(clause => {
+      line = as_line(clause)
+      mentions_settling(clause, line) and not objects(clause, line)
+    })
+}
+
 fn has_any(line: Str, list: [Text]) -> Bool { list.any(phrase => line.contains(phrase)) }
 
 fn is_settled_word(word: Str) -> Bool { word is "settled" | "resolved" }
 
-fn is_negation(word: Str) -> Bool {
-  word is "not" | "no" | "never" | "cannot" | "nothing" | "neither" | "far" or word.ends_with("n't")
-}
-
-// A comma starts afresh, so "No problem, it's settled" isn't a denial.
-fn denies_settlement(sentence: Sentence) -> Bool {
-  sentence.split_where(word => word == ",").any(clause => {
-    clause.find_last_where(word => is_settled_word(word)) is some(at)
-      and clause[..at].any(word => is_negation(word))
+fn has_negation(clause: [Text]) -> Bool {
+  as_line(clause).contains(" far from ") or clause.any(word => {
+    word is "not" | "no" | "never" | "cannot" | "nothing" | "neither" or word.ends_with("n't")
   })
 }
 
-fn mentions_settling(sentence: Sentence, line: Str) -> Bool {
+// A comma starts afresh, so "No problem, it's settled" isn't a denial.
+fn denies_settlement(sentence: [Text]) -> Bool {
+  sentence.split_where(word => word == ",").any(clause => {
+    clause.find_last_where(word => is_settled_word(word)) is some(at) and has_negation(clause[..at])
+  })
+}
+
+fn mentions_settling(sentence: [Text], line: Str) -> Bool {
   sentence.any(word => match word {
     "settle" | "settles" | "settled" | "settling" => true
     "resolve" | "resolves" | "resolved" | "resolving" | "resolution" => true
