@@ -335,3 +335,33 @@ test "a sentence that objects to one thing and settles another gets a Check line
   )
   expect labels(dispute_then([(harbor, "4 Mar", sentence)])) == ["NW-2041 lapsed, may_settle(2)"]
 }
+
+test "a settled dispute that's raised again gets a Check line" {
+  body = each(
+    "The credit never came. We are disputing this again.",
+    "We hereby dispute NW-2041.",
+    "The corrected invoice is still wrong.",
+    "We do not accept credit note NW-9001.",
+    "We retract our withdrawal.",
+  )
+  expect labels(dispute_then([(harbor, "4 Mar", "Settled."), (harbor, "5 Mar", body)]))
+    == ["NW-2041 settled, may_reopen(3)"]
+}
+
+test "so does one whose settlement is denied in an answer that a slow clock dated earlier" {
+  expect labels(dispute_then([(harbor, "4 Mar", "Settled."), (north, "3 Mar", "Not settled.")]))
+    == ["NW-2041 settled, may_reopen(3)"]
+}
+
+test "and one whose settlement has the same time as an objection that it doesn't answer" {
+  mailbox = dispute_then([(north, "4 Mar", "Not settled."), (harbor, "4 Mar", "Settled.")])
+  expect labels(mailbox) == ["NW-2041 settled"]
+  expect labels(mailbox.replace("In-Reply-To: <2@x>", "In-Reply-To: <1@x>"))
+    == ["NW-2041 settled, may_reopen(2)"]
+}
+
+test "and one whose settlement may be another invoice's" {
+  body = "The credit for NW-2077 came today. This is settled."
+  expect labels(dispute_then([(harbor, "4 Mar", body)]))
+    == ["NW-2041 settled, may_settle_another(2)"]
+}
