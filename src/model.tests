@@ -321,20 +321,44 @@ fn World.stray_check(self, letter: Letter, dispute: Dispute) -> Text? {
   "{start} may belong here"
 }
 
+// `agreement` is the disputing side's last settlement. No two letters have the same time.
+fn agreement_checks(agreement: Letter, dispute: Dispute) -> List<Text> {
+  doubts = dispute.history.filter(letter => {
+    if (letter.minute else 0) <= (agreement.minute else 0) {
+      return letter.stance(dispute.invoice) == "objects"
+        and letter.ancestors.any(id => agreement.id == id)
+    }
+
+    is_uneasy = letter.saying.shows_dispute != :nobody
+      or letter.saying.tone == :may_settle
+      or (letter.heading == :dispute and letter.ancestors.is_empty())
+    letter.saying.tone == :objects or (is_uneasy and letter.from == dispute.disputing)
+  })
+
+  var checks = List<Text>()
+  if doubts.last() is some(letter) { checks.push("#{letter.number} may reopen this") }
+  named = agreement.numbers().filter(number => number != code or agreement.says_invoice)
+  if agreement.saying.about() is none and named.any(number => number != dispute.invoice) {
+    checks.push("#{agreement.number} names another invoice, and may only settle that one")
+  }
+
+  checks
+}
+
 fn World.history_checks(self, dispute: Dispute) -> List<Text> {
-  var has_agreed = false, hint: Int? = none
+  var agreement: Letter? = none, hint: Int? = none
   for letter in dispute.history {
     tone = letter.tone(dispute.invoice)
-    if tone is :objects | :both { has_agreed = false }
-    if tone == :settles and letter.from == dispute.disputing { has_agreed = true }
+    if tone is :objects | :both { agreement = none }
+    if tone == :settles and letter.from == dispute.disputing { agreement = letter }
     if tone != :plain {
       hint = if tone == :objects { none } else { letter.number }
     }
   }
 
   if dispute.is_settled() {
-    return if has_agreed {
-      []
+    return if agreement is some(letter) {
+      agreement_checks(letter, dispute)
     } else {
       ["only {dispute.invoicing.domain} says that this is settled"]
     }
