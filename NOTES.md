@@ -39,6 +39,10 @@
   no Check line. Mail from before the clock started only gets one if the invoicing carrier has never
   written, or if it may have the last word on whether the dispute is settled.
 - Either side can settle a dispute alone. There's a Check line if the disputing side hasn't said so.
+- If it has, there's a "may reopen" Check line when it later complains or speaks of settling in other
+  words, or either side objects to another invoice there. So there is for an objection that's listed
+  before that settlement but answers it, or has the same time and isn't answered by it.
+- There's also one if that settlement doesn't say which invoice, and its message names another.
 - One list of holidays, one time zone and one weekend apply to every contract.
 - The day of a message isn't counted in its window. A dispute is open for all of its deadline, and
   lapsed from the next calendar day.

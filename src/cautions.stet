@@ -1,13 +1,20 @@
 // Finds what the analyst should read before relying on a dispute's label. None of it changes one.
 import ./calendar { Day }
 import ./carriers { Carriers }
-import ./disputes { Dispute, Outcome, Unplaced }
+import ./disputes { Dispute, Entry, Outcome, Unplaced }
 import ./invoices { Key }
 import ./mail { Message }
 import ./standing { Turn }
 
 // A message is given by its number.
-pub type Caution = may_restart(Int) | may_belong(Int) | may_settle(Int) | one_sided | raised_late
+pub type Caution =
+  | may_restart(Int)
+  | may_belong(Int)
+  | may_settle(Int)
+  | may_reopen(Int)
+  | may_settle_another(Int)
+  | one_sided
+  | raised_late
 
 // Finds the messages that may concern a dispute, by an invoice that they name or an ID they answer.
 type Index {
@@ -138,13 +145,7 @@ fn matters_early(message: Message, invoice: Key, past: Past) -> Bool {
 
 fn about_history(dispute: Dispute) -> List<Caution> {
   turns = dispute.history.map(entry => entry.turn)
-  if standing.find_settlement(turns) is not none {
-    last_word = turns.last_where(turn => {
-      turn.stance == :objects or (turn.stance == :settles and turn.side == :disputing)
-    })
-
-    return if last_word?.stance == :settles { [] } else { [:one_sided] }
-  }
+  if standing.find_settlement(turns) is not none { return about_settlement(dispute) }
 
   // A message that objects and also speaks of settling counts as an objection, but it may be
   // misread.
@@ -168,6 +169,55 @@ fn about_history(dispute: Dispute) -> List<Caution> {
   }
 
   cautions
+}
+
+// Nobody looks at a settled dispute again, so any doubt is pointed out.
+fn about_settlement(dispute: Dispute) -> List<Caution> {
+  history = dispute.history
+  last_word = history.find_last_where(entry => {
+    entry.turn.stance == :objects
+      or (entry.turn.stance == :settles and entry.turn.side == :disputing)
+  })
+
+  at = last_word else return [:one_sided]
+  if history[at].turn.stance == :objects { return [:one_sided] }
+
+  var cautions = List<Caution>()
+  agreement = history[at].message
+  invoice = dispute.case.invoice.key
+  doubt = history[at + 1..].last_where(entry => sounds_unsettled(entry, invoice))
+    else history[..at].last_where(entry => {
+      entry.turn.stance == :objects and may_follow(entry.message, agreement)
+    })
+
+  if doubt is some(entry) { cautions.push(:may_reopen(entry.message.number)) }
+
+  is_specific =
+    agreement.statements.any(each => each.meaning == :settles and each.about.has(invoice))
+  if not is_specific and agreement.invoice_keys().any(key => key != invoice) {
+    cautions.push(:may_settle_another(agreement.number))
+  }
+
+  cautions
+}
+
+// An objection counts whatever it names, since a credit note's number looks like an invoice's.
+fn sounds_unsettled(entry: Entry, invoice: Key) -> Bool {
+  message = entry.message
+  if message.says_of_any_invoice(:objects) { return true }
+  entry.turn.side == :disputing
+    and (message.says_of_any_invoice(:complains)
+      or message.says(:sender_disputes, invoice)
+      or message.says(:may_settle, invoice))
+}
+
+// Whether `earlier` may really have been sent after `later`, though the history has it first.
+fn may_follow(earlier: Message, later: Message) -> Bool {
+  answers(earlier, later) or (earlier.sent == later.sent and not answers(later, earlier))
+}
+
+fn answers(reply: Message, other: Message) -> Bool {
+  other.id is some(id) and reply.ancestors.has(id)
 }
 
 fn speaks_of_settling(message: Message, invoice: Key) -> Bool {

@@ -81,6 +81,8 @@ fn caution_text(caution: Caution, parties: Parties) -> Text {
       "#{number} isn't in this history, but would restart the clock if it belongs here"
     :may_belong(number) => "#{number} isn't in this history, but may belong here"
     :may_settle(number) => "#{number} may settle this, but doesn't say so plainly"
+    :may_reopen(number) => "#{number} may reopen this"
+    :may_settle_another(number) => "#{number} names another invoice, and may only settle that one"
     :one_sided => "only {parties.invoicing} says that this is settled"
     :raised_late => "the window had closed before {parties.disputing} first wrote"
   }
