@@ -365,3 +365,25 @@ test "and one whose settlement may be another invoice's" {
   expect labels(dispute_then([(harbor, "4 Mar", body)]))
     == ["NW-2041 settled, may_settle_another(2)"]
 }
+
+test "NW-2041's isn't another invoice" {
+  answer = thread("NW-2041's rates", [(north, "30 Mar", "We are checking.")], first_id: 2)
+  expect labels(dispute_then([]) + answer) == ["NW-2041 open"]
+  expect labels(dispute_then([
+    (harbor, "4 Mar", "Settled."),
+    (harbor, "5 Mar", "NW-2041\u{2019}s balance is not settled."),
+  ])) == ["NW-2041 lapsed"]
+}
+
+test "an answer that has the invoice's number in an unknown spelling gets a Check line" {
+  subject =
+    each("NW-2041/March", "NW-2041\u{2013}update", "Query-NW-2041", "NW 2041", "NW-2041/2042")
+  answer = thread(subject, [(north, "30 Mar", "We are checking.")], first_id: 2)
+  expect labels(dispute_then([]) + answer) == ["NW-2041 lapsed, may_restart(2)"]
+}
+
+test "so does one whose subject has a number that's all digits, by itself" {
+  mailbox = thread("Dispute: invoice 55310", [(harbor, "2 Mar", "")])
+    + thread("Your query on 55310", [(north, "30 Mar", "We are checking.")], first_id: 2)
+  expect labels(mailbox) == ["55310 lapsed, may_restart(2)"]
+}
