@@ -387,3 +387,25 @@ test "so does one whose subject has a number that's all digits, by itself" {
     + thread("Your query on 55310", [(north, "30 Mar", "We are checking.")], first_id: 2)
   expect labels(mailbox) == ["55310 lapsed, may_restart(2)"]
 }
+
+table Affix | before: Str | after: Str {
+  nothing   | ""          | ""
+  space     | "March "    | " update"
+  dash      | "Query-"    | "-update"
+  slash     | "Re/"       | "/March"
+  file      | "notes_"    | "_v2.pdf"
+  other     | "HB-0877/"  | "/HB-0877"
+  digits    | "12."       | ",2042"
+  marks     | "(#"        | "'s)"
+}
+
+test "whatever is around its number, an answer in time is counted or pointed out" (
+  left: Affix,
+  right: Affix,
+) {
+  number = each("NW-2041", "55310", "AB/2026/7")
+  spelled = number.replace("-", each("-", " ", "", "_"))
+  mailbox = thread("Dispute: invoice {number}", [(harbor, "2 Mar", "We dispute it.")])
+    + thread("{left.before}{spelled}{right.after}", [(north, "30 Mar", "")], first_id: 2)
+  expect ["{number} open", "{number} lapsed, may_restart(2)"].has(labels(mailbox)[0])
+}
