@@ -35,6 +35,8 @@
 - Mail outside a history gets a Check line if it names the invoice, or is unplaced and answers the
   history. So does a reply that's unplaced for naming no invoice, if it answers such mail, or
   something that the history or such mail answers.
+- For a Check line, a subject names an invoice even by "NW 2041", "NW-2041/March" or a bare "55310".
+  Such spellings don't place a message, as they may be another invoice or no invoice.
 - Copies, drafts, mail after the report's date, notes between colleagues and a third carrier's mail get
   no Check line. Mail from before the clock started only gets one if the invoicing carrier has never
   written, or if it may have the last word on whether the dispute is settled.

@@ -19,7 +19,7 @@ pub type Caution =
 // Finds the messages that may concern a dispute, by an invoice that they name or an ID they answer.
 type Index {
   messages: Map<Int, read Message> = Map(),
-  naming: Map<Key, List<Int>> = Map(),
+  naming: Map<Key, List<Int>>,  // for each disputed invoice
   answering: Map<Text, List<Int>> = Map(),
   plain_replies: Map<Text, List<Int>> = Map(),  // those in `answering` that name no invoice
 }
@@ -33,7 +33,10 @@ pub fn find(outcome: Outcome, carriers: Carriers, today: Day) -> List<List<Cauti
 }
 
 fn build_index(outcome: Outcome, carriers: Carriers, today: Day) -> Index {
-  var index = Index {}
+  var index = Index {
+    naming: Map.of(outcome.disputes, dispute => (dispute.case.invoice.key, List<Int>())),
+  }
+
   for dispute in outcome.disputes {
     for entry in dispute.history {
       index.messages[entry.message.number] = entry.message
@@ -57,8 +60,10 @@ fn build_index(outcome: Outcome, carriers: Carriers, today: Day) -> Index {
 }
 
 fn Index.add_names(edit self, message: Message, except: Key? = none) {
-  for key in message.invoice_keys() + message.subject_codes + message.body_codes {
-    if except != key { @naming.get_or_insert(key, []).push(message.number) }
+  loose = invoices.keys_within(message.subject)
+    + message.body_invoices.flat_map(invoice => invoices.keys_within(invoice.written))
+  for key in message.invoice_keys() + message.subject_codes + message.body_codes + loose {
+    if except != key and edit @naming.get(key) is some(numbers) { numbers.push(message.number) }
   }
 }
 

@@ -54,6 +54,30 @@ pub fn find(sentence: Sentence, prefixes: [Text]) -> List<(Size, Invoice)> {
 // is.
 pub fn is_code(word: Str) -> Bool { has_digit(word) and word.bytes.any(byte => byte.is_letter()) }
 
+// No invoice's number has more parts than this, if separators divide it.
+const max_parts = 8
+
+// Every number that a reader might see in `text`, as in "NW 2041", "NW-2041/March" or "about
+// 55310". These are too loose to place a message by.
+pub fn keys_within(text: Str) -> List<Key> {
+  if not has_digit(text) { return [] }
+  parts = words.passages(text).flat_map(passage => passage.sentence).flat_map(word => {
+    word.split_in(ascii_set("-/_.,#:")).filter(part => not part.is_empty()).map(part => copy part)
+  })
+
+  var keys = List<Key>()
+  for start in 0..parts.size {
+    for end in start + 1..=min(start + max_parts, parts.size) {
+      word = parts[start..end].join("-")
+      if is_code(word) or (has_digit(word) and word.size >= 3) {
+        keys.push(Invoice.from_word(word).key)
+      }
+    }
+  }
+
+  keys
+}
+
 // Without a label such as #, a short number is likelier to be a count, as in "invoice 30 days
 // late".
 fn is_introduced(before: [Text], word: Str) -> Bool {

@@ -88,7 +88,9 @@ fn word_end(text: [u8], start: Size) -> Size {
 fn joins(text: [u8], start: Size, at: Size) -> Bool {
   next = text.get(at + 1) else return false
   match text[at] {
-    '-' | '_' | '\'' => is_word_byte(next)
+    '-' | '_' => is_word_byte(next)
+    // The s in "inv-1's" isn't part of the number.
+    '\'' => is_word_byte(next) and not (next == 's' and text[at - 1].is_digit())
     // In "inv-1/inv-2", the same letters begin again, and so does another word.
     '/' => is_word_byte(next)
       and not (next.is_letter() and text[at + 1..].starts_with(text[start..start + 2]))
