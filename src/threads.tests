@@ -409,3 +409,20 @@ test "whatever is around its number, an answer in time is counted or pointed out
     + thread("{left.before}{spelled}{right.after}", [(north, "30 Mar", "")], first_id: 2)
   expect ["{number} open", "{number} lapsed, may_restart(2)"].has(labels(mailbox)[0])
 }
+
+// Harbor disputes two invoices that have no listed prefix, settles AB-7 and writes there again.
+fn labels_after_two_codes(body: Str) -> List<Text> {
+  labels(
+    thread("Dispute: invoice AB-7", [
+      (harbor, "2 Mar", ""),
+      (harbor, "4 Mar", "Settled."),
+      (harbor, "5 Mar", body),
+    ]) + thread("Dispute: invoice AB-8", [(harbor, "2 Mar", "")], first_id: 4)
+  )
+}
+
+test "an objection to one invoice isn't taken for another's, though its number is bare" {
+  expect labels_after_two_codes("AB-8 is not settled.")
+    == ["AB-7 settled, may_reopen(3)", "AB-8 lapsed, may_belong(3)"]
+  expect labels_after_two_codes("AB-7 is not settled, and nor is invoice AB-8.")[0] == "AB-7 lapsed"
+}
