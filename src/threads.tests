@@ -426,3 +426,37 @@ test "an objection to one invoice isn't taken for another's, though its number i
     == ["AB-7 settled, may_reopen(3)", "AB-8 lapsed, may_belong(3)"]
   expect labels_after_two_codes("AB-7 is not settled, and nor is invoice AB-8.")[0] == "AB-7 lapsed"
 }
+
+table Remark    | text: Str {
+  settles       | "This is settled."
+  settles_one   | "ONE is settled."
+  denies_one    | "ONE is not settled."
+  denies_both   | "ONE is not settled, and nor is invoice TWO."
+  disputes_one  | "We dispute ONE."
+  hopes         | "We hope to resolve ONE."
+  settles_after | "We have paid ONE. This is settled."
+}
+
+data Note { remark: Remark, is_from_north: Bool, is_swapped: Bool }
+type Notes = List<Note> where it.size <= 6
+
+test "a known number means the same with or without the word invoice" (notes: Notes) {
+  [bare, labeled] = ["", "invoice "].map(label => {
+    replies = notes.map(note => {
+      (one, two) = if note.is_swapped { ("AB-8", "AB-7") } else { ("AB-7", "AB-8") }
+      note.remark.text.replace("ONE", "{label}{one}").replace("TWO", two)
+    })
+
+    var rows: List<(Str, Str, Str)> = [(harbor, "2 Mar", "")]
+    for at, note in notes {
+      rows.push((if note.is_from_north { north } else { harbor }, "4 Mar", replies[at]))
+    }
+
+    labels(
+      thread("Dispute: invoice AB-7", rows)
+        + thread("Dispute: invoice AB-8", [(harbor, "2 Mar", "")], first_id: 9)
+    )
+  }) else panic("there are two labels")
+
+  expect bare == labeled
+}
