@@ -60,8 +60,7 @@
 - An invoice number has a digit, and begins with INV or a listed prefix, or follows "invoice". Once
   two carriers have used one that has a letter, it's recognized by itself in their other mail.
 - Case, separators and a leading INV don't matter, so INV-1001 is "invoice 1001". Leading zeros do.
-- A dispute's title has the number as its history first spelled it. If only other mail called it an
-  invoice, the separators are left out.
+- A dispute's title has the number as its history first spelled it.
 - Only the subject and the sender's own text are read: not quotes, forwarded mail or attachments.
 - A quote is found by ">", by "On Monday at 10:00, Ann wrote:" or by a copy of its header, in English,
   German, French, Spanish, Italian, Portuguese or Dutch. Any other is read as the sender's own text.

@@ -60,9 +60,10 @@ fn build_index(outcome: Outcome, carriers: Carriers, today: Day) -> Index {
 }
 
 fn Index.add_names(edit self, message: Message, except: Key? = none) {
+  codes = (message.subject_codes + message.body_codes).map(code => code.key)
   loose = invoices.keys_within(message.subject)
     + message.body_invoices.flat_map(invoice => invoices.keys_within(invoice.written))
-  for key in message.invoice_keys() + message.subject_codes + message.body_codes + loose {
+  for key in message.invoice_keys() + codes + loose {
     if except != key and edit @naming.get(key) is some(numbers) { numbers.push(message.number) }
   }
 }

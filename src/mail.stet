@@ -23,8 +23,9 @@ pub data Message {
   is_draft: Bool = false,
   subject_invoices: List<Invoice> = [],
   body_invoices: List<Invoice> = [],
-  subject_codes: List<Key> = [],  // words that only count if other mail shows that they're invoices
-  body_codes: List<Key> = [],
+  // words that only count if other mail shows that they're invoices
+  subject_codes: List<Invoice> = [],
+  body_codes: List<Invoice> = [],
   statements: List<Statement> = [],
 }
 
@@ -36,11 +37,9 @@ pub fn Message.says_of_any_invoice(self, meaning: Meaning) -> Bool {
   @statements.any(statement => statement.meaning == meaning)
 }
 
-// Whether the subject has this invoice's number, and no other word that could be one.
+// Whether the subject names this invoice, and no other.
 pub spec fn Message.is_headed(self, invoice: Key) -> Bool {
-  @subject_invoices.size > 0
-    and (every each in @subject_invoices { each.key == invoice })
-    and every code in @subject_codes { code == invoice }
+  @subject_invoices.size > 0 and (every each in @subject_invoices { each.key == invoice })
 }
 
 // Whether two messages differ only in their place in the mailbox.

@@ -11,6 +11,7 @@ import ./carriers { Carriers }
 import ./cautions
 import ./disputes
 import ./mail { Message }
+import ./recognition
 import ./report
 
 // Rebuilds each billing dispute in a mailbox archive, and labels it open, settled or lapsed.
@@ -64,7 +65,8 @@ fn run(options: Options) {
   today = (options.as_of else local.to_local(Clock.now()).date).day_number()
   listed = load_carriers(options.carriers)
   business_days = load_calendar(options.holidays)
-  messages = load_messages(options.mailbox, local, listed.invoice_prefixes())
+  var messages = load_messages(options.mailbox, local, listed.invoice_prefixes())
+  recognition.add_known_invoices(edit messages, listed, today)
   outcome = disputes.track(messages, listed, business_days, today)
   text = report.render(outcome, cautions.find(outcome, listed, today), today, local)
   io.with_stdout(print => print(text)) catch e {

@@ -322,7 +322,7 @@ fn World.stray_check(self, letter: Letter, dispute: Dispute) -> Text? {
 }
 
 // `agreement` is the disputing side's last settlement. No two letters have the same time.
-fn agreement_checks(agreement: Letter, dispute: Dispute) -> List<Text> {
+fn World.agreement_checks(self, agreement: Letter, dispute: Dispute) -> List<Text> {
   doubts = dispute.history.filter(letter => {
     if (letter.minute else 0) <= (agreement.minute else 0) {
       return letter.stance(dispute.invoice) == "objects"
@@ -337,7 +337,8 @@ fn agreement_checks(agreement: Letter, dispute: Dispute) -> List<Text> {
 
   var checks = List<Text>()
   if doubts.last() is some(letter) { checks.push("#{letter.number} may reopen this") }
-  named = agreement.numbers().filter(number => number != code or agreement.says_invoice)
+  exchange = @letters.filter(each => @flaw(each) is none and each.pair() == agreement.pair())
+  named = recognized(agreement.numbers(), exchange)
   if agreement.saying.about() is none and named.any(number => number != dispute.invoice) {
     checks.push("#{agreement.number} names another invoice, and may only settle that one")
   }
@@ -358,7 +359,7 @@ fn World.history_checks(self, dispute: Dispute) -> List<Text> {
 
   if dispute.is_settled() {
     return if agreement is some(letter) {
-      agreement_checks(letter, dispute)
+      @agreement_checks(letter, dispute)
     } else {
       ["only {dispute.invoicing.domain} says that this is settled"]
     }
@@ -378,15 +379,6 @@ fn World.history_checks(self, dispute: Dispute) -> List<Text> {
   checks
 }
 
-// The spelling comes from the history's own mail.
-fn Dispute.title(self) -> Text {
-  is_spelled = @history.any(letter => {
-    letter.numbers().has(@invoice) and (letter.says_invoice or @invoice != code)
-  })
-
-  if is_spelled { @invoice } else { @invoice.replace("INV", "").replace("-", "") }
-}
-
 fn World.dispute_lines(self, dispute: Dispute, verdicts: [Verdict]) -> List<Text> {
   checks = @strays(dispute, verdicts).filter_map(letter => @stray_check(letter, dispute))
     + @history_checks(dispute)
@@ -400,7 +392,7 @@ fn World.dispute_lines(self, dispute: Dispute, verdicts: [Verdict]) -> List<Text
   }
 
   facts: List<Text> = [
-    "Invoice {dispute.title()}: {@label(dispute).upper_ascii()}{warning}",
+    "Invoice {dispute.invoice}: {@label(dispute).upper_ascii()}{warning}",
     "Invoiced by {invoicing}, going by {dispute.evidence}",
     "Disputed by {dispute.disputing.domain}",
     "Wrote last {last.from?.domain else ""} ({dispute.side(last)}), on {@sent_text(last)[..10]}",

@@ -7,7 +7,7 @@ import ./chains { Finding, Link }
 import ./invoices { Invoice, Key }
 import ./mail { Message }
 import ./parties { Doubt, Letter, Parties, has_sign_of_dispute }
-import ./screening { Flaw, Route, goes, is_first, was_sent_by }
+import ./screening { Flaw, Route, goes, is_first, pair_of, was_sent_by }
 import ./standing { Side }
 
 // What a dispute is about. Other carriers may use the same invoice number.
@@ -165,15 +165,6 @@ fn sort_by_pair(
   exchanges
 }
 
-// The same in both directions.
-fn pair_of(route: Route) -> (Name, Name) {
-  if route.sender < route.recipient {
-    (route.sender, route.recipient)
-  } else {
-    (route.recipient, route.sender)
-  }
-}
-
 fn place_exchange(
   messages: [Message],
   exchange: [Candidate],
@@ -229,8 +220,7 @@ fn sort_by_invoice(
     }
   }
 
-  known = Set.of(exchange.flat_map(candidate => messages[candidate.at].invoice_keys()))
-  findings = chains.find_invoices(exchange.map(each => link_of(messages[each.at], known)))
+  findings = chains.find_invoices(exchange.map(each => link_of(messages[each.at])))
   var groups = Map<Key, List<Candidate>>()
   for index, candidate in exchange {
     invariant every later in index..exchange.size { placements[exchange[later].at] is none }
@@ -258,8 +248,7 @@ fn sort_by_invoice(
   groups
 }
 
-// Once either carrier has written "invoice AB-7", a bare AB-7 names it too.
-fn link_of(message: Message, known: Set<Key>) -> Link {
+fn link_of(message: Message) -> Link {
   claim every key: Key {
     if message.is_headed(key) { result.in_subject is [only] and only == key }
   }
@@ -267,14 +256,12 @@ fn link_of(message: Message, known: Set<Key>) -> Link {
   Link {
     id: message.id,
     ancestors: message.ancestors,
-    in_subject: named_keys(message.subject_invoices, message.subject_codes, known),
-    in_body: named_keys(message.body_invoices, message.body_codes, known),
+    in_subject: distinct_keys(message.subject_invoices),
+    in_body: distinct_keys(message.body_invoices),
   }
 }
 
-fn named_keys(named: [Invoice], codes: [Key], known: Set<Key>) -> List<Key> {
-  Set.of(named.map(invoice => invoice.key) + codes.filter(code => known.has(code))).keys()
-}
+fn distinct_keys(named: [Invoice]) -> List<Key> { Set.of(named.map(invoice => invoice.key)).keys() }
 
 fn place_group(
   messages: [Message],
@@ -298,8 +285,8 @@ fn place_group(
     return
   }
 
-  // The message that called it an invoice may be in another dispute, or in none.
-  written = letters.flat_map(letter => letter.message.spellings_of(key)).first() else key
+  written = letters.flat_map(letter => letter.message.spellings_of(key)).first()
+    else panic("mail is only filed under an invoice that some of it names")
   case = Case { invoice: Invoice { key, written }, parties: identified }
   prove every each in group { identified.are_ends_of(each.route) }
   prove any each in group {

@@ -1,3 +1,4 @@
+import ./recognition
 import ./samples { message, monday, three_carriers }
 import ./wording
 
@@ -53,12 +54,13 @@ test "every message about an invoice is listed if its sender is unknown" {
 }
 
 test "a bare code names an invoice only if the same two carriers have called it one" {
-  messages = [
+  var messages = [
     letter(1, "harbor", "north", "Dispute: invoice AB-7"),
     letter(2, "north", "harbor", "AB-7 update"),
     letter(3, "north", "harbor", "AB-8 update"),
     letter(4, "south", "harbor", "AB-7 update"),
   ]
+  recognition.add_known_invoices(edit messages, three_carriers(), monday)
   expect outcomes(messages)
     == ["AB-7 of north.x, disputing", "AB-7 of north.x, invoicing", "no_invoice", "no_invoice"]
 }

@@ -5,6 +5,15 @@ import ./mail { Message }
 
 pub data Route { sender: Name, recipient: Name }
 
+// The same in both directions.
+pub fn pair_of(route: Route) -> (Name, Name) {
+  if route.sender < route.recipient {
+    (route.sender, route.recipient)
+  } else {
+    (route.recipient, route.sender)
+  }
+}
+
 pub table Flaw      | text: Str {
   draft             | "it's a draft"
   no_sender         | "its sender can't be read"

@@ -7,6 +7,7 @@ import ./cautions
 import ./disputes
 import ./mail
 import ./main
+import ./recognition
 import ./samples { monday }
 
 const carrier_list =
@@ -41,7 +42,8 @@ fn expect_report(mailbox: Str, as_of: Str, expected: Str) {
 fn labels(mailbox: Str) -> List<Text> {
   listed = carriers.read(carrier_list)
   var chunks: List<List<u8>> = [copy mailbox.bytes]
-  messages = mail.read_mailbox(Zone.new_utc(), listed.invoice_prefixes(), () => chunks.pop())
+  var messages = mail.read_mailbox(Zone.new_utc(), listed.invoice_prefixes(), () => chunks.pop())
+  recognition.add_known_invoices(edit messages, listed, monday + 30)
   outcome = disputes.track(messages, listed, Calendar {}, monday + 30)
   checks = cautions.find(outcome, listed, monday + 30)
   List.filled_by(checks.size, at => {

@@ -13,8 +13,8 @@ pub type Meaning =
   | complains             // it has a word such as "overcharged" or "wrong"
   | acknowledges_dispute  // it says "your dispute"
 
-// `about` has the invoices that the same sentence names.
-pub data Statement { meaning: Meaning, about: List<Key> }
+// `about` has the invoices that the same sentence names, and `codes` its other words that could.
+pub data Statement { meaning: Meaning, about: List<Key>, codes: List<Key> = [] }
 
 // "Invoice 7 is settled" says nothing about invoice 8, even in invoice 8's thread.
 pub fn Statement.applies_to(self, invoice: Key) -> Bool { @about.is_empty() or @about.has(invoice) }
@@ -22,7 +22,7 @@ pub fn Statement.applies_to(self, invoice: Key) -> Bool { @about.is_empty() or @
 // `codes` are the other words that could be invoice numbers.
 pub data Reading {
   invoices: List<Invoice> = [],
-  codes: List<Key> = [],
+  codes: List<Invoice> = [],
   statements: List<Statement> = [],
 }
 
@@ -45,9 +45,8 @@ pub fn read(text: Str, prefixes: [Text]) -> Reading {
       reading.invoices.push(invoice)
     }
 
-    for word in plain {
-      if invoices.is_code(word) { reading.codes.push(Invoice.from_word(word).key) }
-    }
+    codes = plain.filter(word => invoices.is_code(word)).map(word => Invoice.from_word(word))
+    reading.codes += codes
 
     var found = meanings(plain)
     if settlement is some(statement) {
@@ -57,7 +56,9 @@ pub fn read(text: Str, prefixes: [Text]) -> Reading {
       reading.statements.push(statement)
     }
 
-    for meaning in found { reading.statements.push(Statement { meaning, about }) }
+    for meaning in found {
+      reading.statements.push(Statement { meaning, about, codes: codes.map(code => code.key) })
+    }
   }
 
   reading

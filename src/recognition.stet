@@ -1,0 +1,45 @@
+// Once either of two carriers has written "invoice AB-7", a bare AB-7 names it in all their mail.
+import ./calendar { Day }
+import ./carriers { Carriers, Name }
+import ./invoices { Key }
+import ./mail { Message }
+import ./screening { pair_of }
+
+// Counts each known code among its message's invoices, and among those that its sentence is about.
+pub fn add_known_invoices(edit messages: [Message], carriers: Carriers, today: Day) {
+  claim every at in 0..messages.size { is_same_mail(messages[at], (old messages)[at]) }
+
+  pairs = messages.map(message => find_pair(message, carriers, today))
+  var known = Map<(Name, Name), Set<Key>>()
+  for at, message in messages {
+    if pairs[at] is some(pair) {
+      known.get_or_insert(pair, Set()).extend(message.invoice_keys())
+    }
+  }
+
+  for at in 0..messages.size {
+    if pairs[at] is some(pair) {
+      recognize(edit messages[at], known.get(pair) else panic("each pair was added above"))
+    }
+  }
+}
+
+// Whether two messages differ only in their invoices and statements.
+spec fn is_same_mail(a: Message, b: Message) -> Bool {
+  Message { ..a, subject_invoices: [], body_invoices: [], statements: [] }
+    == Message { ..b, subject_invoices: [], body_invoices: [], statements: [] }
+}
+
+fn find_pair(message: Message, carriers: Carriers, today: Day) -> (Name, Name)? {
+  pair_of(screening.find_route(message, carriers, today) catch _ { return none })
+}
+
+fn recognize(edit message: Message, known: Set<Key>) {
+  claim is_same_mail(message, old message)
+
+  message.subject_invoices += message.subject_codes.filter(code => known.has(code.key))
+  message.body_invoices += message.body_codes.filter(code => known.has(code.key))
+  for edit statement in message.statements {
+    statement.about += statement.codes.filter(code => known.has(code))
+  }
+}
