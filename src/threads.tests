@@ -462,3 +462,8 @@ test "a known number means the same with or without the word invoice" (notes: No
 
   expect bare == labeled
 }
+
+test "an answer whose reply headers are missing doesn't make its sender the disputing side" {
+  answer = thread("RE:Dispute invoice 55310", [(north, "2 Mar", "We are checking.")])
+  expect labels(answer) == []
+}
