@@ -46,6 +46,17 @@ test "a subject only speaks for the sender if it isn't a reply's" {
   expect parse("Subject: [EXT] RE: INV-7 settled\n\n").statements.size == 0
 }
 
+test "a reply is known by its subject, however its mail program marks one" {
+  tag = each("", "[EXT] ", "[#4411]", "External: ")
+  mark =
+    each("Re", "RE", "Fwd", "AW", "WG", "TR", "RV", "R", "RES", "Antw", "SV", "Automatic reply")
+  colon = each(": ", ":", " : ", "\u{a0}: ", "[2]: ")
+  expect parse("Subject: {tag}{mark}{colon}Dispute INV-7\n\n").is_reply
+  expect not parse(
+    "Subject: {tag}{each("Dispute", "Rates here")}{colon}INV-7 re March\n\n"
+  ).is_reply
+}
+
 fn day_in(zone_name: Str, text: Str) -> Text {
   local = tzdata.load(zone_name) else panic("the test's zone exists")
   sent = read_message(1, text, local, []).sent else return "none"
