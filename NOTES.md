@@ -61,6 +61,7 @@
   two carriers have used one that has a letter, it's recognized by itself in their other mail.
 - Case, separators and a leading INV don't matter, so INV-1001 is "invoice 1001". Leading zeros do.
 - A dispute's title has the number as its history first spelled it.
+- A message is a reply if it has reply headers, or a mark such as "Re:" or "AW:" anywhere in its subject.
 - Only the subject and the sender's own text are read: not quotes, forwarded mail or attachments.
 - A quote is found by ">", by "On Monday at 10:00, Ann wrote:" or by a copy of its header, in English,
   German, French, Spanish, Italian, Portuguese or Dutch. Any other is read as the sender's own text.

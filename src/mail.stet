@@ -7,6 +7,7 @@ import ./calendar { Day }
 import ./invoices { Invoice, Key }
 import ./own_text
 import ./wording { Meaning, Statement }
+import ./words
 
 pub data Sent { moment: Moment, day: Day }
 
@@ -114,8 +115,18 @@ fn message_ids(headers: mime.Headers, field: Str) -> List<Text> {
   mime.parse_message_ids(headers.get(field) else []).filter(id => not id.is_empty())
 }
 
+// What mail programs in various languages put before the subject that they answer or forward.
+const reply_marks = [
+  "re", "fw", "fwd", "reply", "aw", "wg", "tr", "rv", "r", "res", "enc", "antw", "sv",
+]
+
+// A mark has a colon after it, or a count and a colon, as in "Re[2]:".
 fn has_reply_prefix(subject: Str) -> Bool {
-  subject.lower_ascii().words().any(word => word is "re:" | "fw:" | "fwd:" | "aw:" | "sv:")
+  before_colons = subject.cut_last(':').0
+  subject.has(':') and before_colons.split(':').any(piece => {
+    unnumbered = if piece.ends_with("]") { piece.cut_last('[').0 } else { piece }
+    words.passages(unnumbered).last()?.sentence.last() is some(word) and reply_marks.has(word)
+  })
 }
 
 fn addresses(headers: mime.Headers, field: Str) -> List<Text> {
