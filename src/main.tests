@@ -64,6 +64,15 @@ test "mail can't put control characters or lines of its own in the report" with 
   })
 }
 
+test "an invoice prefix may have letters from outside ASCII" with scenarios {
+  with_tool(() => {
+    write_file("list", "domain,window,invoice_prefix\na.x,own,\nb.x,10,{each("СЧ-", "сч-")}\n")
+    input = "From a@b\nFrom: a@a.x\nTo: b@b.x\nDate: 2 Mar 2026 10:00\nSubject: Dispute СЧ-12\n\n"
+    expect run_command("- --carriers list --as-of 2026-03-02", input: input).stdout
+      .contains("Invoice СЧ-12: OPEN\n  Invoiced by    b.x, going by the prefix СЧ-\n")
+  })
+}
+
 fn refusal(message: Str) -> CommandResult {
   CommandResult { exit_code: 2, stderr: "disputes: {message}\n" }
 }
