@@ -1,5 +1,6 @@
 // The analyst's list of carriers, with their mail domains and their contracts' response windows.
 import csv
+import unicode
 import ./calendar { Window }
 
 // A carrier goes by the first of its domains.
@@ -81,7 +82,7 @@ fn Carriers.add_row(edit self, domain_cell: Str, window_cell: Str, prefix_cell: 
     fail BadList { message: "only one carrier can be your own" }
   }
 
-  invoice_prefixes = prefix_cell.words().map(prefix => prefix.upper_ascii())
+  invoice_prefixes = prefix_cell.words().map(prefix => unicode.upper(prefix))
   prove not @by_name.has(name)
   prove is_written_as(window, window_cell.trim())
   @by_name[name] = Carrier { window, invoice_prefixes }

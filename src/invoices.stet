@@ -1,4 +1,5 @@
 // Finds the invoice numbers in a sentence.
+import unicode
 import ./words { Sentence, has_digit }
 
 // The same for every spelling of one number, such as INV-1001, inv1001 and "invoice 1001".
@@ -10,7 +11,7 @@ pub data Invoice { key: Key, written: Text }
 const number_labels = ["#", "no", "nos", "nr", "n", "number", "numbers", "ref", "reference", "id"]
 
 pub fn Invoice.from_word(word: Str) -> Invoice {
-  written = word.upper_ascii()
+  written = unicode.upper(word)
   rest = without_inv(written) else written
   var key = List<u8>()
   for at, byte in rest.bytes {
@@ -39,7 +40,7 @@ pub fn find(sentence: Sentence, prefixes: [Text]) -> List<(Size, Invoice)> {
   var found = List<(Size, Invoice)>()
   for at, word in sentence {
     if not has_digit(word) { continue }
-    upper = word.upper_ascii()
+    upper = unicode.upper(word)
     is_number = without_inv(upper) is not none
       or prefixes.any(prefix => upper.starts_with(prefix))
       or is_introduced(sentence[..at], word)
