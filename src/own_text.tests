@@ -41,6 +41,7 @@ table Own   | text: Str {
   call      | "From: +44 20 7946 0000\nTo: +351 21 000 0000\nDate: 2 March"
   contact   | "Contact: ann@harbor.example\nInvoice: 1001\nAmount: 4,200"
   outage    | "On 2 March at 10:00 the trunk failed."
+  recalling | "As you wrote on 2 March:\nThe rate is right."
   answering | "On INV-7 we disagree with what you wrote:\n> It is right."
 }
 
@@ -50,6 +51,7 @@ table Marker | text: Str {
   wrapped    | "On Mon, 2 Mar 2026 at 10:00, Disputes <\na@x> wrote:"
   late_wrap  | "On Mon, 2 Mar 2026 at 10:00, Disputes <a@x>\nwrote:"
   no_address | "On 02/03/2026 10:00, Disputes wrote:"
+  notes      | "Disputes <a@x> wrote on 02/03/2026 10:00:15:"
   am         | "Am 02.03.2026 um 10:00 schrieb Disputes <a@x>:"
   le         | "Le lun. 2 mars 2026 à 10:00, Disputes <a@x> a écrit\u{a0}:"
   el         | "El lun, 2 mar 2026 a las 10:00, Disputes (<a@x>) escribió:"
