@@ -45,6 +45,8 @@ fn has_unmarked_text(following: [Str]) -> Bool {
 // If `lines` begin with "On Monday at 10:00, Ann <ann@x> wrote:", returns how many that takes up.
 fn attribution_size(lines: [Str]) -> Size? {
   first = (try lines.first()).trim()
+  if is_quoted(first) { return none }
+  if first.contains(" wrote on ") and is_attribution(first, :english) { return 1 }  // IBM Notes
   language = try Language.all.first_where(each => first.starts_with(each.on))
   if is_attribution(first, language) { return 1 }
 
