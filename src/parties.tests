@@ -42,6 +42,12 @@ test "a prefix decides, whoever wrote first and whatever they said" {
   expect identify_in("NW-7", [("harbor", "", "It's wrong.")]) == north_invoices(:prefix("NW-"))
 }
 
+test "a prefix decides, however the number is spelled" {
+  number = each("", "INV-", "inv/") + each("NW", "nw") + each("-", "", "/", "_") + "7"
+  expect identify_in(number, [("north", "Dispute update", "")]) == north_invoices(:prefix("NW-"))
+  expect identify_in("NWX-7", [("north", "Update", "")]) fails :no_evidence
+}
+
 test "the longer prefix wins, and a shared one shows nothing" {
   sharing = carriers.read("domain,window,invoice_prefix\nharbor.x,1,INV\nnorth.x,1,INV INV-7")
   expect identify_in("INV-7", [("harbor", "", "It's wrong.")], sharing)
