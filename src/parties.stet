@@ -1,6 +1,6 @@
 // Tells which of two carriers sent an invoice, and so whose silence can make its dispute lapse.
 import ./carriers { Carriers, Name }
-import ./invoices { Key }
+import ./invoices { Invoice, Key }
 import ./mail { Message }
 import ./screening { Route }
 import ./words
@@ -108,17 +108,26 @@ fn sender_disputes(route: Route, evidence: Evidence) -> Parties {
 fn by_prefix(invoice: Key, letters: [Letter], carriers: Carriers) -> Parties? {
   spellings = Set.of(letters.flat_map(letter => letter.message.spellings_of(invoice)))
   route = letters[0].route
-  senders = longest_prefix(carriers.get(route.sender).invoice_prefixes, spellings)
-  recipients = longest_prefix(carriers.get(route.recipient).invoice_prefixes, spellings)
+  senders = longest_prefix(carriers.get(route.sender).invoice_prefixes, invoice, spellings)
+  recipients = longest_prefix(carriers.get(route.recipient).invoice_prefixes, invoice, spellings)
   if senders.size > recipients.size { return sender_invoices(route, :prefix(senders)) }
   if recipients.size > senders.size { return sender_disputes(route, :prefix(recipients)) }
   none
 }
 
 // Returns "" if none matches.
-fn longest_prefix(prefixes: [Text], spellings: Set<Text>) -> Text {
-  matching = prefixes.filter(prefix => spellings.any(written => written.starts_with(prefix)))
+fn longest_prefix(prefixes: [Text], invoice: Key, spellings: Set<Text>) -> Text {
+  matching = prefixes.filter(prefix => {
+    spellings.any(written => written.starts_with(prefix)) or has_letters_of(invoice, prefix)
+  })
+
   matching.max_by(prefix => prefix.size) else ""
+}
+
+// NW2041 and NW/2041 have the letters of the prefix NW-, but NWX-2041 doesn't.
+fn has_letters_of(invoice: Key, prefix: Str) -> Bool {
+  letters = invoice.bytes[..invoice.bytes.find_where(byte => byte.is_digit()) else 0]
+  not letters.is_empty() and letters == Invoice.from_word(prefix).key.bytes
 }
 
 // Every statement has to point the same way.
