@@ -1,6 +1,22 @@
 # Notes
 
 ## Open questions for the owner
+- **Should a legal footer be read?** "Harbor does not accept liability for viruses" objects, unless it's
+  below a "-- " line. So it makes a paid invoice a lapsed dispute, or reopens a settled one, with no
+  Check line. Ignoring it would also hide "We do not accept liability for these calls."
+- **Should "We hereby dispute" and "We are disputing" object, as "We dispute" does?** You asked that
+  objections be read as before, so after a settlement they only get a "may reopen" Check line.
+- **Should "our invoice" outrank the subject?** With no prefix listed, a billed carrier that opens
+  "Dispute: invoice 55310" with "Our invoice audit found a wrong rate" is taken for the invoicing one,
+  with no Check line. Listing such mail would also list an invoicing carrier's "Our invoice is right."
+- **Can two carriers send each other the same number, such as 2026-03?** They're taken for one invoice,
+  so mail about one can restart the other's clock, with no Check line.
+- **Is a bounce an automatic reply?** It counts as one, so a chaser that bounces from the invoicing
+  carrier's mail server restarts the clock.
+- **Does the team's mail come through a list that rewrites From?** "Raj via Team <team@harbor.example>"
+  is taken for a note between colleagues, so a dispute can lapse over it with no Check line.
+- **Should a bare 55310 in a message's text get a Check line?** Only one in a subject does, since text
+  is full of figures. A new thread that only has it in its text is unplaced without one.
 - **Should a complaint about another invoice make this one a dispute?** The rule says "somewhere in
   its mail", so "NW-2041 is paid. NW-2077 is wrong." in NW-2041's thread does. Ignoring such sentences
   would also hide "The rate is wrong, as in NW-2040."
@@ -8,7 +24,7 @@
   the window had closed before the billed carrier first wrote, so that dispute is lapsed without one.
 - **Should an objection win a tie?** If a settlement and an objection have the same time, and neither
   answers the other, nothing says which was later. They're ordered as below, so the mailbox's order may
-  decide the label.
+  decide the label. If that leaves it settled, there's a Check line.
 
 ## Rules that must always hold
 1. Every message is in exactly one dispute, or else is listed as unplaced with the reason.
@@ -41,10 +57,10 @@
   no Check line. Mail from before the clock started only gets one if the invoicing carrier has never
   written, or if it may have the last word on whether the dispute is settled.
 - Either side can settle a dispute alone. There's a Check line if the disputing side hasn't said so.
-- If it has, there's a "may reopen" Check line when it later complains or speaks of settling in other
-  words, or either side objects to another invoice there. So there is for an objection that's listed
-  before that settlement but answers it, or has the same time and isn't answered by it.
-- There's also one if that settlement doesn't say which invoice, and its message names another.
+- After the disputing side's last settlement, a message gets a "may reopen" Check line if that side
+  complains or speaks of settling in other words, or if either side objects to another invoice. So
+  does an earlier objection that answers the settlement, or has its time and isn't answered by it.
+- That settlement gets a Check line if it doesn't say which invoice, and its message names another.
 - One list of holidays, one time zone and one weekend apply to every contract.
 - The day of a message isn't counted in its window. A dispute is open for all of its deadline, and
   lapsed from the next calendar day.
@@ -56,12 +72,15 @@
 - A dispute is one invoice between two carriers. The other carrier is the one in To, or in Cc or Bcc
   if To has none. Mail to several other carriers, or only to colleagues or outsiders, is unplaced.
 - Drafts and second copies of a message are unplaced. An automatic reply counts like any other.
+- A copy has the same ID, addresses, time and subject, and says the same. Two that differ, as by a Bcc,
+  both count, and a reply that names no invoice and answers only them is unplaced.
 - A draft is known by the mark of Gmail, an IMAP server, Thunderbird, Apple Mail or Outlook.
 - An invoice number has a digit, and begins with INV or a listed prefix, or follows "invoice". Once
   two carriers have used one that has a letter, it's recognized by itself in their other mail.
+- A prefix that's only digits, such as 2026-, also makes invoices of dates and amounts that begin so.
 - Case, separators and a leading INV don't matter, so INV-1001 is "invoice 1001". Leading zeros do.
 - A dispute's title has the number as its history first spelled it.
-- A message is a reply if it has reply headers, or a mark such as "Re:" or "AW:" anywhere in its subject.
+- A message is a reply if it has reply headers, or a mark such as "Re:" or "AW:" in its subject.
 - Only the subject and the sender's own text are read: not quotes, forwarded mail or attachments.
 - A quote is found by ">", by "On Monday at 10:00, Ann wrote:" or by a copy of its header, in English,
   German, French, Spanish, Italian, Portuguese or Dutch. Any other is read as the sender's own text.

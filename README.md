@@ -67,21 +67,23 @@ Each may have "resolved" for "settled", "has been" for "is", "now" anywhere and 
 
 **The tool doesn't understand any other way of saying it.** Any other sentence about settling,
 resolving or withdrawing settles nothing, even "Thanks, this is settled". The dispute stays open or
-lapses, with a Check line that says which message may settle it.
+lapses, with a Check line that says which message may settle it. Nor does a later complaint reopen a
+dispute unless it objects in words that the tool knows. "The new invoice is still wrong" leaves it
+settled, with a Check line.
 
 [NOTES.md](NOTES.md) has the finer rules.
 
 ## What's proved, and what isn't
 
 The proofs begin once the mail has been read, with each message's addresses, time, day, invoice
-numbers and statements. They end before the Check lines are found and the report is printed. For any
-messages, it's **proved** that:
+numbers and statements, and which invoices each statement is about. They end before the Check lines
+are found and the report is printed. For any messages, it's **proved** that:
 
 - Every message is in exactly one history, or else in the unplaced list, once.
 - Every message in a history went from one of its two carriers to the other, and its side is its
   sender's. None is a draft or is dated after the report.
-- A history has every such message whose subject has its invoice's number and no other word that
-  could be one, or else a copy of that message.
+- A history has every such message whose subject was read as naming just its invoice, or else a copy
+  of that message.
 - A history is in the order of its messages' times.
 - An invoice only gets a label if a message in its history has one of the four signs of a dispute.
 - The window is the invoicing carrier's, or the other carrier's if the invoicing one's row says `own`.
@@ -95,9 +97,11 @@ These are proved of single steps, and the code that joins the steps is only test
 
 - A row of the list gives its domains to one carrier, with the window that's written there, and changes
   no earlier row. A domain belongs to the carrier that lists it, or else its longest listed parent.
+- Recognizing a bare number such as AB-7 changes no message's addresses, time or reply chain.
 - Once an invoice's mail has been gathered and its sender found, one sign makes it a dispute.
-- Given what its parent is about, a message is only filed under an invoice that it names or answers,
-  and never under one while its subject names another.
+- Following a reply chain only files a message under an invoice that it names or answers, and never
+  under one while its subject names another. Mail from before its thread named an invoice is filed by a
+  later step, which is only tested.
 - Adding a message from the disputing side to a history, after its first, doesn't move the deadline.
 
 The proofs are about runs that finish. That placing has given each message a dispute or a reason is
@@ -105,21 +109,21 @@ The proofs are about runs that finish. That placing has given each message a dis
 
 The rest is **only tested**:
 
-- Reading: the mailbox, the lists, an address's domain, dates and time zones, invoice numbers, and
-  which words settle, object or show a dispute. The tests try every form that settles, and those forms
-  with words added, changed or removed.
+- Reading: the mailbox, the lists, an address's domain, dates and time zones, drafts, quotes, HTML,
+  invoice numbers, which words settle, object or show a dispute, and which invoice they're about. The
+  tests try every form that settles, and those forms with words added, changed or removed.
 - Placing: which carrier sent an invoice, where mail goes if its subject doesn't say, which reason an
   unplaced message gets, the order of messages with the same time, and that a real dispute is found
   at all.
 - The Check lines and the printing.
 
 The tests compare every line of the report with a plain model's, on generated mailboxes. Those have
-three time zones, invoices with and without a prefix, several recipients, missing parents, reused
-IDs, drafts, copies and mail after the report's date. They're all plain text, with a few fixed
-sentences. Correspondence that names a dispute's invoice but is left out, or is unplaced and answers
-its history, is also tried in the history, and has to have a Check line if that changes the label or
-the deadline. **Other mail may get no Check line,** so read the unplaced list too. NOTES.md says which
-does.
+three time zones, invoices with and without a prefix, several recipients, missing parents, reused IDs,
+drafts, copies and mail after the report's date. They're all plain text, with a few fixed sentences,
+and HTML and quotes have generated tests of their own. Correspondence that names a dispute's invoice
+but is left out, or is unplaced and answers its history, is also tried in the history, and has to have
+a Check line if that changes the label or the deadline. **Other mail may get no Check line,** so read
+the unplaced list too. NOTES.md says which does.
 
 The built program is run on a mailbox of 60,000 messages, and on one message of 260 MiB. No real
 carrier's mail was tried.
