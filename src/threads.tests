@@ -13,11 +13,11 @@ import ./samples { monday }
 const carrier_list =
   "domain,window,invoice_prefix\nharbor.example,own,HB-\nnorth.example,10,NW-\nsouth.example,15,\n"
 
-const harbor = "ann@harbor.example"
-const north = "raj@north.example"
+pub const harbor = "ann@harbor.example"
+pub const north = "raj@north.example"
 
 // Each row has the sender, a day in 2026 and a body, and answers the row before it.
-fn thread(subject: Str, rows: [(Str, Str, Str)], first_id: Int = 1) -> Text {
+pub fn thread(subject: Str, rows: [(Str, Str, Str)], first_id: Int = 1) -> Text {
   var mailbox = ""
   for at, (from, day, body) in rows {
     to = if from == north { harbor } else { north }
@@ -30,7 +30,7 @@ fn thread(subject: Str, rows: [(Str, Str, Str)], first_id: Int = 1) -> Text {
   mailbox
 }
 
-fn expect_report(mailbox: Str, as_of: Str, expected: Str) {
+pub fn expect_report(mailbox: Str, as_of: Str, expected: Str) {
   files = [("mail", mailbox.bytes), ("carriers", carrier_list.bytes)]
   scenarios.run(main.main, autostart: false, files: files, () => {
     expect run_command("mail --carriers carriers --as-of {as_of}")
@@ -39,7 +39,7 @@ fn expect_report(mailbox: Str, as_of: Str, expected: Str) {
 }
 
 // Each dispute's invoice and label, followed by any cautions, a month after the mail began.
-fn labels(mailbox: Str) -> List<Text> {
+pub fn labels(mailbox: Str) -> List<Text> {
   listed = carriers.read(carrier_list)
   var chunks: List<List<u8>> = [copy mailbox.bytes]
   var messages = mail.read_mailbox(Zone.new_utc(), listed.invoice_prefixes(), () => chunks.pop())
@@ -55,7 +55,7 @@ fn labels(mailbox: Str) -> List<Text> {
 
 fn is_dispute(mailbox: Str) -> Bool { not labels(mailbox).is_empty() }
 
-fn dispute_then(rows: List<(Str, Str, Str)>) -> Text {
+pub fn dispute_then(rows: List<(Str, Str, Str)>) -> Text {
   opening: List<(Str, Str, Str)> = [(harbor, "2 Mar", "We dispute 4,200 minutes to UK mobile.")]
   thread("Dispute: invoice NW-2041", opening + rows)
 }
