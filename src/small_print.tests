@@ -1,6 +1,6 @@
 // Legal footers, which say nothing about a dispute.
 import server/scenarios
-import ./threads { dispute_then, expect_report, harbor, north, thread }
+import ./threads { dispute_then, expect_report, harbor, labels, north, report_on, thread }
 
 const footer = "Harbor does not accept liability for viruses."
 
@@ -66,4 +66,118 @@ test "an objection beside a footer still counts" with scenarios {
 
     """
   expect_report(mailbox, "2026-03-16", report)
+}
+
+table Duty       | text: Str {
+  liability      | "liability"
+  responsibility | "RESPONSIBILITY"
+}
+
+table Hazard    | text: Str {
+  virus         | "any virus"
+  viruses       | "viruses"
+  malware       | "viruses/malware"
+  email         | "this email"
+  e_mail        | "this\nE\u{2011}mail"
+  contents      | "this email's contents"
+  message       | "this message"
+  communication | "this communication"
+}
+
+// Each of these would mean something, if it weren't in small print.
+table Clause  | text: Str {
+  objects     | "We do not accept"
+  complains   | "If it is wrongly addressed, we deny"
+  invoices    | "Our invoice desk denies"
+  disputes    | "Whatever you billed, we deny"
+  logs        | "Your dispute gives us no"
+  may_settle  | "English courts resolve any"
+  hints       | "When closed, we deny"
+  has_figures | "Harbor (ISO27001, company 0123) does not accept"
+}
+
+data Footer { clause: Clause, duty: Duty, hazard: Hazard, has_stop: Bool, is_above: Bool }
+
+fn Footer.added_to(self, body: Str) -> Text {
+  sentence = "{@clause.text} {@duty.text} for {@hazard.text}{if @has_stop { "." } else { "" }}"
+  if @is_above { "{sentence}\n\n{body}" } else { "{body}\n\n{sentence}" }
+}
+
+table Body   | text: Str {
+  paid       | "Paid today."
+  settles    | "This is settled."
+  bare_note  | "Settled\n\nAnn"
+  heading    | "Settled\n\nTotal 400"
+  objects    | "We do not accept liability for these calls."
+  complains  | "The rate is wrong."
+  may_settle | "Please resolve this."
+  invoices   | "We billed it correctly."
+}
+
+type Day = Int where 2 <= it <= 31
+
+// A message that's `is_astray` is only addressed to an outsider.
+data Mail { body: Body, is_from_north: Bool, day: Day, is_astray: Bool, footer: Footer? }
+type Mails = List<Mail> where it.size <= 6
+
+fn mailbox_of(subject: Str, mails: [Mail]) -> Text {
+  var mailbox = ""
+  for at, mail in mails {
+    body = if mail.footer is some(added) { added.added_to(mail.body.text) } else { mail.body.text }
+    from = if mail.is_from_north { north } else { harbor }
+    entry = thread(subject, [(from, "{mail.day} Mar", body)], first_id: at)
+    mailbox += if mail.is_astray { entry.replace("\nTo: ", "\nTo: a@b\nX-To: ") } else { entry }
+  }
+
+  mailbox
+}
+
+test "whatever small print is added to a mailbox, its report is the same" (mails: Mails) {
+  subject = each("Invoice NW-2041", "Dispute: invoice 55310", "Invoice AB-7")
+  expect report_on(mailbox_of(subject, mails))
+    == report_on(mailbox_of(subject, mails.map(mail => Mail { ..mail, footer: none })))
+}
+
+test "a copy is still a copy if a mail server added small print to it" (added: Footer) {
+  [plain, with_footer] = ["The rate is wrong.", added.added_to("The rate is wrong.")].map(body => {
+    thread("Invoice NW-2041", [(harbor, "2 Mar", body)])
+  }) else panic("there are two bodies")
+
+  expect report_on(plain + with_footer) == report_on(plain + plain)
+}
+
+test "small print says nothing in a subject either" {
+  subject = each("We do not accept liability for viruses", "We dispute liability for this message")
+  expect labels(thread(subject, [(harbor, "2 Mar", "NW-2041 is paid.")])) == []
+  expect labels(thread("NW-2041: {subject}", [(harbor, "2 Mar", "")])) == ["NW-2041 lapsed"]
+}
+
+fn labels_after_settling(invoice: Str, body: Str) -> List<Text> {
+  labels(thread("Dispute: invoice {invoice}", [
+    (harbor, "2 Mar", ""),
+    (harbor, "3 Mar", "Settled."),
+    (harbor, "4 Mar", body),
+  ]))
+}
+
+test "a sentence that names an invoice isn't small print" (duty: Duty, hazard: Hazard) {
+  (invoice, label) = each(("NW-2041", ""), ("55310", "invoice "), ("AB-7", ""))
+  body = "We do not accept {duty.text} for {label}{invoice}, or for {hazard.text}."
+  expect labels_after_settling(invoice, body) == ["{invoice} lapsed"]
+}
+
+test "nor is one that has only half of its words" (duty: Duty, hazard: Hazard) {
+  body = each(
+    "We do not accept {duty.text} for these calls.",
+    "We do not accept {hazard.text}.",
+    "We do not accept {duty.text}. See {hazard.text}.",
+    "We do not accept your view of its reliability, or {hazard.text}.",
+    "We do not accept {duty.text} for your antivirus calls or this messaging.",
+  )
+  expect labels_after_settling("NW-2041", body) == ["NW-2041 lapsed"]
+}
+
+test "a form that runs on into small print isn't a whole sentence" {
+  body = "This is settled{each(";", "\n\n")} once you take responsibility for this message."
+  expect labels(dispute_then([(harbor, "3 Mar", body)])) == ["NW-2041 lapsed, may_settle(2)"]
 }

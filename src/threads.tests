@@ -3,11 +3,12 @@ import zone { Zone }
 import server/scenarios { CommandResult, run_command }
 import ./calendar { Calendar }
 import ./carriers
-import ./cautions
-import ./disputes
+import ./cautions { Caution }
+import ./disputes { Outcome }
 import ./mail
 import ./main
 import ./recognition
+import ./report { render }
 import ./samples { monday }
 
 const carrier_list =
@@ -38,14 +39,25 @@ pub fn expect_report(mailbox: Str, as_of: Str, expected: Str) {
   })
 }
 
-// Each dispute's invoice and label, followed by any cautions, a month after the mail began.
-pub fn labels(mailbox: Str) -> List<Text> {
+// The disputes and their cautions, a month after the mail began.
+fn outcome_of(mailbox: Str) -> (Outcome, List<List<Caution>>) {
   listed = carriers.read(carrier_list)
   var chunks: List<List<u8>> = [copy mailbox.bytes]
   var messages = mail.read_mailbox(Zone.new_utc(), listed.invoice_prefixes(), () => chunks.pop())
   recognition.add_known_invoices(edit messages, listed, monday + 30)
   outcome = disputes.track(messages, listed, Calendar {}, monday + 30)
   checks = cautions.find(outcome, listed, monday + 30)
+  (outcome, checks)
+}
+
+pub fn report_on(mailbox: Str) -> Text {
+  (outcome, checks) = outcome_of(mailbox)
+  render(outcome, checks, monday + 30, Zone.new_utc())
+}
+
+// Each dispute's invoice and label, followed by any cautions.
+pub fn labels(mailbox: Str) -> List<Text> {
+  (outcome, checks) = outcome_of(mailbox)
   List.filled_by(checks.size, at => {
     dispute = outcome.disputes[at]
     "{dispute.case.invoice.written} {dispute.standing.label.name}"
