@@ -1,9 +1,6 @@
 # Notes
 
 ## Open questions for the owner
-- **Should a legal footer be read?** "Harbor does not accept liability for viruses" objects, unless it's
-  below a "-- " line. So it makes a paid invoice a lapsed dispute, or reopens a settled one, with no
-  Check line. Ignoring it would also hide "We do not accept liability for these calls."
 - **Should "We hereby dispute" and "We are disputing" object, as "We dispute" does?** You asked that
   objections be read as before, so after a settlement they only get a "may reopen" Check line.
 - **Should "our invoice" outrank the subject?** With no prefix listed, a billed carrier that opens
@@ -39,6 +36,9 @@
 7. Each history is in the order that its messages were sent, whatever their order in the mailbox.
 8. An invoice is only given a label when its mail shows a dispute. Its mail is otherwise listed,
    never dropped.
+9. Small print never changes a label, a deadline or a Check line. Rule 6 comes first: a form that runs
+   on into small print, as in "This is settled; once you take responsibility for this message", isn't
+   a whole sentence.
 
 ## Other rules
 - If the invoicing carrier has never written, the window is counted from the dispute's first message,
@@ -72,8 +72,8 @@
 - A dispute is one invoice between two carriers. The other carrier is the one in To, or in Cc or Bcc
   if To has none. Mail to several other carriers, or only to colleagues or outsiders, is unplaced.
 - Drafts and second copies of a message are unplaced. An automatic reply counts like any other.
-- A copy has the same ID, addresses, time and subject, and says the same. Two that differ, as by a Bcc,
-  both count, and a reply that names no invoice and answers only them is unplaced.
+- A copy has the same ID, addresses, time and subject, and says the same, small print aside. Two that
+  differ, as by a Bcc, both count, and a reply that names no invoice and answers only them is unplaced.
 - A draft is known by the mark of Gmail, an IMAP server, Thunderbird, Apple Mail or Outlook.
 - An invoice number has a digit, and begins with INV or a listed prefix, or follows "invoice". Once
   two carriers have used one that has a letter, it's recognized by itself in their other mail.
@@ -98,7 +98,9 @@
   colon. A sentence also runs on past a blank line, "..." or an abbreviation such as "i.e.", if no stop
   has ended it and the next word has no capital.
 - "Settled" or "Resolved" with no stop after it may be a heading or a table's cell, so it only settles
-  in a text that has no stops and no numbers at all.
+  in a text that has no stops and no numbers at all, outside sentences that look like small print.
+- Small print is judged a sentence at a time, in a subject too, and a semicolon ends one. Its words count
+  inside "viruses/malware" or "virus-free". A known bare number such as AB-7 names an invoice there.
 - A sentence about another invoice doesn't settle a dispute. Words such as "not settled", "we disagree"
   and "reopen" object, from either side, and a message that objects settles nothing.
 - The "may settle" Check line names the last message that speaks of settling, resolving or withdrawing,

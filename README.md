@@ -71,6 +71,16 @@ lapses, with a Check line that says which message may settle it. Nor does a late
 dispute unless it objects in words that the tool knows. "The new invoice is still wrong" leaves it
 settled, with a Check line.
 
+## Small print
+
+A sentence is small print if it names no invoice, has "liability" or "responsibility", and also has
+"virus", "viruses", "this email", "this e-mail", "this message" or "this communication". It says
+nothing, and the message's other sentences count as usual.
+
+**Any other footer is read as the sender's words,** so "We do not accept service by fax" objects. And a
+single line break doesn't end a sentence, so words just above small print, with no stop or blank line
+between, are ignored with it.
+
 [NOTES.md](NOTES.md) has the finer rules.
 
 ## What's proved, and what isn't

@@ -60,7 +60,8 @@ fn build_index(outcome: Outcome, carriers: Carriers, today: Day) -> Index {
 }
 
 fn Index.add_names(edit self, message: Message, except: Key? = none) {
-  codes = (message.subject_codes + message.body_codes).map(code => code.key)
+  codes =
+    (message.subject_codes + message.body_codes + message.small_print.codes).map(code => code.key)
   loose = invoices.keys_within(message.subject)
     + message.body_invoices.flat_map(invoice => invoices.keys_within(invoice.written))
   for key in message.invoice_keys() + codes + loose {

@@ -6,7 +6,7 @@ import extra/mime
 import ./calendar { Day }
 import ./invoices { Invoice, Key }
 import ./own_text
-import ./wording { Meaning, Statement }
+import ./wording { Meaning, SmallPrint, Statement }
 import ./words
 
 pub data Sent { moment: Moment, day: Day }
@@ -28,6 +28,7 @@ pub data Message {
   subject_codes: List<Invoice> = [],
   body_codes: List<Invoice> = [],
   statements: List<Statement> = [],
+  small_print: SmallPrint = SmallPrint {},
 }
 
 pub fn Message.says(self, meaning: Meaning, invoice: Key) -> Bool {
@@ -43,9 +44,10 @@ pub spec fn Message.is_headed(self, invoice: Key) -> Bool {
   @subject_invoices.size > 0 and (every each in @subject_invoices { each.key == invoice })
 }
 
-// Whether two messages differ only in their place in the mailbox.
+// Whether two messages differ only in their place in the mailbox and their small print.
 pub spec fn Message.is_like(self, other: Message) -> Bool {
-  Message { ..self, number: 0 } == Message { ..other, number: 0 }
+  Message { ..self, number: 0, small_print: SmallPrint {} }
+    == Message { ..other, number: 0, small_print: SmallPrint {} }
 }
 
 // Its own ID, and then its ancestors'.
@@ -84,8 +86,14 @@ fn read_message(number: Int, bytes: [u8], local: Zone, prefixes: [Text]) -> Mess
   subject = headers.get_text("subject") else ""
   ancestors = message_ids(headers, "in-reply-to") + message_ids(headers, "references").reversed()
   is_reply = not ancestors.is_empty() or has_reply_prefix(subject)
-  in_subject = wording.read(subject, prefixes)
+  var in_subject = wording.read(subject, prefixes)
   in_body = wording.read(own_body(root), prefixes)
+
+  // A reply's subject is usually somebody else's words.
+  if is_reply {
+    in_subject.statements.clear()
+    in_subject.small_print.statements.clear()
+  }
 
   Message {
     number,
@@ -100,13 +108,12 @@ fn read_message(number: Int, bytes: [u8], local: Zone, prefixes: [Text]) -> Mess
     is_draft: is_draft(headers),
     subject_invoices: in_subject.invoices,
     body_invoices: in_body.invoices,
-    subject_codes: in_subject.codes,
+    subject_codes: in_subject.codes + in_subject.small_print.codes,
     body_codes: in_body.codes,
-    // A reply's subject is usually somebody else's words.
-    statements: if is_reply {
-      in_body.statements
-    } else {
-      in_subject.statements + in_body.statements
+    statements: in_subject.statements + in_body.statements,
+    small_print: SmallPrint {
+      codes: in_body.small_print.codes,
+      statements: in_subject.small_print.statements + in_body.small_print.statements,
     },
   }
 }

@@ -3,7 +3,8 @@ import ./carriers { Carriers, Name }
 import ./invoices { Invoice, Key }
 import ./mail { Message }
 import ./screening { Route }
-import ./words
+import ./wording
+import ./words { Sentence }
 
 // A message that has passed screening.
 pub data Letter { message: read Message, route: Route }
@@ -79,8 +80,7 @@ fn find_parties(invoice: Key, letters: [Letter], carriers: Carriers) -> Parties 
     else fail Doubt.no_evidence
 }
 
-// The invoicing carrier's other words show nothing, since an invoice's small print speaks of
-// disputes.
+// The invoicing carrier's other words show nothing, since an invoice's terms speak of disputes.
 fn shows_dispute(letter: Letter, invoice: Key, parties: Parties) -> Bool {
   claim result
     == has_sign_of_dispute(letter.message, invoice, letter.route.sender == parties.invoicing)
@@ -162,5 +162,11 @@ fn by_opening(first: Letter) -> Parties? {
 fn has_dispute_in_subject(message: Message) -> Bool {
   words.passages(message.subject).any(passage => {
     passage.sentence.any(word => word is "dispute" | "disputed" | "disputing")
+      and not is_small_print(passage.sentence, message.subject_invoices)
   })
+}
+
+fn is_small_print(sentence: Sentence, named: [Invoice]) -> Bool {
+  wording.is_worded_as_small_print(sentence)
+    and not sentence.any(word => named.has(Invoice.from_word(word)))
 }

@@ -39,6 +39,13 @@ fn recognize(edit message: Message, known: Set<Key>) {
 
   message.subject_invoices += message.subject_codes.filter(code => known.has(code.key))
   message.body_invoices += message.body_codes.filter(code => known.has(code.key))
+
+  // A sentence that names an invoice isn't small print.
+  message.body_invoices += message.small_print.codes.filter(code => known.has(code.key))
+  message.statements += message.small_print.statements.filter(
+    each => each.codes.any(code => known.has(code))
+  )
+
   for edit statement in message.statements {
     statement.about += statement.codes.filter(code => known.has(code))
   }

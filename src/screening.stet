@@ -2,6 +2,7 @@
 import ./calendar { Day }
 import ./carriers { Carriers, Name }
 import ./mail { Message }
+import ./wording { SmallPrint }
 
 pub data Route { sender: Name, recipient: Name }
 
@@ -139,14 +140,17 @@ pub fn find_originals(messages: [Message]) -> List<Int?> {
   var seen = Map<Message, Int>(), originals = List<Int?>()
   for at, message in messages {
     invariant every key, _ in seen {
-      any done in 0..at { key == Message { ..messages[done], number: 0 } }
+      any done in 0..at {
+        key == Message { ..messages[done], number: 0, small_print: SmallPrint {} }
+      }
     }
 
     invariant every done in 0..at {
       if is_first(messages, done) { originals[done] is none }
     }
 
-    first = seen.get_or_insert(Message { ..copy message, number: 0 }, message.number)
+    essence = Message { ..copy message, number: 0, small_print: SmallPrint {} }
+    first = seen.get_or_insert(essence, message.number)
     originals.push(if message.id is not none and first != message.number { first } else { none })
   }
 

@@ -19,34 +19,39 @@ pub data Statement { meaning: Meaning, about: List<Key>, codes: List<Key> = [] }
 // "Invoice 7 is settled" says nothing about invoice 8, even in invoice 8's thread.
 pub fn Statement.applies_to(self, invoice: Key) -> Bool { @about.is_empty() or @about.has(invoice) }
 
+// What's in the sentences that were taken for small print. One of them counts after all if other
+// mail shows that a code in it is an invoice's number.
+pub data SmallPrint { codes: List<Invoice> = [], statements: List<Statement> = [] }
+
 // `codes` are the other words that could be invoice numbers.
 pub data Reading {
   invoices: List<Invoice> = [],
   codes: List<Invoice> = [],
   statements: List<Statement> = [],
+  small_print: SmallPrint = SmallPrint {},
 }
 
 pub fn read(text: Str, prefixes: [Text]) -> Reading {
+  passages = words.passages(text)
+
   // A short note may do without stops, but anything that has a table or headings has one or a
   // number.
-  is_note = not text.bytes.any(byte => byte is '.' | '!' | '?' | '0'..='9')
+  is_note = passages.all(passage => passage.is_bare or is_small_print(passage.sentence, prefixes))
   var reading = Reading {}
-  for passage in take words.passages(text) {
+  for passage in take passages {
     settlement = if is_note or not may_be_heading(passage) {
       find_settlement(passage)
     } else {
       none
     }
 
+    is_silent = is_small_print(passage.sentence, prefixes)
     var plain = spell_out_number(take passage.sentence), about = List<Key>()
     for (at, invoice) in invoices.find(plain, prefixes) {
       plain[at] = "invoice"  // "Our INV-7" then reads like "our invoice".
       about.push(invoice.key)
       reading.invoices.push(invoice)
     }
-
-    codes = plain.filter(word => invoices.is_code(word)).map(word => Invoice.from_word(word))
-    reading.codes += codes
 
     var found = meanings(plain)
     if settlement is some(statement) {
@@ -56,13 +61,39 @@ pub fn read(text: Str, prefixes: [Text]) -> Reading {
       reading.statements.push(statement)
     }
 
-    for meaning in found {
-      reading.statements.push(Statement { meaning, about, codes: codes.map(code => code.key) })
+    codes = plain.filter(word => invoices.is_code(word)).map(word => Invoice.from_word(word))
+    statements =
+      found.map(meaning => Statement { meaning, about, codes: codes.map(code => code.key) })
+    if is_silent {
+      reading.small_print.codes += codes
+      reading.small_print.statements += statements
+    } else {
+      reading.codes += codes
+      reading.statements += statements
     }
   }
 
   reading
 }
+
+fn is_small_print(sentence: Sentence, prefixes: [Text]) -> Bool {
+  is_worded_as_small_print(sentence) and invoices.find(sentence, prefixes).is_empty()
+}
+
+const duties = phrases("liability, responsibility")
+
+const hazards = phrases("virus, viruses, this email, this e mail, this message, this communication")
+
+// Such a sentence is small print unless it names an invoice. A word may be joined to another, as in
+// "viruses/malware" and "e-mail".
+pub fn is_worded_as_small_print(sentence: Sentence) -> Bool {
+  // This spares most the split.
+  if not sentence.any(word => word.contains("bility")) { return false }
+  line = as_line(sentence).split_in(joiners).join(" ")
+  has_any(line, duties) and has_any(line, hazards)
+}
+
+const joiners = ascii_set(" -/_'")
 
 const numbered_things = [
   "invoice", "inv", "note", "dispute", "claim", "case", "ticket", "ref", "reference", "account",
@@ -130,7 +161,7 @@ fn meanings(sentence: Sentence) -> List<Meaning> {
     found.push(:hints_at_end)
   }
 
-  // "If you dispute a charge" is small print, and says nothing about who is who.
+  // "If you dispute a charge" is on many an invoice, and says nothing about who is who.
   if not line.contains(" if ") {
     if has_any(line, invoicing_phrases) { found.push(:sender_invoices) }
     if has_any(line, disputing_phrases) { found.push(:sender_disputes) }
@@ -145,7 +176,7 @@ fn meanings(sentence: Sentence) -> List<Meaning> {
 fn has_complaint(line: Str) -> Bool {
   joined = line.replace("over-", "over")
   complaint_stems.any(stem => joined.contains(stem))  // This spares most lines the split.
-    and joined.split_in(ascii_set(" -/_'")).any(word => complaint_words.has(word))
+    and joined.split_in(joiners).any(word => complaint_words.has(word))
 }
 
 fn as_line(sentence: [Text]) -> Text { " {sentence.join(" ")} " }

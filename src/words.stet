@@ -6,8 +6,8 @@ pub type Sentence = List<Text>
 
 // `is_whole` is false if the sentence is in quotation marks, or if a reader would take it for part
 // of a longer one, as after a semicolon. `has_stop` is false if only a blank line or the end of the
-// text ends it.
-pub data Passage { sentence: Sentence, is_whole: Bool, has_stop: Bool }
+// text ends it. `is_bare` is true if there's no digit and no . ! or ? up to the next passage.
+pub data Passage { sentence: Sentence, is_whole: Bool, has_stop: Bool, is_bare: Bool }
 
 // A full stop after one of these doesn't end the sentence, if a number follows.
 const abbreviations = ["no", "nos", "nr", "inv", "ref"]
@@ -18,13 +18,14 @@ pub fn passages(text: Str) -> List<Passage> {
   cased = fold(text)
   folded = cased.lower_ascii()
   var all = List<Passage>(), sentence = Sentence(), at = 0
-  var last_word: Size? = none, is_whole = true, in_quotes = false
+  var last_word: Size? = none, is_whole = true, in_quotes = false, is_bare = true
   while at < folded.size {
     byte = folded[at]
     if is_word_byte(byte) {
       end = word_end(folded, at)
       sentence.push(folded[at..end])
       last_word = at
+      if is_bare and has_digit(folded[at..end]) { is_bare = false }
       if in_quotes { is_whole = false }
       at = end
       continue
@@ -32,6 +33,14 @@ pub fn passages(text: Str) -> List<Passage> {
 
     if byte is '#' | ':' | ',' | '&' | '?' { sentence.push(folded[at..at + 1]) }
     if byte == '"' { in_quotes = not in_quotes }
+    if byte is '.' | '!' | '?' {
+      if sentence.is_empty() and edit all.last() is some(previous) {
+        previous.is_bare = false
+      } else {
+        is_bare = false
+      }
+    }
+
     at += 1
     if not ends_sentence(byte, sentence, folded.bytes[at..]) { continue }
     if byte == '\n' { in_quotes = false }  // A stray mark only spoils its own paragraph.
@@ -43,12 +52,16 @@ pub fn passages(text: Str) -> List<Passage> {
       sentence: replace(edit sentence, []),
       is_whole: is_whole and not is_cut,
       has_stop: byte != '\n',
+      is_bare: replace(edit is_bare, true),
     })
 
     is_whole = not is_cut
   }
 
-  if not sentence.is_empty() { all.push(Passage { sentence, is_whole, has_stop: false }) }
+  if not sentence.is_empty() {
+    all.push(Passage { sentence, is_whole, has_stop: false, is_bare })
+  }
+
   all
 }
 
