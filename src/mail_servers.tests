@@ -1,0 +1,36 @@
+// Mail whose From address is a machine's.
+import server/scenarios
+import ./threads { dispute_then, expect_report, harbor }
+
+test "a chaser that bounces doesn't restart the clock" with scenarios {
+  mailbox = dispute_then([(harbor, "30 Mar", "Any news?")]) + """
+    From x Thu Jan  1 00:00:00 2026
+    From: MAILER-DAEMON@north.example
+    To: ann@harbor.example
+    Date: 30 Mar 2026 10:00:00 +0000
+    Subject: Undeliverable: Re: Dispute: invoice NW-2041
+    Message-ID: <3@x>
+    In-Reply-To: <2@x>
+
+    User unknown.
+    """
+  report = """
+    Disputes as of 2026-04-10 (UTC): 0 open, 0 settled, 1 lapsed
+    Messages: 2 placed, 1 unplaced
+
+    Invoice NW-2041: LAPSED, to be checked
+      Invoiced by    north.example, going by the prefix NW-
+      Disputed by    harbor.example
+      Wrote last     harbor.example (disputing), on 2026-03-30
+      Window closes  2026-03-16, 10 business days after the first message, as north.example has never written
+      Check          #3 is a bounce, so a message may not have arrived
+      #1  2026-03-02 10:00  disputing  objects  ann@harbor.example  Dispute: invoice NW-2041
+      #2  2026-03-30 10:00  disputing  -        ann@harbor.example  Re: Dispute: invoice NW-2041
+
+    Unplaced messages
+      #3  2026-03-30 10:00  MAILER-DAEMON@north.example  Undeliverable: Re: Dispute: invoice NW-2041
+        it's a bounce
+
+    """
+  expect_report(mailbox, "2026-04-10", report)
+}
