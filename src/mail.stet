@@ -39,6 +39,14 @@ pub fn Message.says_of_any_invoice(self, meaning: Meaning) -> Bool {
   @statements.any(statement => statement.meaning == meaning)
 }
 
+pub fn Message.is_bounce(self) -> Bool { @sender is some(address) and is_mail_server(address) }
+
+// Some servers give no domain at all.
+pub fn is_mail_server(address: Str) -> Bool {
+  name = address.cut_last('@').0
+  name.equals_no_case_ascii("mailer-daemon") or name.equals_no_case_ascii("postmaster")
+}
+
 // Whether the subject names this invoice, and no other.
 pub spec fn Message.is_headed(self, invoice: Key) -> Bool {
   @subject_invoices.size > 0 and (every each in @subject_invoices { each.key == invoice })

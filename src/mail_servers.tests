@@ -1,6 +1,6 @@
 // Mail whose From address is a machine's.
 import server/scenarios
-import ./threads { dispute_then, expect_report, harbor }
+import ./threads { dispute_then, expect_report, harbor, labels, thread }
 
 test "a chaser that bounces doesn't restart the clock" with scenarios {
   mailbox = dispute_then([(harbor, "30 Mar", "Any news?")]) + """
@@ -33,4 +33,12 @@ test "a chaser that bounces doesn't restart the clock" with scenarios {
 
     """
   expect_report(mailbox, "2026-04-10", report)
+}
+
+test "a bounce is known in any case, and at any domain" {
+  name = each("mailer-daemon", "Mailer-Daemon", "POSTMASTER")
+  address = name + each("@north.example", "@mx.north.example", "@south.example", "@relay.x", "")
+  from = each(address, "Mail Delivery System <{address}>", "{address} (Mail Delivery System)")
+  bounce = thread("Undeliverable: NW-2041", [(from, "30 Mar", "This is settled.")], first_id: 2)
+  expect labels(dispute_then([]) + bounce) == ["NW-2041 lapsed, bounced(2)"]
 }

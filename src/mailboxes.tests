@@ -95,6 +95,15 @@ pub table Mailer | draft_mark: Str {
   outlook        | "X-Unsent: 1"
 }
 
+// What comes before the @ in a sender's address.
+pub table Account | name_part: Str   | is_server: Bool {
+  person          | "a"              | false
+  lookalike       | "postmaster.ann" | false
+  no_reply        | "no-reply"       | false
+  daemon          | "MAILER-DAEMON"  | true
+  postmaster      | "PostMaster"     | true
+}
+
 // Where a letter names invoices.
 type Form = in_subject | in_body | nowhere | two_in_subject | two_in_body | other_in_body
 
@@ -139,6 +148,8 @@ data Mail {
   says_invoice: Bool,
   quirk: Quirk?,
   has_quirk: Bool,  // Most mail has to be ordinary, or there would be few disputes.
+  account: Account,
+  has_account: (Bool, Bool),  // Both have to be true, for the same reason.
   heading: Heading,
   saying: Saying,
   day: Offset,
@@ -154,6 +165,7 @@ pub data Letter {
   id: Int?,
   ancestors: List<Int>,  // nearest first
   from: Party?,
+  account: Account,
   uses_other_domain: Bool = false,
   to: List<Party>,
   cc: List<Party> = [],
@@ -220,6 +232,7 @@ fn plain_letter(mails: [Mail], earlier: [Letter]) -> Letter {
     id: at,
     ancestors: ancestors_of(mails, earlier),
     from: if mail.by_invoicing { topic.invoicing } else { topic.billed },
+    account: if mail.has_account == (true, true) { mail.account } else { :person },
     to: [if mail.by_invoicing { topic.billed } else { topic.invoicing }],
     // The minute is the position, so that no two are sent at once.
     minute: (mail.day * 24 + mail.hour) * 60 + at,
@@ -248,7 +261,7 @@ fn with_quirk(letter: Letter, quirk: Quirk, topic: Topic, previous_id: Int?) -> 
   third = Party.all.filter(each => each != topic.invoicing and each != topic.billed)[0]
   match quirk {
     :from_stranger => Letter { ..letter, from: :stranger }
-    :from_nobody => Letter { ..letter, from: none }
+    :from_nobody => Letter { ..letter, from: none, account: :person }
     :from_other_domain => Letter { ..letter, uses_other_domain: true }
     :to_colleague => Letter { ..letter, to: [from] }
     :to_stranger => Letter { ..letter, to: [from, :stranger] }
@@ -270,8 +283,13 @@ fn with_quirk(letter: Letter, quirk: Quirk, topic: Topic, previous_id: Int?) -> 
 
 pub fn Letter.sender(self) -> Text? {
   from = try @from
-  if not @uses_other_domain { return "a@{from.domain}" }
-  if from == :south { "a@south-billing.x" } else { "a@Accounts.{from.domain.upper_ascii()}" }
+  other_domain = if from == :south {
+    "south-billing.x"
+  } else {
+    "Accounts.{from.domain.upper_ascii()}"
+  }
+
+  "{@account.name_part}@{if @uses_other_domain { other_domain } else { from.domain }}"
 }
 
 fn Letter.listed(self, numbers: [Text]) -> Text {

@@ -43,6 +43,7 @@ fn World.flaw(self, letter: Letter) -> Text? {
   original = @letters.filter(each => Letter { ..each, number: letter.number } == letter)[0]
   if original.number != letter.number { return "it's a copy of #{original.number}" }
   if letter.is_draft { return "it's a draft" }
+  if letter.account.is_server { return "it's a bounce" }
   if letter.from is none { return "its sender can't be read" }
   if letter.from == :stranger { return "its sender isn't a listed carrier" }
   day = @day(letter) else return "its date can't be read"
@@ -261,7 +262,9 @@ fn Dispute.side(self, letter: Letter) -> Text {
 // Whether a letter could be part of any dispute, if only it were clearer.
 fn World.is_correspondence(self, letter: Letter) -> Bool {
   recipients = letter.to + letter.cc + letter.bcc
-  is_note = not recipients.is_empty() and recipients.all(party => letter.from == party)
+  is_note = not letter.account.is_server
+    and not recipients.is_empty()
+    and recipients.all(party => letter.from == party)
   is_copy = @flaw(letter)?.contains("a copy") == true
   not (is_note or is_copy or letter.is_draft or (@day(letter) else @today) > @today)
 }
@@ -294,6 +297,11 @@ fn World.strays(self, dispute: Dispute, verdicts: [Verdict]) -> List<Letter> {
 }
 
 fn World.stray_check(self, letter: Letter, dispute: Dispute) -> Text? {
+  if letter.account.is_server {
+    if @day(letter) is some(day) and day < @clock_start(dispute) { return none }
+    return "#{letter.number} is a bounce, so a message may not have arrived"
+  }
+
   start = "#{letter.number} isn't in this history, but"
   if letter.from is some(party)
       and party != :stranger
@@ -439,12 +447,13 @@ fn without_layout(report: Str) -> List<Text> {
 }
 
 // Takes no notice of the rule for Check lines. It tries each stray letter in the history, to see
-// what it would do there. One from an unknown sender could be from either side.
+// what it would do there. One from an unknown sender could be from either side, and a bounce is
+// from neither.
 fn World.expect_warnings(self) {
   verdicts = @verdicts()
   for dispute in disputes_in(verdicts) {
     lines = @dispute_lines(dispute, verdicts)
-    for stray in @strays(dispute, verdicts) {
+    for stray in @strays(dispute, verdicts).filter(each => not each.account.is_server) {
       for from in [dispute.invoicing, dispute.disputing] {
         if (stray.from else :stranger) != :stranger and stray.from != from { continue }
         letter = Letter { ..stray, from, minute: stray.minute else (@today * 1440) }

@@ -57,9 +57,12 @@ pub spec fn goes(message: Message, sender: Name, recipient: Name, carriers: Carr
     }
 }
 
-// Whether a message isn't a draft, and is dated no later than `today`.
+// Whether a message isn't a draft or a bounce, and is dated no later than `today`.
 pub spec fn was_sent_by(message: Message, today: Day) -> Bool {
-  not message.is_draft and message.sent is some(sent) and sent.day <= today
+  not message.is_draft
+    and not message.is_bounce()
+    and message.sent is some(sent)
+    and sent.day <= today
 }
 
 // A note between colleagues has no route, so it never counts as an answer to the other side.
