@@ -8,8 +8,6 @@
   with no Check line. Listing such mail would also list an invoicing carrier's "Our invoice is right."
 - **Can two carriers send each other the same number, such as 2026-03?** They're taken for one invoice,
   so mail about one can restart the other's clock, with no Check line.
-- **Is a bounce an automatic reply?** It counts as one, so a chaser that bounces from the invoicing
-  carrier's mail server restarts the clock.
 - **Does the team's mail come through a list that rewrites From?** "Raj via Team <team@harbor.example>"
   is taken for a note between colleagues, so a dispute can lapse over it with no Check line.
 - **Should a bare 55310 in a message's text get a Check line?** Only one in a subject does, since text
@@ -39,6 +37,7 @@
 9. Small print never changes a label, a deadline or a Check line. Rule 6 comes first: a form that runs
    on into small print, as in "This is settled; once you take responsibility for this message", isn't
    a whole sentence.
+10. A bounce is never in a history, and never restarts a clock.
 
 ## Other rules
 - If the invoicing carrier has never written, the window is counted from the dispute's first message,
@@ -71,7 +70,11 @@
   less deep in its reply chain comes first, and then the one that's earlier in the mailbox.
 - A dispute is one invoice between two carriers. The other carrier is the one in To, or in Cc or Bcc
   if To has none. Mail to several other carriers, or only to colleagues or outsiders, is unplaced.
-- Drafts and second copies of a message are unplaced. An automatic reply counts like any other.
+- Drafts, bounces and second copies of a message are unplaced. Other automatic replies count as usual.
+- A bounce is mail from mailer-daemon or postmaster, in any case, at any domain or none. That reason
+  outranks all but being a draft or a copy.
+- A bounce gets its own Check line, and no other, in each dispute that it names or answers. It gets
+  none if it's a draft or a copy, or is dated on a day before the clock started or after the report.
 - A copy has the same ID, addresses, time and subject, and says the same, small print aside. Two that
   differ, as by a Bcc, both count, and a reply that names no invoice and answers only them is unplaced.
 - A draft is known by the mark of Gmail, an IMAP server, Thunderbird, Apple Mail or Outlook.

@@ -91,7 +91,7 @@ are found and the report is printed. For any messages, it's **proved** that:
 
 - Every message is in exactly one history, or else in the unplaced list, once.
 - Every message in a history went from one of its two carriers to the other, and its side is its
-  sender's. None is a draft or is dated after the report.
+  sender's. None is a draft or a bounce, or is dated after the report.
 - A history has every such message whose subject was read as naming just its invoice, or else a copy
   of that message.
 - A history is in the order of its messages' times.
@@ -119,8 +119,8 @@ The proofs are about runs that finish. That placing has given each message a dis
 
 The rest is **only tested**:
 
-- Reading: the mailbox, the lists, an address's domain, dates and time zones, drafts, quotes, HTML,
-  invoice numbers, which words settle, object or show a dispute, and which invoice they're about. The
+- Reading: the mailbox, the lists, an address's domain, dates and time zones, drafts, bounces, quotes,
+  HTML, invoice numbers, small print, which words settle, object or show a dispute, and which invoice they're about. The
   tests try every form that settles, and those forms with words added, changed or removed.
 - Placing: which carrier sent an invoice, where mail goes if its subject doesn't say, which reason an
   unplaced message gets, the order of messages with the same time, and that a real dispute is found
@@ -129,7 +129,7 @@ The rest is **only tested**:
 
 The tests compare every line of the report with a plain model's, on generated mailboxes. Those have
 three time zones, invoices with and without a prefix, several recipients, missing parents, reused IDs,
-drafts, copies and mail after the report's date. They're all plain text, with a few fixed sentences,
+drafts, bounces, copies and mail after the report's date. They're all plain text, with a few fixed sentences,
 and HTML and quotes have generated tests of their own. Correspondence that names a dispute's invoice
 but is left out, or is unplaced and answers its history, is also tried in the history, and has to have
 a Check line if that changes the label or the deadline. **Other mail may get no Check line,** so read

@@ -10,6 +10,7 @@ import ./standing { Turn }
 pub type Caution =
   | may_restart(Int)
   | may_belong(Int)
+  | bounced(Int)
   | may_settle(Int)
   | may_reopen(Int)
   | may_settle_another(Int)
@@ -115,6 +116,11 @@ fn about_other_mail(dispute: Dispute, index: Index, carriers: Carriers) -> List<
   for number in index.strays(dispute) {
     message = index.message(number)
     is_early = message.sent is some(sent) and sent.day < dispute.standing.clock_start
+    if message.is_bounce() {
+      if not is_early { cautions.push(:bounced(number)) }
+      continue
+    }
+
     if is_early and not matters_early(message, dispute.case.invoice.key, past) { continue }
     owner = if message.sender is some(address) { carriers.owner_of(address) } else { none }
     if owner == parties.invoicing and not is_early {

@@ -80,6 +80,7 @@ fn caution_text(caution: Caution, parties: Parties) -> Text {
     :may_restart(number) =>
       "#{number} isn't in this history, but would restart the clock if it belongs here"
     :may_belong(number) => "#{number} isn't in this history, but may belong here"
+    :bounced(number) => "#{number} is a bounce, so a message may not have arrived"
     :may_settle(number) => "#{number} may settle this, but doesn't say so plainly"
     :may_reopen(number) => "#{number} may reopen this"
     :may_settle_another(number) => "#{number} names another invoice, and may only settle that one"

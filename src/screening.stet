@@ -17,6 +17,7 @@ pub fn pair_of(route: Route) -> (Name, Name) {
 
 pub table Flaw      | text: Str {
   draft             | "it's a draft"
+  bounce            | "it's a bounce"
   no_sender         | "its sender can't be read"
   unknown_sender    | "its sender isn't a listed carrier"
   no_date           | "its date can't be read"
@@ -83,6 +84,7 @@ pub fn find_route(message: Message, carriers: Carriers, today: Day) -> Route fai
   }
 
   if message.is_draft { fail Flaw.draft }
+  if message.is_bounce() { fail Flaw.bounce }
   address = message.sender else fail Flaw.no_sender
   sender = carriers.owner_of(address) else fail Flaw.unknown_sender
   sent = message.sent else fail Flaw.no_date
