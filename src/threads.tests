@@ -479,3 +479,25 @@ test "an answer whose reply headers are missing doesn't make its sender the disp
   answer = thread("RE:Dispute invoice 55310", [(north, "2 Mar", "We are checking.")])
   expect labels(answer) == []
 }
+
+test "an audit of invoices doesn't make the billed carrier the invoicing one" with scenarios {
+  mailbox = thread("Dispute: invoice 55310", [
+    (harbor, "2 Mar", "Our invoice audit found a wrong rate."),
+    (north, "4 Mar", "Looking."),
+    (harbor, "1 Apr", "Any news?"),
+  ]).replace(north, "mei@south.example")
+  report = """
+    Disputes as of 2026-04-10 (UTC): 0 open, 0 settled, 0 lapsed
+    Messages: 0 placed, 3 unplaced
+
+    Unplaced messages
+      #1  2026-03-02 10:00  ann@harbor.example  Dispute: invoice 55310
+        both carriers seem to have sent its invoice
+      #2  2026-03-04 10:00  mei@south.example  Re: Dispute: invoice 55310
+        both carriers seem to have sent its invoice
+      #3  2026-04-01 10:00  ann@harbor.example  Re: Dispute: invoice 55310
+        both carriers seem to have sent its invoice
+
+    """
+  expect_report(mailbox, "2026-04-10", report)
+}
