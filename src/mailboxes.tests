@@ -47,6 +47,7 @@ pub table Saying | text: Str                              | shows_dispute: Speak
   small_print    | "If you dispute a charge, tell us."    | :billed                | :nothing    | :plain
   logged         | "We have your dispute."                | :either                | :invoicing  | :plain
   reminder       | "Our invoice is overdue."              | :nobody                | :invoicing  | :plain
+  insistence     | "We billed the agreed rate."           | :nobody                | :invoicing  | :plain
   credit         | "A credit note follows."               | :nobody                | :nothing    | :hints
   demand         | "We disagree. Send a credit note."     | :billed                | :nothing    | :objects
   torn           | "We disagree. This is settled."        | :billed                | :nothing    | :both

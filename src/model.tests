@@ -172,10 +172,12 @@ fn find_issuer(invoice: Str, history: [Letter]) -> Issuer {
   }
 
   telling = history.filter(letter => letter.points_to() is not none)
+  opens_dispute = first.heading == :dispute and first.ancestors.is_empty()
+  is_guess =
+    opens_dispute and telling.all(each => each.saying == :reminder and each.from == first.from)
   match Set.of(history.filter_map(letter => letter.points_to())).keys() {
-    [only] => :known(only, "message #{telling[0].number}")
-    [] if first.heading == :dispute and first.ancestors.is_empty() =>
-      :known(first.other_carriers()[0], "message #{first.number}")
+    [only] if not is_guess => :known(only, "message #{telling[0].number}")
+    [] if opens_dispute => :known(first.other_carriers()[0], "message #{first.number}")
     [] => :unclear("nothing shows which carrier sent its invoice")
     else => :unclear("both carriers seem to have sent its invoice")
   }

@@ -58,7 +58,7 @@ test "the longer prefix wins, and a shared one shows nothing" {
 test "without a prefix, either side's words can show it" {
   expect identify_in("INV-7", [("north", "", ""), ("harbor", "", "We dispute this.")])
     == north_invoices(:message(2))
-  expect identify_in("INV-7", [("north", "Dispute", "Our invoice is right.")])
+  expect identify_in("INV-7", [("north", "Dispute", "We billed it correctly.")])
     == north_invoices(:message(1))
   expect identify_in("INV-7", [("harbor", "Billing dispute", "")]) == north_invoices(:message(1))
 }
@@ -70,6 +70,39 @@ test "the invoicing carrier isn't guessed" {
     ("harbor", "", "We dispute it."),
     ("north", "", "We dispute it."),
   ]) fails :both_sides
+}
+
+// What the carrier that opened a dispute, and the other one, may write without showing who is who.
+table Vague | from: Str | body: Str {
+  audit     | "north"   | "Our invoice audit found a wrong rate."
+  numbered  | "north"   | "Our INV-7 team has looked."
+  elsewhere | "north"   | "We billed INV-8."
+  chaser    | "north"   | "Any news?"
+  answer    | "harbor"  | "Looking."
+}
+
+test "it takes more than \"our invoice\" to show that a dispute's opener sent it" (
+  more: List<Vague>,
+) {
+  rows = more.map(each => (each.from, "Re: Dispute", each.body))
+  opening: List<(Str, Str, Str)> = [("north", "Dispute", "")]
+  claimed = opening + rows + [("north", "Re: Dispute", Vague.audit.body)]
+  expect identify_in("INV-7", claimed) fails :both_sides
+  expect identify_in("NW-7", claimed) == north_invoices(:prefix("NW-"))
+
+  (from, body) = each(
+    ("north", "We billed it."),
+    ("north", "Our invoice, your dispute."),
+    ("harbor", "You billed it."),
+  )
+  expect identify_in("INV-7", claimed + [(from, "Re: Dispute", body)]).invoicing == "north.x"
+}
+
+test "\"our invoice\" is enough from a carrier that didn't open a dispute" {
+  claim_it = ("north", "Re: Dispute", "Our invoice is right.")
+  expect identify_in("INV-7", [claim_it]) == north_invoices(:message(1))
+  expect identify_in("INV-7", [("harbor", "Dispute", ""), claim_it]) == north_invoices(:message(2))
+  expect identify_in("INV-7", [("north", "March", ""), claim_it]) == north_invoices(:message(2))
 }
 
 test "an invoice that nobody answered isn't a dispute" {
