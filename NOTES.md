@@ -3,9 +3,6 @@
 ## Open questions for the owner
 - **Should "We hereby dispute" and "We are disputing" object, as "We dispute" does?** You asked that
   objections be read as before, so after a settlement they only get a "may reopen" Check line.
-- **Should "our invoice" outrank the subject?** With no prefix listed, a billed carrier that opens
-  "Dispute: invoice 55310" with "Our invoice audit found a wrong rate" is taken for the invoicing one,
-  with no Check line. Listing such mail would also list an invoicing carrier's "Our invoice is right."
 - **Can two carriers send each other the same number, such as 2026-03?** They're taken for one invoice,
   so mail about one can restart the other's clock, with no Check line.
 - **Does the team's mail come through a list that rewrites From?** "Raj via Team <team@harbor.example>"
@@ -96,7 +93,8 @@
   counts in a subject that isn't a reply's. An objection has to be about that invoice, or name none.
 - A phrase such as "you billed" marks no side in a sentence that has "if".
 - With no prefix and no telling phrase, whoever began the mail with "dispute" in the subject is the
-  disputing side. If the phrases point both ways, the invoice's mail is unplaced.
+  disputing side. If the phrases point both ways, the invoice's mail is unplaced. So it is if the only
+  phrase is "our invoice", or "our INV-7", from the carrier that began the mail in that way.
 - A form isn't a whole sentence if it's in double quotation marks, next to a semicolon or after a
   colon. A sentence also runs on past a blank line, "..." or an abbreviation such as "i.e.", if no stop
   has ended it and the next word has no capital.

@@ -35,7 +35,7 @@ pub spec fn has_sign_of_dispute(message: Message, invoice: Key, is_from_invoicin
       :complains => not is_from_invoicing
       :objects | :sender_disputes =>
         not is_from_invoicing and (statement.about.size == 0 or statement.about.has(invoice))
-      :settles | :may_settle | :hints_at_end | :sender_invoices => false
+      :settles | :may_settle | :hints_at_end | :sender_invoices | :sender_may_invoice => false
     }
   }
 }
@@ -139,7 +139,8 @@ fn by_statements(invoice: Key, letters: [Letter]) -> Parties? fails Doubt {
   var shown = List<Parties>()
   for letter in letters {
     evidence = Evidence.message(letter.message.number)
-    if letter.message.says(:sender_invoices, invoice) {
+    if letter.message.says(:sender_invoices, invoice)
+        or letter.message.says(:sender_may_invoice, invoice) {
       shown.push(sender_invoices(letter.route, evidence))
     }
 
@@ -150,6 +151,13 @@ fn by_statements(invoice: Key, letters: [Letter]) -> Parties? fails Doubt {
 
   first = try shown.first()
   if shown.any(other => other.invoicing != first.invoicing) { fail Doubt.both_sides }
+
+  // "Our invoice" alone doesn't outrank the subject under which the mail began.
+  is_firm = letters.any(letter => {
+    letter.message.says(:sender_invoices, invoice) or letter.message.says(:sender_disputes, invoice)
+  })
+
+  if not is_firm and by_opening(letters[0])?.disputing == first.invoicing { fail Doubt.both_sides }
   first
 }
 
