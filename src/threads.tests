@@ -501,3 +501,25 @@ test "an audit of invoices doesn't make the billed carrier the invoicing one" wi
     """
   expect_report(mailbox, "2026-04-10", report)
 }
+
+test "a dispute that's formally raised again is open" with scenarios {
+  mailbox = dispute_then([
+    (harbor, "3 Mar", "This dispute is settled."),
+    (harbor, "4 Mar", "We hereby dispute NW-2041."),
+  ])
+  report = """
+    Disputes as of 2026-03-10 (UTC): 1 open, 0 settled, 0 lapsed
+    Messages: 3 placed, 0 unplaced
+
+    Invoice NW-2041: OPEN
+      Invoiced by    north.example, going by the prefix NW-
+      Disputed by    harbor.example
+      Wrote last     harbor.example (disputing), on 2026-03-04
+      Window closes  2026-03-16, 10 business days after the first message, as north.example has never written
+      #1  2026-03-02 10:00  disputing  objects  ann@harbor.example  Dispute: invoice NW-2041
+      #2  2026-03-03 10:00  disputing  settles  ann@harbor.example  Re: Dispute: invoice NW-2041
+      #3  2026-03-04 10:00  disputing  objects  ann@harbor.example  Re: Dispute: invoice NW-2041
+
+    """
+  expect_report(mailbox, "2026-03-10", report)
+}
