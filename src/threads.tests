@@ -352,8 +352,8 @@ test "a sentence that objects to one thing and settles another gets a Check line
 
 test "a settled dispute that's raised again gets a Check line" {
   body = each(
-    "The credit never came. We are disputing this again.",
-    "We hereby dispute NW-2041.",
+    "The credit never came. Our dispute stands.",
+    "We intend to dispute NW-2041.",
     "The corrected invoice is still wrong.",
     "We do not accept credit note NW-9001.",
     "We retract our withdrawal.",

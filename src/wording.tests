@@ -73,6 +73,42 @@ test "some phrases show which side the sender is on" {
   expect meanings_of(each("Your invoice is here.", "If you dispute a charge, tell us.")) == []
 }
 
+// Words that may stand on either side of a phrase.
+table Filler | text: Str {
+  nothing    | ""
+  condition  | "if"
+  invoice    | "INV-7"
+  denial     | "nothing"
+  link       | "and"
+  comma      | ","
+  stop       | "."
+  settlement | "this is settled"
+  credit     | "the credit note"
+  footer     | "liability for viruses"
+}
+
+test "each way of disputing means the same as \"we dispute\"" (
+  before: List<Filler>,
+  after: List<Filler>,
+) {
+  (start, end) = (before.map(each => each.text).join(" "), after.map(each => each.text).join(" "))
+  expected = read("{start} we dispute {end}", [])
+  for phrase in [
+    "I dispute",
+    "we are disputing",
+    "We're disputing",
+    "we\u{2019}re disputing",
+    "we contest",
+    "We hereby dispute",
+    "we formally dispute",
+    "we must dispute",
+    "we wish to dispute",
+    "we would like to\ndispute",
+  ] {
+    expect read("{start} {phrase} {end}", []) == expected
+  }
+}
+
 test "a statement is only about the invoices that it names" {
   statements = read("INV-7 is settled. We disagree.", []).statements
   expect statements[0].applies_to("7") and not statements[0].applies_to("8")
