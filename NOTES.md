@@ -1,8 +1,6 @@
 # Notes
 
 ## Open questions for the owner
-- **Should "We hereby dispute" and "We are disputing" object, as "We dispute" does?** You asked that
-  objections be read as before, so after a settlement they only get a "may reopen" Check line.
 - **Can two carriers send each other the same number, such as 2026-03?** They're taken for one invoice,
   so mail about one can restart the other's clock, with no Check line.
 - **Does the team's mail come through a list that rewrites From?** "Raj via Team <team@harbor.example>"
@@ -104,6 +102,8 @@
   inside "viruses/malware" or "virus-free". A known bare number such as AB-7 names an invoice there.
 - A sentence about another invoice doesn't settle a dispute. Words such as "not settled", "we disagree"
   and "reopen" object, from either side, and a message that objects settles nothing.
+- These object just as "we dispute" does: "I dispute", "we are disputing", "we're disputing", "we
+  contest", and "we" with "hereby", "formally", "must", "wish to" or "would like to" before "dispute".
 - The "may settle" Check line names the last message that speaks of settling, resolving or withdrawing,
   in a clause that doesn't object, unless a later message objects. "Closed" and "credit note" get it
   too, in a message that doesn't object.

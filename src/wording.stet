@@ -114,11 +114,17 @@ fn spell_out_number(take sentence: Sentence) -> Sentence {
 // Each phrase has a space at both ends, so that it only matches whole words.
 fn phrases(list: Str) -> List<Text> { list.split(',').map(phrase => " {phrase.trim()} ") }
 
-const objections = phrases(
+// These both object and mark the disputing side.
+const ways_to_dispute = phrases(
+  "we dispute, i dispute, we are disputing, we're disputing, we hereby dispute, we formally dispute,"
+    + "we must dispute, we wish to dispute, we would like to dispute, we contest"
+)
+
+const objections = ways_to_dispute + phrases(
   "unresolved, unsettled, disagree, not agree, don't agree, not accept, don't accept, cannot accept,"
     + "can't accept, remains open, still open, still dispute, still disputed, still in dispute,"
-    + "remains disputed, remains in dispute, we dispute, we reject, reopen, reopens, reopened,"
-    + "reopening, re-open, re-opened, re-opening"
+    + "remains disputed, remains in dispute, we reject, reopen, reopens, reopened, reopening,"
+    + "re-open, re-opened, re-opening"
 )
 
 // In a signature, "settlement" is only somebody's job.
@@ -132,10 +138,9 @@ const invoicing_phrases = phrases(
     + "find attached your invoice, attached is invoice, attached is your invoice"
 )
 
-const disputing_phrases = phrases(
-  "we dispute, i dispute, we are disputing, we're disputing, we hereby dispute, we formally dispute,"
-    + "we must dispute, we wish to dispute, we would like to dispute, we still dispute, we contest,"
-    + "our dispute, you invoiced, you billed, we were billed, we were overcharged, overcharged us"
+const disputing_phrases = ways_to_dispute + phrases(
+  "we still dispute, our dispute, you invoiced, you billed, we were billed, we were overcharged,"
+    + "overcharged us"
 )
 
 // Every stem takes every ending, as it does no harm that "wrongment" isn't a word.
