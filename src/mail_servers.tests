@@ -42,3 +42,36 @@ test "a bounce is known in any case, and at any domain" {
   bounce = thread("Undeliverable: NW-2041", [(from, "30 Mar", "This is settled.")], first_id: 2)
   expect labels(dispute_then([]) + bounce) == ["NW-2041 lapsed, bounced(2)"]
 }
+
+test "an answer that comes through the team's list is pointed out" with scenarios {
+  mailbox = dispute_then([]) + """
+    From x Thu Jan  1 00:00:00 2026
+    From: "Raj via Team" <team@harbor.example>
+    To: ann@harbor.example
+    Date: 9 Mar 2026 10:00:00 +0000
+    Subject: Re: Dispute: invoice NW-2041
+    Message-ID: <2@x>
+    In-Reply-To: <1@x>
+    Reply-To: raj@north.example
+
+    Looking.
+    """
+  report = """
+    Disputes as of 2026-03-17 (UTC): 0 open, 0 settled, 1 lapsed
+    Messages: 1 placed, 1 unplaced
+
+    Invoice NW-2041: LAPSED, to be checked
+      Invoiced by    north.example, going by the prefix NW-
+      Disputed by    harbor.example
+      Wrote last     harbor.example (disputing), on 2026-03-02
+      Window closes  2026-03-16, 10 business days after the first message, as north.example has never written
+      Check          #2 isn't in this history, but would restart the clock if it belongs here
+      #1  2026-03-02 10:00  disputing  objects  ann@harbor.example  Dispute: invoice NW-2041
+
+    Unplaced messages
+      #2  2026-03-09 10:00  team@harbor.example  Re: Dispute: invoice NW-2041
+        it isn't addressed to another listed carrier
+
+    """
+  expect_report(mailbox, "2026-03-17", report)
+}
