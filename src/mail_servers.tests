@@ -1,6 +1,6 @@
 // Mail whose From address is a machine's.
 import server/scenarios
-import ./threads { dispute_then, expect_report, harbor, labels, thread }
+import ./threads { dispute_then, expect_report, harbor, labels, north, report_on, thread }
 
 test "a chaser that bounces doesn't restart the clock" with scenarios {
   mailbox = dispute_then([(harbor, "30 Mar", "Any news?")]) + """
@@ -74,4 +74,35 @@ test "an answer that comes through the team's list is pointed out" with scenario
 
     """
   expect_report(mailbox, "2026-03-17", report)
+}
+
+// Harbor's list passes on a message, and puts its own address in From.
+fn through_list(id: Int, subject: Str, reply_to: Str, answers: Int = 0) -> Text {
+  "From x\nFrom: team@harbor.example\nTo: {harbor}\nReply-To: {reply_to}\nSubject: {subject}\n"
+    + "Date: 9 Mar 2026 10:00 +0000\nMessage-ID: <{id}@x>\nIn-Reply-To: <{answers}@x>\n\n"
+}
+
+test "the first Reply-To address decides the Check line" {
+  (reply_to, check) = each(
+    ("Raj <raj@Billing.NORTH.example>, team@harbor.example", ", may_restart(2)"),
+    ("MAILER-DAEMON@north.example", ", bounced(2)"),
+    ("team@harbor.example, raj@north.example", ""),
+    ("mei@south.example", ""),
+    ("agent@elsewhere.example", ""),
+  )
+  expect labels(dispute_then([]) + through_list(2, "NW-2041", reply_to))
+    == ["NW-2041 lapsed{check}"]
+}
+
+test "a plain reply through the list is pointed out, however far down the chain" {
+  mailbox = dispute_then([])
+    + through_list(2, "Looking", north, answers: 1)
+    + through_list(3, "Still looking", north, answers: 2)
+    + through_list(4, "NW-2077", north, answers: 3)
+  expect labels(mailbox) == ["NW-2041 lapsed, may_restart(2), may_restart(3)"]
+}
+
+test "a copy is still a copy if a list added a Reply-To" {
+  listed = dispute_then([]).replace("\nTo:", "\nReply-To: team@harbor.example\nTo:")
+  expect report_on(dispute_then([]) + listed).contains("it's a copy of #1")
 }

@@ -131,6 +131,12 @@ type Quirk =
   | only_in_cc
   | only_in_bcc
   | both_carriers_in_cc
+  | through_list
+  | through_list_to_stranger
+  | through_list_from_third_carrier
+  | note_with_reply_to
+  | other_reply_to
+  | twice_with_reply_to
   | undated
   | draft
   | twice
@@ -171,6 +177,7 @@ pub data Letter {
   to: List<Party>,
   cc: List<Party> = [],
   bcc: List<Party> = [],
+  reply_to: List<Party> = [],
   minute: Int?,  // since the start of March 1, 2026, in UTC
   stamp: Stamp,
   mailer: Mailer,
@@ -194,6 +201,7 @@ pub fn letters_of(mails: [Mail], is_reversed: Bool) -> List<Letter> {
     if mail.has_quirk and mail.quirk is some(quirk) {
       letter = with_quirk(letter, quirk, mail.topic, letters.last()?.id)
       if quirk == :twice { extras.push(letter) }
+      if quirk == :twice_with_reply_to { extras.push(Letter { ..letter, reply_to: letter.to }) }
       if quirk == :with_draft { extras.push(Letter { ..letter, is_draft: true }) }
     }
 
@@ -274,11 +282,20 @@ fn with_quirk(letter: Letter, quirk: Quirk, topic: Topic, previous_id: Int?) -> 
     :only_in_cc => Letter { ..letter, to: [from], cc: [to] }
     :only_in_bcc => Letter { ..letter, to: [:stranger], bcc: [to] }
     :both_carriers_in_cc => Letter { ..letter, to: [], cc: [to], bcc: [third] }
+    :through_list => Letter { ..letter, from: to, reply_to: [from, to] }
+    :through_list_to_stranger => Letter { ..letter, from: to, to: [:stranger], reply_to: [from] }
+    :through_list_from_third_carrier => Letter { ..letter, from: to, reply_to: [third] }
+    :note_with_reply_to => Letter {
+      ..letter,
+      to: [from],
+      reply_to: [if from == topic.billed { from } else { :stranger }, to],
+    }
+    :other_reply_to => Letter { ..letter, to: [to, third], reply_to: [to] }
     :undated => Letter { ..letter, minute: none }
     :draft => Letter { ..letter, is_draft: true }
     :no_id => Letter { ..letter, id: none }
     :reused_id => Letter { ..letter, id: previous_id }
-    :twice | :with_draft => letter
+    :twice | :twice_with_reply_to | :with_draft => letter
   }
 }
 
@@ -315,6 +332,7 @@ pub fn Letter.mailbox_entry(self, place: Place) -> Text {
   if @id is some(id) { entry += "Message-ID: <{id}@x>\n" }
   if @sender() is some(address) { entry += "From: {address}\n" }
   entry += address_line("To", @to) + address_line("Cc", @cc) + address_line("Bcc", @bcc)
+  entry += address_line("Reply-To", @reply_to)
   if @minute is some(minute) {
     local = if @stamp.offset is some(offset) { minute + offset } else { place.local_minute(minute) }
     day = local.floor_div(1440)

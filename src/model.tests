@@ -13,6 +13,7 @@ data World { letters: List<Letter>, holidays: List<Offset>, today: Int, place: P
 type Filed = under(Text) | unplaced(Text)
 
 const no_invoice = "it names no invoice, and nor does its reply chain"
+const no_other_carrier = "it isn't addressed to another listed carrier"
 const several_invoices = "it names more than one invoice"
 const mixed_chain = "it names no invoice, and its reply chain is about more than one"
 
@@ -40,7 +41,9 @@ fn Letter.pair(self) -> List<Party> {
 
 // Why a letter doesn't count, whatever it's about.
 fn World.flaw(self, letter: Letter) -> Text? {
-  original = @letters.filter(each => Letter { ..each, number: letter.number } == letter)[0]
+  original = @letters.filter(
+    each => Letter { ..each, number: letter.number, reply_to: letter.reply_to } == letter
+  )[0]
   if original.number != letter.number { return "it's a copy of #{original.number}" }
   if letter.is_draft { return "it's a draft" }
   if letter.account.is_server { return "it's a bounce" }
@@ -49,7 +52,7 @@ fn World.flaw(self, letter: Letter) -> Text? {
   day = @day(letter) else return "its date can't be read"
   if day > @today { return "it's dated after the report" }
   match letter.other_carriers().size {
-    0 => "it isn't addressed to another listed carrier"
+    0 => no_other_carrier
     1 => none
     else => "it's addressed to more than one other carrier"
   }
@@ -261,10 +264,18 @@ fn Dispute.side(self, letter: Letter) -> Text {
   if letter.from == @invoicing { "invoicing" } else { "disputing" }
 }
 
+// The carrier whose letter a mailing list seems to have passed on.
+fn World.writer(self, letter: Letter) -> Party? {
+  first = try letter.reply_to.first()
+  if @flaw(letter) != no_other_carrier or first == :stranger or letter.from == first { return none }
+  first
+}
+
 // Whether a letter could be part of any dispute, if only it were clearer.
 fn World.is_correspondence(self, letter: Letter) -> Bool {
   recipients = letter.to + letter.cc + letter.bcc
   is_note = not letter.account.is_server
+    and @writer(letter) is none
     and not recipients.is_empty()
     and recipients.all(party => letter.from == party)
   is_copy = @flaw(letter)?.contains("a copy") == true
@@ -286,6 +297,7 @@ fn World.strays(self, dispute: Dispute, verdicts: [Verdict]) -> List<Letter> {
 
   // So may an unplaced letter that names no invoice, if it answers the same chain as any of those.
   nameless = @letters.filter(letter => {
+    if @writer(letter) is not none { return recognized(letter.numbers(), [letter]).is_empty() }
     verdicts[letter.number - 1] is :unplaced(reason)
       and (reason == no_invoice or reason == mixed_chain)
   })
@@ -293,9 +305,14 @@ fn World.strays(self, dispute: Dispute, verdicts: [Verdict]) -> List<Letter> {
   loop {
     chain = (dispute.history + strays).flat_map(letter => letter.ids())
     more = nameless.filter(each => each.ancestors.any(id => chain.has(id)) and not strays.has(each))
-    if more.is_empty() { return strays.sorted_by(letter => letter.number) }
+    if more.is_empty() { break }
     strays += more
   }
+
+  // Each is judged as mail from whoever wrote it.
+  strays
+    .sorted_by(letter => letter.number)
+    .map(letter => Letter { ..letter, from: @writer(letter) else letter.from })
 }
 
 fn World.stray_check(self, letter: Letter, dispute: Dispute) -> Text? {
