@@ -3,8 +3,6 @@
 ## Open questions for the owner
 - **Can two carriers send each other the same number, such as 2026-03?** They're taken for one invoice,
   so mail about one can restart the other's clock, with no Check line.
-- **Does the team's mail come through a list that rewrites From?** "Raj via Team <team@harbor.example>"
-  is taken for a note between colleagues, so a dispute can lapse over it with no Check line.
 - **Should a bare 55310 in a message's text get a Check line?** Only one in a subject does, since text
   is full of figures. A new thread that only has it in its text is unplaced without one.
 - **Should a complaint about another invoice make this one a dispute?** The rule says "somewhere in
@@ -50,6 +48,9 @@
 - Copies, drafts, mail after the report's date, notes between colleagues and a third carrier's mail get
   no Check line. Mail from before the clock started only gets one if the invoicing carrier has never
   written, or if it may have the last word on whether the dispute is settled.
+- Mail that's addressed to no other listed carrier may have come through a team's list. If its first
+  Reply-To address is another listed carrier's, it stays unplaced, but gets the Check lines that unplaced
+  mail from that address would. If it names no invoice, it gets those of a reply that names none.
 - Either side can settle a dispute alone. There's a Check line if the disputing side hasn't said so.
 - After the disputing side's last settlement, a message gets a "may reopen" Check line if that side
   complains or speaks of settling in other words, or if either side objects to another invoice. So
@@ -70,8 +71,9 @@
   outranks all but being a draft or a copy.
 - A bounce gets its own Check line, and no other, in each dispute that it names or answers. It gets
   none if it's a draft or a copy, or is dated on a day before the clock started or after the report.
-- A copy has the same ID, addresses, time and subject, and says the same, small print aside. Two that
-  differ, as by a Bcc, both count, and a reply that names no invoice and answers only them is unplaced.
+- A copy has the same ID, addresses, time and subject, and says the same. Its Reply-To and small print
+  may differ. Two that differ otherwise, as by a Bcc, both count, and a reply that names no invoice and
+  answers only them is unplaced.
 - A draft is known by the mark of Gmail, an IMAP server, Thunderbird, Apple Mail or Outlook.
 - An invoice number has a digit, and begins with INV or a listed prefix, or follows "invoice". Once
   two carriers have used one that has a letter, it's recognized by itself in their other mail.

@@ -129,7 +129,7 @@ The rest is **only tested**:
 
 The tests compare every line of the report with a plain model's, on generated mailboxes. Those have
 three time zones, invoices with and without a prefix, several recipients, missing parents, reused IDs,
-drafts, bounces, copies and mail after the report's date. They're all plain text, with a few fixed sentences,
+drafts, bounces, copies, mail through a list and mail after the report's date. They're all plain text, with a few fixed sentences,
 and HTML and quotes have generated tests of their own. Correspondence that names a dispute's invoice
 but is left out, or is unplaced and answers its history, is also tried in the history, and has to have
 a Check line if that changes the label or the deadline. **Other mail may get no Check line,** so read

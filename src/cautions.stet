@@ -23,6 +23,7 @@ type Index {
   naming: Map<Key, List<Int>>,  // for each disputed invoice
   answering: Map<Text, List<Int>> = Map(),
   plain_replies: Map<Text, List<Int>> = Map(),  // those in `answering` that name no invoice
+  writers: Map<Int, Text> = Map(),              // for each message that a list passed on
 }
 
 // Returns a list for each dispute.
@@ -46,12 +47,20 @@ fn build_index(outcome: Outcome, carriers: Carriers, today: Day) -> Index {
   }
 
   for each in outcome.unplaced {
-    if not could_count(each, carriers, today) { continue }
+    writer = writer_behind_list(each, carriers)
+    if writer is some(address) {
+      index.writers[each.message.number] = address
+    } else if not could_count(each, carriers, today) {
+      continue
+    }
+
+    is_plain = each.reason is :no_invoice | :mixed_chain
+      or (writer is not none and each.message.invoice_keys().is_empty())
     index.messages[each.message.number] = each.message
     index.add_names(each.message)
     for id in each.message.ancestors {
       index.answering.get_or_insert(id, []).push(each.message.number)
-      if each.reason is :no_invoice | :mixed_chain {
+      if is_plain {
         index.plain_replies.get_or_insert(id, []).push(each.message.number)
       }
     }
@@ -68,6 +77,15 @@ fn Index.add_names(edit self, message: Message, except: Key? = none) {
   for key in message.invoice_keys() + codes + loose {
     if except != key and edit @naming.get(key) is some(numbers) { numbers.push(message.number) }
   }
+}
+
+// A team's list puts its own address in From and the writer's in Reply-To, which makes another
+// carrier's mail look like a note between colleagues.
+fn writer_behind_list(each: Unplaced, carriers: Carriers) -> Text? {
+  if each.reason is not :flaw(:no_other_carrier) { return none }
+  address = try each.message.reply_to
+  owner = try carriers.owner_of(address)
+  if carriers.owner_of(try each.message.sender) == owner { none } else { address }
 }
 
 // Copies, drafts, later mail and notes between colleagues wouldn't count, whatever they're about.
@@ -116,13 +134,14 @@ fn about_other_mail(dispute: Dispute, index: Index, carriers: Carriers) -> List<
   for number in index.strays(dispute) {
     message = index.message(number)
     is_early = message.sent is some(sent) and sent.day < dispute.standing.clock_start
-    if message.is_bounce() {
+    writer = index.writers.get(number) else message.sender
+    if writer is some(address) and mail.is_mail_server(address) {
       if not is_early { cautions.push(:bounced(number)) }
       continue
     }
 
     if is_early and not matters_early(message, dispute.case.invoice.key, past) { continue }
-    owner = if message.sender is some(address) { carriers.owner_of(address) } else { none }
+    owner = if writer is some(address) { carriers.owner_of(address) } else { none }
     if owner == parties.invoicing and not is_early {
       cautions.push(:may_restart(number))
     } else if owner is none or owner == parties.invoicing or owner == parties.disputing {

@@ -18,6 +18,7 @@ pub data Message {
   sender: Text? = none,
   to: List<Text> = [],
   copied_to: List<Text> = [],
+  reply_to: Text? = none,  // the first, if there are several
   sent: Sent? = none,
   subject: Text = "",
   is_reply: Bool = false,
@@ -52,10 +53,11 @@ pub spec fn Message.is_headed(self, invoice: Key) -> Bool {
   @subject_invoices.size > 0 and (every each in @subject_invoices { each.key == invoice })
 }
 
-// Whether two messages differ only in their place in the mailbox and their small print.
+// Whether two messages differ only in their place in the mailbox, and in what a mail server or a
+// list may add on the way.
 pub spec fn Message.is_like(self, other: Message) -> Bool {
-  Message { ..self, number: 0, small_print: SmallPrint {} }
-    == Message { ..other, number: 0, small_print: SmallPrint {} }
+  Message { ..self, number: 0, reply_to: none, small_print: SmallPrint {} }
+    == Message { ..other, number: 0, reply_to: none, small_print: SmallPrint {} }
 }
 
 // Its own ID, and then its ancestors'.
@@ -110,6 +112,7 @@ fn read_message(number: Int, bytes: [u8], local: Zone, prefixes: [Text]) -> Mess
     sender: read_sender(headers),
     to: addresses(headers, "to"),
     copied_to: addresses(headers, "cc") + addresses(headers, "bcc"),
+    reply_to: addresses(headers, "reply-to").first(),
     sent: read_sent(headers, local),
     subject,
     is_reply,

@@ -78,7 +78,8 @@ test "an answer that comes through the team's list is pointed out" with scenario
 
 // Harbor's list passes on a message, and puts its own address in From.
 fn through_list(id: Int, subject: Str, reply_to: Str, answers: Int = 0) -> Text {
-  "From x\nFrom: team@harbor.example\nTo: {harbor}\nReply-To: {reply_to}\nSubject: {subject}\n"
+  "From x Thu Jan  1 00:00:00 2026\nFrom: team@harbor.example\nTo: {harbor}\n"
+    + "Reply-To: {reply_to}\nSubject: {subject}\n"
     + "Date: 9 Mar 2026 10:00 +0000\nMessage-ID: <{id}@x>\nIn-Reply-To: <{answers}@x>\n\n"
 }
 

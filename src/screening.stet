@@ -146,7 +146,7 @@ pub fn find_originals(messages: [Message]) -> List<Int?> {
   for at, message in messages {
     invariant every key, _ in seen {
       any done in 0..at {
-        key == Message { ..messages[done], number: 0, small_print: SmallPrint {} }
+        key == Message { ..messages[done], number: 0, reply_to: none, small_print: SmallPrint {} }
       }
     }
 
@@ -154,7 +154,7 @@ pub fn find_originals(messages: [Message]) -> List<Int?> {
       if is_first(messages, done) { originals[done] is none }
     }
 
-    essence = Message { ..copy message, number: 0, small_print: SmallPrint {} }
+    essence = Message { ..copy message, number: 0, reply_to: none, small_print: SmallPrint {} }
     first = seen.get_or_insert(essence, message.number)
     originals.push(if message.id is not none and first != message.number { first } else { none })
   }
