@@ -523,3 +523,27 @@ test "a dispute that's formally raised again is open" with scenarios {
     """
   expect_report(mailbox, "2026-03-10", report)
 }
+
+test "a complaint that comes after the deadline is pointed out" with scenarios {
+  mailbox = thread("Invoice NW-2041", [
+    (north, "2 Mar", "Please find attached our invoice."),
+    (harbor, "3 Mar", "Received, thanks."),
+    (harbor, "9 Apr", "We dispute this invoice."),
+  ])
+  report = """
+    Disputes as of 2026-04-10 (UTC): 0 open, 0 settled, 1 lapsed
+    Messages: 3 placed, 0 unplaced
+
+    Invoice NW-2041: LAPSED, to be checked
+      Invoiced by    north.example, going by the prefix NW-
+      Disputed by    harbor.example
+      Wrote last     harbor.example (disputing), on 2026-04-09
+      Window closes  2026-03-16, 10 business days after north.example last wrote, on 2026-03-02
+      Check          the window had closed before the dispute was raised
+      #1  2026-03-02 10:00  invoicing  -        raj@north.example   Invoice NW-2041
+      #2  2026-03-03 10:00  disputing  -        ann@harbor.example  Re: Invoice NW-2041
+      #3  2026-04-09 10:00  disputing  objects  ann@harbor.example  Re: Invoice NW-2041
+
+    """
+  expect_report(mailbox, "2026-04-10", report)
+}
