@@ -397,10 +397,9 @@ fn World.history_checks(self, dispute: Dispute) -> List<Text> {
     checks.push("#{number} may settle this, but doesn't say so plainly")
   }
 
-  days =
-    dispute.history.filter(each => each.from == dispute.disputing).filter_map(each => @day(each))
-  if days.first() is some(day) and day > @deadline(dispute) {
-    checks.push("the window had closed before {dispute.disputing.domain} first wrote")
+  signs = dispute.history.filter(each => shows_dispute(each, dispute.invoice, dispute.invoicing))
+  if @day(signs[0]) is some(day) and day > @deadline(dispute) {
+    checks.push("the window had closed before the dispute was raised")
   }
 
   checks

@@ -547,3 +547,36 @@ test "a complaint that comes after the deadline is pointed out" with scenarios {
     """
   expect_report(mailbox, "2026-04-10", report)
 }
+
+table Reply    | is_from_north: Bool | body: Str {
+  thanks       | false               | "Received, thanks."
+  complaint    | false               | "The rate is wrong."
+  objection    | false               | "We don't accept this."
+  marking      | false               | "You billed 400 minutes."
+  other_matter | false               | "NW-2077 remains open."
+  terms        | true                | "If you dispute a charge, tell us."
+  logged       | true                | "We have logged your dispute."
+}
+
+type DayOfMarch = Int where 3 <= it <= 31
+data DatedReply { reply: Reply, day: DayOfMarch }
+type Replies = List<DatedReply> where it.size <= 6
+
+fn invoice_with(replies: [DatedReply]) -> Text {
+  var mailbox = thread("Invoice NW-2041", [(north, "2 Mar", "")])
+  for at, each in replies {
+    from = if each.reply.is_from_north { north } else { harbor }
+    mailbox += thread("NW-2041", [(from, "{each.day} Mar", each.reply.body)], first_id: at + 2)
+  }
+
+  mailbox
+}
+
+// It takes no notice of what the signs of a dispute are, and asks the tool about the earlier mail.
+test "a lapse is pointed out just if there was no dispute yet on its deadline" (replies: Replies) {
+  (outcome, checks) = outcome_of(invoice_with(replies))
+  dispute = outcome.disputes.first() else return
+  deadline = dispute.standing.deadline else panic("the window is short")
+  in_time = replies.filter(each => monday + each.day - 2 <= deadline)
+  expect checks[0].has(:raised_late) == not is_dispute(invoice_with(in_time))
+}
