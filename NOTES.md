@@ -8,8 +8,6 @@
 - **Should a complaint about another invoice make this one a dispute?** The rule says "somewhere in
   its mail", so "NW-2041 is paid. NW-2077 is wrong." in NW-2041's thread does. Ignoring such sentences
   would also hide "The rate is wrong, as in NW-2040."
-- **Should a late complaint get a Check line after an early "Received, thanks"?** The line says that
-  the window had closed before the billed carrier first wrote, so that dispute is lapsed without one.
 - **Should an objection win a tie?** If a settlement and an objection have the same time, and neither
   answers the other, nothing says which was later. They're ordered as below, so the mailbox's order may
   decide the label. If that leaves it settled, there's a Check line.
@@ -36,7 +34,7 @@
 - If the invoicing carrier has never written, the window is counted from the dispute's first message,
   and the report says so.
 - The mail that sends the invoice starts the clock. A dispute that's raised long after it is lapsed
-  from its first day, with a Check line if the billed carrier hadn't written within the window.
+  from its first day, with a Check line if its first sign of a dispute is dated after its deadline.
 - A lapse isn't final: a late reply from the invoicing carrier opens the dispute again.
 - A message that's unplaced because it's about two invoices restarts neither clock. Each dispute may
   then be labeled lapsed, with a Check line.

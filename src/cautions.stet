@@ -4,6 +4,7 @@ import ./carriers { Carriers }
 import ./disputes { Dispute, Entry, Outcome, Unplaced }
 import ./invoices { Key }
 import ./mail { Message }
+import ./parties { shows_dispute }
 import ./standing { Turn }
 
 // A message is given by its number.
@@ -194,13 +195,17 @@ fn about_history(dispute: Dispute) -> List<Caution> {
     cautions.push(:may_settle(entry.message.number))
   }
 
-  if turns.first_where(turn => turn.side == :disputing) is some(first)
-      and dispute.standing.deadline is some(deadline)
-      and first.day > deadline {
-    cautions.push(:raised_late)
-  }
-
+  if was_raised_late(dispute) { cautions.push(:raised_late) }
   cautions
+}
+
+fn was_raised_late(dispute: Dispute) -> Bool {
+  deadline = dispute.standing.deadline else return false
+  first_sign = dispute.history.first_where(entry => {
+    shows_dispute(entry.message, dispute.case.invoice.key, entry.turn.side == :invoicing)
+  }) else panic("an invoice with no sign of a dispute gets no label")
+
+  first_sign.turn.day > deadline
 }
 
 // Nobody looks at a settled dispute again, so any doubt is pointed out.

@@ -63,7 +63,11 @@ pub fn identify(invoice: Key, letters: [Letter], carriers: Carriers) -> Parties 
   }
 
   parties = find_parties(invoice, letters, carriers)
-  if letters.any(letter => shows_dispute(letter, invoice, parties)) { return parties }
+  is_disputed = letters.any(letter => {
+    shows_dispute(letter.message, invoice, letter.route.sender == parties.invoicing)
+  })
+
+  if is_disputed { return parties }
   if letters.any(letter => letter.route.sender == parties.disputing) { fail Doubt.only_answered }
   fail Doubt.undisputed
 }
@@ -81,16 +85,11 @@ fn find_parties(invoice: Key, letters: [Letter], carriers: Carriers) -> Parties 
 }
 
 // The invoicing carrier's other words show nothing, since an invoice's terms speak of disputes.
-fn shows_dispute(letter: Letter, invoice: Key, parties: Parties) -> Bool {
-  claim result
-    == has_sign_of_dispute(letter.message, invoice, letter.route.sender == parties.invoicing)
+pub fn shows_dispute(message: Message, invoice: Key, is_from_invoicing: Bool) -> Bool {
+  claim result == has_sign_of_dispute(message, invoice, is_from_invoicing)
 
-  message = letter.message
   if has_dispute_in_subject(message) { return true }
-  if letter.route.sender == parties.invoicing {
-    return message.says_of_any_invoice(:acknowledges_dispute)
-  }
-
+  if is_from_invoicing { return message.says_of_any_invoice(:acknowledges_dispute) }
   message.says(:objects, invoice)
     or message.says(:sender_disputes, invoice)
     or message.says_of_any_invoice(:complains)

@@ -85,7 +85,7 @@ fn caution_text(caution: Caution, parties: Parties) -> Text {
     :may_reopen(number) => "#{number} may reopen this"
     :may_settle_another(number) => "#{number} names another invoice, and may only settle that one"
     :one_sided => "only {parties.invoicing} says that this is settled"
-    :raised_late => "the window had closed before {parties.disputing} first wrote"
+    :raised_late => "the window had closed before the dispute was raised"
   }
 }
 
