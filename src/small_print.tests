@@ -146,6 +146,14 @@ test "a copy is still a copy if a mail server added small print to it" (added: F
   expect report_on(plain + with_footer) == report_on(plain + plain)
 }
 
+test "HTML is still read if a blank plain version was given small print" (added: Footer) {
+  body = "--b\nContent-Type: text/plain\n\n{added.added_to("")}\n"
+    + "--b\nContent-Type: text/html\n\n<p>{added.added_to("</p>The rate is wrong.<p>")}</p>\n--b--"
+  mailbox = thread("Invoice NW-2041", [(harbor, "2 Mar", body)])
+    .replace("\nSubject:", "\nContent-Type: multipart/alternative; boundary=b\nSubject:")
+  expect labels(mailbox) == ["NW-2041 lapsed"]
+}
+
 test "small print says nothing in a subject either" {
   subject = each("We do not accept liability for viruses", "We dispute liability for this message")
   expect labels(thread(subject, [(harbor, "2 Mar", "NW-2041 is paid.")])) == []
