@@ -82,8 +82,8 @@
 - Only the subject and the sender's own text are read: not quotes, forwarded mail or attachments.
 - A quote is found by ">", by "On Monday at 10:00, Ann wrote:" or by a copy of its header, in English,
   German, French, Spanish, Italian, Portuguese or Dutch. Any other is read as the sender's own text.
-- A message's HTML version is only read if its plain one is missing or blank. A single line break
-  doesn't end a sentence in either.
+- A message's HTML version is only read if its plain one is missing, blank or only small print. A
+  single line break doesn't end a sentence in either.
 - An invoice in the subject outranks the reply chain. A message with none there follows the one that
   it answers, unless its text names only other invoices, which leaves it unplaced.
 - Messages that come before a thread names an invoice join it, if the thread names no other.

@@ -6,7 +6,7 @@ import extra/mime
 import ./calendar { Day }
 import ./invoices { Invoice, Key }
 import ./own_text
-import ./wording { Meaning, SmallPrint, Statement }
+import ./wording { Meaning, Reading, SmallPrint, Statement }
 import ./words
 
 pub data Sent { moment: Moment, day: Day }
@@ -97,7 +97,7 @@ fn read_message(number: Int, bytes: [u8], local: Zone, prefixes: [Text]) -> Mess
   ancestors = message_ids(headers, "in-reply-to") + message_ids(headers, "references").reversed()
   is_reply = not ancestors.is_empty() or has_reply_prefix(subject)
   var in_subject = wording.read(subject, prefixes)
-  in_body = wording.read(own_body(root), prefixes)
+  in_body = read_body(root, prefixes)
 
   // A reply's subject is usually somebody else's words.
   if is_reply {
@@ -184,11 +184,18 @@ fn has_writers_draft_mark(headers: mime.Headers) -> Bool {
     or headers.get_text("x-unsent") == "1"
 }
 
-fn own_body(root: mime.Part) -> Text {
-  // Some ticket systems leave the plain version blank.
+// Some ticket systems leave the plain version blank, and a mail server may add small print to that.
+fn read_body(root: mime.Part, prefixes: [Text]) -> Reading {
   plain = root.body_parts("text/plain")
-  is_blank = plain.all(part => part.text_lossy().is_blank())
-  parts = if is_blank { root.body_parts("text/html") } else { plain }
+  if not plain.all(part => part.text_lossy().is_blank()) {
+    reading = wording.read(own_body(plain), prefixes)
+    if not reading.is_only_small_print { return reading }
+  }
+
+  wording.read(own_body(root.body_parts("text/html")), prefixes)
+}
+
+fn own_body(parts: [mime.Part]) -> Text {
   texts = parts.map(part => {
     text = part.text_lossy()
     if part.headers.content_type() == "text/html" {

@@ -30,6 +30,7 @@ pub data Reading {
   codes: List<Invoice> = [],
   statements: List<Statement> = [],
   small_print: SmallPrint = SmallPrint {},
+  is_only_small_print: Bool = false,
 }
 
 pub fn read(text: Str, prefixes: [Text]) -> Reading {
@@ -38,7 +39,7 @@ pub fn read(text: Str, prefixes: [Text]) -> Reading {
   // A short note may do without stops, but anything that has a table or headings has one or a
   // number.
   is_note = passages.all(passage => passage.is_bare or is_small_print(passage.sentence, prefixes))
-  var reading = Reading {}
+  var reading = Reading { is_only_small_print: not passages.is_empty() }
   for passage in take passages {
     settlement = if is_note or not may_be_heading(passage) {
       find_settlement(passage)
@@ -69,6 +70,7 @@ pub fn read(text: Str, prefixes: [Text]) -> Reading {
       reading.small_print.codes += codes
       reading.small_print.statements += statements
     } else {
+      reading.is_only_small_print = false
       reading.codes += codes
       reading.statements += statements
     }
