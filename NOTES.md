@@ -1,16 +1,7 @@
 # Notes
 
 ## Open questions for the owner
-- **Can two carriers send each other the same number, such as 2026-03?** They're taken for one invoice,
-  so mail about one can restart the other's clock, with no Check line.
-- **Should a bare 55310 in a message's text get a Check line?** Only one in a subject does, since text
-  is full of figures. A new thread that only has it in its text is unplaced without one.
-- **Should a complaint about another invoice make this one a dispute?** The rule says "somewhere in
-  its mail", so "NW-2041 is paid. NW-2077 is wrong." in NW-2041's thread does. Ignoring such sentences
-  would also hide "The rate is wrong, as in NW-2040."
-- **Should an objection win a tie?** If a settlement and an objection have the same time, and neither
-  answers the other, nothing says which was later. They're ordered as below, so the mailbox's order may
-  decide the label. If that leaves it settled, there's a Check line.
+None.
 
 ## Rules that must always hold
 1. Every message is in exactly one dispute, or else is listed as unplaced with the reason.
@@ -43,6 +34,8 @@
   something that the history or such mail answers.
 - For a Check line, a subject names an invoice even by "NW 2041", "NW-2041/March" or a bare "55310".
   Such spellings don't place a message, as they may be another invoice or no invoice.
+- A bare 55310 in a message's text gets no Check line, since text is full of figures. A new thread that
+  only has it there is unplaced without one.
 - Copies, drafts, mail after the report's date, notes between colleagues and a third carrier's mail get
   no Check line. Mail from before the clock started only gets one if the invoicing carrier has never
   written, or if it may have the last word on whether the dispute is settled.
@@ -62,8 +55,12 @@
   unplaced.
 - Among messages with the same time, a reply comes after what it answers. Otherwise the one that's
   less deep in its reply chain comes first, and then the one that's earlier in the mailbox.
+- So if a settlement and an objection have the same time, and neither answers the other, the mailbox's
+  order may decide the label. If that leaves it settled, there's a Check line.
 - A dispute is one invoice between two carriers. The other carrier is the one in To, or in Cc or Bcc
   if To has none. Mail to several other carriers, or only to colleagues or outsiders, is unplaced.
+- If two carriers send each other the same number, such as 2026-03, it's taken for one invoice. Mail
+  about one can then restart the other's clock, with no Check line.
 - Drafts, bounces and second copies of a message are unplaced. Other automatic replies count as usual.
 - A bounce is mail from mailer-daemon or postmaster, in any case, at any domain or none. That reason
   outranks all but being a draft or a copy.
@@ -89,6 +86,8 @@
 - Messages that come before a thread names an invoice join it, if the thread names no other.
 - A word of complaint counts whatever is around it, so "no discrepancies" makes a dispute. It also
   counts in a subject that isn't a reply's. An objection has to be about that invoice, or name none.
+- A complaint about another invoice makes this one a dispute too, as "NW-2041 is paid. NW-2077 is wrong."
+  does in NW-2041's thread.
 - A phrase such as "you billed" marks no side in a sentence that has "if".
 - With no prefix and no telling phrase, whoever began the mail with "dispute" in the subject is the
   disputing side. If the phrases point both ways, the invoice's mail is unplaced. So it is if the only
