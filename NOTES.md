@@ -37,8 +37,9 @@ None.
 - A bare 55310 in a message's text gets no Check line, since text is full of figures. A new thread that
   only has it there is unplaced without one.
 - Copies, drafts, mail after the report's date, notes between colleagues and a third carrier's mail get
-  no Check line. Mail from before the clock started only gets one if the invoicing carrier has never
-  written, or if it may have the last word on whether the dispute is settled.
+  no Check line, except as below for lists and bounces. Mail from before the clock started only gets one
+  if the invoicing carrier has never written, or if it may have the last word on whether the dispute is
+  settled.
 - Mail that's addressed to no other listed carrier may have come through a team's list. If its first
   Reply-To address is another listed carrier's, it stays unplaced, but gets the Check lines that unplaced
   mail from that address would. If it names no invoice, it gets those of a reply that names none.

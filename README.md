@@ -38,7 +38,7 @@ report couldn't be written.
 
 ## What makes an invoice a dispute
 
-An invoice is a dispute only when one of these is true, somewhere in its mail:
+An invoice is a dispute only when one of these is true, somewhere in its mail and outside small print:
 
 - A subject says "dispute", "disputed" or "disputing".
 - The invoicing carrier writes "your dispute".
@@ -91,9 +91,9 @@ are found and the report is printed. For any messages, it's **proved** that:
 
 - Every message is in exactly one history, or else in the unplaced list, once.
 - Every message in a history went from one of its two carriers to the other, and its side is its
-  sender's. None is a draft or a bounce, or is dated after the report.
+  sender's. None was read as a draft or a bounce, or is dated after the report.
 - A history has every such message whose subject was read as naming just its invoice, or else a copy
-  of that message.
+  of that message. A copy may differ in its Reply-To and its small print.
 - A history is in the order of its messages' times.
 - An invoice only gets a label if a message in its history has one of the four signs of a dispute.
 - The window is the invoicing carrier's, or the other carrier's if the invoicing one's row says `own`.
@@ -119,9 +119,10 @@ The proofs are about runs that finish. That placing has given each message a dis
 
 The rest is **only tested**:
 
-- Reading: the mailbox, the lists, an address's domain, dates and time zones, drafts, bounces, quotes,
-  HTML, invoice numbers, small print, which words settle, object or show a dispute, and which invoice they're about. The
-  tests try every form that settles, and those forms with words added, changed or removed.
+- Reading: the mailbox, the lists, an address's domain, dates and time zones, which messages are drafts
+  or bounces, quotes, HTML, invoice numbers, small print, which words settle, object or show a dispute,
+  and which invoice they're about. The tests try every form that settles, and those forms with words
+  added, changed or removed. They add small print to generated mailboxes, and expect the same report.
 - Placing: which carrier sent an invoice, where mail goes if its subject doesn't say, which reason an
   unplaced message gets, the order of messages with the same time, and that a real dispute is found
   at all.
@@ -129,11 +130,11 @@ The rest is **only tested**:
 
 The tests compare every line of the report with a plain model's, on generated mailboxes. Those have
 three time zones, invoices with and without a prefix, several recipients, missing parents, reused IDs,
-drafts, bounces, copies, mail through a list and mail after the report's date. They're all plain text, with a few fixed sentences,
-and HTML and quotes have generated tests of their own. Correspondence that names a dispute's invoice
-but is left out, or is unplaced and answers its history, is also tried in the history, and has to have
-a Check line if that changes the label or the deadline. **Other mail may get no Check line,** so read
-the unplaced list too. NOTES.md says which does.
+drafts, bounces, copies, mail through a list and mail after the report's date. They're all plain text,
+with a few fixed sentences, and HTML and quotes have generated tests of their own. Correspondence that
+names a dispute's invoice but is left out, or is unplaced and answers its history, is also tried in the
+history, and has to have a Check line if that changes the label or the deadline. **Other mail may get no
+Check line,** so read the unplaced list too. NOTES.md says which does.
 
 The built program is run on a mailbox of 60,000 messages, and on one message of 260 MiB. No real
 carrier's mail was tried.
