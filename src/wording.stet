@@ -90,8 +90,11 @@ const hazards = phrases("virus, viruses, this email, this e mail, this message, 
 // Such a sentence is small print unless it names an invoice. A word may be joined to another, as in
 // "viruses/malware" and "e-mail".
 pub fn is_worded_as_small_print(sentence: Sentence) -> Bool {
-  // This spares most the split.
-  if not sentence.any(word => word.contains("bility")) { return false }
+  // This spares most sentences the split.
+  if not sentence.any(word => word.size >= "liability".size and word.contains("bility")) {
+    return false
+  }
+
   line = as_line(sentence).split_in(joiners).join(" ")
   has_any(line, duties) and has_any(line, hazards)
 }
@@ -122,7 +125,7 @@ const ways_to_dispute = phrases(
     + "we must dispute, we wish to dispute, we would like to dispute, we contest"
 )
 
-const objections = ways_to_dispute + phrases(
+const objections = phrases(
   "unresolved, unsettled, disagree, not agree, don't agree, not accept, don't accept, cannot accept,"
     + "can't accept, remains open, still open, still dispute, still disputed, still in dispute,"
     + "remains disputed, remains in dispute, we reject, reopen, reopens, reopened, reopening,"
@@ -140,7 +143,7 @@ const invoicing_phrases = phrases(
     + "find attached your invoice, attached is invoice, attached is your invoice"
 )
 
-const disputing_phrases = ways_to_dispute + phrases(
+const disputing_phrases = phrases(
   "we still dispute, our dispute, you invoiced, you billed, we were billed, we were overcharged,"
     + "overcharged us"
 )
@@ -172,7 +175,7 @@ fn meanings(sentence: Sentence) -> List<Meaning> {
   if not line.contains(" if ") {
     if has_any(line, invoicing_phrases) { found.push(:sender_invoices) }
     if line.contains(" our invoice ") { found.push(:sender_may_invoice) }
-    if has_any(line, disputing_phrases) { found.push(:sender_disputes) }
+    if disputes_outright(line) or has_any(line, disputing_phrases) { found.push(:sender_disputes) }
   }
 
   if has_complaint(line) { found.push(:complains) }
@@ -190,7 +193,12 @@ fn has_complaint(line: Str) -> Bool {
 fn as_line(sentence: [Text]) -> Text { " {sentence.join(" ")} " }
 
 fn objects(sentence: [Text], line: Str) -> Bool {
-  has_any(line, objections) or denies_settlement(sentence)
+  disputes_outright(line) or has_any(line, objections) or denies_settlement(sentence)
+}
+
+fn disputes_outright(line: Str) -> Bool {
+  (line.contains(" disput") or line.contains(" contest "))  // This spares most lines the list.
+    and has_any(line, ways_to_dispute)
 }
 
 // In "We have no other claims and consider this settled", the denial may be of something else.
