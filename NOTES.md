@@ -1,10 +1,14 @@
 # Notes
 
 ## Open questions for the owner
-None.
+1. Should mail that no decision can place, such as an undated message, also get a Check line in the
+   dispute that `belongs` gives it? Today it has just the lines that it would have without the decision.
+2. A draft often has the ID of the message that was then sent. Only copies are left out of "more than
+   one message has that ID", so neither of the two can be decided. Should drafts be left out too?
 
 ## Rules that must always hold
-1. Every message is in exactly one dispute, or else is listed as unplaced with the reason.
+1. Every message is in exactly one dispute, or else is listed as unplaced with the reason, whatever the
+   decisions.
 2. A message that could belong to two disputes, or to none, is listed and never guessed.
 3. The deadline is the invoicing carrier's last message plus exactly the window, in business days
    that skip weekends and declared holidays.
@@ -12,7 +16,8 @@ None.
    window.
 5. Nothing that the disputing side writes restarts the clock.
 6. A dispute is only called settled when a whole sentence in one of README.md's forms says so,
-   whatever other words people use, and nobody has objected since.
+   whatever other words people use, or the analyst has decided that a message does, and nobody has
+   objected since.
 7. Each history is in the order that its messages were sent, whatever their order in the mailbox.
 8. An invoice is only given a label when its mail shows a dispute. Its mail is otherwise listed,
    never dropped.
@@ -20,6 +25,11 @@ None.
    on into small print, as in "This is settled; once you take responsibility for this message", isn't
    a whole sentence.
 10. A bounce is never in a history, and never restarts a clock.
+11. Every decision shows in the report exactly once, and only ever applies to the one message with its
+    ID, wherever that is in the mailbox.
+12. No decision changes a message's sender or date. None places a draft, a bounce, a copy, or mail that's
+    undated, after the report, or not from one listed carrier to one other.
+13. A report only shows IDs or decisions if `--ids` or `--decisions` asks for them.
 
 ## Other rules
 - If the invoicing carrier has never written, the window is counted from the dispute's first message,
@@ -43,7 +53,8 @@ None.
 - Mail that's addressed to no other listed carrier may have come through a team's list. If its first
   Reply-To address is another listed carrier's, it stays unplaced, but gets the Check lines that unplaced
   mail from that address would. If it names no invoice, it gets those of a reply that names none.
-- Either side can settle a dispute alone. There's a Check line if the disputing side hasn't said so.
+- Either side can settle a dispute alone. There's a Check line if the disputing side hasn't said so. A
+  `settles` decision counts as its word, whoever sent the message.
 - After the disputing side's last settlement, a message gets a "may reopen" Check line if that side
   complains or speaks of settling in other words, or if either side objects to another invoice. So
   does an earlier objection that answers the settlement, or has its time and isn't answered by it.
@@ -64,7 +75,7 @@ None.
   about one can then restart the other's clock, with no Check line.
 - Drafts, bounces and second copies of a message are unplaced. Other automatic replies count as usual.
 - A bounce is mail from mailer-daemon or postmaster, in any case, at any domain or none. That reason
-  outranks all but being a draft or a copy.
+  outranks all but being a draft, a copy or set aside.
 - A bounce gets its own Check line, and no other, in each dispute that it names or answers. It gets
   none if it's a draft or a copy, or is dated on a day before the clock started or after the report.
 - A copy has the same ID, addresses, time and subject, and says the same. Its Reply-To and small print
@@ -108,3 +119,21 @@ None.
   in a clause that doesn't object, unless a later message objects. "Closed" and "credit note" get it
   too, in a message that doesn't object.
 - Disputes are printed in the order that they began, and unplaced messages in the mailbox's order.
+
+## Other rules for decisions
+- An ID's case matters, and spaces inside it don't. Whether two messages with one ID are copies is judged
+  as in a report with no decisions.
+- A decision's invoice takes the place of those in the subject, also in a dispute's title and in making
+  a bare number known. Case, separators and a leading # don't matter. A sentence that names another
+  invoice is still about that one.
+- A message that's given an invoice gets no Check line in another dispute once it's in a history. Until
+  then, the invoices that its real subject names still bring it one.
+- Mail that no decision can place has the same Check lines with any decision but `ignore` as with none.
+- A mark with no invoice leaves the message where it was. If that's outside a history, the mark and not
+  the words say whether it may have the last word there.
+- A marked message's words bring no "may settle", "may reopen" or "may only settle that one" line. Its
+  complaints and phrases still show a dispute or a side, and only its mark can object.
+- `ignore` outranks every reason but being a copy. The message gets no Check line, and all else is as if
+  it and its copies weren't in the mailbox, though the others keep their numbers.
+- The file's columns may come in any order and case, and each row needs a cell for each. A line break in
+  a note is printed as a space.
