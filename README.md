@@ -18,6 +18,7 @@ Read any **Check** line before you act on a label: it points to mail or wording 
 | `--holidays FILE` | One `YYYY-MM-DD` on each line, with a name after it if you like. `#` begins a comment line |
 | `--as-of DATE` | Report as of the end of that day. The default is today |
 | `--zone NAME` | The time zone in which days are counted, such as `Europe/London`. The default is UTC |
+| `--ids` | Add each message's Message-ID to its row, as `<3@x>` or `(no ID)` |
 
 It exits with 0 after a report, with 2 if an input is wrong or can't be read, and with 3 if the
 report couldn't be written.

@@ -21,6 +21,7 @@ data Options {
   holidays: cli.File?,      // days that aren't business days, one YYYY-MM-DD on each line
   as_of: time.Date?,        // report as of this day, and not today
   zone: Text = "UTC",       // the time zone in which days are counted, such as Europe/London
+  ids: Bool,                // show each message's Message-ID
 }
 
 Options is cli.Cli {
@@ -28,7 +29,8 @@ Options is cli.Cli {
   carriers as "--carriers FILE",
   holidays as "--holidays FILE",
   as_of as "--as-of DATE",
-  zone as "--zone NAME"
+  zone as "--zone NAME",
+  ids as "--ids"
 }
 
 // The ways that a run can fail. Each one holds the message for the user.
@@ -68,7 +70,8 @@ fn run(options: Options) {
   var messages = load_messages(options.mailbox, local, listed.invoice_prefixes())
   recognition.add_known_invoices(edit messages, listed, today)
   outcome = disputes.track(messages, listed, business_days, today)
-  text = report.render(outcome, cautions.find(outcome, listed, today), today, local)
+  checks = cautions.find(outcome, listed, today)
+  text = report.render(outcome, checks, today, report.Style { local, shows_ids: options.ids })
   io.with_stdout(print => print(text)) catch e {
     fail Failure.write_failed("the report is incomplete: {e.text()}")
   }

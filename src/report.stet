@@ -11,15 +11,18 @@ import ./parties { Parties }
 import ./placing { Reason }
 import ./standing { Label, Stance }
 
+// How a message's row is written.
+pub data Style { local: read Zone, shows_ids: Bool = false }
+
 // Returns the summary, each dispute and the unplaced messages, with blank lines between them.
 // `cautions` has a list for each dispute.
-pub fn render(outcome: Outcome, cautions: [List<Caution>], today: Day, local: Zone) -> Text {
-  var sections: List<Text> = [summary(outcome, today, local)]
+pub fn render(outcome: Outcome, cautions: [List<Caution>], today: Day, style: Style) -> Text {
+  var sections: List<Text> = [summary(outcome, today, style.local)]
   for at, dispute in outcome.disputes {
-    sections.push(dispute_section(dispute, cautions[at], local))
+    sections.push(dispute_section(dispute, cautions[at], style))
   }
 
-  if not outcome.unplaced.is_empty() { sections.push(unplaced_section(outcome.unplaced, local)) }
+  if not outcome.unplaced.is_empty() { sections.push(unplaced_section(outcome.unplaced, style)) }
   sections.join("\n")
 }
 
@@ -34,7 +37,7 @@ fn summary(outcome: Outcome, today: Day, local: Zone) -> Text {
     + "Messages: {placed} placed, {outcome.unplaced.size} unplaced\n"
 }
 
-fn dispute_section(dispute: Dispute, cautions: [Caution], local: Zone) -> Text {
+fn dispute_section(dispute: Dispute, cautions: [Caution], style: Style) -> Text {
   parties = dispute.case.parties
   evidence = match parties.evidence {
     :prefix(prefix) => "going by the prefix {prefix}"
@@ -50,7 +53,7 @@ fn dispute_section(dispute: Dispute, cautions: [Caution], local: Zone) -> Text {
   ]
   for caution in cautions { facts.push(["Check", caution_text(caution, parties)]) }
 
-  history = dispute.history.map(entry => history_row(entry, local))
+  history = dispute.history.map(entry => history_row(entry, style))
   var title = "Invoice {dispute.case.invoice.written}: {dispute.standing.label.name.upper_ascii()}"
   if not cautions.is_empty() { title += ", to be checked" }
   unicode.format_table([[title]], []) + indented(facts) + indented(history)
@@ -95,25 +98,24 @@ table stance_mark(stance: Stance) -> Str {
   :neither => "-"
 }
 
-fn history_row(entry: Entry, local: Zone) -> List<Text> {
-  message = entry.message
-  [
-    "#{message.number}",
-    sent_text(message, local),
-    entry.turn.side.name,
-    stance_mark(entry.turn.stance),
-    sender_text(message),
-    subject_text(message),
-  ]
+fn history_row(entry: Entry, style: Style) -> List<Text> {
+  message_row(entry.message, [entry.turn.side.name, stance_mark(entry.turn.stance)], style)
 }
 
-fn unplaced_section(unplaced: [Unplaced], local: Zone) -> Text {
+// `marks` go between the time and the sender.
+fn message_row(message: Message, marks: [Text], style: Style) -> List<Text> {
+  var row: List<Text> = ["#{message.number}", sent_text(message, style.local)]
+  row.extend(marks)
+  row.push(sender_text(message))
+  row.push(subject_text(message))
+  if style.shows_ids { row.push(message.id.map(id => "<{id}>") else "(no ID)") }
+  row
+}
+
+fn unplaced_section(unplaced: [Unplaced], style: Style) -> Text {
   var section = "Unplaced messages\n"
   for each in unplaced {
-    message = each.message
-    section += indented([
-      ["#{message.number}", sent_text(message, local), sender_text(message), subject_text(message)],
-    ])
+    section += indented([message_row(each.message, [], style)])
     section += "    {reason_text(each.reason)}\n"
   }
 

@@ -8,10 +8,10 @@ import ./disputes { Outcome }
 import ./mail
 import ./main
 import ./recognition
-import ./report { render }
+import ./report { Style, render }
 import ./samples { monday }
 
-const carrier_list =
+pub const carrier_list =
   "domain,window,invoice_prefix\nharbor.example,own,HB-\nnorth.example,10,NW-\nsouth.example,15,\n"
 
 pub const harbor = "ann@harbor.example"
@@ -52,7 +52,8 @@ fn outcome_of(mailbox: Str) -> (Outcome, List<List<Caution>>) {
 
 pub fn report_on(mailbox: Str) -> Text {
   (outcome, checks) = outcome_of(mailbox)
-  render(outcome, checks, monday + 30, Zone.new_utc())
+  local = Zone.new_utc()
+  render(outcome, checks, monday + 30, Style { local })
 }
 
 // Each dispute's invoice and label, followed by any cautions.
