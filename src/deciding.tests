@@ -1,7 +1,7 @@
 // What the analyst's decisions do to the report, and the IDs that they go by.
 import server/scenarios { CommandResult, run_command }
 import ./main
-import ./threads { carrier_list, dispute_then, north }
+import ./threads { carrier_list, dispute_then, harbor, north, thread }
 
 const command = "mail --carriers carriers --as-of 2026-04-10"
 
@@ -39,4 +39,112 @@ test "--ids adds each message's ID to its row" with scenarios {
   scenarios.run(main.main, autostart: false, files: files, () => {
     expect run_command("{command} --ids") == CommandResult { stdout: report }
   })
+}
+
+const columns = "message,decision,invoice\n"
+const columns_with_note = "message,decision,invoice,note\n"
+
+fn run_with(mailbox: Str, decisions: Str) -> CommandResult {
+  files = [("mail", mailbox.bytes), ("carriers", carrier_list.bytes), ("decided", decisions.bytes)]
+  var outcome = CommandResult {}
+  scenarios.run(main.main, autostart: false, files: files, () => {
+    outcome = run_command("{command} --decisions decided")
+  })
+
+  outcome
+}
+
+// The report's lines that begin with one of `starts`, without their layout.
+fn lines_with(mailbox: Str, rows: Str, starts: [Str]) -> List<Text> {
+  run = run_with(mailbox, columns + rows)
+  expect run.exit_code == 0
+  lines = run.stdout.lines().map(line => line.words().list().join(" "))
+  lines.filter(line => starts.any(start => line.starts_with(start)))
+}
+
+// Each dispute's title with its Decided and Check lines, and then the decisions to check.
+fn verdicts(mailbox: Str, rows: Str) -> List<Text> {
+  lines_with(mailbox, rows, ["Invoice ", "Decided ", "Check ", "line "])
+}
+
+// A message between Harbor and North, or else to Harbor.
+fn letter(
+  id: Int,
+  from: Str,
+  day: Str,
+  subject: Str,
+  body: Str = "",
+  answers: Int? = none,
+) -> Text {
+  header = answers.map(parent => "In-Reply-To: <{parent}@x>\n") else ""
+  "From x Thu Jan  1 00:00:00 2026\nFrom: {from}\nTo: {if from == harbor { north } else { harbor }}\n"
+    + "Date: {day} 2026 10:00:00 +0000\nSubject: {subject}\nMessage-ID: <{id}@x>\n{header}\n{body}\n\n"
+}
+
+const reply = "Re: Dispute: invoice NW-2041"
+
+test "decisions that came to nothing are listed, in the file's order" with scenarios {
+  mailbox = dispute_then([(north, "4 Mar", "We are looking.")])
+    + letter(2, north, "9 Mar", reply, "Here are the CDRs.", answers: 1)
+    + letter(4, "raj@freemail.example", "30 Mar", reply, "Still looking.", answers: 1)
+  report = """
+    Disputes as of 2026-04-10 (UTC): 0 open, 0 settled, 1 lapsed
+    Messages: 3 placed, 1 unplaced
+
+    Invoice NW-2041: LAPSED, to be checked
+      Invoiced by    north.example, going by the prefix NW-
+      Disputed by    harbor.example
+      Wrote last     north.example (invoicing), on 2026-03-09
+      Window closes  2026-03-23, 10 business days after north.example last wrote, on 2026-03-09
+      Check          #4 isn't in this history, but may belong here
+      #1  2026-03-02 10:00  disputing  objects  ann@harbor.example  Dispute: invoice NW-2041
+      #2  2026-03-04 10:00  invoicing  -        raj@north.example   Re: Dispute: invoice NW-2041
+      #3  2026-03-09 10:00  invoicing  -        raj@north.example   Re: Dispute: invoice NW-2041
+
+    Unplaced messages
+      #4  2026-03-30 10:00  raj@freemail.example  Re: Dispute: invoice NW-2041
+        its sender isn't a listed carrier
+
+    Decisions to check
+      line 2  <4@x>  #4 is unplaced
+      line 3  <9@x>  no message has that ID
+      line 4  <2@x>  more than one message has that ID
+
+    """
+  expect run_with(mailbox, columns + "<4@x>,belongs,NW-2041\n9@x,ignore,\n<2@x>,settles,\n")
+    == CommandResult { stdout: report }
+}
+
+test "a bad file of decisions gets no report" with scenarios {
+  expect run_with(dispute_then([]), columns + "<1@x>,belongs,NW-2041\n1@x,belongs,NW-2077\n")
+    == CommandResult {
+      exit_code: 2,
+      stderr: "disputes: decided: line 3: <1@x> already has a decision, on line 2\n",
+    }
+}
+
+test "Decided lines are in the history's order, and copies don't count" with scenarios {
+  mailbox = letter(2, north, "1 Apr", reply).repeat(2) + dispute_then([])
+  expect verdicts(mailbox, "2@x,belongs,NW-2041\n1@x,belongs,NW-2041")
+    == ["Invoice NW-2041: OPEN", "Decided #3 belongs", "Decided #1 belongs"]
+}
+
+test "a message isn't a copy if its small print names a known invoice" with scenarios {
+  footer = "We take no responsibility for this email about {each("AB-7", "AB-8")}."
+  mailbox = thread("Dispute: invoice AB-7", [(harbor, "2 Mar", "")])
+    + letter(2, north, "1 Apr", "AB-7", "Looking.")
+    + letter(2, north, "1 Apr", "AB-7", "Looking.\n\n{footer}")
+  shown = if footer.contains("AB-7") {
+    "line 2 <2@x> more than one message has that ID"
+  } else {
+    "Decided #2 neither"
+  }
+
+  expect verdicts(mailbox, "2@x,neither,") == ["Invoice AB-7: OPEN", shown]
+}
+
+test "a decision can't put control characters or lines of its own in the report" with scenarios {
+  rows = "1@x,objects,,\"a\u{1b}[2J\nInvoice 1: SETTLED\"\n\u{1b}@x,ignore,,\n"
+  output = run_with(dispute_then([]), columns_with_note + rows).stdout
+  expect output.contains("[2J Invoice 1: SETTLED\n") and not output.contains("\u{1b}")
 }

@@ -4,6 +4,7 @@ import zone { Zone }
 import extra/mbox
 import extra/mime
 import ./calendar { Day }
+import ./decisions { Decision }
 import ./invoices { Invoice, Key }
 import ./own_text
 import ./wording { Meaning, Reading, SmallPrint, Statement }
@@ -30,6 +31,7 @@ pub data Message {
   body_codes: List<Invoice> = [],
   statements: List<Statement> = [],
   small_print: SmallPrint = SmallPrint {},
+  decision: Frozen<Decision>? = none,  // the analyst's, which its copies have too
 }
 
 pub fn Message.says(self, meaning: Meaning, invoice: Key) -> Bool {

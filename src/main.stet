@@ -9,8 +9,10 @@ import extra/mbox
 import ./calendar { Calendar }
 import ./carriers { Carriers }
 import ./cautions
+import ./decisions { Decision }
 import ./disputes
 import ./mail { Message }
+import ./matching
 import ./recognition
 import ./report
 
@@ -19,6 +21,7 @@ data Options {
   mailbox: cli.FileOrDash,  // an mbox file, or - for standard input
   carriers: cli.File,       // CSV with the columns domain, window and, optionally, invoice_prefix
   holidays: cli.File?,      // days that aren't business days, one YYYY-MM-DD on each line
+  decisions: cli.File?,     // CSV with the columns message, decision, invoice and, optionally, note
   as_of: time.Date?,        // report as of this day, and not today
   zone: Text = "UTC",       // the time zone in which days are counted, such as Europe/London
   ids: Bool,                // show each message's Message-ID
@@ -28,6 +31,7 @@ Options is cli.Cli {
   mailbox as "MAILBOX",
   carriers as "--carriers FILE",
   holidays as "--holidays FILE",
+  decisions as "--decisions FILE",
   as_of as "--as-of DATE",
   zone as "--zone NAME",
   ids as "--ids"
@@ -49,6 +53,12 @@ fn load_calendar(holidays: cli.File?) -> Calendar {
   }
 }
 
+fn load_decisions(given: cli.File?) -> List<Decision> {
+  file = given else return []
+  text = io.read_text(file.path()) catch e { fail Failure.bad_input("{e}") }
+  decisions.read(text) catch e { fail Failure.bad_input("{file.text()}: {e.message}") }
+}
+
 fn load_messages(mailbox: cli.FileOrDash, local: Zone, prefixes: [Text]) -> List<Message> {
   {
     var input = io.reader_or_stdin(mailbox.path())
@@ -67,11 +77,15 @@ fn run(options: Options) {
   today = (options.as_of else local.to_local(Clock.now()).date).day_number()
   listed = load_carriers(options.carriers)
   business_days = load_calendar(options.holidays)
+  decided = load_decisions(options.decisions)
   var messages = load_messages(options.mailbox, local, listed.invoice_prefixes())
+  holders = matching.attach(edit messages, decided, listed, today)
   recognition.add_known_invoices(edit messages, listed, today)
   outcome = disputes.track(messages, listed, business_days, today)
   checks = cautions.find(outcome, listed, today)
-  text = report.render(outcome, checks, today, report.Style { local, shows_ids: options.ids })
+  leftovers = matching.find_leftovers(decided, holders, outcome)
+  style = report.Style { local, shows_ids: options.ids }
+  text = report.render(outcome, checks, leftovers, today, style)
   io.with_stdout(print => print(text)) catch e {
     fail Failure.write_failed("the report is incomplete: {e.text()}")
   }

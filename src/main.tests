@@ -21,6 +21,14 @@ test "the example gives its report, from a file or from standard input" with sce
   })
 }
 
+test "a file of decisions with only its first line changes nothing" with scenarios {
+  with_tool(() => {
+    write_file("none", "message,decision,invoice\n")
+    expect run_command("mail {lists} --as-of 2026-04-10 --decisions none")
+      == CommandResult { stdout: example_report.utf8_lossy() }
+  })
+}
+
 test "holidays keep a dispute open for longer" with scenarios {
   with_tool(() => {
     expect run_command("mail {lists} --as-of 2026-04-21").stdout.contains("55310: OPEN")
@@ -89,6 +97,7 @@ test "bad input is refused, with no report" with scenarios {
     )
     expect run_command("mail --carriers carriers --holidays zero")
       == refusal("zero: line 1: expected one date, as YYYY-MM-DD")
+    expect run_command("mail {lists} --decisions x") == refusal("\"x\": no such file or folder")
     expect run_command("mail {lists} --zone Mars") == refusal("Mars isn't a time zone")
     expect run_command("mail {lists} --as-of 2026-02-30").exit_code == 2
     expect run_command("mail").exit_code == 2

@@ -7,6 +7,7 @@ import ./calendar { Day }
 import ./cautions { Caution }
 import ./disputes { Dispute, Entry, Outcome, Unplaced }
 import ./mail { Message }
+import ./matching { Leftover }
 import ./parties { Parties }
 import ./placing { Reason }
 import ./standing { Label, Stance }
@@ -14,15 +15,22 @@ import ./standing { Label, Stance }
 // How a message's row is written.
 pub data Style { local: read Zone, shows_ids: Bool = false }
 
-// Returns the summary, each dispute and the unplaced messages, with blank lines between them.
-// `cautions` has a list for each dispute.
-pub fn render(outcome: Outcome, cautions: [List<Caution>], today: Day, style: Style) -> Text {
+// Returns the summary, each dispute, the unplaced messages and the leftover decisions, with blank
+// lines between them. `cautions` has a list for each dispute.
+pub fn render(
+  outcome: Outcome,
+  cautions: [List<Caution>],
+  leftovers: [Leftover],
+  today: Day,
+  style: Style,
+) -> Text {
   var sections: List<Text> = [summary(outcome, today, style.local)]
   for at, dispute in outcome.disputes {
     sections.push(dispute_section(dispute, cautions[at], style))
   }
 
   if not outcome.unplaced.is_empty() { sections.push(unplaced_section(outcome.unplaced, style)) }
+  if not leftovers.is_empty() { sections.push(leftover_section(leftovers)) }
   sections.join("\n")
 }
 
@@ -51,6 +59,12 @@ fn dispute_section(dispute: Dispute, cautions: [Caution], style: Style) -> Text 
     ["Wrote last", "{author(dispute, last)} ({last.turn.side.name}), on {date(last.turn.day)}"],
     ["Window closes", window_text(dispute)],
   ]
+  for entry in dispute.history {
+    decision = entry.message.decision else continue
+    note = if decision.note.is_empty() { "" } else { ": {decision.note}" }
+    facts.push(["Decided", "#{entry.message.number} {decision.ruling.name}{note}"])
+  }
+
   for caution in cautions { facts.push(["Check", caution_text(caution, parties)]) }
 
   history = dispute.history.map(entry => history_row(entry, style))
@@ -132,6 +146,20 @@ fn reason_text(reason: Reason) -> Text {
     :mixed_chain => "it names no invoice, and its reply chain is about more than one"
     :doubt(doubt) => doubt.text
   }
+}
+
+fn leftover_section(leftovers: [Leftover]) -> Text {
+  rows: List<List<Text>> = leftovers.map(each => {
+    problem = match each.holder {
+      :nobody => "no message has that ID"
+      :several => "more than one message has that ID"
+      :one(number) => "#{number} is unplaced"
+    }
+
+    ["line {each.decision.line}", "<{each.decision.id}>", problem]
+  })
+
+  "Decisions to check\n" + indented(rows)
 }
 
 fn sent_text(message: Message, local: Zone) -> Text {

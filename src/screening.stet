@@ -154,10 +154,14 @@ pub fn find_originals(messages: [Message]) -> List<Int?> {
       if is_first(messages, done) { originals[done] is none }
     }
 
-    essence = Message { ..copy message, number: 0, reply_to: none, small_print: SmallPrint {} }
-    first = seen.get_or_insert(essence, message.number)
+    first = seen.get_or_insert(essence_of(message), message.number)
     originals.push(if message.id is not none and first != message.number { first } else { none })
   }
 
   originals
+}
+
+// All that a copy has in common with its original.
+pub fn essence_of(take message: Message) -> Message {
+  Message { ..message, number: 0, reply_to: none, small_print: SmallPrint {} }
 }

@@ -53,7 +53,7 @@ fn outcome_of(mailbox: Str) -> (Outcome, List<List<Caution>>) {
 pub fn report_on(mailbox: Str) -> Text {
   (outcome, checks) = outcome_of(mailbox)
   local = Zone.new_utc()
-  render(outcome, checks, monday + 30, Style { local })
+  render(outcome, checks, [], monday + 30, Style { local })
 }
 
 // Each dispute's invoice and label, followed by any cautions.

@@ -1,0 +1,95 @@
+// Gives each decision to the one message that has its ID, and finds those that came to nothing.
+import ./calendar { Day }
+import ./carriers { Carriers }
+import ./decisions { Decision }
+import ./disputes { Outcome }
+import ./mail { Message }
+import ./recognition { Known }
+import ./screening { essence_of }
+
+// The messages that have a decision's ID, not counting copies. One is given by its number.
+pub type Holder = nobody | several | one(Int)
+
+// A decision that no history and no reason shows.
+pub data Leftover { decision: Decision, holder: Holder }
+
+// `messages` are as they were read, in the mailbox's order. Returns a holder for each decision.
+pub fn attach(
+  edit messages: [Message],
+  decisions: [Decision],
+  carriers: Carriers,
+  today: Day,
+) -> List<Holder> {
+  if decisions.is_empty() { return [] }
+
+  known = recognition.find_known(messages, carriers, today)
+  positions = positions_by_id(messages)
+  var holders = List<Holder>()
+  for decision in decisions {
+    with_id = positions.get(decision.id) else []
+    holder = find_holder(messages, with_id, known, carriers, today)
+    if holder is :one(_) and can_take(messages[with_id[0]], carriers, today) {
+      give(edit messages, with_id, decision)
+    }
+
+    holders.push(holder)
+  }
+
+  holders
+}
+
+fn positions_by_id(messages: [Message]) -> Map<Text, List<Size>> {
+  var positions = Map<Text, List<Size>>()
+  for at, message in messages {
+    if message.id is some(id) { positions.get_or_insert(id, []).push(at) }
+  }
+
+  positions
+}
+
+// A known number in one message's small print keeps it from being another's copy.
+fn find_holder(
+  messages: [Message],
+  with_id: [Size],
+  known: Known,
+  carriers: Carriers,
+  today: Day,
+) -> Holder {
+  essences =
+    with_id.map(at => essence_of(recognition.recognized(messages[at], known, carriers, today)))
+  first = essences.first() else return :nobody
+  if essences.all(each => each == first) { :one(messages[with_id[0]].number) } else { :several }
+}
+
+// Mail that can't be placed goes without, so that it keeps its Check lines.
+fn can_take(message: Message, carriers: Carriers, today: Day) -> Bool {
+  recognition.find_pair(message, carriers, today) is not none
+}
+
+// The copies become exact ones, so that they're still copies whatever numbers the decisions make
+// known.
+fn give(edit messages: [Message], with_id: [Size], decision: Decision) {
+  decided = Message { ..messages[with_id[0]], decision: Frozen.of(decision) }
+  for at in with_id {
+    messages[at] = Message { ..decided, number: messages[at].number }
+  }
+}
+
+// `holders` has one for each decision. The leftovers are in the file's order.
+pub fn find_leftovers(
+  decisions: [Decision],
+  holders: [Holder],
+  outcome: Outcome,
+) -> List<Leftover> {
+  var shown = Set<Int>()
+  for dispute in outcome.disputes {
+    shown.extend(dispute.history.filter_map(entry => entry.message.decision?.line))
+  }
+
+  var leftovers = List<Leftover>()
+  for at, decision in decisions {
+    if not shown.has(decision.line) { leftovers.push(Leftover { decision, holder: holders[at] }) }
+  }
+
+  leftovers
+}
