@@ -89,12 +89,13 @@ fn writer_behind_list(each: Unplaced, carriers: Carriers) -> Text? {
   if carriers.owner_of(try each.message.sender) == owner { none } else { address }
 }
 
-// Copies, drafts, later mail and notes between colleagues wouldn't count, whatever they're about.
+// Copies, drafts, later mail, notes between colleagues and mail that the analyst set aside wouldn't
+// count, whatever they're about.
 fn could_count(each: Unplaced, carriers: Carriers, today: Day) -> Bool {
   // Later mail may have been set aside for another reason.
   if each.message.sent is some(sent) and sent.day > today { return false }
   match each.reason {
-    :copy_of(_) | :flaw(:draft) => false
+    :copy_of(_) | :flaw(:set_aside) | :flaw(:draft) => false
     :flaw(:no_other_carrier) => {
       recipients = each.message.to + each.message.copied_to
       recipients.is_empty() or recipients.any(address => carriers.owner_of(address) is none)

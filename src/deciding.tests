@@ -148,3 +148,56 @@ test "a decision can't put control characters or lines of its own in the report"
   output = run_with(dispute_then([]), columns_with_note + rows).stdout
   expect output.contains("[2J Invoice 1: SETTLED\n") and not output.contains("\u{1b}")
 }
+
+test "mail that's ignored is listed, and counts for nothing" with scenarios {
+  bounce = "Undeliverable: Dispute: invoice NW-2041"
+  mailbox = dispute_then([])
+    + letter(2, north, "30 Mar", reply, "Lunch on Friday?", answers: 1).repeat(2)
+    + letter(4, "postmaster@north.example", "31 Mar", bounce, "The mailbox is full.", answers: 1)
+    + thread(
+      "Invoice NW-2100",
+      [(north, "1 Apr", "See the attachment."), (harbor, "2 Apr", "Paid, with no discrepancies.")],
+      first_id: 5,
+    )
+  report = """
+    Disputes as of 2026-04-10 (UTC): 0 open, 0 settled, 1 lapsed
+    Messages: 1 placed, 5 unplaced
+
+    Invoice NW-2041: LAPSED
+      Invoiced by    north.example, going by the prefix NW-
+      Disputed by    harbor.example
+      Wrote last     harbor.example (disputing), on 2026-03-02
+      Window closes  2026-03-16, 10 business days after the first message, as north.example has never written
+      #1  2026-03-02 10:00  disputing  objects  ann@harbor.example  Dispute: invoice NW-2041
+
+    Unplaced messages
+      #2  2026-03-30 10:00  raj@north.example  Re: Dispute: invoice NW-2041
+        you set it aside
+      #3  2026-03-30 10:00  raj@north.example  Re: Dispute: invoice NW-2041
+        it's a copy of #2
+      #4  2026-03-31 10:00  postmaster@north.example  Undeliverable: Dispute: invoice NW-2041
+        you set it aside
+      #5  2026-04-01 10:00  raj@north.example  Invoice NW-2100
+        nobody has disputed its invoice
+      #6  2026-04-02 10:00  ann@harbor.example  Re: Invoice NW-2100
+        you set it aside
+
+    """
+  expect run_with(mailbox, columns + "<2@x>,ignore,\n<4@x>,ignore,\n<6@x>,ignore,\n")
+    == CommandResult { stdout: report }
+}
+
+test "a message that's ignored makes no bare number known" with scenarios {
+  mailbox = letter(1, north, "2 Mar", "Invoice AB-7") + letter(2, harbor, "3 Mar", "Dispute AB-7")
+  expect lines_with(mailbox, "1@x,ignore,", ["you ", "it ", "nothing "])
+    == ["you set it aside", "it names no invoice, and nor does its reply chain"]
+}
+
+test "nor does it change the order of messages with the same time" with scenarios {
+  rest = dispute_then([])
+    + letter(3, north, "4 Mar", reply, "Not settled.", answers: 2)
+    + letter(4, harbor, "4 Mar", reply, "Settled.", answers: 1)
+  mailbox = rest + letter(2, harbor, "4 Mar", reply, answers: 1)
+  expect verdicts(mailbox, "") != verdicts(rest, "")
+  expect verdicts(mailbox, "2@x,ignore,") == verdicts(rest, "")
+}

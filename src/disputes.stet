@@ -7,7 +7,7 @@ import ./mail { Message }
 import ./ordering { is_later }
 import ./parties { has_sign_of_dispute }
 import ./placing { Case, Placement, Reason, is_from_side, plainly_belongs }
-import ./screening { is_from, was_sent_by }
+import ./screening { is_from, counts_on }
 import ./standing { Stance, Standing, Turn }
 
 pub data Entry { message: Message, turn: Turn }
@@ -22,7 +22,7 @@ pub data Outcome { disputes: List<Dispute>, unplaced: List<Unplaced> }
 pub spec fn Dispute.has_true_turns(self, carriers: Carriers, today: Day) -> Bool {
   opaque
   every entry in @history {
-    was_sent_by(entry.message, today)
+    counts_on(entry.message, today)
       and is_from_side(entry.message, entry.turn.side, @case.parties, carriers)
       and (entry.message.sent is some(sent) and entry.turn.day == sent.day)
       and is_stance(entry.turn.stance, entry.message, @case.invoice.key)

@@ -42,6 +42,8 @@ pub fn Message.says_of_any_invoice(self, meaning: Meaning) -> Bool {
   @statements.any(statement => statement.meaning == meaning)
 }
 
+pub fn Message.is_set_aside(self) -> Bool { @decision?.ruling == :ignore }
+
 pub fn Message.is_bounce(self) -> Bool { @sender is some(address) and is_mail_server(address) }
 
 // Some servers give no domain at all.

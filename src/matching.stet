@@ -28,7 +28,7 @@ pub fn attach(
   for decision in decisions {
     with_id = positions.get(decision.id) else []
     holder = find_holder(messages, with_id, known, carriers, today)
-    if holder is :one(_) and can_take(messages[with_id[0]], carriers, today) {
+    if holder is :one(_) and can_take(messages[with_id[0]], decision, carriers, today) {
       give(edit messages, with_id, decision)
     }
 
@@ -61,9 +61,9 @@ fn find_holder(
   if essences.all(each => each == first) { :one(messages[with_id[0]].number) } else { :several }
 }
 
-// Mail that can't be placed goes without, so that it keeps its Check lines.
-fn can_take(message: Message, carriers: Carriers, today: Day) -> Bool {
-  recognition.find_pair(message, carriers, today) is not none
+// Mail that can't be placed keeps its Check lines, unless it's ignored.
+fn can_take(message: Message, decision: Decision, carriers: Carriers, today: Day) -> Bool {
+  decision.ruling == :ignore or recognition.find_pair(message, carriers, today) is not none
 }
 
 // The copies become exact ones, so that they're still copies whatever numbers the decisions make
@@ -84,6 +84,12 @@ pub fn find_leftovers(
   var shown = Set<Int>()
   for dispute in outcome.disputes {
     shown.extend(dispute.history.filter_map(entry => entry.message.decision?.line))
+  }
+
+  for each in outcome.unplaced {
+    if each.reason is :flaw(:set_aside) and each.message.decision is some(decision) {
+      shown.add(decision.line)
+    }
   }
 
   var leftovers = List<Leftover>()

@@ -7,7 +7,7 @@ import ./chains { Finding, Link }
 import ./invoices { Invoice, Key }
 import ./mail { Message }
 import ./parties { Doubt, Letter, Parties, has_sign_of_dispute }
-import ./screening { Flaw, Route, goes, is_first, pair_of, was_sent_by }
+import ./screening { Flaw, Route, goes, is_first, pair_of, counts_on }
 import ./standing { Side }
 
 // What a dispute is about. Other carriers may use the same invoice number.
@@ -48,7 +48,7 @@ pub spec fn shows_case(message: Message, placement: Placement?, case: Case) -> B
 
 // Mail that no history may leave out.
 pub spec fn plainly_belongs(message: Message, case: Case, carriers: Carriers, today: Day) -> Bool {
-  was_sent_by(message, today)
+  counts_on(message, today)
     and message.is_headed(case.invoice.key)
     and (is_from_side(message, :invoicing, case.parties, carriers)
       or is_from_side(message, :disputing, case.parties, carriers))
@@ -63,7 +63,7 @@ pub spec fn are_sound(
 ) -> Bool {
   placements.size == messages.size and every at in 0..messages.size {
     if placements[at] is :placed(case, side) {
-      was_sent_by(messages[at], today)
+      counts_on(messages[at], today)
         and is_from_side(messages[at], side, case.parties, carriers)
         and any other in 0..messages.size { shows_case(messages[other], placements[other], case) }
     }

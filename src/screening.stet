@@ -16,6 +16,7 @@ pub fn pair_of(route: Route) -> (Name, Name) {
 }
 
 pub table Flaw      | text: Str {
+  set_aside         | "you set it aside"
   draft             | "it's a draft"
   bounce            | "it's a bounce"
   no_sender         | "its sender can't be read"
@@ -58,9 +59,10 @@ pub spec fn goes(message: Message, sender: Name, recipient: Name, carriers: Carr
     }
 }
 
-// Whether a message isn't a draft or a bounce, and is dated no later than `today`.
-pub spec fn was_sent_by(message: Message, today: Day) -> Bool {
-  not message.is_draft
+// Whether a message isn't set aside, a draft or a bounce, and is dated no later than `today`.
+pub spec fn counts_on(message: Message, today: Day) -> Bool {
+  not message.is_set_aside()
+    and not message.is_draft
     and not message.is_bounce()
     and message.sent is some(sent)
     and sent.day <= today
@@ -70,19 +72,20 @@ pub spec fn was_sent_by(message: Message, today: Day) -> Bool {
 pub fn find_route(message: Message, carriers: Carriers, today: Day) -> Route fails Flaw {
   claim if succeeds {
     result.sender != result.recipient
-      and was_sent_by(message, today)
+      and counts_on(message, today)
       and goes(message, result.sender, result.recipient, carriers)
   }
 
-  // No mail from one carrier to another is set aside.
+  // No mail from one carrier to another is left out.
   claim every sender: Name {
     every recipient: Name {
-      if was_sent_by(message, today) and goes(message, sender, recipient, carriers) {
+      if counts_on(message, today) and goes(message, sender, recipient, carriers) {
         succeeds and result.sender == sender and result.recipient == recipient
       }
     }
   }
 
+  if message.is_set_aside() { fail Flaw.set_aside }
   if message.is_draft { fail Flaw.draft }
   if message.is_bounce() { fail Flaw.bounce }
   address = message.sender else fail Flaw.no_sender

@@ -10,7 +10,7 @@ spec fn is_sound(
 ) -> Bool {
   placements.size == messages.size and every at in 0..messages.size {
     if placements[at] is some(:placed(case, side)) {
-      was_sent_by(messages[at], today)
+      counts_on(messages[at], today)
         and is_from_side(messages[at], side, case.parties, carriers)
         and any other in 0..messages.size { shows_case(messages[other], placements[other], case) }
     }
@@ -52,7 +52,7 @@ spec fn is_exchange(
 ) -> Bool {
   (every each in candidates {
     each.at < messages.size
-      and was_sent_by(messages[each.at], today)
+      and counts_on(messages[each.at], today)
       and each.route.sender != each.route.recipient
       and goes(messages[each.at], each.route.sender, each.route.recipient, carriers)
   })
@@ -95,7 +95,7 @@ spec fn is_between(
 ) -> Bool {
   0 <= at < messages.size
     and is_first(messages, at)
-    and was_sent_by(messages[at], today)
+    and counts_on(messages[at], today)
     and (goes(messages[at], route.sender, route.recipient, carriers)
       or goes(messages[at], route.recipient, route.sender, carriers))
 }
