@@ -43,6 +43,7 @@ fn build_index(outcome: Outcome, carriers: Carriers, today: Day) -> Index {
   for dispute in outcome.disputes {
     for entry in dispute.history {
       index.messages[entry.message.number] = entry.message
+      if entry.message.is_assigned() { continue }
       index.add_names(entry.message, except: dispute.case.invoice.key)
     }
   }
@@ -71,11 +72,11 @@ fn build_index(outcome: Outcome, carriers: Carriers, today: Day) -> Index {
 }
 
 fn Index.add_names(edit self, message: Message, except: Key? = none) {
-  codes =
-    (message.subject_codes + message.body_codes + message.small_print.codes).map(code => code.key)
+  var codes = message.subject_codes + message.body_codes + message.small_print.codes
+  if message.is_assigned() { codes += message.subject_invoices }  // The decision may be a slip.
   loose = invoices.keys_within(message.subject)
     + message.body_invoices.flat_map(invoice => invoices.keys_within(invoice.written))
-  for key in message.invoice_keys() + codes + loose {
+  for key in message.invoice_keys() + codes.map(code => code.key) + loose {
     if except != key and edit @naming.get(key) is some(numbers) { numbers.push(message.number) }
   }
 }

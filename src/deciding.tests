@@ -201,3 +201,79 @@ test "nor does it change the order of messages with the same time" with scenario
   expect verdicts(mailbox, "") != verdicts(rest, "")
   expect verdicts(mailbox, "2@x,ignore,") == verdicts(rest, "")
 }
+
+fn two_disputes() -> Text {
+  dispute_then([]) + letter(2, harbor, "3 Mar", "Dispute: invoice NW-2077", "We dispute the rate.")
+}
+
+test "a message goes where it belongs, and its thread follows" with scenarios {
+  mailbox = two_disputes()
+    + letter(3, north, "30 Mar", "NW-2041 and NW-2077", "Here are the CDRs.")
+    + letter(4, harbor, "2 Apr", "Any news?", "We have read them.", answers: 3)
+  report = """
+    Disputes as of 2026-04-10 (UTC): 1 open, 0 settled, 1 lapsed
+    Messages: 4 placed, 0 unplaced
+
+    Invoice NW-2041: OPEN
+      Invoiced by    north.example, going by the prefix NW-
+      Disputed by    harbor.example
+      Wrote last     harbor.example (disputing), on 2026-04-02
+      Window closes  2026-04-13, 10 business days after north.example last wrote, on 2026-03-30
+      Decided        #3 belongs
+      #1  2026-03-02 10:00  disputing  objects  ann@harbor.example  Dispute: invoice NW-2041
+      #3  2026-03-30 10:00  invoicing  -        raj@north.example   NW-2041 and NW-2077
+      #4  2026-04-02 10:00  disputing  -        ann@harbor.example  Any news?
+
+    Invoice NW-2077: LAPSED
+      Invoiced by    north.example, going by the prefix NW-
+      Disputed by    harbor.example
+      Wrote last     harbor.example (disputing), on 2026-03-03
+      Window closes  2026-03-17, 10 business days after the first message, as north.example has never written
+      #2  2026-03-03 10:00  disputing  objects  ann@harbor.example  Dispute: invoice NW-2077
+
+    """
+  expect run_with(mailbox, columns + "<3@x>,belongs,nw2041\n") == CommandResult { stdout: report }
+}
+
+test "it then gets no Check line in another dispute, whatever it names or answers" with scenarios {
+  mailbox = two_disputes() + letter(3, north, "30 Mar", "NW-2077", "See NW-2077.", answers: 2)
+  expect verdicts(mailbox, "3@x,belongs,NW-2041")
+    == ["Invoice NW-2041: OPEN", "Decided #3 belongs", "Invoice NW-2077: LAPSED"]
+}
+
+test "it keeps its Check lines if its new invoice isn't a dispute" with scenarios {
+  invoice = each("NW-2041", "invoice #7")
+  mailbox = letter(1, harbor, "2 Mar", "Dispute: {invoice}") + letter(2, north, "30 Mar", invoice)
+  expect verdicts(mailbox, "2@x,belongs,NW-2014")[1..] == [
+    "Check #2 isn't in this history, but would restart the clock if it belongs here",
+    "line 2 <2@x> #2 is unplaced",
+  ]
+}
+
+test "a decision's invoice is known by itself in the two carriers' other mail" with scenarios {
+  mailbox = letter(1, harbor, "2 Mar", "Dispute") + letter(2, north, "1 Apr", "AB-7 update")
+  expect verdicts(mailbox, "1@x,belongs,AB-7") == ["Invoice AB-7: OPEN", "Decided #1 belongs"]
+}
+
+test "a copy stays one, though the decision makes a number in its footer known" with scenarios {
+  footer = "We take no responsibility for this email about AB-7."
+  mailbox = letter(1, harbor, "2 Mar", "Dispute") + letter(1, harbor, "2 Mar", "Dispute", footer)
+  expect lines_with(mailbox, "1@x,belongs,AB-7", ["Decided", "it"])
+    == ["Decided #1 belongs", "it's a copy of #1"]
+}
+
+test "mail that can't be placed is left as it was, unless it's ignored" with scenarios {
+  answer = letter(3, north, "30 Mar", reply, "Looking.")
+  mailbox = two_disputes() + each(
+    answer.replace("Subject:", "X-Unsent: 1\nSubject:"),
+    answer.replace(north, "postmaster@north.example"),
+    answer.replace(north, "raj@freemail.example"),
+    answer.replace("30 Mar", "someday"),
+    answer.replace("30 Mar", "11 Apr"),
+    answer.replace(harbor, "{harbor}, mei@south.example"),
+    answer.replace(north, "team@harbor.example\nReply-To: {north}"),
+  )
+  expect run_with(mailbox, columns + "3@x,{each("belongs", "settles")},NW-2077").stdout
+    == run_with(mailbox, columns).stdout + "\nDecisions to check\n  line 2  <3@x>  #3 is unplaced\n"
+  expect lines_with(mailbox, "3@x,ignore,", ["Check", "you", "line"]) == ["you set it aside"]
+}

@@ -52,8 +52,16 @@ pub fn is_mail_server(address: Str) -> Bool {
   name.equals_no_case_ascii("mailer-daemon") or name.equals_no_case_ascii("postmaster")
 }
 
-// Whether the subject names this invoice, and no other.
+pub fn Message.is_assigned(self) -> Bool { @decision?.invoice is not none }
+
+// The invoices that it's filed by. A decision's takes the place of the subject's.
+pub fn Message.heading(self) -> List<Invoice> {
+  if @decision?.invoice is some(given) { [given] } else { @subject_invoices }
+}
+
+// Whether a decision, or else the subject, names this invoice and no other.
 pub spec fn Message.is_headed(self, invoice: Key) -> Bool {
+  if @decision is some(decision) and decision.invoice is some(given) { return given.key == invoice }
   @subject_invoices.size > 0 and (every each in @subject_invoices { each.key == invoice })
 }
 
@@ -70,11 +78,11 @@ pub fn Message.chain_ids(self) -> List<Text> {
 }
 
 pub fn Message.invoice_keys(self) -> List<Key> {
-  (@subject_invoices + @body_invoices).map(invoice => invoice.key)
+  (@heading() + @body_invoices).map(invoice => invoice.key)
 }
 
 pub fn Message.spellings_of(self, invoice: Key) -> List<Text> {
-  (@subject_invoices + @body_invoices).filter(each => each.key == invoice).map(each => each.written)
+  (@heading() + @body_invoices).filter(each => each.key == invoice).map(each => each.written)
 }
 
 // Only one message's bytes are in memory at a time. Days are those of the time zone `local`.

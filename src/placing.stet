@@ -256,7 +256,7 @@ fn link_of(message: Message) -> Link {
   Link {
     id: message.id,
     ancestors: message.ancestors,
-    in_subject: distinct_keys(message.subject_invoices),
+    in_subject: distinct_keys(message.heading()),
     in_body: distinct_keys(message.body_invoices),
   }
 }
