@@ -213,11 +213,7 @@ fn was_raised_late(dispute: Dispute) -> Bool {
 // Nobody looks at a settled dispute again, so any doubt is pointed out.
 fn about_settlement(dispute: Dispute) -> List<Caution> {
   history = dispute.history
-  last_word = history.find_last_where(entry => {
-    entry.turn.stance == :objects
-      or (entry.turn.stance == :settles and entry.turn.side == :disputing)
-  })
-
+  last_word = history.find_last_where(entry => entry.turn.stance == :objects or is_agreement(entry))
   at = last_word else return [:one_sided]
   if history[at].turn.stance == :objects { return [:one_sided] }
 
@@ -231,8 +227,8 @@ fn about_settlement(dispute: Dispute) -> List<Caution> {
 
   if doubt is some(entry) { cautions.push(:may_reopen(entry.message.number)) }
 
-  is_specific =
-    agreement.statements.any(each => each.meaning == :settles and each.about.has(invoice))
+  is_specific = agreement.mark() is not none
+    or agreement.statements.any(each => each.meaning == :settles and each.about.has(invoice))
   if not is_specific and agreement.invoice_keys().any(key => key != invoice) {
     cautions.push(:may_settle_another(agreement.number))
   }
@@ -240,9 +236,16 @@ fn about_settlement(dispute: Dispute) -> List<Caution> {
   cautions
 }
 
+// A decision stands for the disputing side's word, whoever sent the message.
+fn is_agreement(entry: Entry) -> Bool {
+  entry.turn.stance == :settles
+    and (entry.turn.side == :disputing or entry.message.mark() is not none)
+}
+
 // An objection counts whatever it names, since a credit note's number looks like an invoice's.
 fn sounds_unsettled(entry: Entry, invoice: Key) -> Bool {
   message = entry.message
+  if message.mark() is not none { return false }
   if message.says_of_any_invoice(:objects) { return true }
   entry.turn.side == :disputing
     and (message.says_of_any_invoice(:complains)

@@ -277,3 +277,152 @@ test "mail that can't be placed is left as it was, unless it's ignored" with sce
     == run_with(mailbox, columns).stdout + "\nDecisions to check\n  line 2  <3@x>  #3 is unplaced\n"
   expect lines_with(mailbox, "3@x,ignore,", ["Check", "you", "line"]) == ["you set it aside"]
 }
+
+test "a decision settles a dispute, wherever its message is in the mailbox" with scenarios {
+  mailbox = letter(2, north, "9 Mar", reply, credit_note, answers: 1) + dispute_then([])
+  report = """
+    Disputes as of 2026-04-10 (UTC): 0 open, 1 settled, 0 lapsed
+    Messages: 2 placed, 0 unplaced
+
+    Invoice NW-2041: SETTLED
+      Invoiced by    north.example, going by the prefix NW-
+      Disputed by    harbor.example
+      Wrote last     north.example (invoicing), on 2026-03-09
+      Window closes  2026-03-23, 10 business days after north.example last wrote, on 2026-03-09
+      Decided        #1 settles: CN-881, in full
+      #2  2026-03-02 10:00  disputing  objects  ann@harbor.example  Dispute: invoice NW-2041
+      #1  2026-03-09 10:00  invoicing  settles  raj@north.example   Re: Dispute: invoice NW-2041
+
+    """
+  expect run_with(mailbox, columns_with_note + "2@x, Settles ,,\"CN-881, in full\"\n")
+    == CommandResult { stdout: report }
+}
+
+test "later mail counts as usual after a decided settlement" with scenarios {
+  agreed = "Agreed, case closed."
+  mailbox = dispute_then([
+    (north, "9 Mar", agreed),
+    (harbor, "12 Mar", "The new total is still wrong."),
+  ])
+    + thread(
+      "Dispute: invoice NW-2077",
+      [
+        (harbor, "30 Mar", "We dispute the rate."),
+        (north, "1 Apr", agreed),
+        (harbor, "2 Apr", "This is not settled."),
+      ],
+      first_id: 4,
+    )
+  report = """
+    Disputes as of 2026-04-10 (UTC): 1 open, 1 settled, 0 lapsed
+    Messages: 6 placed, 0 unplaced
+
+    Invoice NW-2041: SETTLED, to be checked
+      Invoiced by    north.example, going by the prefix NW-
+      Disputed by    harbor.example
+      Wrote last     harbor.example (disputing), on 2026-03-12
+      Window closes  2026-03-23, 10 business days after north.example last wrote, on 2026-03-09
+      Decided        #2 settles
+      Check          #3 may reopen this
+      #1  2026-03-02 10:00  disputing  objects  ann@harbor.example  Dispute: invoice NW-2041
+      #2  2026-03-09 10:00  invoicing  settles  raj@north.example   Re: Dispute: invoice NW-2041
+      #3  2026-03-12 10:00  disputing  -        ann@harbor.example  Re: Dispute: invoice NW-2041
+
+    Invoice NW-2077: OPEN
+      Invoiced by    north.example, going by the prefix NW-
+      Disputed by    harbor.example
+      Wrote last     harbor.example (disputing), on 2026-04-02
+      Window closes  2026-04-15, 10 business days after north.example last wrote, on 2026-04-01
+      Decided        #5 settles
+      #4  2026-03-30 10:00  disputing  objects  ann@harbor.example  Dispute: invoice NW-2077
+      #5  2026-04-01 10:00  invoicing  settles  raj@north.example   Re: Dispute: invoice NW-2077
+      #6  2026-04-02 10:00  disputing  objects  ann@harbor.example  Re: Dispute: invoice NW-2077
+
+    """
+  expect run_with(mailbox, columns + "<5@x>,settles,\n<2@x>,settles,\n")
+    == CommandResult { stdout: report }
+}
+
+test "a mark can silence a footer, or raise a dispute that no mail names" with scenarios {
+  mailbox = dispute_then([
+    (harbor, "4 Mar", "This dispute is settled."),
+    (harbor, "5 Mar", "Thanks.\n\nWe do not accept service by fax."),
+  ])
+    + thread(
+      "March traffic",
+      [(north, "1 Apr", "See the attachment."), (harbor, "7 Apr", "Our own count is far lower.")],
+      first_id: 4,
+    )
+  report = """
+    Disputes as of 2026-04-10 (UTC): 1 open, 1 settled, 0 lapsed
+    Messages: 5 placed, 0 unplaced
+
+    Invoice NW-2041: SETTLED
+      Invoiced by    north.example, going by the prefix NW-
+      Disputed by    harbor.example
+      Wrote last     harbor.example (disputing), on 2026-03-05
+      Window closes  2026-03-16, 10 business days after the first message, as north.example has never written
+      Decided        #3 neither: a footer
+      #1  2026-03-02 10:00  disputing  objects  ann@harbor.example  Dispute: invoice NW-2041
+      #2  2026-03-04 10:00  disputing  settles  ann@harbor.example  Re: Dispute: invoice NW-2041
+      #3  2026-03-05 10:00  disputing  -        ann@harbor.example  Re: Dispute: invoice NW-2041
+
+    Invoice NW-3000: OPEN
+      Invoiced by    north.example, going by the prefix NW-
+      Disputed by    harbor.example
+      Wrote last     harbor.example (disputing), on 2026-04-07
+      Window closes  2026-04-15, 10 business days after north.example last wrote, on 2026-04-01
+      Decided        #5 objects
+      #4  2026-04-01 10:00  invoicing  -        raj@north.example   March traffic
+      #5  2026-04-07 10:00  disputing  objects  ann@harbor.example  Re: March traffic
+
+    """
+  expect run_with(mailbox, columns_with_note + "<3@x>,neither,,a footer\n<5@x>,objects,NW-3000,\n")
+    == CommandResult { stdout: report }
+}
+
+test "a marked message's words bring no Check line" with scenarios {
+  from = each(harbor, north)
+  words = each(
+    "Settled.",
+    "Is this settled?",
+    "A credit note follows.",
+    "We dispute this, as it's wrong.",
+    "We disagree. This is settled.",
+    "We do not accept NW-2077.",
+    "NW-2077 is paid. This is settled.",
+  )
+  (ruling, label, label_after_settlement) = each(
+    ("settles", "SETTLED", "SETTLED"),
+    ("objects", "OPEN", "OPEN"),
+    ("neither", "OPEN", "SETTLED"),
+  )
+  for (before, expected) in [("Any news?", label), ("Settled.", label_after_settlement)] {
+    mailbox =
+      dispute_then([(north, "1 Apr", ""), (harbor, "2 Apr", before), (from, "3 Apr", words)])
+    expect verdicts(mailbox, "4@x,{ruling},")
+      == ["Invoice NW-2041: {expected}", "Decided #4 {ruling}"]
+  }
+}
+
+test "they still do if it only belongs" with scenarios {
+  expect verdicts(dispute_then([(north, "9 Mar", credit_note)]), "2@x,belongs,NW-2041") == [
+    "Invoice NW-2041: LAPSED, to be checked",
+    "Decided #2 belongs",
+    "Check #2 may settle this, but doesn't say so plainly",
+  ]
+}
+
+test "a marked message shows a dispute by its mark, its complaints or its phrases" with scenarios {
+  (from, words, ruling, is_dispute) = each(
+    (harbor, "Hm.", "objects", true),
+    (north, "Hm.", "objects", false),
+    (harbor, "Hm.", "settles", false),
+    (harbor, "We do not accept service by fax.", "neither", false),
+    (harbor, "The rate is wrong.", "neither", true),
+    (harbor, "You billed 400 minutes.", "settles", true),
+    (north, "We have your dispute.", "neither", true),
+  )
+  shown = if is_dispute { "Decided #1 {ruling}" } else { "line 2 <1@x> #1 is unplaced" }
+  expect verdicts(letter(1, from, "1 Apr", "NW-2041", words), "1@x,{ruling},").last() == shown
+}

@@ -30,6 +30,7 @@ pub spec fn Dispute.has_true_turns(self, carriers: Carriers, today: Day) -> Bool
 }
 
 spec fn is_stance(stance: Stance, message: Message, invoice: Key) -> Bool {
+  if message.mark() is some(mark) { return stance == mark }
   match stance {
     :objects => message.says(:objects, invoice)
     :settles => message.says(:settles, invoice) and not message.says(:objects, invoice)

@@ -7,6 +7,7 @@ import ./calendar { Day }
 import ./decisions { Decision }
 import ./invoices { Invoice, Key }
 import ./own_text
+import ./standing { Stance }
 import ./wording { Meaning, Reading, SmallPrint, Statement }
 import ./words
 
@@ -35,11 +36,31 @@ pub data Message {
 }
 
 pub fn Message.says(self, meaning: Meaning, invoice: Key) -> Bool {
-  @statements.any(statement => statement.meaning == meaning and statement.applies_to(invoice))
+  @says_by_mark(meaning) else @statements.any(
+    statement => statement.meaning == meaning and statement.applies_to(invoice)
+  )
 }
 
 pub fn Message.says_of_any_invoice(self, meaning: Meaning) -> Bool {
-  @statements.any(statement => statement.meaning == meaning)
+  @says_by_mark(meaning) else @statements.any(statement => statement.meaning == meaning)
+}
+
+// The mark that the analyst gave it, if any.
+pub fn Message.mark(self) -> Stance? {
+  if @decision is some(decision) { decision.ruling.mark } else { none }
+}
+
+// A mark overrules whatever the words say about settling or objecting. Returns none if it's up to
+// the words.
+fn Message.says_by_mark(self, meaning: Meaning) -> Bool? {
+  mark = try @mark()
+  match meaning {
+    :settles => mark == :settles
+    :objects => mark == :objects
+    :may_settle | :hints_at_end => false
+    :sender_invoices | :sender_may_invoice | :sender_disputes => none
+    :complains | :acknowledges_dispute => none
+  }
 }
 
 pub fn Message.is_set_aside(self) -> Bool { @decision?.ruling == :ignore }

@@ -26,13 +26,15 @@ pub spec fn Parties.are_ends_of(self, route: Route) -> Bool {
     or (@invoicing == route.recipient and @disputing == route.sender)
 }
 
-// The four signs in README.md.
+// The four signs in README.md. A message that the analyst has marked only objects by its mark.
 pub spec fn has_sign_of_dispute(message: Message, invoice: Key, is_from_invoicing: Bool) -> Bool {
   opaque
+  if message.mark() == :objects and not is_from_invoicing { return true }
   has_dispute_in_subject(message) or any statement in message.statements {
     match statement.meaning {
       :acknowledges_dispute => is_from_invoicing
       :complains => not is_from_invoicing
+      :objects if message.mark() is not none => false
       :objects | :sender_disputes =>
         not is_from_invoicing and (statement.about.size == 0 or statement.about.has(invoice))
       :settles | :may_settle | :hints_at_end | :sender_invoices | :sender_may_invoice => false
