@@ -167,6 +167,44 @@ data Mail {
 
 pub type Mails = List<Mail> where it.size <= 60  // Each needs a minute of its own.
 
+pub type Ruling = belongs | settles | objects | neither | ignore
+
+// A row of the file of decisions.
+pub data Row { id: Int, ruling: Ruling, invoice: Text?, note: Text }
+
+type Position = Int where 0 <= it <= 60
+
+pub data Choice {
+  position: Position,
+  ruling: Ruling,
+  topic: Topic,
+  has_invoice: Bool,
+  has_note: Bool,
+}
+
+// Each row has the ID of one of the first `count` letters, or else one that's in no mailbox.
+pub fn rows_of(choices: [Choice], count: Size) -> List<Row> {
+  var rows = List<Row>()
+  for choice in choices {
+    id = choice.position % (count + 1)
+    if rows.any(row => row.id == id) { continue }
+    has_invoice = choice.ruling == :belongs or (choice.has_invoice and choice.ruling != :ignore)
+    rows.push(Row {
+      id,
+      ruling: choice.ruling,
+      invoice: if has_invoice { choice.topic.invoice } else { none },
+      note: if choice.has_note { "note {id}" } else { "" },
+    })
+  }
+
+  rows
+}
+
+pub fn decisions_file(rows: [Row]) -> Text {
+  lines = rows.map(row => "<{row.id}@x>,{row.ruling.name},{row.invoice else ""},{row.note}\n")
+  "message,decision,invoice,note\n" + lines.join("")
+}
+
 pub data Letter {
   number: Int = 0,
   id: Int?,
@@ -187,6 +225,7 @@ pub data Letter {
   in_body: List<Text>,
   says_invoice: Bool,  // before each number
   saying: Saying,
+  decided: Row? = none,  // This is for the model to fill in.
 }
 
 pub fn date_of(offset: Int) -> Date {

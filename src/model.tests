@@ -2,16 +2,25 @@
 // The model shares no code with the program.
 import server/scenarios { run_command }
 import ./mailboxes {
-  Letter, Mails, Offset, Party, Place, Tone, carrier_list, clock_time, code, date_of, letters_of,
+  Choice, Letter, Mails, Offset, Party, Place, Row, Tone, carrier_list, clock_time, code, date_of,
+  decisions_file, letters_of, rows_of,
 }
 import ./main
 
 // One run's input. Days are counted from March 1, 2026.
-data World { letters: List<Letter>, holidays: List<Offset>, today: Int, place: Place }
+data World {
+  letters: List<Letter>,
+  holidays: List<Offset>,
+  today: Int,
+  place: Place,
+  rows: List<Row> = [],
+  shows_ids: Bool = false,
+}
 
 // A letter's invoice, or the reason that it has none.
 type Filed = under(Text) | unplaced(Text)
 
+const set_aside = "you set it aside"
 const no_invoice = "it names no invoice, and nor does its reply chain"
 const no_other_carrier = "it isn't addressed to another listed carrier"
 const several_invoices = "it names more than one invoice"
@@ -41,10 +50,13 @@ fn Letter.pair(self) -> List<Party> {
 
 // Why a letter doesn't count, whatever it's about.
 fn World.flaw(self, letter: Letter) -> Text? {
-  original = @letters.filter(
-    each => Letter { ..each, number: letter.number, reply_to: letter.reply_to } == letter
-  )[0]
+  original = @letters.filter(each => {
+    Letter { ..each, number: letter.number, reply_to: letter.reply_to, decided: letter.decided }
+      == letter
+  })[0]
+
   if original.number != letter.number { return "it's a copy of #{original.number}" }
+  if letter.decided?.ruling == :ignore { return set_aside }
   if letter.is_draft { return "it's a draft" }
   if letter.account.is_server { return "it's a bounce" }
   if letter.from is none { return "its sender can't be read" }
@@ -58,10 +70,27 @@ fn World.flaw(self, letter: Letter) -> Text? {
   }
 }
 
+fn World.is_copy(self, letter: Letter) -> Bool { @flaw(letter)?.contains("a copy") == true }
+
+fn World.with_id(self, id: Int) -> List<Letter> {
+  @letters.filter(letter => letter.id == id and not @is_copy(letter))
+}
+
+fn World.apply_decisions(edit self) {
+  for row in copy @rows {
+    [letter] = @with_id(row.id) else continue
+    if row.ruling == :ignore or @flaw(letter) is none { @letters[letter.number - 1].decided = row }
+  }
+}
+
+fn Letter.is_marked(self) -> Bool { @decided?.ruling is some(:settles | :objects | :neither) }
+
 // `exchange` has all the mail that counts between two carriers.
 fn recognized(numbers: [Text], exchange: [Letter]) -> List<Text> {
   numbers.filter(number => {
-    number != code or exchange.any(each => each.says_invoice and each.numbers().has(code))
+    number != code or exchange.any(each => {
+      each.decided?.invoice == code or (each.says_invoice and each.numbers().has(code))
+    })
   })
 }
 
@@ -70,12 +99,21 @@ fn Letter.body_numbers(self) -> List<Text> {
   @in_body
 }
 
-fn Letter.numbers(self) -> List<Text> { @in_subject + @body_numbers() }
+fn Letter.subject_numbers(self) -> List<Text> {
+  if @decided?.invoice is some(invoice) { [invoice] } else { @in_subject }
+}
+
+fn Letter.numbers(self) -> List<Text> { @subject_numbers() + @body_numbers() }
 
 fn Letter.speaks_of(self, invoice: Str) -> Bool { (@saying.about() else invoice) == invoice }
 
 fn Letter.tone(self, invoice: Str) -> Tone {
-  if @speaks_of(invoice) { @saying.tone } else { :plain }
+  match @decided?.ruling {
+    some(:settles) => :settles
+    some(:objects) => :objects
+    some(:neither) => :plain
+    else => if @speaks_of(invoice) { @saying.tone } else { :plain }
+  }
 }
 
 fn Letter.stance(self, invoice: Str) -> Text {
@@ -90,7 +128,7 @@ fn holders(id: Int, exchange: [Letter]) -> List<Letter> { exchange.filter(each =
 
 // Goes by the letter's own words and the letters that it follows.
 fn follow(letter: Letter, exchange: [Letter]) -> Filed {
-  match recognized(letter.in_subject, exchange) {
+  match recognized(letter.subject_numbers(), exchange) {
     [] => {}
     [only] => return :under(only)
     else => return :unplaced(several_invoices)
@@ -146,9 +184,12 @@ fn file(letter: Letter, exchange: [Letter]) -> Filed {
 }
 
 fn shows_dispute(letter: Letter, invoice: Str, invoicing: Party) -> Bool {
+  is_overruled = letter.is_marked() and letter.saying is :denied | :one_denied
   letter.heading == :dispute
+    or (letter.decided?.ruling == :objects and letter.from != invoicing)
     or letter.saying.shows_dispute == :either
     or (letter.saying.shows_dispute == :billed
+      and not is_overruled
       and letter.from != invoicing
       and letter.speaks_of(invoice))
 }
@@ -278,8 +319,8 @@ fn World.is_correspondence(self, letter: Letter) -> Bool {
     and @writer(letter) is none
     and not recipients.is_empty()
     and recipients.all(party => letter.from == party)
-  is_copy = @flaw(letter)?.contains("a copy") == true
-  not (is_note or is_copy or letter.is_draft or (@day(letter) else @today) > @today)
+  is_gone = @is_copy(letter) or @flaw(letter) == set_aside
+  not (is_note or is_gone or letter.is_draft or (@day(letter) else @today) > @today)
 }
 
 // The letters outside a history that name its invoice, or are unplaced and answer it. Another pair
@@ -287,9 +328,10 @@ fn World.is_correspondence(self, letter: Letter) -> Bool {
 fn World.strays(self, dispute: Dispute, verdicts: [Verdict]) -> List<Letter> {
   ids = dispute.history.filter_map(letter => letter.id)
   var strays = @letters.filter(letter => {
-    names_it = letter.numbers().has(dispute.invoice)
+    names_it = (letter.numbers() + letter.in_subject).has(dispute.invoice)
     match verdicts[letter.number - 1] {
-      :disputed(other) => names_it and other.invoice != dispute.invoice
+      :disputed(other) =>
+        names_it and other.invoice != dispute.invoice and letter.decided?.invoice is none
       :unplaced(_) =>
         (names_it or letter.ancestors.any(id => ids.has(id))) and @is_correspondence(letter)
     }
@@ -356,6 +398,7 @@ fn World.agreement_checks(self, agreement: Letter, dispute: Dispute) -> List<Tex
         and letter.ancestors.any(id => agreement.id == id)
     }
 
+    if letter.is_marked() { return false }
     is_uneasy = letter.saying.shows_dispute != :nobody
       or letter.saying.tone == :may_settle
       or (letter.heading == :dispute and letter.ancestors.is_empty())
@@ -366,7 +409,8 @@ fn World.agreement_checks(self, agreement: Letter, dispute: Dispute) -> List<Tex
   if doubts.last() is some(letter) { checks.push("#{letter.number} may reopen this") }
   exchange = @letters.filter(each => @flaw(each) is none and each.pair() == agreement.pair())
   named = recognized(agreement.numbers(), exchange)
-  if agreement.saying.about() is none and named.any(number => number != dispute.invoice) {
+  is_vague = agreement.saying.about() is none and not agreement.is_marked()
+  if is_vague and named.any(number => number != dispute.invoice) {
     checks.push("#{agreement.number} names another invoice, and may only settle that one")
   }
 
@@ -378,7 +422,10 @@ fn World.history_checks(self, dispute: Dispute) -> List<Text> {
   for letter in dispute.history {
     tone = letter.tone(dispute.invoice)
     if tone is :objects | :both { agreement = none }
-    if tone == :settles and letter.from == dispute.disputing { agreement = letter }
+    if tone == :settles and (letter.from == dispute.disputing or letter.is_marked()) {
+      agreement = letter
+    }
+
     if tone != :plain {
       hint = if tone == :objects { none } else { letter.number }
     }
@@ -405,6 +452,11 @@ fn World.history_checks(self, dispute: Dispute) -> List<Text> {
   checks
 }
 
+fn World.row_end(self, letter: Letter) -> Text {
+  if not @shows_ids { return letter.subject() }
+  "{letter.subject()} {letter.id.map(id => "<{id}@x>") else "(no ID)"}"
+}
+
 fn World.dispute_lines(self, dispute: Dispute, verdicts: [Verdict]) -> List<Text> {
   checks = @strays(dispute, verdicts).filter_map(letter => @stray_check(letter, dispute))
     + @history_checks(dispute)
@@ -424,9 +476,14 @@ fn World.dispute_lines(self, dispute: Dispute, verdicts: [Verdict]) -> List<Text
     "Wrote last {last.from?.domain else ""} ({dispute.side(last)}), on {@sent_text(last)[..10]}",
     "Window closes {date_of(@deadline(dispute))}, {dispute.window()} business days after {since}",
   ]
-  facts + checks.map(check => "Check {check}") + dispute.history.map(letter => {
+  decided = dispute.history.filter_map(letter => {
+    row = try letter.decided
+    "Decided #{letter.number} {row.ruling.name}" + if row.note == "" { "" } else { ": {row.note}" }
+  })
+
+  facts + decided + checks.map(check => "Check {check}") + dispute.history.map(letter => {
     "#{letter.number} {@sent_text(letter)} {dispute.side(letter)} "
-      + "{letter.stance(dispute.invoice)} {letter.sender() else ""} {letter.subject()}"
+      + "{letter.stance(dispute.invoice)} {letter.sender() else ""} {@row_end(letter)}"
   })
 }
 
@@ -453,8 +510,27 @@ fn World.report(self) -> List<Text> {
   for at, letter in @letters {
     :unplaced(reason) = verdicts[at] else continue
     sender = letter.sender() else "(no sender)"
-    lines.push("#{letter.number} {@sent_text(letter)} {sender} {letter.subject()}")
+    lines.push("#{letter.number} {@sent_text(letter)} {sender} {@row_end(letter)}")
     lines.push(reason)
+  }
+
+  lines + @leftover_lines(verdicts)
+}
+
+fn World.leftover_lines(self, verdicts: [Verdict]) -> List<Text> {
+  var lines = List<Text>()
+  for at, row in @rows {
+    problem = match @with_id(row.id) {
+      [] => "no message has that ID"
+      [letter] => {
+        if row.ruling == :ignore or verdicts[letter.number - 1] is :disputed(_) { continue }
+        "#{letter.number} is unplaced"
+      }
+      else => "more than one message has that ID"
+    }
+
+    if lines.is_empty() { lines.push("Decisions to check") }
+    lines.push("line {at + 2} <{row.id}@x> {problem}")
   }
 
   lines
@@ -485,6 +561,37 @@ fn World.expect_warnings(self) {
   }
 }
 
+// Returns the report's lines, which have to be the model's.
+fn World.expect_report(take self) -> List<Text> {
+  holiday_list = @holidays.map(day => "{date_of(day)}\n").join("")
+  decisions = decisions_file(@rows)
+  files = [
+    ("carriers", carrier_list.bytes),
+    ("holidays", holiday_list.bytes),
+    ("decisions", decisions.bytes),
+  ]
+  var command =
+    "- --carriers carriers --holidays holidays --as-of {date_of(@today)} --zone {@place.zone}"
+  if not @rows.is_empty() { command += " --decisions decisions" }
+  if @shows_ids { command += " --ids" }
+
+  @apply_decisions()
+  var lines = List<Text>()
+  scenarios.run(main.main, autostart: false, files: files, () => {
+    run = run_command(command, input: @letters.map(letter => letter.mailbox_entry(@place)).join(""))
+    expect run.exit_code == 0
+    lines = without_layout(run.stdout)
+  })
+
+  expect lines == @report()
+  @expect_warnings()
+  lines
+}
+
+fn last_day(letters: [Letter], place: Place) -> Int {
+  place.local_minute(letters.filter_map(letter => letter.minute).max() else 0).floor_div(1440)
+}
+
 // The report's date is up to ten days after the last letter's, or up to ten before it.
 test "the report matches the model" (
   mails: Mails,
@@ -495,20 +602,23 @@ test "the report matches the model" (
   place: Place,
 ) with scenarios {
   letters = letters_of(mails, is_reversed)
-  last_minute = letters.filter_map(letter => letter.minute).max() else 0
-  last_day = place.local_minute(last_minute).floor_div(1440)
-  today = last_day + if is_early { -wait / 2 } else { wait / 2 }
-  world = World { letters, holidays, today, place }
-  holiday_list = holidays.map(day => "{date_of(day)}\n").join("")
-  files = [("carriers", carrier_list.bytes), ("holidays", holiday_list.bytes)]
-  scenarios.run(main.main, autostart: false, files: files, () => {
-    run = run_command(
-      "- --carriers carriers --holidays holidays --as-of {date_of(today)} --zone {place.zone}",
-      input: letters.map(letter => letter.mailbox_entry(place)).join(""),
-    )
-    expect run.exit_code == 0
-    expect without_layout(run.stdout) == world.report()
-  })
+  today = last_day(letters, place) + if is_early { -wait / 2 } else { wait / 2 }
+  _ = World { letters, holidays, today, place }.expect_report()
+}
 
-  world.expect_warnings()
+// The report's date is from two days before the last letter's to eight after it.
+test "it does with any decisions, and shows each of them once" (
+  mails: Mails,
+  choices: List<Choice>,
+  wait: Offset,
+  is_reversed: Bool,
+  shows_ids: Bool,
+) with scenarios {
+  letters = letters_of(mails, is_reversed)
+  today = last_day(letters, :utc) + wait / 2 - 2
+  rows = rows_of(choices, mails.size)
+  lines = World { letters, holidays: [], today, place: :utc, rows, shows_ids }.expect_report()
+  expect rows.size == lines.count(line => {
+    line.starts_with("Decided ") or line == set_aside or line.starts_with("line ")
+  })
 }
