@@ -62,6 +62,11 @@ pub spec fn Dispute.follows_contract(
     and @standing.follows_rules(@history.map(entry => entry.turn), @window, calendar, today)
 }
 
+pub spec fn Dispute.respects_decisions(self) -> Bool {
+  opaque
+  every entry in @history { entry.message.may_go_under(@case.invoice.key) }
+}
+
 pub spec fn Dispute.has(self, message: Message) -> Bool {
   opaque
   any entry in @history { identical(entry.message, message) }
@@ -118,6 +123,9 @@ pub fn track(
     }
   }
 
+  // A message is never in one invoice's history if the analyst gave it another.
+  claim every dispute in result.disputes { dispute.respects_decisions() }
+
   ordering.sort(edit messages)
   placements = placing.place(messages, carriers, today)
   filed = filing.gather(placements)
@@ -167,6 +175,7 @@ fn rebuild(
   claim result.is_in_order() and result.has_sign() and result.has_true_turns(carriers, today)
   claim result.follows_contract(carriers, calendar, today)
   claim result.lapses_fairly(carriers, calendar, today)
+  claim result.respects_decisions()
   claim every message in messages {
     if plainly_belongs(message, case, carriers, today) { result.has_like(message) }
   }

@@ -86,6 +86,11 @@ pub spec fn Message.is_headed(self, invoice: Key) -> Bool {
   @subject_invoices.size > 0 and (every each in @subject_invoices { each.key == invoice })
 }
 
+// Whether no decision gives it another invoice.
+pub spec fn Message.may_go_under(self, invoice: Key) -> Bool {
+  if @decision is some(decision) and decision.invoice is some(given) { given.key == invoice }
+}
+
 // Whether two messages differ only in their place in the mailbox, and in what a mail server or a
 // list may add on the way.
 pub spec fn Message.is_like(self, other: Message) -> Bool {

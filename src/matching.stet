@@ -13,6 +13,15 @@ pub type Holder = nobody | several | one(Int)
 // A decision that no history and no reason shows.
 pub data Leftover { decision: Decision, holder: Holder }
 
+spec fn has_same_envelope(a: Message, b: Message) -> Bool {
+  a.id == b.id
+    and a.sender == b.sender
+    and a.to == b.to
+    and a.copied_to == b.copied_to
+    and a.sent == b.sent
+    and a.is_draft == b.is_draft
+}
+
 // `messages` are as they were read, in the mailbox's order. Returns a holder for each decision.
 pub fn attach(
   edit messages: [Message],
@@ -20,6 +29,25 @@ pub fn attach(
   carriers: Carriers,
   today: Day,
 ) -> List<Holder> {
+  claim result.size == decisions.size
+  claim every at in 0..messages.size { has_same_envelope(messages[at], (old messages)[at]) }
+
+  // A message only gets one of these decisions, and only if it has that decision's ID.
+  claim every at in 0..messages.size {
+    messages[at].decision == (old messages)[at].decision or any decision in decisions {
+      messages[at].id == decision.id
+        and messages[at].decision is some(own)
+        and own.value == decision
+    }
+  }
+
+  // It gets none if its ID is also on mail that has another sender, recipient or time.
+  claim every at in 0..messages.size {
+    messages[at].decision == (old messages)[at].decision or every other in old messages {
+      if other.id == messages[at].id { has_same_envelope(other, messages[at]) }
+    }
+  }
+
   if decisions.is_empty() { return [] }
 
   known = recognition.find_known(messages, carriers, today)
@@ -39,6 +67,14 @@ pub fn attach(
 }
 
 fn positions_by_id(messages: [Message]) -> Map<Text, List<Size>> {
+  claim every id, with_id in result {
+    every at in with_id { at < messages.size and messages[at].id == id }
+  }
+
+  claim every at in 0..messages.size {
+    if messages[at].id is some(id) { result.get(id) is some(with_id) and with_id.has(at) }
+  }
+
   var positions = Map<Text, List<Size>>()
   for at, message in messages {
     if message.id is some(id) { positions.get_or_insert(id, []).push(at) }
@@ -55,6 +91,11 @@ fn find_holder(
   carriers: Carriers,
   today: Day,
 ) -> Holder {
+  claim if result is :one(_) {
+    with_id.size > 0
+      and every at in with_id { has_same_envelope(messages[at], messages[with_id[0]]) }
+  }
+
   essences =
     with_id.map(at => essence_of(recognition.recognized(messages[at], known, carriers, today)))
   first = essences.first() else return :nobody
@@ -69,6 +110,16 @@ fn can_take(message: Message, decision: Decision, carriers: Carriers, today: Day
 // The copies become exact ones, so that they're still copies whatever numbers the decisions make
 // known.
 fn give(edit messages: [Message], with_id: [Size], decision: Decision) {
+  claim every at in 0..messages.size {
+    if with_id.has(at) {
+      has_same_envelope(messages[at], (old messages)[with_id[0]])
+        and messages[at].decision is some(own)
+        and own.value == decision
+    } else {
+      messages[at] == (old messages)[at]
+    }
+  }
+
   decided = Message { ..messages[with_id[0]], decision: Frozen.of(decision) }
   for at in with_id {
     messages[at] = Message { ..decided, number: messages[at].number }

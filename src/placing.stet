@@ -65,6 +65,7 @@ pub spec fn are_sound(
     if placements[at] is :placed(case, side) {
       counts_on(messages[at], today)
         and is_from_side(messages[at], side, case.parties, carriers)
+        and messages[at].may_go_under(case.invoice.key)
         and any other in 0..messages.size { shows_case(messages[other], placements[other], case) }
     }
   }
@@ -220,6 +221,12 @@ fn sort_by_invoice(
     }
   }
 
+  claim every key, group in result {
+    every each in group {
+      each.at < messages.size and messages[each.at].may_go_under(key)
+    }
+  }
+
   findings = chains.find_invoices(exchange.map(each => link_of(messages[each.at])))
   var groups = Map<Key, List<Candidate>>()
   for index, candidate in exchange {
@@ -273,6 +280,7 @@ fn place_group(
 ) {
   proved require is_exchange(group, messages, carriers, today) and are_waiting(group, placements)
   proved require has_whole_invoice(group, key, messages, carriers, today)
+  proved require every each in group { messages[each.at].may_go_under(key) }
   proved require is_sound(messages, placements, carriers, today)
   proved require is_complete(messages, placements, carriers, today)
   claim is_sound(messages, placements, carriers, today)

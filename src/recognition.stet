@@ -27,6 +27,8 @@ pub fn find_known(messages: [Message], carriers: Carriers, today: Day) -> Known 
 
 // What `add_known_invoices` would make of one message.
 pub fn recognized(take message: Message, known: Known, carriers: Carriers, today: Day) -> Message {
+  claim is_same_mail(result, old message)
+
   if find_pair(message, carriers, today) is some(pair) and known.get(pair) is some(keys) {
     recognize(edit message, keys)
   }

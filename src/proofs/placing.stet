@@ -12,6 +12,7 @@ spec fn is_sound(
     if placements[at] is some(:placed(case, side)) {
       counts_on(messages[at], today)
         and is_from_side(messages[at], side, case.parties, carriers)
+        and messages[at].may_go_under(case.invoice.key)
         and any other in 0..messages.size { shows_case(messages[other], placements[other], case) }
     }
   }
