@@ -123,8 +123,6 @@ fn follow_replies(links: [Link], parents: [Size?]) -> List<Finding> {
   var findings = List.filled(links.size, Finding.nothing)
   order = parents_first(parents)
   for index, at in order {
-    invariant every done in order[..index] { done < links.size }
-
     invariant every done in order[..index] {
       if links[done].in_subject is [only] { findings[done] == :invoice(only) }
     }
