@@ -1,6 +1,6 @@
 #!/bin/sh
-# Runs a mailbox of 60,000 messages, newest first, through the built program, $PROGRAM, and then
-# one very large message.
+# Runs a mailbox of 60,000 messages, newest first, through the built program, $PROGRAM, without
+# decisions and with them, and then one very large message.
 set -eu
 
 printf 'domain,window,invoice_prefix\nharbor.example,own,\nnorth.example,10,NW-\n' > carriers.csv
@@ -30,6 +30,24 @@ Messages: 60000 placed, 0 unplaced
 END
 head -n 2 out | diff expected -
 test "$(grep -c '^  #' out)" = 60000
+
+# Each message has a decision. North's second answer is ignored, and every other dispute is settled.
+awk 'BEGIN {
+  print "message,decision,invoice"
+  for (n = 0; n < 10000; n++) for (turn = 0; turn < 6; turn++) {
+    decision = turn == 3 ? "ignore," : turn < 5 ? "belongs,NW-" n : n % 2 ? "settles," : "neither,"
+    print n "." turn "@x," decision
+  }
+}' > decisions.csv
+
+"$PROGRAM" large.mbox --carriers carriers.csv --as-of 2026-03-20 --decisions decisions.csv > out
+cat > expected <<'END'
+Disputes as of 2026-03-20 (UTC): 1667 open, 5000 settled, 3333 lapsed
+Messages: 50000 placed, 10000 unplaced
+END
+head -n 2 out | diff expected -
+test "$(grep -c '^  Decided ' out)" = 50000
+test "$(grep -c '^    you set it aside$' out)" = 10000
 
 # One message that's larger than the mbox reader's usual limit of 256 MiB.
 {
