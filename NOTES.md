@@ -122,15 +122,15 @@
 
 ## Other rules for decisions
 - An ID's case matters, and spaces inside it don't. Whether two messages with one ID are copies is judged
-  as in a report with no decisions.
+  as in a report with no decisions. Mail whose Message-ID has no angle brackets has no ID.
 - A decision's invoice takes the place of those in the subject, also in a dispute's title and in making
   a bare number known. Case, separators and a leading # don't matter. A sentence that names another
   invoice is still about that one.
 - A message that's given an invoice gets no Check line in another dispute once it's in a history. Until
   then, the invoices that its real subject names still bring it one.
 - Mail that no decision can place has the same Check lines with any decision but `ignore` as with none.
-- A mark with no invoice leaves the message where it was. If that's outside a history, the mark and not
-  the words say whether it may have the last word there.
+- A mark with no invoice leaves the message where it was. For a Check line in a history that it isn't
+  in, the mark and not the words say whether it may have the last word there.
 - A marked message's words bring no "may settle", "may reopen" or "may only settle that one" line. Its
   complaints and phrases still show a dispute or a side, and only its mark can object.
 - `ignore` outranks every reason but being a copy. The message gets no Check line, and all else is as if

@@ -16,6 +16,7 @@ Read any **Check** line before you act on a label: it points to mail or wording 
 | `MAILBOX` | An mbox file with both sent and received mail, or `-` for standard input |
 | `--carriers FILE` | The list of carriers, described below |
 | `--holidays FILE` | One `YYYY-MM-DD` on each line, with a name after it if you like. `#` begins a comment line |
+| `--decisions FILE` | Your own decisions about messages, described below |
 | `--as-of DATE` | Report as of the end of that day. The default is today |
 | `--zone NAME` | The time zone in which days are counted, such as `Europe/London`. The default is UTC |
 | `--ids` | Add each message's Message-ID to its row, as `<3@x>` or `(no ID)` |
@@ -37,6 +38,43 @@ report couldn't be written.
   between. It's the sure way to say who sent an invoice, and may be a whole number. Without it the
   tool goes by wording such as "we dispute" or "our invoice", and lists the mail if that's unclear.
 
+## Recording a decision
+
+When you know the answer to a Check line, put it in a file that you keep from one export to the next.
+The example's report has this:
+
+    Invoice NW-2041: LAPSED, to be checked
+      ...
+      Check          #9 isn't in this history, but would restart the clock if it belongs here
+
+`--ids` shows that #9 is `<d1@mail.example>`, so [example/decisions.csv](example/decisions.csv) says:
+
+    message,decision,invoice,note
+    <d1@mail.example>,belongs,NW-2041,the call was about Lisbon
+
+With `--decisions example/decisions.csv`, the message is in the history and the Check line is gone:
+
+    Invoice NW-2041: OPEN
+      ...
+      Decided        #9 belongs: the call was about Lisbon
+
+| Decision | Invoice | Meaning |
+|-|-|-|
+| `belongs` | needed | Treat the message as if its subject named that invoice alone. Its thread follows as usual |
+| `settles`, `objects`, `neither` | optional, as in `belongs` | Give it that mark, whatever its words say. A later objection still reopens a settlement |
+| `ignore` | none | List it as "you set it aside", and go on as if it and its copies weren't in the mailbox |
+
+The note column and the angle brackets are optional. Spaces around a cell, and a decision's case, don't
+matter. No decision changes a sender or a date, or places a draft, a bounce, a copy, or mail that's
+undated, after the report, or not from one listed carrier to one other.
+
+A decision that gives neither a Decided line nor "you set it aside" is in the report's last section,
+**Decisions to check.** Either no message has its ID, or more than one has (not counting copies), or its
+message is unplaced. The first two change nothing else.
+
+The file is refused if it has other columns, or a row with no ID, an earlier row's ID, an unknown
+decision, `belongs` with no invoice, `ignore` with one, or an invoice that has a space or no digit.
+
 ## What makes an invoice a dispute
 
 An invoice is a dispute only when one of these is true, somewhere in its mail and outside small print:
@@ -44,7 +82,8 @@ An invoice is a dispute only when one of these is true, somewhere in its mail an
 - A subject says "dispute", "disputed" or "disputing".
 - The invoicing carrier writes "your dispute".
 - The billed carrier objects, as in "not settled" or "we don't accept", or uses a phrase that marks
-  the disputing side, such as "you billed" or "you invoiced".
+  the disputing side, such as "you billed" or "you invoiced". If you've given a message a mark, that
+  alone says whether it objects.
 - The billed carrier's own text has one of these words, with any usual ending: dispute, contest,
   disagree, reject, overcharge, overbill, discrepancy, incorrect, wrong.
 
@@ -54,8 +93,8 @@ invoice was answered, but nothing says that it's disputed".
 
 ## What settles a dispute
 
-A dispute is settled when either side writes one of these as a whole sentence, and nobody objects
-later:
+A dispute is settled when either side writes one of these as a whole sentence, or you decide that a
+message `settles` it, and nobody objects later:
 
 - Settled.
 - This is settled.
@@ -87,14 +126,17 @@ between, are ignored with it.
 ## What's proved, and what isn't
 
 The proofs begin once the mail has been read, with each message's addresses, time, day, invoice
-numbers and statements, and which invoices each statement is about. They end before the Check lines
-are found and the report is printed. For any messages, it's **proved** that:
+numbers, statements and decision, and which invoices each statement is about. They end before the Check
+lines are found and the report is printed. For any messages and decisions, it's **proved** that:
 
 - Every message is in exactly one history, or else in the unplaced list, once.
 - Every message in a history went from one of its two carriers to the other, and its side is its
-  sender's. None was read as a draft or a bounce, or is dated after the report.
-- A history has every such message whose subject was read as naming just its invoice, or else a copy
-  of that message. A copy may differ in its Reply-To and its small print.
+  sender's. None is ignored, was read as a draft or a bounce, or is dated after the report.
+- A history has every such message that a decision gives its invoice, or that's given none and whose
+  subject was read as naming just that invoice, or else a copy of that message. A copy may differ in its
+  Reply-To and its small print.
+- No history has a message that a decision gives another invoice.
+- A message in a history has the mark that its decision gives it, if any, whatever its words say.
 - A history is in the order of its messages' times.
 - An invoice only gets a label if a message in its history has one of the four signs of a dispute.
 - The window is the invoicing carrier's, or the other carrier's if the invoicing one's row says `own`.
@@ -108,6 +150,9 @@ These are proved of single steps, and the code that joins the steps is only test
 
 - A row of the list gives its domains to one carrier, with the window that's written there, and changes
   no earlier row. A domain belongs to the carrier that lists it, or else its longest listed parent.
+- Matching the decisions to the mail changes no message's ID, sender, recipients or time. A message only
+  gets a decision that has its ID, and gets none if that ID is also on mail with another sender, other
+  recipients or another time.
 - Recognizing a bare number such as AB-7 changes no message's addresses, time or reply chain.
 - Once an invoice's mail has been gathered and its sender found, one sign makes it a dispute.
 - Following a reply chain only files a message under an invoice that it names or answers, and never
@@ -120,22 +165,26 @@ The proofs are about runs that finish. That placing has given each message a dis
 
 The rest is **only tested**:
 
-- Reading: the mailbox, the lists, an address's domain, dates and time zones, which messages are drafts
-  or bounces, quotes, HTML, invoice numbers, small print, which words settle, object or show a dispute,
-  and which invoice they're about. The tests try every form that settles, and those forms with words
-  added, changed or removed. They add small print to generated mailboxes, and expect the same report.
+- Reading: the mailbox, the lists, the decisions, an address's domain, dates and time zones, which
+  messages are drafts or bounces, quotes, HTML, invoice numbers, small print, which words settle, object
+  or show a dispute, and which invoice they're about. The tests try every form that settles, and those
+  forms with words added, changed or removed. They add small print to generated mailboxes, and expect
+  the same report.
 - Placing: which carrier sent an invoice, where mail goes if its subject doesn't say, which reason an
   unplaced message gets, the order of messages with the same time, and that a real dispute is found
   at all.
+- Decisions: that one does reach its message, telling a copy from other mail with the same ID and time,
+  that ignored mail has no effect on the rest, and that each decision shows exactly once.
 - The Check lines and the printing.
 
 The tests compare every line of the report with a plain model's, on generated mailboxes. Those have
 three time zones, invoices with and without a prefix, several recipients, missing parents, reused IDs,
-drafts, bounces, copies, mail through a list and mail after the report's date. They're all plain text,
-with a few fixed sentences, and HTML and quotes have generated tests of their own. Correspondence that
-names a dispute's invoice but is left out, or is unplaced and answers its history, is also tried in the
-history, and has to have a Check line if that changes the label or the deadline. **Other mail may get no
-Check line,** so read the unplaced list too. NOTES.md says which does.
+drafts, bounces, copies, mail through a list and mail after the report's date, and are tried with and
+without decisions. They're all plain text, with a few fixed sentences, and HTML and quotes have
+generated tests of their own. Correspondence that names a dispute's invoice but is left out, or is
+unplaced and answers its history, is also tried in the history, and has to have a Check line if that
+changes the label or the deadline. **Other mail may get no Check line,** so read the unplaced list too.
+NOTES.md says which does.
 
-The built program is run on a mailbox of 60,000 messages, and on one message of 260 MiB. No real
-carrier's mail was tried.
+The built program is run on a mailbox of 60,000 messages, with a decision for each and with none, and on
+one message of 260 MiB. No real carrier's mail was tried.

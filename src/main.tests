@@ -4,6 +4,7 @@ import server/scenarios { CommandResult, run_command, start_command, write_file 
 const mailbox: [u8] = embed "../example/mailbox.mbox"
 const carrier_list: [u8] = embed "../example/carriers.csv"
 const holiday_list: [u8] = embed "../example/holidays.txt"
+const decision_list: [u8] = embed "../example/decisions.csv"
 const example_report: [u8] = embed "../example/report.txt"
 
 fn with_tool(scene: fn()) {
@@ -26,6 +27,15 @@ test "a file of decisions with only its first line changes nothing" with scenari
     write_file("none", "message,decision,invoice\n")
     expect run_command("mail {lists} --as-of 2026-04-10 --decisions none")
       == CommandResult { stdout: example_report.utf8_lossy() }
+  })
+}
+
+test "the example's decision clears its Check line, as README.md shows" with scenarios {
+  with_tool(() => {
+    write_file("decided", decision_list)
+    output = run_command("mail {lists} --as-of 2026-04-10 --decisions decided").stdout
+    expect output.contains("Invoice NW-2041: OPEN\n") and not output.contains("Check")
+    expect output.contains("  Decided        #9 belongs: the call was about Lisbon\n")
   })
 }
 
