@@ -1,10 +1,9 @@
 # Notes
 
 ## Open questions for the owner
-1. Should mail that no decision can place, such as an undated message, also get a Check line in the
-   dispute that `belongs` gives it? Today it has just the lines that it would have without the decision.
-2. A draft often has the ID of the message that was then sent. Only copies are left out of "more than
-   one message has that ID", so neither of the two can be decided. Should drafts be left out too?
+1. Should `--brief` shorten a settled dispute that has a Decided line? A row has no place for that line,
+   and rule 11 says that every decision shows, so today such a dispute is printed in full. If you settle
+   many by decision, the Decided lines could go under the row instead, or rule 11 could except `--brief`.
 
 ## Rules that must always hold
 1. Every message is in exactly one dispute, or else is listed as unplaced with the reason, whatever the
@@ -26,10 +25,12 @@
    a whole sentence.
 10. A bounce is never in a history, and never restarts a clock.
 11. Every decision shows in the report exactly once, and only ever applies to the one message with its
-    ID, wherever that is in the mailbox.
+    ID, wherever that is in the mailbox. Drafts don't count if other mail has that ID.
 12. No decision changes a message's sender or date. None places a draft, a bounce, a copy, or mail that's
     undated, after the report, or not from one listed carrier to one other.
 13. A report only shows IDs or decisions if `--ids` or `--decisions` asks for them.
+14. Every dispute is printed once, either in full or as a row. Only `--brief` makes rows.
+15. `--brief` never changes a label or a deadline, and never hides a Check line.
 
 ## Other rules
 - If the invoicing carrier has never written, the window is counted from the dispute's first message,
@@ -119,10 +120,16 @@
   in a clause that doesn't object, unless a later message objects. "Closed" and "credit note" get it
   too, in a message that doesn't object.
 - Disputes are printed in the order that they began, and unplaced messages in the mailbox's order.
+- With `--brief`, a settled dispute with no Check line and no Decided line is a row under "Settled
+  disputes". The rows are in the order that the disputes began, and `--ids` adds nothing to them. The
+  section is between the other disputes and the unplaced messages, and is left out if it's empty.
 
 ## Other rules for decisions
 - An ID's case matters, and spaces inside it don't. Whether two messages with one ID are copies is judged
   as in a report with no decisions. Mail whose Message-ID has no angle brackets has no ID.
+- A decision passes over drafts that share its ID with other mail, even if that mail can't be placed, and
+  they're listed as if there were no decision. If only drafts have the ID, they count as any mail does, so
+  one can be ignored, and two that aren't copies are "more than one message".
 - A decision's invoice takes the place of those in the subject, also in a dispute's title and in making
   a bare number known. Case, separators and a leading # don't matter. A sentence that names another
   invoice is still about that one.
