@@ -69,8 +69,8 @@ matter. No decision changes a sender or a date, or places a draft, a bounce, a c
 undated, after the report, or not from one listed carrier to one other.
 
 A decision that gives neither a Decided line nor "you set it aside" is in the report's last section,
-**Decisions to check.** Either no message has its ID, or more than one has (not counting copies), or its
-message is unplaced. The first two change nothing else.
+**Decisions to check.** Either no message has its ID, or more than one has, or its message is unplaced.
+The first two change nothing else. Copies don't count, and nor do drafts if other mail has the ID.
 
 The file is refused if it has other columns, or a row with no ID, an earlier row's ID, an unknown
 decision, `belongs` with no invoice, `ignore` with one, or an invoice that has a space or no digit.

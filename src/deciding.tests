@@ -426,3 +426,91 @@ test "a marked message shows a dispute by its mark, its complaints or its phrase
   shown = if is_dispute { "Decided #1 {ruling}" } else { "line 2 <1@x> #1 is unplaced" }
   expect verdicts(letter(1, from, "1 Apr", "NW-2041", words), "1@x,{ruling},").last() == shown
 }
+
+fn draft(id: Int, day: Str, body: Str) -> Text {
+  letter(id, harbor, day, reply, body, answers: 2)
+    .replace("Subject:", "X-Gmail-Labels: Drafts\nSubject:")
+}
+
+fn credit_promised() -> Text {
+  dispute_then([(north, "4 Mar", "We will credit the minutes.")])
+}
+
+fn credit_received() -> Text {
+  letter(3, harbor, "6 Mar", reply, "Credit note received, thanks.", answers: 2)
+}
+
+test "a decision passes over a draft that has its message's ID" with scenarios {
+  mailbox = credit_promised() + draft(3, "5 Mar", "Credit") + credit_received()
+  report = """
+    Disputes as of 2026-04-10 (UTC): 0 open, 1 settled, 0 lapsed
+    Messages: 3 placed, 1 unplaced
+
+    Invoice NW-2041: SETTLED
+      Invoiced by    north.example, going by the prefix NW-
+      Disputed by    harbor.example
+      Wrote last     harbor.example (disputing), on 2026-03-06
+      Window closes  2026-03-18, 10 business days after north.example last wrote, on 2026-03-04
+      Decided        #4 settles: credit note received
+      #1  2026-03-02 10:00  disputing  objects  ann@harbor.example  Dispute: invoice NW-2041
+      #2  2026-03-04 10:00  invoicing  -        raj@north.example   Re: Dispute: invoice NW-2041
+      #4  2026-03-06 10:00  disputing  settles  ann@harbor.example  Re: Dispute: invoice NW-2041
+
+    Unplaced messages
+      #3  2026-03-05 10:00  ann@harbor.example  Re: Dispute: invoice NW-2041
+        it's a draft
+
+    """
+  expect run_with(mailbox, columns_with_note + "<3@x>,settles,,credit note received\n")
+    == CommandResult { stdout: report }
+}
+
+test "the draft isn't set aside with a message that's ignored" with scenarios {
+  mailbox = credit_promised() + credit_received() + draft(3, "5 Mar", "Credit")
+  report = """
+    Disputes as of 2026-04-10 (UTC): 0 open, 0 settled, 1 lapsed
+    Messages: 2 placed, 2 unplaced
+
+    Invoice NW-2041: LAPSED
+      Invoiced by    north.example, going by the prefix NW-
+      Disputed by    harbor.example
+      Wrote last     north.example (invoicing), on 2026-03-04
+      Window closes  2026-03-18, 10 business days after north.example last wrote, on 2026-03-04
+      #1  2026-03-02 10:00  disputing  objects  ann@harbor.example  Dispute: invoice NW-2041
+      #2  2026-03-04 10:00  invoicing  -        raj@north.example   Re: Dispute: invoice NW-2041
+
+    Unplaced messages
+      #3  2026-03-06 10:00  ann@harbor.example  Re: Dispute: invoice NW-2041
+        you set it aside
+      #4  2026-03-05 10:00  ann@harbor.example  Re: Dispute: invoice NW-2041
+        it's a draft
+
+    """
+  expect run_with(mailbox, columns_with_note + "<3@x>,ignore,,\n")
+    == CommandResult { stdout: report }
+}
+
+test "any number of drafts are passed over, whatever becomes of the decision" with scenarios {
+  drafts = draft(3, "5 Mar", "Credit").repeat(2) + draft(3, "6 Mar", "Credit note")
+  (sent, shown) = each(
+    (credit_received().repeat(2), "Decided #6 settles"),
+    (credit_received().replace("6 Mar", "11 Apr"), "line 2 <3@x> #6 is unplaced"),
+    (
+      credit_received() + letter(3, north, "9 Mar", reply),
+      "line 2 <3@x> more than one message has that ID",
+    ),
+  )
+  mailbox = credit_promised() + drafts + sent
+  expect lines_with(mailbox, "3@x,settles,", ["Decided", "line"]) == [shown]
+  expect lines_with(mailbox, "3@x,settles,", ["it"])[..3]
+    == ["it's a draft", "it's a copy of #3", "it's a draft"]
+}
+
+test "drafts count if no other mail has their ID" with scenarios {
+  one = credit_promised() + draft(3, "5 Mar", "Credit")
+  starts = ["it", "you", "line"]
+  expect lines_with(one, "3@x,ignore,", starts) == ["you set it aside"]
+  expect lines_with(one, "3@x,settles,", starts) == ["it's a draft", "line 2 <3@x> #3 is unplaced"]
+  expect lines_with(one + draft(3, "6 Mar", "Credit note"), "3@x,ignore,", starts)
+    == ["it's a draft", "it's a draft", "line 2 <3@x> more than one message has that ID"]
+}

@@ -7,7 +7,8 @@ import ./mail { Message }
 import ./recognition { Known }
 import ./screening { essence_of }
 
-// The messages that have a decision's ID, not counting copies. One is given by its number.
+// The messages that have a decision's ID, not counting copies, or drafts if other mail has it. One
+// is given by its number.
 pub type Holder = nobody | several | one(Int)
 
 // A decision that no history and no reason shows.
@@ -41,10 +42,13 @@ pub fn attach(
     }
   }
 
-  // It gets none if its ID is also on mail that has another sender, recipient or time.
+  // It gets none if its ID is also on mail that has another sender, recipient or time. Drafts only
+  // stand in each other's way, and a draft gets none if its ID is on mail that isn't one.
   claim every at in 0..messages.size {
     messages[at].decision == (old messages)[at].decision or every other in old messages {
-      if other.id == messages[at].id { has_same_envelope(other, messages[at]) }
+      if other.id == messages[at].id and (messages[at].is_draft or not other.is_draft) {
+        has_same_envelope(other, messages[at])
+      }
     }
   }
 
@@ -54,7 +58,7 @@ pub fn attach(
   positions = positions_by_id(messages)
   var holders = List<Holder>()
   for decision in decisions {
-    with_id = positions.get(decision.id) else []
+    with_id = pass_over_drafts(messages, positions.get(decision.id) else [])
     holder = find_holder(messages, with_id, known, carriers, today)
     if holder is :one(_) and can_take(messages[with_id[0]], decision, carriers, today) {
       give(edit messages, with_id, decision)
@@ -81,6 +85,12 @@ fn positions_by_id(messages: [Message]) -> Map<Text, List<Size>> {
   }
 
   positions
+}
+
+// A draft often has the ID of the message that was then sent.
+fn pass_over_drafts(messages: [Message], with_id: [Size]) -> List<Size> {
+  sent = with_id.filter(at => not messages[at].is_draft)
+  if sent.is_empty() { with_id } else { sent }
 }
 
 // A known number in one message's small print keeps it from being another's copy.

@@ -73,7 +73,10 @@ fn World.flaw(self, letter: Letter) -> Text? {
 fn World.is_copy(self, letter: Letter) -> Bool { @flaw(letter)?.contains("a copy") == true }
 
 fn World.with_id(self, id: Int) -> List<Letter> {
-  @letters.filter(letter => letter.id == id and not @is_copy(letter))
+  is_only_on_drafts = @letters.all(letter => letter.id != id or letter.is_draft)
+  @letters.filter(letter => {
+    letter.id == id and not @is_copy(letter) and (is_only_on_drafts or not letter.is_draft)
+  })
 }
 
 fn World.apply_decisions(edit self) {
