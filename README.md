@@ -20,9 +20,22 @@ Read any **Check** line before you act on a label: it points to mail or wording 
 | `--as-of DATE` | Report as of the end of that day. The default is today |
 | `--zone NAME` | The time zone in which days are counted, such as `Europe/London`. The default is UTC |
 | `--ids` | Add each message's Message-ID to its row, as `<3@x>` or `(no ID)` |
+| `--brief` | Shorten settled disputes to a row each, as described below |
 
 It exits with 0 after a report, with 2 if an input is wrong or can't be read, and with 3 if the
 report couldn't be written.
+
+## A shorter report
+
+With `--brief`, the example's settled dispute loses its own section. It gets a row, after the other
+disputes and before the unplaced messages:
+
+    Settled disputes
+      HB-0877  harbor.example  south.example  2026-03-17  #3 #4 #5
+
+The columns are the invoice, the invoicing carrier, the disputing carrier, the day of the last message,
+and the messages in the history's order. Open and lapsed disputes are still printed in full. So is a
+settled one that has a Check line or a Decided line, so that neither is ever hidden.
 
 ## The list of carriers
 

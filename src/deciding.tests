@@ -68,7 +68,7 @@ fn verdicts(mailbox: Str, rows: Str) -> List<Text> {
 }
 
 // A message between Harbor and North, or else to Harbor.
-fn letter(
+pub fn letter(
   id: Int,
   from: Str,
   day: Str,

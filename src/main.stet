@@ -25,6 +25,7 @@ data Options {
   as_of: time.Date?,        // report as of this day, and not today
   zone: Text = "UTC",       // the time zone in which days are counted, such as Europe/London
   ids: Bool,                // show each message's Message-ID
+  brief: Bool,              // give a settled dispute one row, unless it has a Check or Decided line
 }
 
 Options is cli.Cli {
@@ -34,7 +35,8 @@ Options is cli.Cli {
   decisions as "--decisions FILE",
   as_of as "--as-of DATE",
   zone as "--zone NAME",
-  ids as "--ids"
+  ids as "--ids",
+  brief as "--brief"
 }
 
 // The ways that a run can fail. Each one holds the message for the user.
@@ -84,7 +86,7 @@ fn run(options: Options) {
   outcome = disputes.track(messages, listed, business_days, today)
   checks = cautions.find(outcome, listed, today)
   leftovers = matching.find_leftovers(decided, holders, outcome)
-  style = report.Style { local, shows_ids: options.ids }
+  style = report.Style { local, shows_ids: options.ids, is_brief: options.brief }
   text = report.render(outcome, checks, leftovers, today, style)
   io.with_stdout(print => print(text)) catch e {
     fail Failure.write_failed("the report is incomplete: {e.text()}")

@@ -39,6 +39,16 @@ test "the example's decision clears its Check line, as README.md shows" with sce
   })
 }
 
+test "--brief shortens the example's settled dispute, as README.md shows" with scenarios {
+  with_tool(() => {
+    [summary, lapsed, _, open, unplaced] = example_report.utf8_lossy().split_text("\n\n").list()
+      else panic("the example has three disputes")
+    rows = "Settled disputes\n  HB-0877  harbor.example  south.example  2026-03-17  #3 #4 #5"
+    expect run_command("mail {lists} --as-of 2026-04-10 --brief")
+      == CommandResult { stdout: [summary, lapsed, open, rows, unplaced].join("\n\n") }
+  })
+}
+
 test "holidays keep a dispute open for longer" with scenarios {
   with_tool(() => {
     expect run_command("mail {lists} --as-of 2026-04-21").stdout.contains("55310: OPEN")

@@ -12,8 +12,11 @@ import ./parties { Parties }
 import ./placing { Reason }
 import ./standing { Label, Stance }
 
-// How a message's row is written.
-pub data Style { local: read Zone, shows_ids: Bool = false }
+// How much the report shows, and in which time zone.
+pub data Style { local: read Zone, shows_ids: Bool = false, is_brief: Bool = false }
+
+// The positions of the disputes that get a section of their own, and of those that get a row.
+data Layout { in_full: List<Size> = [], as_rows: List<Size> = [] }
 
 // Returns the summary, each dispute, the unplaced messages and the leftover decisions, with blank
 // lines between them. `cautions` has a list for each dispute.
@@ -25,13 +28,36 @@ pub fn render(
   style: Style,
 ) -> Text {
   var sections: List<Text> = [summary(outcome, today, style.local)]
-  for at, dispute in outcome.disputes {
-    sections.push(dispute_section(dispute, cautions[at], style))
+  layout = lay_out(outcome.disputes, cautions, style.is_brief)
+  for at in layout.in_full {
+    sections.push(dispute_section(outcome.disputes[at], cautions[at], style))
   }
 
+  rows = layout.as_rows.map(at => settled_row(outcome.disputes[at]))
+  if not rows.is_empty() { sections.push("Settled disputes\n" + indented(rows)) }
   if not outcome.unplaced.is_empty() { sections.push(unplaced_section(outcome.unplaced, style)) }
   if not leftovers.is_empty() { sections.push(leftover_section(leftovers)) }
   sections.join("\n")
+}
+
+fn lay_out(disputes: [Dispute], cautions: [List<Caution>], is_brief: Bool) -> Layout {
+  var layout = Layout {}
+  for at, dispute in disputes {
+    if is_brief and fits_in_row(dispute, cautions[at]) {
+      layout.as_rows.push(at)
+    } else {
+      layout.in_full.push(at)
+    }
+  }
+
+  layout
+}
+
+// A row has no place for a Check line or a Decided line, and every decision has to show.
+fn fits_in_row(dispute: Dispute, cautions: [Caution]) -> Bool {
+  dispute.standing.label == :settled
+    and cautions.is_empty()
+    and dispute.history.all(entry => entry.message.decision is none)
 }
 
 fn summary(outcome: Outcome, today: Day, local: Zone) -> Text {
@@ -71,6 +97,19 @@ fn dispute_section(dispute: Dispute, cautions: [Caution], style: Style) -> Text 
   var title = "Invoice {dispute.case.invoice.written}: {dispute.standing.label.name.upper_ascii()}"
   if not cautions.is_empty() { title += ", to be checked" }
   unicode.format_table([[title]], []) + indented(facts) + indented(history)
+}
+
+fn settled_row(dispute: Dispute) -> List<Text> {
+  case = dispute.case
+  last = dispute.history.last() else panic("a history is never empty")
+  numbers = dispute.history.map(entry => "#{entry.message.number}").join(" ")
+  [
+    case.invoice.written,
+    case.parties.invoicing,
+    case.parties.disputing,
+    date(last.turn.day),
+    numbers,
+  ]
 }
 
 fn author(dispute: Dispute, entry: Entry) -> Text {
