@@ -232,6 +232,23 @@ pub fn date_of(offset: Int) -> Date {
   Date.of(2026, 3, 1)?.plus_days(offset) else panic("the offset is small")
 }
 
+// Few drawn disputes end with a plain settlement, so the last mail on each topic becomes one.
+pub fn with_settlements(take mails: List<Mail>) -> List<Mail> {
+  for topic in Topic.all {
+    at = mails.find_last_where(mail => mail.topic == topic) else continue
+    mails[at] = Mail {
+      ..mails[at],
+      by_invoicing: false,
+      form: :in_subject,
+      heading: :dispute,
+      saying: :settled,
+      day: 20,
+    }
+  }
+
+  mails
+}
+
 // Returns the letters in the mailbox's order.
 pub fn letters_of(mails: [Mail], is_reversed: Bool) -> List<Letter> {
   var letters = List<Letter>(), extras = List<Letter>()

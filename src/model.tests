@@ -3,7 +3,7 @@
 import server/scenarios { run_command }
 import ./mailboxes {
   Choice, Letter, Mails, Offset, Party, Place, Row, Tone, carrier_list, clock_time, code, date_of,
-  decisions_file, letters_of, rows_of,
+  decisions_file, letters_of, rows_of, with_settlements,
 }
 import ./main
 
@@ -15,6 +15,7 @@ data World {
   place: Place,
   rows: List<Row> = [],
   shows_ids: Bool = false,
+  is_brief: Bool = false,
 }
 
 // A letter's invoice, or the reason that it has none.
@@ -490,6 +491,12 @@ fn World.dispute_lines(self, dispute: Dispute, verdicts: [Verdict]) -> List<Text
   })
 }
 
+fn World.settled_row(self, dispute: Dispute) -> Text {
+  last = dispute.history[dispute.history.size - 1]
+  "{dispute.invoice} {dispute.invoicing.domain} {dispute.disputing.domain} {@sent_text(last)[..10]}"
+    + dispute.history.map(letter => " #{letter.number}").join("")
+}
+
 // In the order that they began.
 fn disputes_in(verdicts: [Verdict]) -> List<Dispute> {
   all = verdicts.filter_map(verdict => if verdict is :disputed(dispute) { dispute } else { none })
@@ -508,7 +515,18 @@ fn World.report(self) -> List<Text> {
     "Disputes as of {date_of(@today)} ({@place.zone}): {counts.join(", ")}",
     "Messages: {@letters.size - unplaced} placed, {unplaced} unplaced",
   ]
-  for dispute in disputes { lines += @dispute_lines(dispute, verdicts) }
+  var settled = List<Text>()
+  for dispute in disputes {
+    section = @dispute_lines(dispute, verdicts)
+    must_show = section.any(line => line.starts_with("Check ") or line.starts_with("Decided "))
+    if @is_brief and dispute.is_settled() and not must_show {
+      settled.push(@settled_row(dispute))
+    } else {
+      lines += section
+    }
+  }
+
+  if not settled.is_empty() { lines += ["Settled disputes"] + settled }
   if unplaced > 0 { lines.push("Unplaced messages") }
   for at, letter in @letters {
     :unplaced(reason) = verdicts[at] else continue
@@ -577,6 +595,7 @@ fn World.expect_report(take self) -> List<Text> {
     "- --carriers carriers --holidays holidays --as-of {date_of(@today)} --zone {@place.zone}"
   if not @rows.is_empty() { command += " --decisions decisions" }
   if @shows_ids { command += " --ids" }
+  if @is_brief { command += " --brief" }
 
   @apply_decisions()
   var lines = List<Text>()
@@ -624,4 +643,26 @@ test "it does with any decisions, and shows each of them once" (
   expect rows.size == lines.count(line => {
     line.starts_with("Decided ") or line == set_aside or line.starts_with("line ")
   })
+}
+
+// What has to read the same with --brief and without it.
+fn needs_reading(line: Str) -> Bool {
+  ["Disputes as of ", "Messages: ", "Check ", "Decided ", "line "].any(
+    each => line.starts_with(each)
+  ) or (line.starts_with("Invoice ") and not line.ends_with(": SETTLED"))
+}
+
+test "it does with --brief, which hides nothing that needs reading" (
+  mails: Mails,
+  choices: List<Choice>,
+  has_decisions: Bool,
+  is_reversed: Bool,
+  place: Place,
+  shows_ids: Bool,
+) with scenarios {
+  letters = letters_of(with_settlements(mails), is_reversed)
+  rows = if has_decisions { rows_of(choices, mails.size) } else { [] }
+  full = World { letters, holidays: [], today: last_day(letters, place), place, rows, shows_ids }
+  brief = World { ..full, is_brief: true }
+  expect brief.expect_report().filter(needs_reading) == full.expect_report().filter(needs_reading)
 }
