@@ -165,13 +165,17 @@ These are proved of single steps, and the code that joins the steps is only test
   no earlier row. A domain belongs to the carrier that lists it, or else its longest listed parent.
 - Matching the decisions to the mail changes no message's ID, sender, recipients or time. A message only
   gets a decision that has its ID, and gets none if that ID is also on mail with another sender, other
-  recipients or another time.
+  recipients or another time, not counting drafts unless it's one itself. A draft gets none if its ID is
+  also on mail that isn't a draft.
 - Recognizing a bare number such as AB-7 changes no message's addresses, time or reply chain.
 - Once an invoice's mail has been gathered and its sender found, one sign makes it a dispute.
 - Following a reply chain only files a message under an invoice that it names or answers, and never
   under one while its subject names another. Mail from before its thread named an invoice is filed by a
   later step, which is only tested.
 - Adding a message from the disputing side to a history, after its first, doesn't move the deadline.
+- Once the Check lines have been found, each dispute is chosen once, to be printed in full or as a row.
+  It's a row exactly when the report is brief, and it's settled with no Check line and no decision in
+  its history.
 
 The proofs are about runs that finish. That placing has given each message a dispute or a reason is
 **checked on every run**, and the tool would stop with no report if it hadn't.
@@ -186,15 +190,15 @@ The rest is **only tested**:
 - Placing: which carrier sent an invoice, where mail goes if its subject doesn't say, which reason an
   unplaced message gets, the order of messages with the same time, and that a real dispute is found
   at all.
-- Decisions: that one does reach its message, telling a copy from other mail with the same ID and time,
-  that ignored mail has no effect on the rest, and that each decision shows exactly once.
-- The Check lines and the printing.
+- Decisions: that one does reach its message, even past drafts, telling a copy from other mail with the
+  same ID and time, that ignored mail has no effect on the rest, and that each decision shows exactly once.
+- The Check lines and the printing, including the rows of `--brief` and their order.
 
 The tests compare every line of the report with a plain model's, on generated mailboxes. Those have
 three time zones, invoices with and without a prefix, several recipients, missing parents, reused IDs,
 drafts, bounces, copies, mail through a list and mail after the report's date, and are tried with and
-without decisions. They're all plain text, with a few fixed sentences, and HTML and quotes have
-generated tests of their own. Correspondence that names a dispute's invoice but is left out, or is
+without decisions and `--brief`. They're all plain text, with a few fixed sentences, and HTML and quotes
+have generated tests of their own. Correspondence that names a dispute's invoice but is left out, or is
 unplaced and answers its history, is also tried in the history, and has to have a Check line if that
 changes the label or the deadline. **Other mail may get no Check line,** so read the unplaced list too.
 NOTES.md says which does.

@@ -41,6 +41,30 @@ pub fn render(
 }
 
 fn lay_out(disputes: [Dispute], cautions: [List<Caution>], is_brief: Bool) -> Layout {
+  // Every dispute is in one list or the other, and those have no room for a repeat.
+  claim every at in 0..disputes.size { result.in_full.has(at) or result.as_rows.has(at) }
+  claim result.in_full.size + result.as_rows.size == disputes.size
+
+  // Nothing that needs reading is hidden.
+  claim every at in result.as_rows {
+    at < disputes.size
+      and at < cautions.size
+      and is_brief
+      and disputes[at].standing.label == :settled
+      and cautions[at].size == 0
+      and every entry in disputes[at].history { entry.message.decision is none }
+  }
+
+  // A brief report has nothing else in full.
+  claim every at in result.in_full {
+    not is_brief
+      or (at < disputes.size
+        and at < cautions.size
+        and (disputes[at].standing.label != :settled
+          or cautions[at].size > 0
+          or any entry in disputes[at].history { entry.message.decision is not none }))
+  }
+
   var layout = Layout {}
   for at, dispute in disputes {
     if is_brief and fits_in_row(dispute, cautions[at]) {
