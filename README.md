@@ -203,5 +203,5 @@ unplaced and answers its history, is also tried in the history, and has to have 
 changes the label or the deadline. **Other mail may get no Check line,** so read the unplaced list too.
 NOTES.md says which does.
 
-The built program is run on a mailbox of 60,000 messages, with a decision for each and with none, and on
-one message of 260 MiB. No real carrier's mail was tried.
+The built program is run on a mailbox of 60,000 messages, with a decision for each, with none and with
+`--brief`, and on one message of 260 MiB. No real carrier's mail was tried.

@@ -1,6 +1,6 @@
 #!/bin/sh
 # Runs a mailbox of 60,000 messages, newest first, through the built program, $PROGRAM, without
-# decisions and with them, and then one very large message.
+# decisions, with --brief and with decisions, and then one very large message.
 set -eu
 
 printf 'domain,window,invoice_prefix\nharbor.example,own,\nnorth.example,10,NW-\n' > carriers.csv
@@ -30,6 +30,12 @@ Messages: 60000 placed, 0 unplaced
 END
 head -n 2 out | diff expected -
 test "$(grep -c '^  #' out)" = 60000
+
+# With --brief, each settled dispute is a row of six messages, and the others are in full.
+"$PROGRAM" large.mbox --carriers carriers.csv --as-of 2026-03-20 --brief > out
+head -n 2 out | diff expected -
+test "$(grep -c '^Invoice ' out)" = 6667
+test "$(grep -cE '^  NW-[0-9]+ +north.example  harbor.example  2026-03-07 ( #[0-9]+){6}$' out)" = 3333
 
 # Each message has a decision. North's second answer is ignored, and every other dispute is settled.
 awk 'BEGIN {
