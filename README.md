@@ -140,13 +140,17 @@ between, are ignored with it.
 
 The proofs begin once the mail has been read, with each message's addresses, time, day, invoice
 numbers, statements and decision, and which invoices each statement is about. They end before the Check
-lines are found and the report is printed. For any messages and decisions, it's **proved** that:
+lines are found and the report is printed. So **mail that's misread can still get a wrong label,** and
+[REVIEWS.md](REVIEWS.md) has examples. A message's sender here is its From address, even if a team's
+list put its own address there.
+
+For any messages and decisions, it's **proved** that:
 
 - Every message is in exactly one history, or else in the unplaced list, once.
 - Every message in a history went from one of its two carriers to the other, and its side is its
   sender's. None is ignored, was read as a draft or a bounce, or is dated after the report.
-- A history has every such message that a decision gives its invoice, or that's given none and whose
-  subject was read as naming just that invoice, or else a copy of that message. A copy may differ in its
+- Of such mail, a history has every message whose subject was read as naming just its invoice, or else a
+  copy of that message. A decision's invoice takes the place of the subject's. A copy may differ in its
   Reply-To and its small print.
 - No history has a message that a decision gives another invoice.
 - A message in a history has the mark that its decision gives it, if any, whatever its words say.
@@ -161,17 +165,18 @@ lines are found and the report is printed. For any messages and decisions, it's 
 
 These are proved of single steps, and the code that joins the steps is only tested:
 
-- A row of the list gives its domains to one carrier, with the window that's written there, and changes
-  no earlier row. A domain belongs to the carrier that lists it, or else its longest listed parent.
-- Matching the decisions to the mail changes no message's ID, sender, recipients or time. A message only
-  gets a decision that has its ID, and gets none if that ID is also on mail with another sender, other
-  recipients or another time, not counting drafts unless it's one itself. A draft gets none if its ID is
-  also on mail that isn't a draft.
+- An accepted row of the carriers' list gives its domains to one carrier, with the window that's written
+  there, and changes no earlier row. A domain belongs to the carrier that lists it, or else to the one
+  that lists its nearest parent domain.
+- Matching the decisions to the mail changes no message's ID, sender, recipients or time.
+- A message only gets a decision that has its ID. It gets none if that ID is also on mail with another
+  sender, other recipients or another time. Drafts only stand in the way of other drafts, and a draft
+  gets no decision if mail that isn't a draft has its ID.
 - Recognizing a bare number such as AB-7 changes no message's addresses, time or reply chain.
-- Once an invoice's mail has been gathered and its sender found, one sign makes it a dispute.
+- Once an invoice's mail has been gathered and the invoicing carrier found, one sign makes it a dispute.
 - Following a reply chain only files a message under an invoice that it names or answers, and never
-  under one while its subject names another. Mail from before its thread named an invoice is filed by a
-  later step, which is only tested.
+  under one while its subject names another, unless a decision says so. Mail from before its thread
+  named an invoice is filed by a later step, which is only tested.
 - Adding a message from the disputing side to a history, after its first, doesn't move the deadline.
 - Once the Check lines have been found, each dispute is chosen once, to be printed in full or as a row.
   It's a row exactly when the report is brief, and it's settled with no Check line and no decision in
@@ -183,10 +188,10 @@ The proofs are about runs that finish. That placing has given each message a dis
 The rest is **only tested**:
 
 - Reading: the mailbox, the lists, the decisions, an address's domain, dates and time zones, which
-  messages are drafts or bounces, quotes, HTML, invoice numbers, small print, which words settle, object
-  or show a dispute, and which invoice they're about. The tests try every form that settles, and those
-  forms with words added, changed or removed. They add small print to generated mailboxes, and expect
-  the same report.
+  messages are drafts or bounces, quotes, HTML, invoice numbers and whether two are the same, small print,
+  which words settle, object or show a dispute, and which invoice they're about. The tests try every form
+  that settles, and those forms with words added, changed or removed. They add small print to generated
+  mailboxes, and expect the same report.
 - Placing: which carrier sent an invoice, where mail goes if its subject doesn't say, which reason an
   unplaced message gets, the order of messages with the same time, and that a real dispute is found
   at all.
