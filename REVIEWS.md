@@ -127,3 +127,129 @@ NOTES.md names the first seven.
    we pay."
 10. A draft with a translated Gmail label, such as "Entwürfe", counts as sent, and can settle a dispute. I
     had no real export to show whether Gmail writes that.
+
+## 2027-01-07, a second look
+
+I looked where the review above didn't: which carrier is taken to have sent the invoice, subjects that
+change in a reply, punctuation, lists and pasted records, decisions that move a message, and the holidays
+file. I also tried mbox separators and joined files, inline attachments, a link, a full disk, and the
+report piped back in. A chain of 5,000 disputes, 100 statements of 3,000 invoices, 50,000 messages with one
+ID and a sentence of 300,000 numbers each took under a second. Nothing panicked. All the mail was written
+by hand or generated, and none was a real export.
+
+There are seven more bugs. **Each gives a wrong label with no Check line.** The list, the dates and "the
+opening" are as above. "The settlement" is the opening, and then Harbor's reply "This is settled." on
+March 4.
+
+### Bugs, worst first
+
+**6. "Our dispute team" swaps the two sides, if the invoice has no prefix.**
+
+- Input: March 2, Harbor, "Dispute: invoice 55310": The Lisbon rate is wrong. Then North's reply on
+  March 27: Our dispute team will look into it.
+- Right: OPEN and invoiced by North, as with "Our billing team", or else listed as unclear (README.md).
+  North wrote four days ago (rule 4).
+- Got: LAPSED, "Invoiced by harbor.example, going by message #2". No decision names a side, and `neither`
+  on #2 leaves it LAPSED.
+- If North's reply is on March 3, and Harbor asks "Any news?" on March 27, it's OPEN until April 10. The
+  disputing side has restarted the clock (rule 5).
+- The sides also swap if North just says "We will check.", and Harbor's first message adds "Please pass
+  this to your dispute team." or "We billed our customers for only half as many."
+
+**7. An objection in the subject isn't read if the message is a reply, even if the sender wrote that subject.**
+
+- Input: the settlement. On March 20 Harbor replies to it, changes the subject to "NW-2041 is not settled",
+  and writes "The call records are attached."
+- Right: not settled (rule 6), as when the same message has no In-Reply-To, or at least "may reopen". No
+  earlier message has that subject. NOTES.md says that the subject is read, and only excepts a reply's for
+  words of complaint.
+- Got: SETTLED, and with `--brief` a row that doesn't show the subject.
+- So a dispute can be settled before it's raised. North sends "Invoice NW-2041" on March 2. Harbor replies
+  on March 3, "The PDF would not open, but I found it on the portal. This is resolved." On March 5 it replies
+  again, as "Dispute NW-2041": Our claim form is attached. That's SETTLED.
+
+**8. A pasted call trace hides the rest of the sender's text.**
+
+- Input: the settlement, and Harbor's reply on March 20:
+
+      Sample call:
+
+      From: <sip:+4420@10.0.0.1>
+      To: <sip:+351@10.0.0.2>
+
+      This is not settled. We dispute NW-2041.
+
+- Right: it objects (rule 6), as it does with "From: +4420" and "To: +351". That's no earlier mail's header.
+- Got: SETTLED. So it is with "From: 1 Feb", "To: 28 Feb" and "Sent: 4100 minutes" as the pasted lines.
+- In a first message, "Invoice NW-2041", the trace hides "We dispute this.", and the mail is unplaced.
+
+**9. An objection is missed if a slash or a dash touches its last word.**
+
+- Input: the settlement, and Harbor's reply on March 20: This is not settled/resolved.
+- Right: "not settled" objects (NOTES.md), as it does with spaces around the slash. Failing that, it speaks
+  of settling, which gets "may reopen".
+- Got: SETTLED. So it is with "This is not settled–the credit never came.", which has an en dash, and with
+  "We do not accept/agree with the credit."
+
+**10. An offer with a condition, or a quotation, settles the dispute.**
+
+- Input: the opening, and Harbor's reply on March 20:
+
+      If you send the credit:
+
+      1. We withdraw the dispute.
+      2. We pay.
+
+- Right: LAPSED with "may settle", as it is with "1)" or with no numbers. NOTES.md says that a form isn't a
+  whole sentence after a colon, or in double quotation marks (rule 6).
+- Got: SETTLED. So it is with this, though not if the blank line is taken out:
+
+      You said "We have checked the records.
+
+      This is settled." Where is the credit?
+
+**11. A file's name swaps the two sides, if a carrier's prefix is INV.**
+
+- Input: a list in which Harbor's prefix is `INV` and North has none. March 2, Harbor, "Dispute: invoice
+  55310": We dispute this. See Invoice_55310.pdf. Then North's reply on March 27: We will check.
+- Right: OPEN and invoiced by North, as with "See 55310.pdf." The number is 55310, which has no prefix, and
+  Harbor says that it disputes it (rule 4).
+- Got: LAPSED, "Invoiced by harbor.example, going by the prefix INV". With the prefix `INV-`, one mention
+  of "INV-55310" swaps them too, though NOTES.md says that a leading INV doesn't matter.
+
+**12. Forwarded mail is read as the sender's own if its header is on the same line as its title.**
+
+- Input: the opening, and Harbor's reply on March 20:
+
+      Where is the credit?
+
+      ----- Forwarded Message ----- From: Raj <raj@north.example>To: Ann <ann@harbor.example>Sent: Tuesday, March 3, 2026Subject: Re: Lisbon
+      We checked. This is settled.
+
+- Right: LAPSED, as with a line break before "From:". NOTES.md says that forwarded mail isn't read.
+- Got: SETTLED, on Harbor's word. So it is with "-------- Original message --------From: Raj …". These are
+  the plain versions of Yahoo's and Samsung's mail as I remember them, and I had no sample of either.
+
+### For the owner to decide
+
+None of these got a Check line either. README.md or NOTES.md names the first six.
+
+11. North answers two disputes at once, as "NW-2041 and NW-2042". A decision can only give that to one of
+    them. The other then stays LAPSED, and loses its Check line. Likewise a slip such as NW-2401 in a
+    decision takes an answer out of NW-2041's history, and NW-2041 doesn't say so.
+12. North replies in the thread, but as "Your dispute, case NW-C881". That becomes a dispute of its own, and
+    NW-2041 lapses.
+13. North's answer is taken for a note between colleagues if it's to billing@north.example, with Harbor only
+    in a Bcc that the received copy doesn't show. The dispute lapses.
+14. North's answer with a wrong year, 2027 or 1970, doesn't count. And if Harbor's withdrawal is dated two
+    minutes before the objection that it answers, the dispute lapses.
+15. An objection isn't read if the plain version only says "Please view this message in HTML." Nor does
+    anything warn that a message after a settlement is encrypted, and wasn't read at all.
+16. A form settles in single quotation marks: 'This is settled.' Those were your words. Where is the credit?
+17. It also settles if it's struck out or hidden in HTML, is an unticked "[ ] Resolved.", or answers a quoted
+    question about something else, such as "> Can you log in now?"
+18. North's receipt "Not read: Dispute NW-2041", for mail that was deleted unread, restarts the clock.
+19. The holiday "2026-03-16 Spring holiday (until 2026-03-17)" is taken as one day, so the deadline is a
+    day early. "2026-03-16 to 2026-03-17" is refused.
+20. If two exports are joined, and the first has no last line break or the second begins with a byte order
+    mark, the second's first message is taken for part of the one before it. It's nowhere in the report.
