@@ -60,11 +60,12 @@ pub fn Saying.about(self) -> Text? {
   if self is :one_settled | :one_denied { "NW-2" } else { none }
 }
 
-pub table Heading | text: Str {
-  march           | "March"
-  rates           | "Rates"
-  payment         | "Payment"
-  dispute         | "Dispute"
+pub table Heading | text: Str       | says_dispute: Bool {
+  march           | "March"         | false
+  rates           | "Rates"         | false
+  payment         | "Payment"       | false
+  dispute         | "Dispute"       | true
+  your_dispute    | "Your dispute." | true
 }
 
 // The report's time zone. New York's clocks go forward at 07:00 UTC on March 8, 2026, and the

@@ -2,8 +2,8 @@
 // The model shares no code with the program.
 import server/scenarios { run_command }
 import ./mailboxes {
-  Choice, Letter, Mails, Offset, Party, Place, Row, Tone, carrier_list, clock_time, code, date_of,
-  decisions_file, letters_of, rows_of, with_settlements,
+  Choice, Letter, Mails, Mark, Offset, Party, Place, Row, Tone, carrier_list, clock_time, code,
+  date_of, decisions_file, letters_of, rows_of, with_settlements,
 }
 import ./main
 
@@ -189,7 +189,7 @@ fn file(letter: Letter, exchange: [Letter]) -> Filed {
 
 fn shows_dispute(letter: Letter, invoice: Str, invoicing: Party) -> Bool {
   is_overruled = letter.is_marked() and letter.saying is :denied | :one_denied
-  letter.heading == :dispute
+  letter.heading.says_dispute
     or (letter.decided?.ruling == :objects and letter.from != invoicing)
     or letter.saying.shows_dispute == :either
     or (letter.saying.shows_dispute == :billed
@@ -200,13 +200,19 @@ fn shows_dispute(letter: Letter, invoice: Str, invoicing: Party) -> Bool {
 
 type Verdict = disputed(Dispute) | unplaced(Text)
 
-// The carrier that a letter's words point to as the invoice's sender.
-fn Letter.points_to(self) -> Party? {
-  match @saying.marks {
+// The carriers that a letter's words point to as the invoice's sender.
+fn Letter.points_to(self) -> List<Party> {
+  by_subject: Mark = if @heading == :your_dispute and @ancestors.is_empty() {
+    :invoicing
+  } else {
+    :nothing
+  }
+
+  [by_subject, @saying.marks].filter_map(mark => match mark {
     :nothing => none
     :invoicing => @from
     :disputing => @other_carriers()[0]
-  }
+  })
 }
 
 type Issuer = known(Party, Text) | unclear(Text)
@@ -219,12 +225,11 @@ fn find_issuer(invoice: Str, history: [Letter]) -> Issuer {
     }
   }
 
-  telling = history.filter(letter => letter.points_to() is not none)
+  telling = history.filter(letter => not letter.points_to().is_empty())
   opens_dispute = first.heading == :dispute and first.ancestors.is_empty()
-  is_guess =
-    opens_dispute and telling.all(each => each.saying == :reminder and each.from == first.from)
-  match Set.of(history.filter_map(letter => letter.points_to())).keys() {
-    [only] if not is_guess => :known(only, "message #{telling[0].number}")
+  match Set.of(history.flat_map(letter => letter.points_to())).keys() {
+    [only] if not (opens_dispute and first.from == only) =>
+      :known(only, "message #{telling[0].number}")
     [] if opens_dispute => :known(first.other_carriers()[0], "message #{first.number}")
     [] => :unclear("nothing shows which carrier sent its invoice")
     else => :unclear("both carriers seem to have sent its invoice")
@@ -405,7 +410,7 @@ fn World.agreement_checks(self, agreement: Letter, dispute: Dispute) -> List<Tex
     if letter.is_marked() { return false }
     is_uneasy = letter.saying.shows_dispute != :nobody
       or letter.saying.tone == :may_settle
-      or (letter.heading == :dispute and letter.ancestors.is_empty())
+      or (letter.heading.says_dispute and letter.ancestors.is_empty())
     letter.saying.tone == :objects or (is_uneasy and letter.from == dispute.disputing)
   })
 

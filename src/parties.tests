@@ -58,7 +58,7 @@ test "the longer prefix wins, and a shared one shows nothing" {
 test "without a prefix, either side's words can show it" {
   expect identify_in("INV-7", [("north", "", ""), ("harbor", "", "We dispute this.")])
     == north_invoices(:message(2))
-  expect identify_in("INV-7", [("north", "Dispute", "We billed it correctly.")])
+  expect identify_in("INV-7", [("north", "Re: Dispute", "We billed it correctly.")])
     == north_invoices(:message(1))
   expect identify_in("INV-7", [("harbor", "Billing dispute", "")]) == north_invoices(:message(1))
 }
@@ -72,30 +72,46 @@ test "the invoicing carrier isn't guessed" {
   ]) fails :both_sides
 }
 
-// What the carrier that opened a dispute, and the other one, may write without showing who is who.
-table Vague | from: Str | body: Str {
-  audit     | "north"   | "Our invoice audit found a wrong rate."
-  numbered  | "north"   | "Our INV-7 team has looked."
-  elsewhere | "north"   | "We billed INV-8."
-  chaser    | "north"   | "Any news?"
-  answer    | "harbor"  | "Looking."
+// What either carrier may write, and whether that sounds like the invoicing carrier.
+table Remark | body: Str                                | invoices: Bool? {
+  audit      | "Our invoice audit found a wrong rate."  | true
+  numbered   | "Our INV-7 team has looked."             | true
+  customers  | "We billed our customers for half."      | true
+  referral   | "Please pass this to your dispute team." | true
+  enclosure  | "Please find attached invoice copies."   | true
+  team       | "Our dispute team will look into it."    | false
+  recharge   | "You billed your customers for it."      | false
+  objection  | "We dispute your figures."               | false
+  elsewhere  | "We billed INV-8."                       | none
+  chaser     | "Any news?"                              | none
 }
 
-test "it takes more than \"our invoice\" to show that a dispute's opener sent it" (
-  more: List<Vague>,
+test "whatever is said, the carrier that opened a dispute is never the invoicing one" (
+  first: Remark,
+  replies: List<(Bool, Remark)>,
 ) {
-  rows = more.map(each => (each.from, "Re: Dispute", each.body))
-  opening: List<(Str, Str, Str)> = [("north", "Dispute", "")]
-  claimed = opening + rows + [("north", "Re: Dispute", Vague.audit.body)]
-  expect identify_in("INV-7", claimed) fails :both_sides
-  expect identify_in("NW-7", claimed) == north_invoices(:prefix("NW-"))
+  subject = each("Dispute", "Your disputed total", "Disputing your total", "Yours. Dispute")
+  var rows: List<(Str, Str, Str)> = [("north", subject, first.body)]
+  var points_to_north = first.invoices == true
+  for (is_from_north, remark) in replies {
+    rows.push((if is_from_north { "north" } else { "harbor" }, "Re: Your dispute", remark.body))
+    if remark.invoices == is_from_north { points_to_north = true }
+  }
 
-  (from, body) = each(
-    ("north", "We billed it."),
-    ("north", "Our invoice, your dispute."),
-    ("harbor", "You billed it."),
-  )
-  expect identify_in("INV-7", claimed + [(from, "Re: Dispute", body)]).invoicing == "north.x"
+  expect identify_in("NW-7", rows) == north_invoices(:prefix("NW-"))
+  if points_to_north {
+    expect identify_in("INV-7", rows) fails :both_sides
+  } else {
+    expect identify_in("INV-7", rows).invoicing == "harbor.x"
+  }
+}
+
+test "unless its subject says \"your dispute\", outside small print" {
+  subject = each("Your dispute", "About YOUR  DISPUTE: March")
+  expect identify_in("INV-7", [("north", subject, "We billed it.")]) == north_invoices(:message(1))
+
+  with_footer = "Dispute. Your dispute gives us no liability for viruses"
+  expect identify_in("INV-7", [("north", with_footer, "We billed it.")]) fails :both_sides
 }
 
 test "\"our invoice\" is enough from a carrier that didn't open a dispute" {
