@@ -103,8 +103,8 @@
   does in NW-2041's thread.
 - A phrase such as "you billed" marks no side in a sentence that has "if".
 - With no prefix and no telling phrase, whoever began the mail with "dispute" in the subject is the
-  disputing side. If the phrases point both ways, the invoice's mail is unplaced. So it is if the only
-  phrase is "our invoice", or "our INV-7", from the carrier that began the mail in that way.
+  disputing side. If the phrases point both ways, the invoice's mail is unplaced. So it is if they make
+  that carrier the invoicing one, unless its first subject says "your dispute".
 - A form isn't a whole sentence if it's in double quotation marks, next to a semicolon or after a
   colon. A sentence also runs on past a blank line, "..." or an abbreviation such as "i.e.", if no stop
   has ended it and the next word has no capital.

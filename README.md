@@ -50,6 +50,9 @@ settled one that has a Check line or a Decided line, so that neither is ever hid
 - **invoice_prefix** (an optional column): how the carrier's invoice numbers begin, with spaces
   between. It's the sure way to say who sent an invoice, and may be a whole number. Without it the
   tool goes by wording such as "we dispute" or "our invoice", and lists the mail if that's unclear.
+  So it does if the wording says that the invoice is from the carrier that began the mail with
+  "dispute" in the subject, unless that subject says "your dispute". **Elsewhere a stray phrase, such
+  as "our dispute team", can swap the two sides.** A prefix cures that.
 
 ## Recording a decision
 

@@ -58,7 +58,7 @@ fn Message.says_by_mark(self, meaning: Meaning) -> Bool? {
     :settles => mark == :settles
     :objects => mark == :objects
     :may_settle | :hints_at_end => false
-    :sender_invoices | :sender_may_invoice | :sender_disputes => none
+    :sender_invoices | :sender_disputes => none
     :complains | :acknowledges_dispute => none
   }
 }

@@ -37,7 +37,7 @@ pub spec fn has_sign_of_dispute(message: Message, invoice: Key, is_from_invoicin
       :objects if message.mark() is not none => false
       :objects | :sender_disputes =>
         not is_from_invoicing and (statement.about.size == 0 or statement.about.has(invoice))
-      :settles | :may_settle | :hints_at_end | :sender_invoices | :sender_may_invoice => false
+      :settles | :may_settle | :hints_at_end | :sender_invoices => false
     }
   }
 }
@@ -140,8 +140,7 @@ fn by_statements(invoice: Key, letters: [Letter]) -> Parties? fails Doubt {
   var shown = List<Parties>()
   for letter in letters {
     evidence = Evidence.message(letter.message.number)
-    if letter.message.says(:sender_invoices, invoice)
-        or letter.message.says(:sender_may_invoice, invoice) {
+    if letter.message.says(:sender_invoices, invoice) {
       shown.push(sender_invoices(letter.route, evidence))
     }
 
@@ -153,12 +152,13 @@ fn by_statements(invoice: Key, letters: [Letter]) -> Parties? fails Doubt {
   first = try shown.first()
   if shown.any(other => other.invoicing != first.invoicing) { fail Doubt.both_sides }
 
-  // "Our invoice" alone doesn't outrank the subject under which the mail began.
-  is_firm = letters.any(letter => {
-    letter.message.says(:sender_invoices, invoice) or letter.message.says(:sender_disputes, invoice)
-  })
+  // A phrase may be a stray one, such as "our dispute team", so it doesn't outrank the subject
+  // under which the mail began.
+  if by_opening(letters[0])?.disputing == first.invoicing
+      and not has_your_dispute_in_subject(letters[0].message) {
+    fail Doubt.both_sides
+  }
 
-  if not is_firm and by_opening(letters[0])?.disputing == first.invoicing { fail Doubt.both_sides }
   first
 }
 
@@ -171,6 +171,13 @@ fn by_opening(first: Letter) -> Parties? {
 fn has_dispute_in_subject(message: Message) -> Bool {
   words.passages(message.subject).any(passage => {
     passage.sentence.any(word => word is "dispute" | "disputed" | "disputing")
+      and not is_small_print(passage.sentence, message.subject_invoices)
+  })
+}
+
+fn has_your_dispute_in_subject(message: Message) -> Bool {
+  words.passages(message.subject).any(passage => {
+    wording.says_your_dispute(passage.sentence)
       and not is_small_print(passage.sentence, message.subject_invoices)
   })
 }

@@ -9,7 +9,6 @@ pub type Meaning =
   | hints_at_end  // it mentions closing, or a credit note
   | objects
   | sender_invoices
-  | sender_may_invoice  // it says "our invoice", as the billed side does in "our invoice audit"
   | sender_disputes
   | complains             // it has a word such as "overcharged" or "wrong"
   | acknowledges_dispute  // it says "your dispute"
@@ -139,8 +138,9 @@ const job_titles =
 const ending_hints = phrases("closed, credit note")
 
 const invoicing_phrases = phrases(
-  "we invoiced, we billed, your dispute, you dispute, you are disputing, find attached invoice,"
-    + "find attached your invoice, attached is invoice, attached is your invoice"
+  "we invoiced, we billed, our invoice, your dispute, you dispute, you are disputing,"
+    + "find attached invoice, find attached your invoice, attached is invoice,"
+    + "attached is your invoice"
 )
 
 const disputing_phrases = phrases(
@@ -174,13 +174,16 @@ fn meanings(sentence: Sentence) -> List<Meaning> {
   // "If you dispute a charge" is on many an invoice, and says nothing about who is who.
   if not line.contains(" if ") {
     if has_any(line, invoicing_phrases) { found.push(:sender_invoices) }
-    if line.contains(" our invoice ") { found.push(:sender_may_invoice) }
     if disputes_outright(line) or has_any(line, disputing_phrases) { found.push(:sender_disputes) }
   }
 
   if has_complaint(line) { found.push(:complains) }
-  if line.contains(" your dispute ") { found.push(:acknowledges_dispute) }
+  if says_your_dispute(sentence) { found.push(:acknowledges_dispute) }
   found
+}
+
+pub fn says_your_dispute(sentence: Sentence) -> Bool {
+  sentence.has("your") and as_line(sentence).contains(" your dispute ")
 }
 
 // "Over-charged" and "missing/incorrect" count too.

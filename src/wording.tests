@@ -69,7 +69,7 @@ test "some phrases show which side the sender is on" {
   expect meanings_of("We dispute INV-1001.") == [:objects, :sender_disputes]
   expect meanings_of("You billed 400 minutes too many.") == [:sender_disputes]
   expect meanings_of("Please find attached your invoice.") == [:sender_invoices]
-  expect meanings_of("Our INV-1001 is correct.") == [:sender_may_invoice]
+  expect meanings_of("Our INV-1001 is correct.") == [:sender_invoices]
   expect meanings_of(each("Your invoice is here.", "If you dispute a charge, tell us.")) == []
 }
 
