@@ -76,6 +76,77 @@ test "an answer that comes through the team's list is pointed out" with scenario
   expect_report(mailbox, "2026-03-17", report)
 }
 
+// North's reply to message 2, which it also sent to a colleague, as Harbor's list passes it on.
+fn with_colleague_in_cc(subject: Str, body: Str) -> Text {
+  """
+    From x Thu Jan  1 00:00:00 2026
+    From: "'Raj' via Settlements" <settlements@harbor.example>
+    To: settlements@harbor.example
+    Date: 27 Mar 2026 10:00:00 +0000
+    Subject: {subject}
+    Message-ID: <3@x>
+    In-Reply-To: <2@x>
+    Cc: li@north.example
+    Reply-To: raj@north.example
+    List-Id: <settlements.harbor.example>
+
+    {body}
+    """
+}
+
+test "so is one that's copied to a colleague" with scenarios {
+  mailbox = thread("Dispute NW-2041", [
+    (harbor, "2 Mar", "We dispute this."),
+    (north, "3 Mar", "We will check."),
+  ]) + with_colleague_in_cc("Re: Dispute NW-2041", "Our records are attached.")
+  report = """
+    Disputes as of 2026-03-31 (UTC): 0 open, 0 settled, 1 lapsed
+    Messages: 2 placed, 1 unplaced
+
+    Invoice NW-2041: LAPSED, to be checked
+      Invoiced by    north.example, going by the prefix NW-
+      Disputed by    harbor.example
+      Wrote last     north.example (invoicing), on 2026-03-03
+      Window closes  2026-03-17, 10 business days after north.example last wrote, on 2026-03-03
+      Check          #3 isn't in this history, but would restart the clock if it belongs here
+      #1  2026-03-02 10:00  disputing  objects  ann@harbor.example  Dispute NW-2041
+      #2  2026-03-03 10:00  invoicing  -        raj@north.example   Re: Dispute NW-2041
+
+    Unplaced messages
+      #3  2026-03-27 10:00  settlements@harbor.example  Re: Dispute NW-2041
+        it may have come through a list
+
+    """
+  expect_report(mailbox, "2026-03-31", report)
+}
+
+test "a chaser that comes through the invoicing carrier's list doesn't restart the clock"
+    with scenarios {
+  mailbox = thread("Dispute HB-7", [
+    (north, "2 Mar", "We dispute this."),
+    (harbor, "3 Mar", "We will check."),
+  ]) + with_colleague_in_cc("Re: Dispute HB-7", "Any news?")
+  report = """
+    Disputes as of 2026-03-31 (UTC): 0 open, 0 settled, 1 lapsed
+    Messages: 2 placed, 1 unplaced
+
+    Invoice HB-7: LAPSED, to be checked
+      Invoiced by    harbor.example, going by the prefix HB-
+      Disputed by    north.example
+      Wrote last     harbor.example (invoicing), on 2026-03-03
+      Window closes  2026-03-17, 10 business days after harbor.example last wrote, on 2026-03-03
+      Check          #3 isn't in this history, but may belong here
+      #1  2026-03-02 10:00  disputing  objects  raj@north.example   Dispute HB-7
+      #2  2026-03-03 10:00  invoicing  -        ann@harbor.example  Re: Dispute HB-7
+
+    Unplaced messages
+      #3  2026-03-27 10:00  settlements@harbor.example  Re: Dispute HB-7
+        it may have come through a list
+
+    """
+  expect_report(mailbox, "2026-03-31", report)
+}
+
 // Harbor's list passes on a message, and puts its own address in From.
 fn through_list(id: Int, subject: Str, reply_to: Str, answers: Int = 0) -> Text {
   "From x Thu Jan  1 00:00:00 2026\nFrom: team@harbor.example\nTo: {harbor}\n"
