@@ -7,7 +7,7 @@ import ./mail { Message }
 import ./ordering { is_later }
 import ./parties { has_sign_of_dispute }
 import ./placing { Case, Placement, Reason, is_from_side, plainly_belongs }
-import ./screening { is_from, counts_on }
+import ./screening { has_two_writers, is_from, counts_on }
 import ./standing { Stance, Standing, Turn }
 
 pub data Entry { message: Message, turn: Turn }
@@ -27,6 +27,11 @@ pub spec fn Dispute.has_true_turns(self, carriers: Carriers, today: Day) -> Bool
       and (entry.message.sent is some(sent) and entry.turn.day == sent.day)
       and is_stance(entry.turn.stance, entry.message, @case.invoice.key)
   }
+}
+
+pub spec fn Dispute.has_sure_writers(self, carriers: Carriers) -> Bool {
+  opaque
+  every entry in @history { not has_two_writers(entry.message, carriers) }
 }
 
 spec fn is_stance(stance: Stance, message: Message, invoice: Key) -> Bool {
@@ -123,6 +128,9 @@ pub fn track(
     }
   }
 
+  // Nothing counts for one carrier if its Reply-To says that another wrote it.
+  claim every dispute in result.disputes { dispute.has_sure_writers(carriers) }
+
   // A message is never in one invoice's history if the analyst gave it another.
   claim every dispute in result.disputes { dispute.respects_decisions() }
 
@@ -175,6 +183,7 @@ fn rebuild(
   claim result.is_in_order() and result.has_sign() and result.has_true_turns(carriers, today)
   claim result.follows_contract(carriers, calendar, today)
   claim result.lapses_fairly(carriers, calendar, today)
+  claim result.has_sure_writers(carriers)
   claim result.respects_decisions()
   claim every message in messages {
     if plainly_belongs(message, case, carriers, today) { result.has_like(message) }

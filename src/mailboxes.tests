@@ -135,6 +135,10 @@ type Quirk =
   | through_list
   | through_list_to_stranger
   | through_list_from_third_carrier
+  | through_list_with_cc
+  | through_list_undated
+  | reply_to_colleague
+  | reply_to_third_carrier
   | note_with_reply_to
   | other_reply_to
   | twice_with_reply_to
@@ -342,6 +346,10 @@ fn with_quirk(letter: Letter, quirk: Quirk, topic: Topic, previous_id: Int?) -> 
     :through_list => Letter { ..letter, from: to, reply_to: [from, to] }
     :through_list_to_stranger => Letter { ..letter, from: to, to: [:stranger], reply_to: [from] }
     :through_list_from_third_carrier => Letter { ..letter, from: to, reply_to: [third] }
+    :through_list_with_cc => Letter { ..letter, from: to, cc: [from], reply_to: [from] }
+    :through_list_undated => Letter { ..letter, from: to, cc: [from], reply_to: [from], minute: none }
+    :reply_to_colleague => Letter { ..letter, reply_to: [from, to] }
+    :reply_to_third_carrier => Letter { ..letter, reply_to: [third] }
     :note_with_reply_to => Letter {
       ..letter,
       to: [from],

@@ -24,6 +24,8 @@ type Filed = under(Text) | unplaced(Text)
 const set_aside = "you set it aside"
 const no_invoice = "it names no invoice, and nor does its reply chain"
 const no_other_carrier = "it isn't addressed to another listed carrier"
+const several_carriers = "it's addressed to more than one other carrier"
+const through_list = "it may have come through a list"
 const several_invoices = "it names more than one invoice"
 const mixed_chain = "it names no invoice, and its reply chain is about more than one"
 
@@ -49,14 +51,28 @@ fn Letter.pair(self) -> List<Party> {
   Party.all.filter(party => @from == party or @other_carriers().has(party))
 }
 
-// Why a letter doesn't count, whatever it's about.
-fn World.flaw(self, letter: Letter) -> Text? {
-  original = @letters.filter(each => {
+// The other carrier that's first in its Reply-To.
+fn Letter.other_writer(self) -> Party? {
+  @reply_to.first_items(1).first_where(party => party != :stranger and @from != party)
+}
+
+// A letter and all its copies, in the mailbox's order.
+fn World.versions(self, letter: Letter) -> List<Letter> {
+  @letters.filter(each => {
     Letter { ..each, number: letter.number, reply_to: letter.reply_to, decided: letter.decided }
       == letter
-  })[0]
+  })
+}
 
+// Why a letter doesn't count, whatever it's about.
+fn World.flaw(self, letter: Letter) -> Text? {
+  so_far = @versions(letter).filter(each => each.number <= letter.number)
+  original = so_far.first_where(each => @own_flaw(each) is none) else so_far[0]
   if original.number != letter.number { return "it's a copy of #{original.number}" }
+  @own_flaw(letter)
+}
+
+fn World.own_flaw(self, letter: Letter) -> Text? {
   if letter.decided?.ruling == :ignore { return set_aside }
   if letter.is_draft { return "it's a draft" }
   if letter.account.is_server { return "it's a bounce" }
@@ -66,8 +82,8 @@ fn World.flaw(self, letter: Letter) -> Text? {
   if day > @today { return "it's dated after the report" }
   match letter.other_carriers().size {
     0 => no_other_carrier
-    1 => none
-    else => "it's addressed to more than one other carrier"
+    1 => if letter.other_writer() is none { none } else { through_list }
+    else => several_carriers
   }
 }
 
@@ -76,14 +92,18 @@ fn World.is_copy(self, letter: Letter) -> Bool { @flaw(letter)?.contains("a copy
 fn World.with_id(self, id: Int) -> List<Letter> {
   is_only_on_drafts = @letters.all(letter => letter.id != id or letter.is_draft)
   @letters.filter(letter => {
-    letter.id == id and not @is_copy(letter) and (is_only_on_drafts or not letter.is_draft)
+    letter.id == id
+      and @versions(letter)[0] == letter
+      and (is_only_on_drafts or not letter.is_draft)
   })
 }
 
 fn World.apply_decisions(edit self) {
   for row in copy @rows {
     [letter] = @with_id(row.id) else continue
-    if row.ruling == :ignore or @flaw(letter) is none { @letters[letter.number - 1].decided = row }
+    for each in @versions(letter) {
+      if row.ruling == :ignore or @flaw(each) is none { @letters[each.number - 1].decided = row }
+    }
   }
 }
 
@@ -316,9 +336,12 @@ fn Dispute.side(self, letter: Letter) -> Text {
 
 // The carrier whose letter a mailing list seems to have passed on.
 fn World.writer(self, letter: Letter) -> Party? {
-  first = try letter.reply_to.first()
-  if @flaw(letter) != no_other_carrier or first == :stranger or letter.from == first { return none }
-  first
+  flaw = try @flaw(letter)
+  if [no_other_carrier, several_carriers, through_list].has(flaw) {
+    letter.other_writer()
+  } else {
+    none
+  }
 }
 
 // Whether a letter could be part of any dispute, if only it were clearer.
@@ -549,7 +572,8 @@ fn World.leftover_lines(self, verdicts: [Verdict]) -> List<Text> {
     problem = match @with_id(row.id) {
       [] => "no message has that ID"
       [letter] => {
-        if row.ruling == :ignore or verdicts[letter.number - 1] is :disputed(_) { continue }
+        is_placed = @versions(letter).any(each => verdicts[each.number - 1] is :disputed(_))
+        if row.ruling == :ignore or is_placed { continue }
         "#{letter.number} is unplaced"
       }
       else => "more than one message has that ID"

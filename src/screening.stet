@@ -32,6 +32,15 @@ pub spec fn is_from(message: Message, carrier: Name, carriers: Carriers) -> Bool
   message.sender is some(address) and carriers.owner_of(address) == carrier
 }
 
+// Whether its From and its Reply-To belong to different carriers, so that either may have written it.
+pub spec fn has_two_writers(message: Message, carriers: Carriers) -> Bool {
+  message.sender is some(sender)
+    and message.reply_to is some(reply_to)
+    and carriers.owner_of(sender) is some(one)
+    and carriers.owner_of(reply_to) is some(other)
+    and one != other
+}
+
 // Whether `addresses` have one of `recipient`'s, and no other carrier's but the sender's.
 spec fn reach_only(addresses: [Text], sender: Name, recipient: Name, carriers: Carriers) -> Bool {
   (any address in addresses { carriers.owner_of(address) == recipient })
@@ -52,6 +61,7 @@ pub spec fn goes(message: Message, sender: Name, recipient: Name, carriers: Carr
   opaque
   sender != recipient
     and is_from(message, sender, carriers)
+    and not has_two_writers(message, carriers)
     and if reach_another(message.to, sender, carriers) {
       reach_only(message.to, sender, recipient, carriers)
     } else {
