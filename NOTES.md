@@ -27,10 +27,11 @@
 11. Every decision shows in the report exactly once, and only ever applies to the one message with its
     ID, wherever that is in the mailbox. Drafts don't count if other mail has that ID.
 12. No decision changes a message's sender or date. None places a draft, a bounce, a copy, or mail that's
-    undated, after the report, or not from one listed carrier to one other.
+    undated, after the report, not from one listed carrier to one other, or covered by rule 16.
 13. A report only shows IDs or decisions if `--ids` or `--decisions` asks for them.
 14. Every dispute is printed once, either in full or as a row. Only `--brief` makes rows.
 15. `--brief` never changes a label or a deadline, and never hides a Check line.
+16. Mail whose From and first Reply-To are different listed carriers' is never in a history.
 
 ## Other rules
 - If the invoicing carrier has never written, the window is counted from the dispute's first message,
@@ -51,9 +52,11 @@
   no Check line, except as below for lists and bounces. Mail from before the clock started only gets one
   if the invoicing carrier has never written, or if it may have the last word on whether the dispute is
   settled.
-- Mail that's addressed to no other listed carrier may have come through a team's list. If its first
-  Reply-To address is another listed carrier's, it stays unplaced, but gets the Check lines that unplaced
-  mail from that address would. If it names no invoice, it gets those of a reply that names none.
+- Mail under rule 16 "may have come through a list", unless its addresses, date or kind give it another
+  reason. If it's left out for that or for its recipients, it gets the Check lines that unplaced mail
+  from its Reply-To address would. If it names no invoice, it gets those of a reply that names none.
+- If only one of two copies may have come through a list, the other is placed, and gets any decision. If
+  the list's is the earlier in the mailbox, it's listed as list mail and not as a copy.
 - Either side can settle a dispute alone. There's a Check line if the disputing side hasn't said so. A
   `settles` decision counts as its word, whoever sent the message.
 - After the disputing side's last settlement, a message gets a "may reopen" Check line if that side

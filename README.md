@@ -82,7 +82,7 @@ With `--decisions example/decisions.csv`, the message is in the history and the 
 
 The note column and the angle brackets are optional. Spaces around a cell, and a decision's case, don't
 matter. No decision changes a sender or a date, or places a draft, a bounce, a copy, or mail that's
-undated, after the report, or not from one listed carrier to one other.
+undated, after the report, not from one listed carrier to one other, or may have come through a list.
 
 A decision that gives neither a Decided line nor "you set it aside" is in the report's last section,
 **Decisions to check.** Either no message has its ID, or more than one has, or its message is unplaced.
@@ -90,6 +90,12 @@ The first two change nothing else. Copies don't count, and nor do drafts if othe
 
 The file is refused if it has other columns, or a row with no ID, an earlier row's ID, an unknown
 decision, `belongs` with no invoice, `ignore` with one, or an invoice that has a space or no digit.
+
+## Mail through a list
+
+A team's list may put its own address in From, and the writer's in Reply-To. So mail is always unplaced
+if its From and its first Reply-To belong to different listed carriers. The reason is "it may have come
+through a list", unless it has another. Its Check lines take it for the Reply-To carrier's mail.
 
 ## What makes an invoice a dispute
 
@@ -145,13 +151,14 @@ The proofs begin once the mail has been read, with each message's addresses, tim
 numbers, statements and decision, and which invoices each statement is about. They end before the Check
 lines are found and the report is printed. So **mail that's misread can still get a wrong label,** and
 [REVIEWS.md](REVIEWS.md) has examples. A message's sender here is its From address, even if a team's
-list put its own address there.
+list put its own address there and left no Reply-To.
 
 For any messages and decisions, it's **proved** that:
 
 - Every message is in exactly one history, or else in the unplaced list, once.
 - Every message in a history went from one of its two carriers to the other, and its side is its
-  sender's. None is ignored, was read as a draft or a bounce, or is dated after the report.
+  sender's. None is ignored, was read as a draft or a bounce, or is dated after the report. None has a
+  From and a first Reply-To that belong to different carriers.
 - Of such mail, a history has every message whose subject was read as naming just its invoice, or else a
   copy of that message. A decision's invoice takes the place of the subject's. A copy may differ in its
   Reply-To and its small print.
@@ -171,7 +178,7 @@ These are proved of single steps, and the code that joins the steps is only test
 - An accepted row of the carriers' list gives its domains to one carrier, with the window that's written
   there, and changes no earlier row. A domain belongs to the carrier that lists it, or else to the one
   that lists its nearest parent domain.
-- Matching the decisions to the mail changes no message's ID, sender, recipients or time.
+- Matching the decisions to the mail changes no message's ID, sender, recipients, Reply-To or time.
 - A message only gets a decision that has its ID. It gets none if that ID is also on mail with another
   sender, other recipients or another time. Drafts only stand in the way of other drafts, and a draft
   gets no decision if mail that isn't a draft has its ID.

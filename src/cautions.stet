@@ -5,6 +5,7 @@ import ./disputes { Dispute, Entry, Outcome, Unplaced }
 import ./invoices { Key }
 import ./mail { Message }
 import ./parties { shows_dispute }
+import ./screening
 import ./standing { Turn }
 
 // A message is given by its number.
@@ -81,13 +82,10 @@ fn Index.add_names(edit self, message: Message, except: Key? = none) {
   }
 }
 
-// A team's list puts its own address in From and the writer's in Reply-To, which makes another
-// carrier's mail look like a note between colleagues.
+// Mail that's left out for its date or its kind is taken for its sender's, as any other would be.
 fn writer_behind_list(each: Unplaced, carriers: Carriers) -> Text? {
-  if each.reason is not :flaw(:no_other_carrier) { return none }
-  address = try each.message.reply_to
-  owner = try carriers.owner_of(address)
-  if carriers.owner_of(try each.message.sender) == owner { none } else { address }
+  if each.reason is not :flaw(:no_other_carrier | :several_carriers | :through_list) { return none }
+  screening.writer_behind_list(each.message, carriers)
 }
 
 // Copies, drafts, later mail, notes between colleagues and mail that the analyst set aside wouldn't

@@ -272,10 +272,24 @@ test "mail that can't be placed is left as it was, unless it's ignored" with sce
     answer.replace("30 Mar", "11 Apr"),
     answer.replace(harbor, "{harbor}, mei@south.example"),
     answer.replace(north, "team@harbor.example\nReply-To: {north}"),
+    answer.replace(north, "team@harbor.example\nReply-To: {north}\nCc: li@north.example"),
   )
   expect run_with(mailbox, columns + "3@x,{each("belongs", "settles")},NW-2077").stdout
     == run_with(mailbox, columns).stdout + "\nDecisions to check\n  line 2  <3@x>  #3 is unplaced\n"
   expect lines_with(mailbox, "3@x,ignore,", ["Check", "you", "line"]) == ["you set it aside"]
+}
+
+test "a decision reaches the copy that didn't come through a list, whichever is first"
+    with scenarios {
+  direct = letter(2, north, "1 Apr", "Lisbon")
+  listed = direct.replace("Subject:", "Reply-To: team@harbor.example\nSubject:")
+  starts = ["Decided", "it", "you", "line"]
+  expect lines_with(dispute_then([]) + direct + listed, "2@x,belongs,NW-2041", starts)
+    == ["Decided #2 belongs", "it's a copy of #2"]
+  expect lines_with(dispute_then([]) + listed + direct, "2@x,belongs,NW-2041", starts)
+    == ["Decided #3 belongs", "it may have come through a list"]
+  expect lines_with(dispute_then([]) + listed + direct, "2@x,ignore,", starts)
+    == ["you set it aside", "it's a copy of #2"]
 }
 
 test "a decision settles a dispute, wherever its message is in the mailbox" with scenarios {

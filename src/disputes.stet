@@ -198,9 +198,9 @@ fn rebuild(
       any entry in history { entry.message.is_like(messages[at]) }
     }
   } by {
-    screening.has_first(messages, at)
+    screening.has_first(messages, at, carriers)
     prove every first in 0..messages.size {
-      if screening.is_first(messages, first) and messages[first].is_like(messages[at]) {
+      if screening.is_first(messages, first, carriers) and messages[first].is_like(messages[at]) {
         any entry in history { entry.message.is_like(messages[at]) }
       }
     } by {

@@ -178,3 +178,12 @@ test "a copy is still a copy if a list added a Reply-To" {
   listed = dispute_then([]).replace("\nTo:", "\nReply-To: team@harbor.example\nTo:")
   expect report_on(dispute_then([]) + listed).contains("it's a copy of #1")
 }
+
+test "if that's another carrier's, the copy without it is in the history, whichever is first" {
+  opening = thread("Dispute: invoice AB-7", [(harbor, "2 Mar", "")])
+  direct = thread(each("Invoice AB-7", "AB-7"), [(north, "30 Mar", "Looking.")], first_id: 2)
+  listed = direct.replace("\nTo:", "\nReply-To: team@harbor.example\nTo:")
+  expect labels(opening + listed) == ["AB-7 lapsed, may_belong(2)"]
+  expect labels(opening + listed + direct) == ["AB-7 open, may_belong(2)"]
+  expect labels(opening + direct + listed) == ["AB-7 open"]
+}

@@ -347,7 +347,13 @@ fn with_quirk(letter: Letter, quirk: Quirk, topic: Topic, previous_id: Int?) -> 
     :through_list_to_stranger => Letter { ..letter, from: to, to: [:stranger], reply_to: [from] }
     :through_list_from_third_carrier => Letter { ..letter, from: to, reply_to: [third] }
     :through_list_with_cc => Letter { ..letter, from: to, cc: [from], reply_to: [from] }
-    :through_list_undated => Letter { ..letter, from: to, cc: [from], reply_to: [from], minute: none }
+    :through_list_undated => Letter {
+      ..letter,
+      from: to,
+      cc: [from],
+      reply_to: [from],
+      minute: none,
+    }
     :reply_to_colleague => Letter { ..letter, reply_to: [from, to] }
     :reply_to_third_carrier => Letter { ..letter, reply_to: [third] }
     :note_with_reply_to => Letter {

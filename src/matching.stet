@@ -32,6 +32,7 @@ pub fn attach(
 ) -> List<Holder> {
   claim result.size == decisions.size
   claim every at in 0..messages.size { has_same_envelope(messages[at], (old messages)[at]) }
+  claim every at in 0..messages.size { messages[at].reply_to == (old messages)[at].reply_to }
 
   // A message only gets one of these decisions, and only if it has that decision's ID.
   claim every at in 0..messages.size {
@@ -60,8 +61,10 @@ pub fn attach(
   for decision in decisions {
     with_id = pass_over_drafts(messages, positions.get(decision.id) else [])
     holder = find_holder(messages, with_id, known, carriers, today)
-    if holder is :one(_) and can_take(messages[with_id[0]], decision, carriers, today) {
-      give(edit messages, with_id, decision)
+    if holder is :one(_)
+        and with_id.find_where(at => can_take(messages[at], decision, carriers, today))
+          is some(first) {
+      give(edit messages, with_id[first..], decision)
     }
 
     holders.push(holder)
@@ -114,15 +117,16 @@ fn find_holder(
 
 // Mail that can't be placed keeps its Check lines, unless it's ignored.
 fn can_take(message: Message, decision: Decision, carriers: Carriers, today: Day) -> Bool {
-  decision.ruling == :ignore or recognition.find_pair(message, carriers, today) is not none
+  decision.ruling == :ignore or screening.has_route(message, carriers, today)
 }
 
-// The copies become exact ones, so that they're still copies whatever numbers the decisions make
-// known.
+// The copies take the first one's words, so that they're still copies whatever numbers the
+// decisions make known.
 fn give(edit messages: [Message], with_id: [Size], decision: Decision) {
   claim every at in 0..messages.size {
     if with_id.has(at) {
       has_same_envelope(messages[at], (old messages)[with_id[0]])
+        and messages[at].reply_to == (old messages)[at].reply_to
         and messages[at].decision is some(own)
         and own.value == decision
     } else {
@@ -132,7 +136,11 @@ fn give(edit messages: [Message], with_id: [Size], decision: Decision) {
 
   decided = Message { ..messages[with_id[0]], decision: Frozen.of(decision) }
   for at in with_id {
-    messages[at] = Message { ..decided, number: messages[at].number }
+    messages[at] = Message {
+      ..decided,
+      number: messages[at].number,
+      reply_to: messages[at].reply_to,
+    }
   }
 }
 

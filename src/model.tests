@@ -371,7 +371,11 @@ fn World.strays(self, dispute: Dispute, verdicts: [Verdict]) -> List<Letter> {
 
   // So may an unplaced letter that names no invoice, if it answers the same chain as any of those.
   nameless = @letters.filter(letter => {
-    if @writer(letter) is not none { return recognized(letter.numbers(), [letter]).is_empty() }
+    if @writer(letter) is not none {
+      exchange = @letters.filter(each => @flaw(each) is none and each.pair() == letter.pair())
+      return recognized(letter.numbers(), exchange + [letter]).is_empty()
+    }
+
     verdicts[letter.number - 1] is :unplaced(reason)
       and (reason == no_invoice or reason == mixed_chain)
   })

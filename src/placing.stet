@@ -81,7 +81,8 @@ pub spec fn are_complete(
   placements.size == messages.size and every placement in placements {
     if placement is :placed(case, _) {
       every at in 0..messages.size {
-        if is_first(messages, at) and plainly_belongs(messages[at], case, carriers, today) {
+        if is_first(messages, at, carriers)
+            and plainly_belongs(messages[at], case, carriers, today) {
           placements[at] is :placed(own, _) and own == case
         }
       }
@@ -129,7 +130,7 @@ fn sort_by_pair(
   claim every _, exchange in result { has_whole_pair(exchange, messages, carriers, today) }
 
   var exchanges = Map<(Name, Name), List<Candidate>>()
-  for at, original in screening.find_originals(messages) {
+  for at, original in screening.find_originals(messages, carriers, today) {
     invariant every pair, exchange in exchanges {
       every each in exchange { each.at < at and pair_of(each.route) == pair }
     }

@@ -12,39 +12,26 @@ pub type Known = Map<(Name, Name), Set<Key>>
 pub fn add_known_invoices(edit messages: [Message], carriers: Carriers, today: Day) {
   claim every at in 0..messages.size { is_same_mail(messages[at], (old messages)[at]) }
 
-  pairs = messages.map(message => find_pair(message, carriers, today))
-  known = gather(messages, pairs)
-  for at in 0..messages.size {
-    if pairs[at] is some(pair) {
-      recognize(edit messages[at], known.get(pair) else panic("each pair was added above"))
-    }
-  }
+  known = find_known(messages, carriers, today)
+  for at in 0..messages.size { recognize(edit messages[at], known, carriers, today) }
 }
 
 pub fn find_known(messages: [Message], carriers: Carriers, today: Day) -> Known {
-  gather(messages, messages.map(message => find_pair(message, carriers, today)))
+  var known = Known()
+  for message in messages {
+    route = screening.find_route(message, carriers, today) catch _ { continue }
+    known.get_or_insert(pair_of(route), Set()).extend(message.invoice_keys())
+  }
+
+  known
 }
 
 // What `add_known_invoices` would make of one message.
 pub fn recognized(take message: Message, known: Known, carriers: Carriers, today: Day) -> Message {
   claim is_same_mail(result, old message)
 
-  if find_pair(message, carriers, today) is some(pair) and known.get(pair) is some(keys) {
-    recognize(edit message, keys)
-  }
-
+  recognize(edit message, known, carriers, today)
   message
-}
-
-fn gather(messages: [Message], pairs: [(Name, Name)?]) -> Known {
-  var known = Known()
-  for at, message in messages {
-    if pairs[at] is some(pair) {
-      known.get_or_insert(pair, Set()).extend(message.invoice_keys())
-    }
-  }
-
-  known
 }
 
 // Whether two messages differ only in their invoices and statements.
@@ -53,13 +40,24 @@ spec fn is_same_mail(a: Message, b: Message) -> Bool {
     == Message { ..b, subject_invoices: [], body_invoices: [], statements: [] }
 }
 
-pub fn find_pair(message: Message, carriers: Carriers, today: Day) -> (Name, Name)? {
-  pair_of(screening.find_route(message, carriers, today) catch _ { return none })
+// This takes no notice of Reply-To, so that two copies stay alike if a list added one to just one.
+fn find_pair(message: Message, carriers: Carriers, today: Day) -> (Name, Name)? {
+  route = screening.find_route(message, carriers, today) catch flaw {
+    if flaw is not :through_list { return none }
+    direct = Message { ..message, reply_to: none }
+    screening.find_route(direct, carriers, today) catch _ {
+      panic("a list is the last flaw that's looked for")
+    }
+  }
+
+  pair_of(route)
 }
 
-fn recognize(edit message: Message, known: Set<Key>) {
+fn recognize(edit message: Message, by_pair: Known, carriers: Carriers, today: Day) {
   claim is_same_mail(message, old message)
 
+  pair = find_pair(message, carriers, today) else return
+  known = by_pair.get(pair) else return
   message.subject_invoices += message.subject_codes.filter(code => known.has(code.key))
   message.body_invoices += message.body_codes.filter(code => known.has(code.key))
 

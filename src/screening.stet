@@ -25,6 +25,7 @@ pub table Flaw      | text: Str {
   after_report_date | "it's dated after the report"
   no_other_carrier  | "it isn't addressed to another listed carrier"
   several_carriers  | "it's addressed to more than one other carrier"
+  through_list      | "it may have come through a list"
 }
 
 // Whether the message's From address belongs to `carrier`.
@@ -32,7 +33,8 @@ pub spec fn is_from(message: Message, carrier: Name, carriers: Carriers) -> Bool
   message.sender is some(address) and carriers.owner_of(address) == carrier
 }
 
-// Whether its From and its Reply-To belong to different carriers, so that either may have written it.
+// Whether its From and its Reply-To belong to different carriers, so that either may have written
+// it.
 pub spec fn has_two_writers(message: Message, carriers: Carriers) -> Bool {
   message.sender is some(sender)
     and message.reply_to is some(reply_to)
@@ -113,7 +115,22 @@ pub fn find_route(message: Message, carriers: Carriers, today: Day) -> Route fai
 
   recipient = recipients.first() else fail Flaw.no_other_carrier
   if recipients.any(other => other != recipient) { fail Flaw.several_carriers }
+  if writer_behind_list(message, carriers) is not none { fail Flaw.through_list }
   Route { sender, recipient }
+}
+
+pub fn has_route(message: Message, carriers: Carriers, today: Day) -> Bool {
+  _ = find_route(message, carriers, today) catch _ { return false }
+  true
+}
+
+// A team's list puts its own address in From and the writer's in Reply-To, which makes another
+// carrier's mail look like the team's own.
+pub fn writer_behind_list(message: Message, carriers: Carriers) -> Text? {
+  address = try message.reply_to
+  writer = try carriers.owner_of(address)
+  sender = try carriers.owner_of(try message.sender)
+  if writer == sender { none } else { address }
 }
 
 fn other_carriers(addresses: [Text], sender: Str, carriers: Carriers) -> List<Name> {
@@ -128,47 +145,65 @@ fn other_carriers(addresses: [Text], sender: Str, carriers: Carriers) -> List<Na
   addresses.filter_map(address => carriers.owner_of(address)).filter(name => name != sender)
 }
 
-// Whether no earlier message is a copy of this one.
-pub spec fn is_first(messages: [Message], at: Int) -> Bool {
+// Whether this is the first of a message's copies, among those that have one writer.
+pub spec fn is_first(messages: [Message], at: Int, carriers: Carriers) -> Bool {
   opaque
-  0 <= at < messages.size and every earlier in 0..at { not messages[earlier].is_like(messages[at]) }
+  0 <= at < messages.size
+    and not has_two_writers(messages[at], carriers)
+    and every earlier in 0..at {
+      has_two_writers(messages[earlier], carriers) or not messages[earlier].is_like(messages[at])
+    }
 }
 
-pub proof fn has_first(messages: [Message], at: Int) {
-  require 0 <= at < messages.size
+pub proof fn has_first(messages: [Message], at: Int, carriers: Carriers) {
+  require 0 <= at < messages.size, not has_two_writers(messages[at], carriers)
   claim any first in 0..messages.size {
-    is_first(messages, first) and messages[first].is_like(messages[at])
+    is_first(messages, first, carriers) and messages[first].is_like(messages[at])
   }
 
   decreases at
 
-  if messages[..at].find_where(each => each.is_like(messages[at])) is some(earlier) {
-    has_first(messages, earlier)
-  }
+  found = messages[..at].find_where(each => {
+    each.is_like(messages[at]) and not has_two_writers(each, carriers)
+  })
+
+  if found is some(earlier) { has_first(messages, earlier, carriers) }
 }
 
 // For each message that repeats an earlier one, returns that one's number. An export has a message
 // twice if it was in two folders. A shared ID isn't enough, since faulty mail programs reuse them.
-pub fn find_originals(messages: [Message]) -> List<Int?> {
+pub fn find_originals(messages: [Message], carriers: Carriers, today: Day) -> List<Int?> {
   claim result.size == messages.size
   claim every at in 0..messages.size {
-    if is_first(messages, at) { result[at] is none }
+    if is_first(messages, at, carriers) and has_route(messages[at], carriers, today) {
+      result[at] is none
+    }
   }
 
-  var seen = Map<Message, Int>(), originals = List<Int?>()
+  var seen = Map<Message, Size>(), originals = List<Int?>()
   for at, message in messages {
-    invariant every key, _ in seen {
-      any done in 0..at {
-        key == Message { ..messages[done], number: 0, reply_to: none, small_print: SmallPrint {} }
-      }
+    invariant every key, done in seen {
+      done < at
+        and key
+          == Message { ..messages[done], number: 0, reply_to: none, small_print: SmallPrint {} }
     }
 
     invariant every done in 0..at {
-      if is_first(messages, done) { originals[done] is none }
+      if is_first(messages, done, carriers) and has_route(messages[done], carriers, today) {
+        originals[done] is none
+      }
     }
 
-    first = seen.get_or_insert(essence_of(message), message.number)
-    originals.push(if message.id is not none and first != message.number { first } else { none })
+    // If a list added its Reply-To to the first copy, the one that came directly still counts.
+    edit first = seen.get_or_insert(essence_of(message), at)
+    if first != at
+        and has_route(message, carriers, today)
+        and not has_route(messages[first], carriers, today) {
+      first = at
+    }
+
+    is_copy = message.id is not none and first != at
+    originals.push(if is_copy { messages[first].number } else { none })
   }
 
   originals

@@ -24,6 +24,10 @@ test "a message with no clear route is set aside" {
   expect route_of(Message { ..good, sent: sent_on(monday + 1) }) fails :after_report_date
   expect route_of(message("north", each("north", "auditor", ""))) fails :no_other_carrier
   expect route_of(message("north", "harbor south")) fails :several_carriers
+  expect route_of(Message {
+    ..good,
+    reply_to: each("cy@harbor.x", "cy@south.x"),
+  }) fails :through_list
 }
 
 test "a copy has the same ID and says the same things" {
@@ -36,5 +40,5 @@ test "a copy has the same ID and says the same things" {
     Message { ..anonymous, number: 4 },
     Message { ..anonymous, number: 5 },
   ]
-  expect find_originals(messages) == [none, none, 1, none, none]
+  expect find_originals(messages, three_carriers(), monday) == [none, none, 1, none, none]
 }

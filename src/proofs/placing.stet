@@ -78,7 +78,8 @@ spec fn is_complete(
   placements.size == messages.size and every placement in placements {
     if placement is some(:placed(case, _)) {
       every at in 0..messages.size {
-        if is_first(messages, at) and plainly_belongs(messages[at], case, carriers, today) {
+        if is_first(messages, at, carriers)
+            and plainly_belongs(messages[at], case, carriers, today) {
           placements[at] is some(:placed(own, _)) and own == case
         }
       }
@@ -95,7 +96,7 @@ spec fn is_between(
   today: Day,
 ) -> Bool {
   0 <= at < messages.size
-    and is_first(messages, at)
+    and is_first(messages, at, carriers)
     and counts_on(messages[at], today)
     and (goes(messages[at], route.sender, route.recipient, carriers)
       or goes(messages[at], route.recipient, route.sender, carriers))
