@@ -26,3 +26,9 @@ test "typography is undone" {
 test "any text can be split" (text: Text) {
   expect passages(text).all(each => not each.sentence.is_empty() and not each.sentence.has(""))
 }
+
+test "a slash parts two words that begin alike, if they aren't a number" {
+  expect shown("unresolved/unsettled, rejected/reopened")
+    == "unresolved unsettled , rejected reopened"
+  expect shown("and/or INV/INT/7") == "and/or inv/int/7"
+}
