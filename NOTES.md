@@ -88,8 +88,13 @@
 - A draft is known by the mark of Gmail, an IMAP server, Thunderbird, Apple Mail or Outlook.
 - An invoice number has a digit, and begins with INV or a listed prefix, or follows "invoice". Once
   two carriers have used one that has a letter, it's recognized by itself in their other mail.
+- Straight after "invoice", "invoices" or "inv", with or without a colon, a year from 2010 to 2039 is no
+  number, alone or joined to an English month's name or its first three letters. It's one with a listed
+  prefix or a label such as "#", and "Feb-2026" is then recognized like any number that has a letter.
+- A slash only ends a number where exactly the letters that began it begin again, as in NW-2041/NW-2042.
 - A prefix that's only digits, such as 2026-, also makes invoices of dates and amounts that begin so.
-- Case, separators and a leading INV don't matter, so INV-1001 is "invoice 1001". Leading zeros do.
+- Case, separators and a leading INV don't matter, so INV-1001 is "invoice 1001". Leading zeros do, and
+  so does whether there's a separator between two digits.
 - A dispute's title has the number as its history first spelled it.
 - A message is a reply if it has reply headers, or a mark such as "Re:" or "AW:" in its subject.
 - Only the subject and the sender's own text are read: not quotes, forwarded mail or attachments.

@@ -91,6 +91,13 @@ The first two change nothing else. Copies don't count, and nor do drafts if othe
 The file is refused if it has other columns, or a row with no ID, an earlier row's ID, an unknown
 decision, `belongs` with no invoice, `ignore` with one, or an invoice that has a space or no digit.
 
+## Invoice numbers
+
+A number begins with INV or a listed prefix, or follows the word "invoice". It may have slashes, as in
+INV/2026/INT/001, but NW-2041/NW-2042 is two numbers. A year from 2010 to 2039, as in "invoice 2026 0412"
+or "invoice Feb-2026", is only a number with a listed prefix or a label such as "#". **Any other number
+ends at a space,** so "invoice 4410 07" and "invoice 4410 08" are taken for one invoice.
+
 ## Mail through a list
 
 A team's list may put its own address in From, and the writer's in Reply-To. So mail is always unplaced

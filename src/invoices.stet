@@ -87,6 +87,7 @@ fn is_introduced(before: [Text], word: Str) -> Bool {
   if before[at + 1..].any(each => each != ":") { return true }
   digits = word.bytes.count(byte => byte.is_digit())
   not is_date(word)
+    and not is_year_or_month(word)
     and (digits >= 3 or word[0].is_letter())
     and word is not "q1" | "q2" | "q3" | "q4"
 }
@@ -112,4 +113,28 @@ fn is_date(word: Str) -> Bool {
   sizes = word.split_in(ascii_set("-/.")).map(part => part.size)
   word.bytes.all(byte => byte.is_digit() or is_separator(byte))
     and sizes is [4, 2, 2] | [1..=2, 1..=2, 4]
+}
+
+const months = [
+  "january", "february", "march", "april", "may", "june", "july", "august", "september", "october",
+  "november", "december",
+]
+
+// As in "2026", "feb-2026" and "2026/february".
+fn is_year_or_month(word: Str) -> Bool {
+  if is_year(word) { return true }
+  month = if is_year(word.first_bytes(4)) {
+    word[4..]
+  } else if is_year(word.last_bytes(4)) {
+    word[..word.size - 4]
+  } else {
+    return false
+  }
+
+  name = month.trim_chars(ascii_set("-/_'"))
+  months.any(each => name == each or name == each[..3])
+}
+
+fn is_year(word: Str) -> Bool {
+  word.size == 4 and word.parse_digits(10) is some(year) and 2010 <= year <= 2039
 }
