@@ -1,0 +1,72 @@
+// Replies that no person wrote. They restart the clock, so the analyst has to be told.
+import server/scenarios
+import ./deciding { letter }
+import ./threads { expect_report, harbor, north }
+
+fn with_header(entry: Str, header: Str) -> Text {
+  entry.replace("\nSubject:", "\n{header}\nSubject:")
+}
+
+const auto_replied = "Auto-Submitted: auto-replied"
+
+test "an automatic reply is pointed out while the clock runs from it" with scenarios {
+  away = letter(1, harbor, "2 Mar", "Dispute NW-2041", "We dispute this.")
+    + letter(2, north, "3 Mar", "Re: Dispute NW-2041", "We will check.", answers: 1)
+    + letter(3, harbor, "27 Mar", "Re: Dispute NW-2041", "Any news?", answers: 2)
+    + with_header(
+      letter(4, north, "27 Mar", "Re: Dispute NW-2041", "I am away until May.", answers: 3),
+      auto_replied,
+    )
+  unread = letter(5, harbor, "2 Mar", "Dispute: invoice 7788", "We dispute this.")
+    + letter(6, harbor, "26 Mar", "Re: Dispute: invoice 7788", "Any news?", answers: 5)
+    + letter(
+      7,
+      north,
+      "26 Mar",
+      "Not read: Dispute: invoice 7788",
+      "Your message was deleted.",
+      answers: 6,
+    )
+  answered = letter(8, harbor, "23 Mar", "Dispute NW-2077", "We dispute this.")
+    + with_header(
+      letter(9, north, "23 Mar", "Automatic reply: Dispute NW-2077", "I am away.", answers: 8),
+      auto_replied,
+    )
+    + letter(10, north, "25 Mar", "Re: Dispute NW-2077", "We will check.", answers: 8)
+  report = """
+    Disputes as of 2026-03-31 (UTC): 3 open, 0 settled, 0 lapsed
+    Messages: 10 placed, 0 unplaced
+
+    Invoice NW-2041: OPEN, to be checked
+      Invoiced by    north.example, going by the prefix NW-
+      Disputed by    harbor.example
+      Wrote last     north.example (invoicing), on 2026-03-27
+      Window closes  2026-04-10, 10 business days after north.example last wrote, on 2026-03-27
+      Check          #4 is an automatic reply, but the clock runs from it
+      #1  2026-03-02 10:00  disputing  objects  ann@harbor.example  Dispute NW-2041
+      #2  2026-03-03 10:00  invoicing  -        raj@north.example   Re: Dispute NW-2041
+      #3  2026-03-27 10:00  disputing  -        ann@harbor.example  Re: Dispute NW-2041
+      #4  2026-03-27 10:00  invoicing  -        raj@north.example   Re: Dispute NW-2041
+
+    Invoice 7788: OPEN, to be checked
+      Invoiced by    south.example, going by message #5
+      Disputed by    harbor.example
+      Wrote last     south.example (invoicing), on 2026-03-26
+      Window closes  2026-04-16, 15 business days after south.example last wrote, on 2026-03-26
+      Check          #7 is an automatic reply, but the clock runs from it
+      #5  2026-03-02 10:00  disputing  objects  ann@harbor.example  Dispute: invoice 7788
+      #6  2026-03-26 10:00  disputing  -        ann@harbor.example  Re: Dispute: invoice 7788
+      #7  2026-03-26 10:00  invoicing  -        mei@south.example   Not read: Dispute: invoice 7788
+
+    Invoice NW-2077: OPEN
+      Invoiced by    north.example, going by the prefix NW-
+      Disputed by    harbor.example
+      Wrote last     north.example (invoicing), on 2026-03-25
+      Window closes  2026-04-08, 10 business days after north.example last wrote, on 2026-03-25
+      #8   2026-03-23 10:00  disputing  objects  ann@harbor.example  Dispute NW-2077
+      #9   2026-03-23 10:00  invoicing  -        raj@north.example   Automatic reply: Dispute NW-2077
+      #10  2026-03-25 10:00  invoicing  -        raj@north.example   Re: Dispute NW-2077
+
+    """
+  expect_report(away + unread.replace(north, "mei@south.example") + answered, "2026-03-31", report)
+}
