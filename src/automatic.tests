@@ -1,7 +1,7 @@
 // Replies that no person wrote. They restart the clock, so the analyst has to be told.
 import server/scenarios
 import ./deciding { letter }
-import ./threads { expect_report, harbor, north }
+import ./threads { dispute_then, expect_report, harbor, labels, north }
 
 fn with_header(entry: Str, header: Str) -> Text {
   entry.replace("\nSubject:", "\n{header}\nSubject:")
@@ -69,4 +69,36 @@ test "an automatic reply is pointed out while the clock runs from it" with scena
 
     """
   expect_report(away + unread.replace(north, "mei@south.example") + answered, "2026-03-31", report)
+}
+
+fn labels_after(answer: Str) -> List<Text> { labels(dispute_then([]) + answer) }
+
+fn answer_under(subject: Str) -> Text { letter(2, north, "30 Mar", subject, answers: 1) }
+
+test "it's known by its header or by how its subject begins, in any case" {
+  for mark in ["Automatic reply:", "Out of office", "Undeliverable:", "Read:", "Not read:"] {
+    for spelling in [mark, mark.upper_ascii(), mark.lower_ascii()] {
+      expect labels_after(answer_under("{spelling} NW-2041")) == ["NW-2041 open, automatic(2)"]
+      expect labels_after(answer_under("Re: {spelling} NW-2041")) == ["NW-2041 open"]
+    }
+  }
+
+  value = each("auto-replied", " AUTO-Replied ", "auto-replied; by=raj", "auto-replied (vacation)")
+  expect labels_after(with_header(answer_under("Away"), "auto-submitted: {value}"))
+    == ["NW-2041 open, automatic(2)"]
+}
+
+test "other mail gets no warning" {
+  answer = each(
+    answer_under("Read this"),
+    answer_under("Abwesend: NW-2041"),
+    with_header(answer_under("NW-2041"), "Auto-Submitted: no"),
+    with_header(answer_under("NW-2041"), "Auto-Submitted: auto-generated"),
+  )
+  expect labels_after(answer) == ["NW-2041 open"]
+}
+
+test "a copy is still a copy if only one has the header" {
+  answer = answer_under("Away")
+  expect labels_after(with_header(answer, auto_replied) + answer) == ["NW-2041 open, automatic(2)"]
 }

@@ -106,6 +106,14 @@ pub table Account | name_part: Str   | is_server: Bool {
   postmaster      | "PostMaster"     | true
 }
 
+// What may show that no person wrote a letter.
+pub table Origin | header: Str                      | lead_in: Str      | is_automatic: Bool {
+  by_hand        | ""                               | ""                | false
+  denied         | "Auto-Submitted: no\n"           | ""                | false
+  responder      | "Auto-Submitted: auto-replied\n" | ""                | true
+  out_of_office  | ""                               | "Out of Office. " | true
+}
+
 // Where a letter names invoices.
 type Form = in_subject | in_body | nowhere | two_in_subject | two_in_body | other_in_body
 
@@ -162,6 +170,7 @@ data Mail {
   has_quirk: Bool,  // Most mail has to be ordinary, or there would be few disputes.
   account: Account,
   has_account: (Bool, Bool),  // Both have to be true, for the same reason.
+  origin: Origin,
   heading: Heading,
   saying: Saying,
   day: Offset,
@@ -225,6 +234,7 @@ pub data Letter {
   stamp: Stamp,
   mailer: Mailer,
   is_draft: Bool = false,
+  origin: Origin,
   heading: Heading,
   in_subject: List<Text>,
   in_body: List<Text>,
@@ -308,6 +318,7 @@ fn plain_letter(mails: [Mail], earlier: [Letter]) -> Letter {
     minute: (mail.day * 24 + mail.hour) * 60 + at,
     stamp: mail.stamp,
     mailer: mail.mailer,
+    origin: mail.origin,
     heading: mail.heading,
     in_subject: match mail.form {
       :in_subject | :other_in_body => [topic.invoice]
@@ -386,7 +397,8 @@ fn Letter.listed(self, numbers: [Text]) -> Text {
 }
 
 pub fn Letter.subject(self) -> Text {
-  if @in_subject.is_empty() { @heading.text } else { "{@heading.text} {@listed(@in_subject)}" }
+  start = @origin.lead_in + @heading.text
+  if @in_subject.is_empty() { start } else { "{start} {@listed(@in_subject)}" }
 }
 
 pub fn clock_time(minute: Int) -> Text {
@@ -399,7 +411,7 @@ fn address_line(field: Str, parties: [Party]) -> Text {
 }
 
 pub fn Letter.mailbox_entry(self, place: Place) -> Text {
-  var entry = "From a@b\nSubject: {@subject()}\n"
+  var entry = "From a@b\nSubject: {@subject()}\n{@origin.header}"
   if @id is some(id) { entry += "Message-ID: <{id}@x>\n" }
   if @sender() is some(address) { entry += "From: {address}\n" }
   entry += address_line("To", @to) + address_line("Cc", @cc) + address_line("Bcc", @bcc)

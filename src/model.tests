@@ -485,6 +485,12 @@ fn World.history_checks(self, dispute: Dispute) -> List<Text> {
     checks.push("the window had closed before the dispute was raised")
   }
 
+  if dispute.last_answer() is some(letter)
+      and letter.origin.is_automatic
+      and letter.decided is none {
+    checks.push("#{letter.number} is an automatic reply, but the clock runs from it")
+  }
+
   checks
 }
 
@@ -615,6 +621,24 @@ fn World.expect_warnings(self) {
   }
 }
 
+// Nor does this. It takes the automatic replies out of each history, to see if the deadline moves.
+fn World.expect_no_silent_restart(self, report: [Text]) {
+  for dispute in disputes_in(@verdicts()).filter(each => not each.is_settled()) {
+    automatic =
+      dispute.history[1..].filter(each => each.origin.is_automatic and each.decided is none)
+    by_hand = Dispute {
+      ..dispute,
+      history: dispute.history.filter(each => not automatic.has(each)),
+    }
+
+    if @deadline(by_hand) != @deadline(dispute) {
+      expect automatic.any(each => {
+        report.any(line => line.starts_with("Check #{each.number} is an automatic reply"))
+      })
+    }
+  }
+}
+
 // Returns the report's lines, which have to be the model's.
 fn World.expect_report(take self) -> List<Text> {
   holiday_list = @holidays.map(day => "{date_of(day)}\n").join("")
@@ -638,6 +662,7 @@ fn World.expect_report(take self) -> List<Text> {
     lines = without_layout(run.stdout)
   })
 
+  @expect_no_silent_restart(lines)
   expect lines == @report()
   @expect_warnings()
   lines
