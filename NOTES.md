@@ -32,6 +32,8 @@
 14. Every dispute is printed once, either in full or as a row. Only `--brief` makes rows.
 15. `--brief` never changes a label or a deadline, and never hides a Check line.
 16. Mail whose From and first Reply-To are different listed carriers' is never in a history.
+17. The invoicing carrier's automatic reply never sets an unsettled dispute's deadline without a Check
+    line or a decision.
 
 ## Other rules
 - If the invoicing carrier has never written, the window is counted from the dispute's first message,
@@ -77,14 +79,15 @@
   if To has none. Mail to several other carriers, or only to colleagues or outsiders, is unplaced.
 - If two carriers send each other the same number, such as 2026-03, it's taken for one invoice. Mail
   about one can then restart the other's clock, with no Check line.
-- Drafts, bounces and second copies of a message are unplaced. Other automatic replies count as usual.
+- Drafts, bounces and second copies of a message are unplaced. Other automatic replies count as usual,
+  apart from rule 17's Check line, which comes last. Any decision on the reply clears it.
 - A bounce is mail from mailer-daemon or postmaster, in any case, at any domain or none. That reason
   outranks all but being a draft, a copy or set aside.
 - A bounce gets its own Check line, and no other, in each dispute that it names or answers. It gets
   none if it's a draft or a copy, or is dated on a day before the clock started or after the report.
-- A copy has the same ID, addresses, time and subject, and says the same. Its Reply-To and small print
-  may differ. Two that differ otherwise, as by a Bcc, both count, and a reply that names no invoice and
-  answers only them is unplaced.
+- A copy has the same ID, addresses, time and subject, and says the same. Its Reply-To, Auto-Submitted
+  header and small print may differ. Two that differ otherwise, as by a Bcc, both count, and a reply that
+  names no invoice and answers only them is unplaced.
 - A draft is known by the mark of Gmail, an IMAP server, Thunderbird, Apple Mail or Outlook.
 - An invoice number has a digit, and begins with INV or a listed prefix, or follows "invoice". Once
   two carriers have used one that has a letter, it's recognized by itself in their other mail.

@@ -104,6 +104,18 @@ A team's list may put its own address in From, and the writer's in Reply-To. So 
 if its From and its first Reply-To belong to different listed carriers. The reason is "it may have come
 through a list", unless it has another. Its Check lines take it for the Reply-To carrier's mail.
 
+## Automatic replies
+
+A message is automatic if its Auto-Submitted header is `auto-replied`, or its subject begins with
+"Automatic reply:", "Out of office", "Undeliverable:", "Read:" or "Not read:", all in any case. The
+invoicing carrier's still restarts the clock. If it's that carrier's last message in a dispute that isn't
+settled, there's this line until you record a decision about it:
+
+      Check          #4 is an automatic reply, but the clock runs from it
+
+`ignore` takes it out of the history, and `neither` lets it count. **Other automatic mail gets no
+warning.** A bounce from mailer-daemon or postmaster is never in a history.
+
 ## What makes an invoice a dispute
 
 An invoice is a dispute only when one of these is true, somewhere in its mail and outside small print:
@@ -168,7 +180,7 @@ For any messages and decisions, it's **proved** that:
   From and a first Reply-To that belong to different carriers.
 - Of such mail, a history has every message whose subject was read as naming just its invoice, or else a
   copy of that message. A decision's invoice takes the place of the subject's. A copy may differ in its
-  Reply-To and its small print.
+  Reply-To, its Auto-Submitted header and its small print.
 - No history has a message that a decision gives another invoice.
 - A message in a history has the mark that its decision gives it, if any, whatever its words say.
 - A history is in the order of its messages' times.
@@ -195,6 +207,8 @@ These are proved of single steps, and the code that joins the steps is only test
   under one while its subject names another, unless a decision says so. Mail from before its thread
   named an invoice is filed by a later step, which is only tested.
 - Adding a message from the disputing side to a history, after its first, doesn't move the deadline.
+- A dispute that isn't settled gets the Check line about an automatic reply, as its last, if the invoicing
+  carrier's last message in its history was read as one and has no decision.
 - Once the Check lines have been found, each dispute is chosen once, to be printed in full or as a row.
   It's a row exactly when the report is brief, and it's settled with no Check line and no decision in
   its history.
@@ -205,7 +219,7 @@ The proofs are about runs that finish. That placing has given each message a dis
 The rest is **only tested**:
 
 - Reading: the mailbox, the lists, the decisions, an address's domain, dates and time zones, which
-  messages are drafts or bounces, quotes, HTML, invoice numbers and whether two are the same, small print,
+  messages are drafts, bounces or automatic, quotes, HTML, invoice numbers and whether two are the same, small print,
   which words settle, object or show a dispute, and which invoice they're about. The tests try every form
   that settles, and those forms with words added, changed or removed. They add small print to generated
   mailboxes, and expect the same report.
@@ -214,11 +228,11 @@ The rest is **only tested**:
   at all.
 - Decisions: that one does reach its message, even past drafts, telling a copy from other mail with the
   same ID and time, that ignored mail has no effect on the rest, and that each decision shows exactly once.
-- The Check lines and the printing, including the rows of `--brief` and their order.
+- The other Check lines, and the printing, including the rows of `--brief` and their order.
 
 The tests compare every line of the report with a plain model's, on generated mailboxes. Those have
 three time zones, invoices with and without a prefix, several recipients, missing parents, reused IDs,
-drafts, bounces, copies, mail through a list and mail after the report's date, and are tried with and
+drafts, bounces, automatic replies, copies, mail through a list and mail after the report's date, and are tried with and
 without decisions and `--brief`. They're all plain text, with a few fixed sentences, and HTML and quotes
 have generated tests of their own. Correspondence that names a dispute's invoice but is left out, or is
 unplaced and answers its history, is also tried in the history, and has to have a Check line if that

@@ -18,6 +18,7 @@ pub type Caution =
   | may_settle_another(Int)
   | one_sided
   | raised_late
+  | automatic(Int)
 
 // Finds the messages that may concern a dispute, by an invoice that they name or an ID they answer.
 type Index {
@@ -28,12 +29,34 @@ type Index {
   writers: Map<Int, Text> = Map(),              // for each message that a list passed on
 }
 
+// Whether the dispute isn't settled, and the message at `at` is the invoicing carrier's last, is
+// automatic and has no decision.
+spec fn runs_from_automatic(dispute: Dispute, at: Int) -> Bool {
+  dispute.standing.label != :settled
+    and 0 <= at < dispute.history.size
+    and dispute.history[at].turn.side == :invoicing
+    and dispute.history[at].message.is_automatic
+    and dispute.history[at].message.decision is none
+    and every later in at + 1..dispute.history.size {
+      dispute.history[later].turn.side != :invoicing
+    }
+}
+
 // Returns a list for each dispute.
 pub fn find(outcome: Outcome, carriers: Carriers, today: Day) -> List<List<Caution>> {
+  // An automatic reply never sets a deadline unnoticed.
+  claim result.size == outcome.disputes.size and every position, dispute in outcome.disputes {
+    every at, entry in dispute.history {
+      if runs_from_automatic(dispute, at) {
+        result[position].last() == :automatic(entry.message.number)
+      }
+    }
+  }
+
   index = build_index(outcome, carriers, today)
-  outcome.disputes.map(
-    dispute => about_other_mail(dispute, index, carriers) + about_history(dispute)
-  )
+  outcome.disputes.map(dispute => {
+    about_other_mail(dispute, index, carriers) + about_history(dispute) + about_clock(dispute)
+  })
 }
 
 fn build_index(outcome: Outcome, carriers: Carriers, today: Day) -> Index {
@@ -197,6 +220,14 @@ fn about_history(dispute: Dispute) -> List<Caution> {
 
   if was_raised_late(dispute) { cautions.push(:raised_late) }
   cautions
+}
+
+// Whether an automatic reply should count is the analyst's call.
+fn about_clock(dispute: Dispute) -> List<Caution> {
+  if dispute.standing.label == :settled { return [] }
+  last = dispute.history.last_where(entry => entry.turn.side == :invoicing) else return []
+  if not last.message.is_automatic or last.message.decision is not none { return [] }
+  [:automatic(last.message.number)]
 }
 
 fn was_raised_late(dispute: Dispute) -> Bool {

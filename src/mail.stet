@@ -25,6 +25,7 @@ pub data Message {
   subject: Text = "",
   is_reply: Bool = false,
   is_draft: Bool = false,
+  is_automatic: Bool = false,  // as an out-of-office reply or a receipt is
   subject_invoices: List<Invoice> = [],
   body_invoices: List<Invoice> = [],
   // words that only count if other mail shows that they're invoices
@@ -94,8 +95,14 @@ pub spec fn Message.may_go_under(self, invoice: Key) -> Bool {
 // Whether two messages differ only in their place in the mailbox, and in what a mail server or a
 // list may add on the way.
 pub spec fn Message.is_like(self, other: Message) -> Bool {
-  Message { ..self, number: 0, reply_to: none, small_print: SmallPrint {} }
-    == Message { ..other, number: 0, reply_to: none, small_print: SmallPrint {} }
+  Message { ..self, number: 0, reply_to: none, is_automatic: false, small_print: SmallPrint {} }
+    == Message {
+      ..other,
+      number: 0,
+      reply_to: none,
+      is_automatic: false,
+      small_print: SmallPrint {},
+    }
 }
 
 // Its own ID, and then its ancestors'.
@@ -155,6 +162,7 @@ fn read_message(number: Int, bytes: [u8], local: Zone, prefixes: [Text]) -> Mess
     subject,
     is_reply,
     is_draft: is_draft(headers),
+    is_automatic: is_auto_replied(headers) or has_automatic_mark(subject),
     subject_invoices: in_subject.invoices,
     body_invoices: in_body.invoices,
     subject_codes: in_subject.codes + in_subject.small_print.codes,
@@ -220,6 +228,22 @@ fn has_writers_draft_mark(headers: mime.Headers) -> Bool {
   headers.get("x-mozilla-draft-info") is not none
     or headers.get_text("x-uniform-type-identifier") == "com.apple.mail-draft"
     or headers.get_text("x-unsent") == "1"
+}
+
+// The keyword may have a parameter or a comment after it.
+fn is_auto_replied(headers: mime.Headers) -> Bool {
+  value = headers.get_text("auto-submitted") else return false
+  value.cut(';').0.cut('(').0.trim().equals_no_case_ascii("auto-replied")
+}
+
+const automatic_marks = [
+  "automatic reply:", "out of office", "undeliverable:", "read:", "not read:",
+]
+
+fn has_automatic_mark(subject: Str) -> Bool {
+  automatic_marks.any(
+    mark => subject.trim_start().first_bytes(mark.size).equals_no_case_ascii(mark)
+  )
 }
 
 // Some ticket systems leave the plain version blank, and a mail server may add small print to that.

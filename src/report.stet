@@ -166,6 +166,7 @@ fn caution_text(caution: Caution, parties: Parties) -> Text {
     :may_settle_another(number) => "#{number} names another invoice, and may only settle that one"
     :one_sided => "only {parties.invoicing} says that this is settled"
     :raised_late => "the window had closed before the dispute was raised"
+    :automatic(number) => "#{number} is an automatic reply, but the clock runs from it"
   }
 }
 

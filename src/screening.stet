@@ -184,8 +184,13 @@ pub fn find_originals(messages: [Message], carriers: Carriers, today: Day) -> Li
   for at, message in messages {
     invariant every key, done in seen {
       done < at
-        and key
-          == Message { ..messages[done], number: 0, reply_to: none, small_print: SmallPrint {} }
+        and key == Message {
+          ..messages[done],
+          number: 0,
+          reply_to: none,
+          is_automatic: false,
+          small_print: SmallPrint {},
+        }
     }
 
     invariant every done in 0..at {
@@ -211,5 +216,5 @@ pub fn find_originals(messages: [Message], carriers: Carriers, today: Day) -> Li
 
 // All that a copy has in common with its original.
 pub fn essence_of(take message: Message) -> Message {
-  Message { ..message, number: 0, reply_to: none, small_print: SmallPrint {} }
+  Message { ..message, number: 0, reply_to: none, is_automatic: false, small_print: SmallPrint {} }
 }
