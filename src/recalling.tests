@@ -1,0 +1,65 @@
+// What the sender writes below a line that ends in "wrote:".
+import server/scenarios
+import ./threads { expect_report, harbor, north, thread }
+
+test "an objection isn't lost below \"you wrote:\", or below a quoted \"wrote:\"" with scenarios {
+  recalled = "Last week you wrote:\n\n\"A credit note will follow.\"\n\n"
+    + "None has come. This is not settled. We dispute NW-2041."
+  quoted = "On 19 Mar 2026 at 10:00, Raj wrote:\n> No credit is due.\n>\n"
+    + "> On 10 Mar 2026 at 10:00, Ann wrote:\n\nThis is not settled."
+  pasted = "Last week you wrote:\n\nWe checked. This is settled.\n\nWhere is the credit?"
+  first = thread("Dispute NW-2041", [
+    (harbor, "2 Mar", "We dispute this."),
+    (north, "3 Mar", "We will check."),
+    (harbor, "4 Mar", "This is settled."),
+    (harbor, "20 Mar", recalled),
+  ])
+  second = thread(
+    "Dispute NW-2050",
+    [
+      (harbor, "9 Mar", "We dispute this."),
+      (harbor, "10 Mar", "This is settled."),
+      (harbor, "20 Mar", quoted),
+    ],
+    first_id: 5,
+  )
+  third = thread(
+    "Dispute NW-2077",
+    [(harbor, "11 Mar", "We dispute this."), (harbor, "20 Mar", pasted)],
+    first_id: 8,
+  )
+  report = """
+    Disputes as of 2026-03-31 (UTC): 0 open, 0 settled, 3 lapsed
+    Messages: 9 placed, 0 unplaced
+
+    Invoice NW-2041: LAPSED
+      Invoiced by    north.example, going by the prefix NW-
+      Disputed by    harbor.example
+      Wrote last     harbor.example (disputing), on 2026-03-20
+      Window closes  2026-03-17, 10 business days after north.example last wrote, on 2026-03-03
+      #1  2026-03-02 10:00  disputing  objects  ann@harbor.example  Dispute NW-2041
+      #2  2026-03-03 10:00  invoicing  -        raj@north.example   Re: Dispute NW-2041
+      #3  2026-03-04 10:00  disputing  settles  ann@harbor.example  Re: Dispute NW-2041
+      #4  2026-03-20 10:00  disputing  objects  ann@harbor.example  Re: Dispute NW-2041
+
+    Invoice NW-2050: LAPSED
+      Invoiced by    north.example, going by the prefix NW-
+      Disputed by    harbor.example
+      Wrote last     harbor.example (disputing), on 2026-03-20
+      Window closes  2026-03-23, 10 business days after the first message, as north.example has never written
+      #5  2026-03-09 10:00  disputing  objects  ann@harbor.example  Dispute NW-2050
+      #6  2026-03-10 10:00  disputing  settles  ann@harbor.example  Re: Dispute NW-2050
+      #7  2026-03-20 10:00  disputing  objects  ann@harbor.example  Re: Dispute NW-2050
+
+    Invoice NW-2077: LAPSED, to be checked
+      Invoiced by    north.example, going by the prefix NW-
+      Disputed by    harbor.example
+      Wrote last     harbor.example (disputing), on 2026-03-20
+      Window closes  2026-03-25, 10 business days after the first message, as north.example has never written
+      Check          #9 may settle this, but doesn't say so plainly
+      #8  2026-03-11 10:00  disputing  objects  ann@harbor.example  Dispute NW-2077
+      #9  2026-03-20 10:00  disputing  -        ann@harbor.example  Re: Dispute NW-2077
+
+    """
+  expect_report(first + second + third, "2026-03-31", report)
+}
