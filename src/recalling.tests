@@ -1,6 +1,6 @@
 // What the sender writes below a line that ends in "wrote:".
 import server/scenarios
-import ./threads { expect_report, harbor, north, thread }
+import ./threads { dispute_then, expect_report, harbor, labels, north, thread }
 
 test "an objection isn't lost below \"you wrote:\", or below a quoted \"wrote:\"" with scenarios {
   recalled = "Last week you wrote:\n\n\"A credit note will follow.\"\n\n"
@@ -62,4 +62,61 @@ test "an objection isn't lost below \"you wrote:\", or below a quoted \"wrote:\"
 
     """
   expect_report(first + second + third, "2026-03-31", report)
+}
+
+// What may stand in a sender's own text. After one that `recalls`, the words may be the other
+// side's.
+table Piece     | text: Str                                      | recalls: Bool {
+  remark        | "The credit is late."                          | false
+  quote         | "> We will check."                             | false
+  quoted_name   | "> Ann wrote:"                                 | false
+  quoted_time   | ">> On 4 Mar 2026 at 10:00, Ann <a@x> wrote:"  | false
+  quoted_you    | " > Last week you wrote:"                      | false
+  introduced    | "On 4 Mar 2026 at 10:00, you wrote:\n> Sorry." | false
+  last_week     | "Last week you wrote:"                         | true
+  capital       | "You wrote: "                                  | true
+  dated         | "On 4 March you wrote:"                        | true
+  numbered      | "On NW-2041: this is what you wrote:"          | true
+  priced        | "Of 400 minutes @ 0.02, you wrote:"            | true
+  after_address | "On Monday I asked raj@north.example,\nand you wrote:" | true
+  marked        | "You wrote:\n> We will check."                 | true
+}
+
+// Harbor's mail is the last of `bodies`, in plain text or in HTML.
+fn labels_after(bodies: [Text], is_html: Bool) -> List<Text> {
+  if not is_html {
+    return labels(dispute_then(bodies.map(body => (harbor, "4 Mar", body[..]))))
+  }
+
+  pages = bodies.map(body => body.replace("<", "&lt;").replace(">", "&gt;").replace("\n", "<br>"))
+  mailbox = dispute_then(pages.map(page => (harbor, "4 Mar", page[..])))
+  labels(mailbox.replace("In-Reply-To:", "Content-Type: text/html\nIn-Reply-To:"))
+}
+
+test "whatever is above it, an objection is read, and a form only settles as the sender's" (
+  pieces: List<Piece>,
+  is_html: Bool,
+) {
+  gap = each("\n", "\r\n\r\n")
+  above = pieces.map(piece => piece.text + gap).join("") + "\nHello.\n"
+  form = "This is settled."
+  expect labels_after([form, above + "This is not settled."], is_html) == ["NW-2041 lapsed"]
+  expect labels_after(["{form}\n\n{above}"], is_html) == ["NW-2041 settled"]
+  if pieces.any(piece => piece.recalls) {
+    expect labels_after([above + form], is_html) == ["NW-2041 lapsed, may_settle(2)"]
+    expect labels_after([form, above + form], is_html) == ["NW-2041 settled, may_reopen(3)"]
+  } else {
+    expect labels_after([above + form], is_html) == ["NW-2041 settled"]
+  }
+}
+
+test "a name, an address or a time of day still introduces earlier mail" {
+  line = each(
+    "Last week Raj wrote:",
+    "Last week Bayou wrote:",
+    "At 9:30 you wrote:",
+    "On NW-2041: at 10:00 you wrote:",
+    "From raj@north.example you wrote:",
+  )
+  expect labels_after(["Settled.", "{line}\n\nThis is not settled."], false) == ["NW-2041 settled"]
 }
