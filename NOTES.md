@@ -103,6 +103,10 @@
 - Only the subject and the sender's own text are read: not quotes, forwarded mail or attachments.
 - A quote is found by ">", by "On Monday at 10:00, Ann wrote:" or by a copy of its header, in English,
   German, French, Spanish, Italian, Portuguese or Dutch. Any other is read as the sender's own text.
+- Another line that ends in "wrote:" also begins a quote, if the next text has no ">". It doesn't if it's
+  quoted itself, or if it ends in "you wrote:" and has no address or time of day such as 10:00.
+- Anywhere below such a "you wrote:" of the sender's, in any case, a form only speaks of settling in other
+  words. That holds even if the words that it recalls are marked with ">".
 - A message's HTML version is only read if its plain one is missing, blank or only small print. A
   single line break doesn't end a sentence in either.
 - An invoice in the subject outranks the reply chain. A message with none there follows the one that

@@ -152,6 +152,10 @@ lapses, with a Check line that says which message may settle it. Nor does a late
 dispute unless it objects in words that the tool knows. "The new invoice is still wrong" leaves it
 settled, with a Check line.
 
+Below a line such as "Last week you wrote:", with no address or time of day, unquoted text is the
+sender's own, so it can object. But a form there may be the other side's words, and counts like any other
+sentence about settling.
+
 ## Small print
 
 A sentence is small print if it names no invoice, has "liability" or "responsibility", and also has

@@ -1,6 +1,7 @@
 // Separates what the sender wrote from the mail that they quoted or forwarded.
 import html
 import unicode
+import ./words
 
 // The words that mail programs put above an earlier message, whatever language it's written in.
 table Language | on: Str | wrote: Str | from: Str | sent: Str    | subject: Str {
@@ -37,6 +38,35 @@ pub fn from_plain(body: Str) -> Text {
 
 fn is_quoted(line: Str) -> Bool { line.trim_start().starts_with(">") }
 
+// Whether the line is one such as "Last week you wrote:". A mail program would have put an address
+// or a time of day in it, so what follows is the sender's text, though it may repeat the other
+// side's words.
+fn recalls(line: Str) -> Bool {
+  line.trim_end().last_bytes(6).equals_no_case_ascii("wrote:")
+    and words.passages(line).last()?.sentence is some([.., "you", "wrote", ":"])
+    and not line.words().any(word => has_address(word) or has_time_of_day(word))
+}
+
+fn has_address(word: Str) -> Bool { word.trim_chars("@").has('@') }
+
+fn has_time_of_day(word: Str) -> Bool {
+  any at in 1..word.size - 1 {
+    word[at] == ':' and word[at - 1].is_digit() and word[at + 1].is_digit()
+  }
+}
+
+// Returns the sender's text up to the end of its first line such as "Last week you wrote:".
+pub fn before_recalled_words(own: Str) -> Str? {
+  var end = 0
+  for line in own.split('\n') {
+    end += line.size
+    if recalls(line) { return own[..end] }
+    end += 1
+  }
+
+  none
+}
+
 // After "Ann wrote:", the sender may answer between quoted lines. Without them, it's all Ann's.
 fn has_unmarked_text(following: [Str]) -> Bool {
   following.first_where(next => not next.is_blank()) is some(next) and not is_quoted(next)
@@ -45,7 +75,7 @@ fn has_unmarked_text(following: [Str]) -> Bool {
 // If `lines` begin with "On Monday at 10:00, Ann <ann@x> wrote:", returns how many that takes up.
 fn attribution_size(lines: [Str]) -> Size? {
   first = (try lines.first()).trim()
-  if is_quoted(first) { return none }
+  if is_quoted(first) or recalls(first) { return none }
   if first.contains(" wrote on ") and is_attribution(first, :english) { return 1 }  // IBM Notes
   language = try Language.all.first_where(each => first.starts_with(each.on))
   if is_attribution(first, language) { return 1 }
@@ -53,6 +83,7 @@ fn attribution_size(lines: [Str]) -> Size? {
   // A long address makes it wrap.
   second = (try lines.get(1)).trim()
   if first.ends_with(".") or second.starts_with(language.on) or is_quoted(second) { return none }
+  if recalls(second) { return none }
   joined = "{first} {second}"
   if joined.has('@') and is_attribution(joined, language) { 2 } else { none }
 }
@@ -66,6 +97,7 @@ fn is_attribution(line: Str, language: Language) -> Bool {
 
 fn ends_own_text(line: Str, following: [Str]) -> Bool {
   if line == "-- " { return true }
+  if is_quoted(line) or recalls(line) { return false }
   bare = line.trim_chars(ascii_set(" \t-*:"))
   if included_titles.any(title => bare.equals_no_case_ascii(title)) { return true }
   if line.trim_end().ends_with("wrote:") { return has_unmarked_text(following) }

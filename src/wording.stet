@@ -1,6 +1,7 @@
 // Reads what a message says about a dispute. It only knows plain English statements, and only a
 // short list of them settles a dispute.
 import ./invoices { Invoice, Key }
+import ./own_text
 import ./words { Passage, Sentence, has_digit }
 
 pub type Meaning =
@@ -38,9 +39,13 @@ pub fn read(text: Str, prefixes: [Text]) -> Reading {
   // A short note may do without stops, but anything that has a table or headings has one or a
   // number.
   is_note = passages.all(passage => passage.is_bare or is_small_print(passage.sentence, prefixes))
+
+  // Below "you wrote:", a form may be the other side's words.
+  own_count =
+    own_text.before_recalled_words(text).map(above => words.passages(above).size) else passages.size
   var reading = Reading { is_only_small_print: not passages.is_empty() }
-  for passage in take passages {
-    settlement = if is_note or not may_be_heading(passage) {
+  for position, passage in take passages {
+    settlement = if position < own_count and (is_note or not may_be_heading(passage)) {
       find_settlement(passage)
     } else {
       none
