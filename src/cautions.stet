@@ -73,7 +73,7 @@ fn build_index(outcome: Outcome, carriers: Carriers, today: Day) -> Index {
   }
 
   for each in outcome.unplaced {
-    writer = writer_behind_list(each, carriers)
+    writer = presumed_writer(each, carriers)
     if writer is some(address) {
       index.writers[each.message.number] = address
     } else if not could_count(each, carriers, today) {
@@ -106,7 +106,7 @@ fn Index.add_names(edit self, message: Message, except: Key? = none) {
 }
 
 // Mail that's left out for its date or its kind is taken for its sender's, as any other would be.
-fn writer_behind_list(each: Unplaced, carriers: Carriers) -> Text? {
+fn presumed_writer(each: Unplaced, carriers: Carriers) -> Text? {
   if each.reason is not :flaw(:no_other_carrier | :several_carriers | :through_list) { return none }
   screening.writer_behind_list(each.message, carriers)
 }

@@ -61,6 +61,8 @@ pub fn attach(
   for decision in decisions {
     with_id = pass_over_drafts(messages, positions.get(decision.id) else [])
     holder = find_holder(messages, with_id, known, carriers, today)
+
+    // An earlier copy that came through a list is left as it was.
     if holder is :one(_)
         and with_id.find_where(at => can_take(messages[at], decision, carriers, today))
           is some(first) {
