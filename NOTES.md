@@ -1,9 +1,10 @@
 # Notes
 
 ## Open questions for the owner
-1. Should `--brief` shorten a settled dispute that has a Decided line? A row has no place for that line,
-   and rule 11 says that every decision shows, so today such a dispute is printed in full. If you settle
-   many by decision, the Decided lines could go under the row instead, or rule 11 could except `--brief`.
+1. Should mail under rule 16 also get the Check lines of its From address? Today it only gets those of its
+   Reply-To. So if North answers Harbor directly, with a Reply-To at South, the dispute can lapse with no
+   Check line. And if Harbor's list adds its own Reply-To but leaves From alone, North's answers are
+   unplaced with "may belong here", not "would restart the clock", and no decision can place them.
 
 ## Rules that must always hold
 1. Every message is in exactly one dispute, or else is listed as unplaced with the reason, whatever the
@@ -137,7 +138,8 @@
 - Disputes are printed in the order that they began, and unplaced messages in the mailbox's order.
 - With `--brief`, a settled dispute with no Check line and no Decided line is a row under "Settled
   disputes". The rows are in the order that the disputes began, and `--ids` adds nothing to them. The
-  section is between the other disputes and the unplaced messages, and is left out if it's empty.
+  section is between the other disputes and the unplaced messages, and is left out if it's empty. A
+  settled dispute with a Decided line is printed in full.
 
 ## Other rules for decisions
 - An ID's case matters, and spaces inside it don't. Whether two messages with one ID are copies is judged

@@ -166,15 +166,30 @@ nothing, and the message's other sentences count as usual.
 single line break doesn't end a sentence, so words just above small print, with no stop or blank line
 between, are ignored with it.
 
+## Other limits
+
+Each of these can give a wrong label with no Check line. [REVIEWS.md](REVIEWS.md) has examples.
+
+- **An objection that's missed:** in other words, in a reply's subject, touching a slash or a dash, below
+  a signature or a pasted call trace, indented in HTML, only in the HTML version, or encrypted.
+- **Words that weren't meant so:** a forward in a layout that the tool doesn't know, a form in a numbered
+  list, in some quotations, struck out or about something else, and a stray complaint or "reopen".
+- **Numbers:** a separator between digits that comes and goes, a bare number in the text, a case number or
+  a file's name that looks like an invoice's, and one number that both carriers use.
+- **Addresses and dates:** a recipient who's only in a Bcc, a Reply-To at a third carrier, a wrong date, and
+  a draft with a translated label.
+- **Your own files:** a decision that takes a message away from another dispute, a holiday with its last
+  day in its name, and exports that were joined badly.
+
 [NOTES.md](NOTES.md) has the finer rules.
 
 ## What's proved, and what isn't
 
 The proofs begin once the mail has been read, with each message's addresses, time, day, invoice
 numbers, statements and decision, and which invoices each statement is about. They end before the Check
-lines are found and the report is printed. So **mail that's misread can still get a wrong label,** and
-[REVIEWS.md](REVIEWS.md) has examples. A message's sender here is its From address, even if a team's
-list put its own address there and left no Reply-To.
+lines are found and the report is printed. So **mail that's misread can still get a wrong label,** as the
+limits above say. A message's sender here is its From address, even if a team's list put its own address
+there and left no Reply-To.
 
 For any messages and decisions, it's **proved** that:
 

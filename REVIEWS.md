@@ -1,5 +1,8 @@
 # Reviews
 
+Bugs 1, 2, 3 and 6 have since been mended, within the limits that README.md gives, and the automatic mail in
+the owner's items 1, 2 and 18 now gets a Check line. The rest stand.
+
 ## 2027-01-07, after `--brief` was added
 
 I read the code and ran the built program on small mailboxes written by hand. They had quotes, forwards,
