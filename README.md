@@ -100,9 +100,10 @@ ends at a space,** so "invoice 4410 07" and "invoice 4410 08" are taken for one 
 
 ## Mail through a list
 
-A team's list may put its own address in From, and the writer's in Reply-To. So mail is always unplaced
-if its From and its first Reply-To belong to different listed carriers. The reason is "it may have come
-through a list", unless it has another. Its Check lines take it for the Reply-To carrier's mail.
+A team's list may put its own address in From, and the writer's in Reply-To. So mail is always unplaced if
+its From and its first Reply-To belong to different listed carriers. The reason is "it may have come
+through a list", unless it has another. Its Check lines take it for the Reply-To carrier's mail, unless
+it's left out for its date or its kind.
 
 ## Automatic replies
 
@@ -186,7 +187,7 @@ Each of these can give a wrong label with no Check line. [REVIEWS.md](REVIEWS.md
 ## What's proved, and what isn't
 
 The proofs begin once the mail has been read, with each message's addresses, time, day, invoice
-numbers, statements and decision, and which invoices each statement is about. They end before the Check
+numbers, statements and decision, and which invoices each statement is about. They end before most Check
 lines are found and the report is printed. So **mail that's misread can still get a wrong label,** as the
 limits above say. A message's sender here is its From address, even if a team's list put its own address
 there and left no Reply-To.
@@ -238,10 +239,10 @@ The proofs are about runs that finish. That placing has given each message a dis
 The rest is **only tested**:
 
 - Reading: the mailbox, the lists, the decisions, an address's domain, dates and time zones, which
-  messages are drafts, bounces or automatic, quotes, HTML, invoice numbers and whether two are the same, small print,
-  which words settle, object or show a dispute, and which invoice they're about. The tests try every form
-  that settles, and those forms with words added, changed or removed. They add small print to generated
-  mailboxes, and expect the same report.
+  messages are drafts, bounces or automatic, quotes, HTML, invoice numbers and whether two are the same,
+  small print, which words settle, object or show a dispute, and which invoice they're about. The tests
+  try every form that settles, and those forms with words added, changed or removed. They add small print
+  to generated mailboxes, and expect the same report.
 - Placing: which carrier sent an invoice, where mail goes if its subject doesn't say, which reason an
   unplaced message gets, the order of messages with the same time, and that a real dispute is found
   at all.
@@ -249,12 +250,12 @@ The rest is **only tested**:
   same ID and time, that ignored mail has no effect on the rest, and that each decision shows exactly once.
 - The other Check lines, and the printing, including the rows of `--brief` and their order.
 
-The tests compare every line of the report with a plain model's, on generated mailboxes. Those have
-three time zones, invoices with and without a prefix, several recipients, missing parents, reused IDs,
-drafts, bounces, automatic replies, copies, mail through a list and mail after the report's date, and are tried with and
-without decisions and `--brief`. They're all plain text, with a few fixed sentences, and HTML and quotes
-have generated tests of their own. Correspondence that names a dispute's invoice but is left out, or is
-unplaced and answers its history, is also tried in the history, and has to have a Check line if that
+The tests compare every line of the report with a plain model's, on generated mailboxes. Those have three
+time zones, invoices with and without a prefix, several recipients, missing parents, reused IDs, drafts,
+bounces, automatic replies, copies, mail through a list and mail after the report's date, and are tried
+with and without decisions and `--brief`. They're all plain text, with a few fixed sentences, and HTML and
+quotes have generated tests of their own. Correspondence that names a dispute's invoice but is left out,
+or is unplaced and answers its history, is also tried in the history, and has to have a Check line if that
 changes the label or the deadline. **Other mail may get no Check line,** so read the unplaced list too.
 NOTES.md says which does.
 
