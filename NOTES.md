@@ -1,11 +1,5 @@
 # Notes
 
-## Open questions for the owner
-1. Should mail under rule 16 also get the Check lines of its From address? Today it only gets those of its
-   Reply-To. So if North answers Harbor directly, with a Reply-To at South, the dispute can lapse with no
-   Check line. And if Harbor's list adds its own Reply-To but leaves From alone, North's answers are
-   unplaced with "may belong here", not "would restart the clock", and no decision can place them.
-
 ## Rules that must always hold
 1. Every message is in exactly one dispute, or else is listed as unplaced with the reason, whatever the
    decisions.

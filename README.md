@@ -105,6 +105,13 @@ its From and its first Reply-To belong to different listed carriers. The reason 
 through a list", unless it has another. Its Check lines take it for the Reply-To carrier's mail, unless
 it's left out for its date or its kind.
 
+That has two limits:
+
+- **If a team's list adds its own Reply-To and leaves From alone,** every other carrier's mail through it
+  is unplaced, and no decision places it.
+- **An answer with a Reply-To at a third carrier is unplaced with no Check line,** so the dispute can lapse
+  although the invoicing carrier wrote.
+
 ## Automatic replies
 
 A message is automatic if its Auto-Submitted header is `auto-replied`, or its subject begins with
