@@ -6,14 +6,11 @@ import time
 import tzdata
 import zone { Zone }
 import extra/mbox
+import ./analysis { analyze }
 import ./calendar { Calendar }
 import ./carriers { Carriers }
-import ./cautions
 import ./decisions { Decision }
-import ./disputes
 import ./mail { Message }
-import ./matching
-import ./recognition
 import ./report
 
 // Rebuilds each billing dispute in a mailbox archive, and labels it open, settled or lapsed.
@@ -80,14 +77,10 @@ fn run(options: Options) {
   listed = load_carriers(options.carriers)
   business_days = load_calendar(options.holidays)
   decided = load_decisions(options.decisions)
-  var messages = load_messages(options.mailbox, local, listed.invoice_prefixes())
-  holders = matching.attach(edit messages, decided, listed, today)
-  recognition.add_known_invoices(edit messages, listed, today)
-  outcome = disputes.track(messages, listed, business_days, today)
-  checks = cautions.find(outcome, listed, today)
-  leftovers = matching.find_leftovers(decided, holders, outcome)
+  messages = load_messages(options.mailbox, local, listed.invoice_prefixes())
+  found = analyze(messages, decided, listed, business_days, today)
   style = report.Style { local, shows_ids: options.ids, is_brief: options.brief }
-  text = report.render(outcome, checks, leftovers, today, style)
+  text = report.render(found, today, style)
   io.with_stdout(print => print(text)) catch e {
     fail Failure.write_failed("the report is incomplete: {e.text()}")
   }

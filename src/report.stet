@@ -3,6 +3,7 @@
 import time
 import unicode
 import zone { Zone }
+import ./analysis { Analysis }
 import ./calendar { Day }
 import ./cautions { Caution }
 import ./disputes { Dispute, Entry, Outcome, Unplaced }
@@ -19,14 +20,9 @@ pub data Style { local: read Zone, shows_ids: Bool = false, is_brief: Bool = fal
 data Layout { in_full: List<Size> = [], as_rows: List<Size> = [] }
 
 // Returns the summary, each dispute, the unplaced messages and the leftover decisions, with blank
-// lines between them. `cautions` has a list for each dispute.
-pub fn render(
-  outcome: Outcome,
-  cautions: [List<Caution>],
-  leftovers: [Leftover],
-  today: Day,
-  style: Style,
-) -> Text {
+// lines between them.
+pub fn render(found: Analysis, today: Day, style: Style) -> Text {
+  Analysis { outcome, cautions, leftovers } = found
   var sections: List<Text> = [summary(outcome, today, style.local)]
   layout = lay_out(outcome.disputes, cautions, style.is_brief)
   for at in layout.in_full {

@@ -1,13 +1,11 @@
 // What the tool makes of one thread of mail between Harbor and North.
 import zone { Zone }
 import server/scenarios { CommandResult, run_command }
+import ./analysis { Analysis, analyze }
 import ./calendar { Calendar }
 import ./carriers
-import ./cautions { Caution }
-import ./disputes { Outcome }
 import ./mail
 import ./main
-import ./recognition
 import ./report { Style, render }
 import ./samples { monday }
 
@@ -40,29 +38,25 @@ pub fn expect_report(mailbox: Str, as_of: Str, expected: Str) {
 }
 
 // The disputes and their cautions, a month after the mail began.
-fn outcome_of(mailbox: Str) -> (Outcome, List<List<Caution>>) {
+fn analysis_of(mailbox: Str) -> Analysis {
   listed = carriers.read(carrier_list)
   var chunks: List<List<u8>> = [copy mailbox.bytes]
-  var messages = mail.read_mailbox(Zone.new_utc(), listed.invoice_prefixes(), () => chunks.pop())
-  recognition.add_known_invoices(edit messages, listed, monday + 30)
-  outcome = disputes.track(messages, listed, Calendar {}, monday + 30)
-  checks = cautions.find(outcome, listed, monday + 30)
-  (outcome, checks)
+  messages = mail.read_mailbox(Zone.new_utc(), listed.invoice_prefixes(), () => chunks.pop())
+  analyze(messages, [], listed, Calendar {}, monday + 30)
 }
 
 pub fn report_on(mailbox: Str) -> Text {
-  (outcome, checks) = outcome_of(mailbox)
   local = Zone.new_utc()
-  render(outcome, checks, [], monday + 30, Style { local })
+  render(analysis_of(mailbox), monday + 30, Style { local })
 }
 
 // Each dispute's invoice and label, followed by any cautions.
 pub fn labels(mailbox: Str) -> List<Text> {
-  (outcome, checks) = outcome_of(mailbox)
-  List.filled_by(checks.size, at => {
+  Analysis { outcome, cautions, .. } = analysis_of(mailbox)
+  List.filled_by(cautions.size, at => {
     dispute = outcome.disputes[at]
     "{dispute.case.invoice.written} {dispute.standing.label.name}"
-      + checks[at].map(caution => ", {caution}").join("")
+      + cautions[at].map(caution => ", {caution}").join("")
   })
 }
 
@@ -575,9 +569,9 @@ fn invoice_with(replies: [DatedReply]) -> Text {
 
 // It takes no notice of what the signs of a dispute are, and asks the tool about the earlier mail.
 test "a lapse is pointed out just if there was no dispute yet on its deadline" (replies: Replies) {
-  (outcome, checks) = outcome_of(invoice_with(replies))
+  Analysis { outcome, cautions, .. } = analysis_of(invoice_with(replies))
   dispute = outcome.disputes.first() else return
   deadline = dispute.standing.deadline else panic("the window is short")
   in_time = replies.filter(each => monday + each.day - 2 <= deadline)
-  expect checks[0].has(:raised_late) == not is_dispute(invoice_with(in_time))
+  expect cautions[0].has(:raised_late) == not is_dispute(invoice_with(in_time))
 }
