@@ -1,7 +1,6 @@
 // Replies that no person wrote. They restart the clock, so the analyst has to be told.
 import server/scenarios
-import ./deciding { letter }
-import ./threads { dispute_then, expect_report, harbor, labels, north }
+import ./helpers { dispute_then, expect_report, harbor, labels, letter, north }
 
 fn with_header(entry: Str, header: Str) -> Text {
   entry.replace("\nSubject:", "\n{header}\nSubject:")

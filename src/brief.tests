@@ -1,20 +1,10 @@
 // What --brief does to the report.
-import server/scenarios { CommandResult, run_command }
-import ./deciding { letter }
-import ./main
-import ./threads { carrier_list, dispute_then, harbor, north }
-
-const south = "mei@south.example"
+import server/scenarios
+import ./helpers { dispute_then, harbor, letter, north, reply, run_tool, south }
 
 // `decisions` has the rows of the file `decided`.
 fn report_with(options: Str, mailbox: Str, decisions: Str = "") -> Text {
-  decided = "message,decision,invoice\n{decisions}"
-  files = [("mail", mailbox.bytes), ("carriers", carrier_list.bytes), ("decided", decided.bytes)]
-  var outcome = CommandResult {}
-  scenarios.run(main.main, autostart: false, files: files, () => {
-    outcome = run_command("mail --carriers carriers {options}")
-  })
-
+  outcome = run_tool(mailbox, options, "message,decision,invoice\n{decisions}")
   expect outcome.exit_code == 0 and outcome.stderr == ""
   outcome.stdout
 }
@@ -27,8 +17,6 @@ fn settled() -> Text {
     (harbor, "5 Mar", "This dispute is settled."),
   ])
 }
-
-const reply = "Re: Dispute: invoice NW-2041"
 
 fn reopened() -> Text {
   settled() + letter(4, harbor, "9 Mar", reply, "This is not settled.", answers: 3)

@@ -1,9 +1,8 @@
 // What the analyst's decisions do to the report, and the IDs that they go by.
-import server/scenarios { CommandResult, run_command }
-import ./main
-import ./threads { carrier_list, dispute_then, harbor, north, thread }
+import server/scenarios { CommandResult }
+import ./helpers { dispute_then, harbor, letter, north, reply, run_tool, thread }
 
-const command = "mail --carriers carriers --as-of 2026-04-10"
+const as_of = "--as-of 2026-04-10"
 
 const credit_note = "We accept your dispute and have issued credit note CN-881 for the full amount."
 
@@ -35,23 +34,14 @@ test "--ids adds each message's ID to its row" with scenarios {
         its sender isn't a listed carrier
 
     """
-  files = [("mail", mailbox.bytes), ("carriers", carrier_list.bytes)]
-  scenarios.run(main.main, autostart: false, files: files, () => {
-    expect run_command("{command} --ids") == CommandResult { stdout: report }
-  })
+  expect run_tool(mailbox, "{as_of} --ids") == CommandResult { stdout: report }
 }
 
 const columns = "message,decision,invoice\n"
 const columns_with_note = "message,decision,invoice,note\n"
 
 fn run_with(mailbox: Str, decisions: Str) -> CommandResult {
-  files = [("mail", mailbox.bytes), ("carriers", carrier_list.bytes), ("decided", decisions.bytes)]
-  var outcome = CommandResult {}
-  scenarios.run(main.main, autostart: false, files: files, () => {
-    outcome = run_command("{command} --decisions decided")
-  })
-
-  outcome
+  run_tool(mailbox, "{as_of} --decisions decided", decisions)
 }
 
 // The report's lines that begin with one of `starts`, without their layout.
@@ -66,22 +56,6 @@ fn lines_with(mailbox: Str, rows: Str, starts: [Str]) -> List<Text> {
 fn verdicts(mailbox: Str, rows: Str) -> List<Text> {
   lines_with(mailbox, rows, ["Invoice ", "Decided ", "Check ", "line "])
 }
-
-// A message between Harbor and North, or else to Harbor.
-pub fn letter(
-  id: Int,
-  from: Str,
-  day: Str,
-  subject: Str,
-  body: Str = "",
-  answers: Int? = none,
-) -> Text {
-  header = answers.map(parent => "In-Reply-To: <{parent}@x>\n") else ""
-  "From x Thu Jan  1 00:00:00 2026\nFrom: {from}\nTo: {if from == harbor { north } else { harbor }}\n"
-    + "Date: {day} 2026 10:00:00 +0000\nSubject: {subject}\nMessage-ID: <{id}@x>\n{header}\n{body}\n\n"
-}
-
-const reply = "Re: Dispute: invoice NW-2041"
 
 test "decisions that came to nothing are listed, in the file's order" with scenarios {
   mailbox = dispute_then([(north, "4 Mar", "We are looking.")])

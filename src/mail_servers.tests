@@ -1,6 +1,6 @@
 // Mail whose From address is a machine's.
 import server/scenarios
-import ./threads { dispute_then, expect_report, harbor, labels, north, report_on, thread }
+import ./helpers { dispute_then, expect_report, harbor, labels, letter, north, report_on, thread }
 
 test "a chaser that bounces doesn't restart the clock" with scenarios {
   mailbox = dispute_then([(harbor, "30 Mar", "Any news?")]) + """
@@ -39,7 +39,7 @@ test "a bounce is known in any case, and at any domain" {
   name = each("mailer-daemon", "Mailer-Daemon", "POSTMASTER")
   address = name + each("@north.example", "@mx.north.example", "@south.example", "@relay.x", "")
   from = each(address, "Mail Delivery System <{address}>", "{address} (Mail Delivery System)")
-  bounce = thread("Undeliverable: NW-2041", [(from, "30 Mar", "This is settled.")], first_id: 2)
+  bounce = letter(2, from, "30 Mar", "Undeliverable: NW-2041", "This is settled.", to: north)
   expect labels(dispute_then([]) + bounce) == ["NW-2041 lapsed, bounced(2)"]
 }
 
@@ -149,9 +149,14 @@ test "a chaser that comes through the invoicing carrier's list doesn't restart t
 
 // Harbor's list passes on a message, and puts its own address in From.
 fn through_list(id: Int, subject: Str, reply_to: Str, answers: Int = 0) -> Text {
-  "From x Thu Jan  1 00:00:00 2026\nFrom: team@harbor.example\nTo: {harbor}\n"
-    + "Reply-To: {reply_to}\nSubject: {subject}\n"
-    + "Date: 9 Mar 2026 10:00 +0000\nMessage-ID: <{id}@x>\nIn-Reply-To: <{answers}@x>\n\n"
+  letter(
+    id,
+    "team@harbor.example",
+    "9 Mar",
+    subject,
+    answers: answers,
+    headers: "Reply-To: {reply_to}",
+  )
 }
 
 test "the first Reply-To address decides the Check line" {

@@ -1,7 +1,6 @@
 // Different invoices are different disputes, and a dispute is named for a real invoice.
 import server/scenarios
-import ./deciding { letter }
-import ./threads { expect_report, harbor, north }
+import ./helpers { expect_report, harbor, letter, north }
 
 const objection = "We dispute this."
 

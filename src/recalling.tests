@@ -1,6 +1,6 @@
 // What the sender writes below a line that ends in "wrote:".
 import server/scenarios
-import ./threads { dispute_then, expect_report, harbor, labels, north, thread }
+import ./helpers { dispute_then, expect_report, harbor, labels, north, thread }
 
 test "an objection isn't lost below \"you wrote:\", or below a quoted \"wrote:\"" with scenarios {
   recalled = "Last week you wrote:\n\n\"A credit note will follow.\"\n\n"

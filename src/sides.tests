@@ -1,6 +1,6 @@
 // Which carrier is taken to have sent an invoice that has no prefix.
 import server/scenarios
-import ./threads { expect_report, harbor, north, thread }
+import ./helpers { expect_report, harbor, north, thread }
 
 test "\"our dispute team\" doesn't swap the two sides" with scenarios {
   mailbox = thread("Dispute: invoice 55310", [

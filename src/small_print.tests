@@ -1,6 +1,6 @@
 // Legal footers, which say nothing about a dispute.
 import server/scenarios
-import ./threads { dispute_then, expect_report, harbor, labels, north, report_on, thread }
+import ./helpers { dispute_then, expect_report, harbor, labels, north, report_on, thread }
 
 const footer = "Harbor does not accept liability for viruses."
 

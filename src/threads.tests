@@ -1,71 +1,10 @@
 // What the tool makes of one thread of mail between Harbor and North.
-import zone { Zone }
-import server/scenarios { CommandResult, run_command }
-import ./analysis { Analysis, analyze }
-import ./calendar { Calendar }
-import ./carriers
-import ./mail
-import ./main
-import ./report { Style, render }
+import server/scenarios
+import ./analysis { Analysis }
+import ./helpers {
+  analysis_of, dispute_then, expect_report, harbor, is_dispute, labels, north, thread,
+}
 import ./samples { monday }
-
-pub const carrier_list =
-  "domain,window,invoice_prefix\nharbor.example,own,HB-\nnorth.example,10,NW-\nsouth.example,15,\n"
-
-pub const harbor = "ann@harbor.example"
-pub const north = "raj@north.example"
-
-// Each row has the sender, a day in 2026 and a body, and answers the row before it.
-pub fn thread(subject: Str, rows: [(Str, Str, Str)], first_id: Int = 1) -> Text {
-  var mailbox = ""
-  for at, (from, day, body) in rows {
-    to = if from == north { harbor } else { north }
-    mailbox += "From x Thu Jan  1 00:00:00 2026\nFrom: {from}\nTo: {to}\n"
-    mailbox += "Date: {day} 2026 10:00:00 +0000\nMessage-ID: <{first_id + at}@x>\n"
-    if at > 0 { mailbox += "In-Reply-To: <{first_id + at - 1}@x>\n" }
-    mailbox += "Subject: {if at > 0 { "Re: " } else { "" }}{subject}\n\n{body}\n\n"
-  }
-
-  mailbox
-}
-
-pub fn expect_report(mailbox: Str, as_of: Str, expected: Str) {
-  files = [("mail", mailbox.bytes), ("carriers", carrier_list.bytes)]
-  scenarios.run(main.main, autostart: false, files: files, () => {
-    expect run_command("mail --carriers carriers --as-of {as_of}")
-      == CommandResult { stdout: expected }
-  })
-}
-
-// The disputes and their cautions, a month after the mail began.
-fn analysis_of(mailbox: Str) -> Analysis {
-  listed = carriers.read(carrier_list)
-  var chunks: List<List<u8>> = [copy mailbox.bytes]
-  messages = mail.read_mailbox(Zone.new_utc(), listed.invoice_prefixes(), () => chunks.pop())
-  analyze(messages, [], listed, Calendar {}, monday + 30)
-}
-
-pub fn report_on(mailbox: Str) -> Text {
-  local = Zone.new_utc()
-  render(analysis_of(mailbox), monday + 30, Style { local })
-}
-
-// Each dispute's invoice and label, followed by any cautions.
-pub fn labels(mailbox: Str) -> List<Text> {
-  Analysis { outcome, cautions, .. } = analysis_of(mailbox)
-  List.filled_by(cautions.size, at => {
-    dispute = outcome.disputes[at]
-    "{dispute.case.invoice.written} {dispute.standing.label.name}"
-      + cautions[at].map(caution => ", {caution}").join("")
-  })
-}
-
-fn is_dispute(mailbox: Str) -> Bool { not labels(mailbox).is_empty() }
-
-pub fn dispute_then(rows: List<(Str, Str, Str)>) -> Text {
-  opening: List<(Str, Str, Str)> = [(harbor, "2 Mar", "We dispute 4,200 minutes to UK mobile.")]
-  thread("Dispute: invoice NW-2041", opening + rows)
-}
 
 const chaser_report = """
   Disputes as of 2026-04-10 (UTC): 0 open, 0 settled, 1 lapsed
