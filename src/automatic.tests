@@ -1,10 +1,6 @@
 // Replies that no person wrote. They restart the clock, so the analyst has to be told.
 import server/scenarios
-import ./helpers { dispute_then, expect_report, harbor, labels, letter, north }
-
-fn with_header(entry: Str, header: Str) -> Text {
-  entry.replace("\nSubject:", "\n{header}\nSubject:")
-}
+import ./helpers { dispute_then, expect_report, harbor, labels, letter, north, south }
 
 const auto_replied = "Auto-Submitted: auto-replied"
 
@@ -12,24 +8,34 @@ test "an automatic reply is pointed out while the clock runs from it" with scena
   away = letter(1, harbor, "2 Mar", "Dispute NW-2041", "We dispute this.")
     + letter(2, north, "3 Mar", "Re: Dispute NW-2041", "We will check.", answers: 1)
     + letter(3, harbor, "27 Mar", "Re: Dispute NW-2041", "Any news?", answers: 2)
-    + with_header(
-      letter(4, north, "27 Mar", "Re: Dispute NW-2041", "I am away until May.", answers: 3),
-      auto_replied,
+    + letter(
+      4,
+      north,
+      "27 Mar",
+      "Re: Dispute NW-2041",
+      "I am away until May.",
+      answers: 3,
+      headers: auto_replied,
     )
-  unread = letter(5, harbor, "2 Mar", "Dispute: invoice 7788", "We dispute this.")
-    + letter(6, harbor, "26 Mar", "Re: Dispute: invoice 7788", "Any news?", answers: 5)
+  unread = letter(5, harbor, "2 Mar", "Dispute: invoice 7788", "We dispute this.", to: south)
+    + letter(6, harbor, "26 Mar", "Re: Dispute: invoice 7788", "Any news?", answers: 5, to: south)
     + letter(
       7,
-      north,
+      south,
       "26 Mar",
       "Not read: Dispute: invoice 7788",
       "Your message was deleted.",
       answers: 6,
     )
   answered = letter(8, harbor, "23 Mar", "Dispute NW-2077", "We dispute this.")
-    + with_header(
-      letter(9, north, "23 Mar", "Automatic reply: Dispute NW-2077", "I am away.", answers: 8),
-      auto_replied,
+    + letter(
+      9,
+      north,
+      "23 Mar",
+      "Automatic reply: Dispute NW-2077",
+      "I am away.",
+      answers: 8,
+      headers: auto_replied,
     )
     + letter(10, north, "25 Mar", "Re: Dispute NW-2077", "We will check.", answers: 8)
   report = """
@@ -67,12 +73,14 @@ test "an automatic reply is pointed out while the clock runs from it" with scena
       #10  2026-03-25 10:00  invoicing  -        raj@north.example   Re: Dispute NW-2077
 
     """
-  expect_report(away + unread.replace(north, "mei@south.example") + answered, "2026-03-31", report)
+  expect_report(away + unread + answered, "2026-03-31", report)
 }
 
 fn labels_after(answer: Str) -> List<Text> { labels(dispute_then([]) + answer) }
 
-fn answer_under(subject: Str) -> Text { letter(2, north, "30 Mar", subject, answers: 1) }
+fn answer_under(subject: Str, header: Str = "") -> Text {
+  letter(2, north, "30 Mar", subject, answers: 1, headers: header)
+}
 
 test "it's known by its header or by how its subject begins, in any case" {
   for mark in ["Automatic reply:", "Out of office", "Undeliverable:", "Read:", "Not read:"] {
@@ -83,7 +91,7 @@ test "it's known by its header or by how its subject begins, in any case" {
   }
 
   value = each("auto-replied", " AUTO-Replied ", "auto-replied; by=raj", "auto-replied (vacation)")
-  expect labels_after(with_header(answer_under("Away"), "auto-submitted: {value}"))
+  expect labels_after(answer_under("Away", "auto-submitted: {value}"))
     == ["NW-2041 open, automatic(2)"]
 }
 
@@ -91,13 +99,13 @@ test "other mail gets no warning" {
   answer = each(
     answer_under("Read this"),
     answer_under("Abwesend: NW-2041"),
-    with_header(answer_under("NW-2041"), "Auto-Submitted: no"),
-    with_header(answer_under("NW-2041"), "Auto-Submitted: auto-generated"),
+    answer_under("NW-2041", "Auto-Submitted: no"),
+    answer_under("NW-2041", "Auto-Submitted: auto-generated"),
   )
   expect labels_after(answer) == ["NW-2041 open"]
 }
 
 test "a copy is still a copy if only one has the header" {
-  answer = answer_under("Away")
-  expect labels_after(with_header(answer, auto_replied) + answer) == ["NW-2041 open, automatic(2)"]
+  expect labels_after(answer_under("Away", auto_replied) + answer_under("Away"))
+    == ["NW-2041 open, automatic(2)"]
 }

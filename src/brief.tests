@@ -48,7 +48,7 @@ test "the rows line up, in the order that the disputes began, after the others" 
     + letter(4, harbor, "3 Mar", "Dispute: invoice NW-2077", "We dispute the rate to Lisbon.")
     + letter(5, "news@weekly.example", "10 Mar", "This week in wholesale", "Prices fell.")
     + letter(6, harbor, "11 Mar", reply, "This is settled.", answers: 1)
-    + letter(7, harbor, "4 Mar", about_rate, "We are checking.", answers: 3).replace(north, south)
+    + letter(7, harbor, "4 Mar", about_rate, "We are checking.", answers: 3, to: south)
     + letter(8, harbor, "7 Apr", "Dispute: invoice NW-2090", "We dispute the surcharge.")
     + letter(9, north, "12 Mar", reply, "Thank you.", answers: 6)
   report = """
@@ -100,9 +100,10 @@ test "a settled dispute that's to be checked is printed in full" with scenarios 
 }
 
 test "a row has the day in the report's zone, and no IDs" with scenarios {
-  settlement = letter(3, harbor, "5 Mar", reply, "This dispute is settled.", answers: 2)
+  settlement =
+    letter(3, harbor, "5 Mar", reply, "This dispute is settled.", answers: 2, time: "22:30:00")
   mailbox = dispute_then([(north, "4 Mar", "We will credit the minutes.")])
-    + settlement.replace("10:00:00", "22:30:00").repeat(2)
+    + settlement.repeat(2)
     + letter(5, harbor, "7 Apr", "Dispute: invoice NW-2090", "We dispute the surcharge.")
   report = """
     Disputes as of 2026-04-10 (Asia/Tokyo): 1 open, 1 settled, 0 lapsed
@@ -189,8 +190,8 @@ test "a decision that shows elsewhere leaves the dispute a row" with scenarios {
 }
 
 test "a row spells the invoice as its title would" with scenarios {
-  mailbox = dispute_then([(harbor, "5 Mar", "Settled.")])
-    .replace("Subject: Dispute: invoice NW-2041", "Subject: Dispute: invoice nw2041")
+  mailbox = letter(1, harbor, "2 Mar", "Dispute: invoice nw2041", "We dispute 4,200 minutes.")
+    + letter(2, harbor, "5 Mar", reply, "Settled.", answers: 1)
   expect report_with("--as-of 2026-04-10", mailbox).contains("Invoice NW2041: SETTLED\n")
   expect report_with(brief, mailbox).contains("Settled disputes\n  NW2041  north.example  ")
 }

@@ -1,21 +1,14 @@
 // What the analyst's decisions do to the report, and the IDs that they go by.
 import server/scenarios { CommandResult }
-import ./helpers { dispute_then, harbor, letter, north, reply, run_tool, thread }
+import ./helpers { dispute_then, harbor, letter, north, reply, run_tool, south, thread }
 
 const as_of = "--as-of 2026-04-10"
 
 const credit_note = "We accept your dispute and have issued credit note CN-881 for the full amount."
 
 test "--ids adds each message's ID to its row" with scenarios {
-  mailbox = dispute_then([(north, "9 Mar", credit_note)]) + """
-    From x Thu Jan  1 00:00:00 2026
-    From: news@weekly.example
-    To: ann@harbor.example
-    Date: 10 Mar 2026 10:00:00 +0000
-    Subject: This week
-
-    Rates fall.
-    """
+  mailbox = dispute_then([(north, "9 Mar", credit_note)])
+    + letter(none, "news@weekly.example", "10 Mar", "This week", "Rates fall.")
   report = """
     Disputes as of 2026-04-10 (UTC): 0 open, 0 settled, 1 lapsed
     Messages: 2 placed, 1 unplaced
@@ -237,17 +230,17 @@ test "a copy stays one, though the decision makes a number in its footer known" 
 }
 
 test "mail that can't be placed is left as it was, unless it's ignored" with scenarios {
-  answer = letter(3, north, "30 Mar", reply, "Looking.")
-  mailbox = two_disputes() + each(
-    answer.replace("Subject:", "X-Unsent: 1\nSubject:"),
-    answer.replace(north, "postmaster@north.example"),
-    answer.replace(north, "raj@freemail.example"),
-    answer.replace("30 Mar", "someday"),
-    answer.replace("30 Mar", "11 Apr"),
-    answer.replace(harbor, "{harbor}, mei@south.example"),
-    answer.replace(north, "team@harbor.example\nReply-To: {north}"),
-    answer.replace(north, "team@harbor.example\nReply-To: {north}\nCc: li@north.example"),
+  (from, to, day, headers) = each(
+    (north, harbor, "30 Mar", "X-Unsent: 1"),
+    ("postmaster@north.example", harbor, "30 Mar", ""),
+    ("raj@freemail.example", harbor, "30 Mar", ""),
+    (north, harbor, "someday", ""),
+    (north, harbor, "11 Apr", ""),
+    (north, "{harbor}, {south}", "30 Mar", ""),
+    ("team@harbor.example", harbor, "30 Mar", "Reply-To: {north}"),
+    ("team@harbor.example", harbor, "30 Mar", "Reply-To: {north}\nCc: li@north.example"),
   )
+  mailbox = two_disputes() + letter(3, from, day, reply, "Looking.", to: to, headers: headers)
   expect run_with(mailbox, columns + "3@x,{each("belongs", "settles")},NW-2077").stdout
     == run_with(mailbox, columns).stdout + "\nDecisions to check\n  line 2  <3@x>  #3 is unplaced\n"
   expect lines_with(mailbox, "3@x,ignore,", ["Check", "you", "line"]) == ["you set it aside"]
@@ -256,7 +249,7 @@ test "mail that can't be placed is left as it was, unless it's ignored" with sce
 test "a decision reaches the copy that didn't come through a list, whichever is first"
     with scenarios {
   direct = letter(2, north, "1 Apr", "Lisbon")
-  listed = direct.replace("Subject:", "Reply-To: team@harbor.example\nSubject:")
+  listed = letter(2, north, "1 Apr", "Lisbon", headers: "Reply-To: team@harbor.example")
   starts = ["Decided", "it", "you", "line"]
   expect lines_with(dispute_then([]) + direct + listed, "2@x,belongs,NW-2041", starts)
     == ["Decided #2 belongs", "it's a copy of #2"]
@@ -416,16 +409,15 @@ test "a marked message shows a dispute by its mark, its complaints or its phrase
 }
 
 fn draft(id: Int, day: Str, body: Str) -> Text {
-  letter(id, harbor, day, reply, body, answers: 2)
-    .replace("Subject:", "X-Gmail-Labels: Drafts\nSubject:")
+  letter(id, harbor, day, reply, body, answers: 2, headers: "X-Gmail-Labels: Drafts")
 }
 
 fn credit_promised() -> Text {
   dispute_then([(north, "4 Mar", "We will credit the minutes.")])
 }
 
-fn credit_received() -> Text {
-  letter(3, harbor, "6 Mar", reply, "Credit note received, thanks.", answers: 2)
+fn credit_received(day: Str = "6 Mar") -> Text {
+  letter(3, harbor, day, reply, "Credit note received, thanks.", answers: 2)
 }
 
 test "a decision passes over a draft that has its message's ID" with scenarios {
@@ -482,7 +474,7 @@ test "any number of drafts are passed over, whatever becomes of the decision" wi
   drafts = draft(3, "5 Mar", "Credit").repeat(2) + draft(3, "6 Mar", "Credit note")
   (sent, shown) = each(
     (credit_received().repeat(2), "Decided #6 settles"),
-    (credit_received().replace("6 Mar", "11 Apr"), "line 2 <3@x> #6 is unplaced"),
+    (credit_received("11 Apr"), "line 2 <3@x> #6 is unplaced"),
     (
       credit_received() + letter(3, north, "9 Mar", reply),
       "line 2 <3@x> more than one message has that ID",

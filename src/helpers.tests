@@ -17,6 +17,8 @@ pub const harbor = "ann@harbor.example"
 pub const north = "raj@north.example"
 pub const south = "mei@south.example"
 
+pub const html = "Content-Type: text/html"
+
 // One entry in a mailbox, whose ID is <id@x>. `day` is in 2026, and `headers` has any further
 // header lines. Unless `to` says otherwise, Harbor writes to North and everyone else writes to
 // Harbor.

@@ -1,19 +1,18 @@
 // Mail whose From address is a machine's.
 import server/scenarios
-import ./helpers { dispute_then, expect_report, harbor, labels, letter, north, report_on, thread }
+import ./helpers {
+  dispute_then, expect_report, harbor, labels, letter, north, reply, report_on, thread,
+}
 
 test "a chaser that bounces doesn't restart the clock" with scenarios {
-  mailbox = dispute_then([(harbor, "30 Mar", "Any news?")]) + """
-    From x Thu Jan  1 00:00:00 2026
-    From: MAILER-DAEMON@north.example
-    To: ann@harbor.example
-    Date: 30 Mar 2026 10:00:00 +0000
-    Subject: Undeliverable: Re: Dispute: invoice NW-2041
-    Message-ID: <3@x>
-    In-Reply-To: <2@x>
-
-    User unknown.
-    """
+  mailbox = dispute_then([(harbor, "30 Mar", "Any news?")]) + letter(
+    3,
+    "MAILER-DAEMON@north.example",
+    "30 Mar",
+    "Undeliverable: {reply}",
+    "User unknown.",
+    answers: 2,
+  )
   report = """
     Disputes as of 2026-04-10 (UTC): 0 open, 0 settled, 1 lapsed
     Messages: 2 placed, 1 unplaced
@@ -44,18 +43,9 @@ test "a bounce is known in any case, and at any domain" {
 }
 
 test "an answer that comes through the team's list is pointed out" with scenarios {
-  mailbox = dispute_then([]) + """
-    From x Thu Jan  1 00:00:00 2026
-    From: "Raj via Team" <team@harbor.example>
-    To: ann@harbor.example
-    Date: 9 Mar 2026 10:00:00 +0000
-    Subject: Re: Dispute: invoice NW-2041
-    Message-ID: <2@x>
-    In-Reply-To: <1@x>
-    Reply-To: raj@north.example
-
-    Looking.
-    """
+  from = "\"Raj via Team\" <team@harbor.example>"
+  mailbox = dispute_then([])
+    + letter(2, from, "9 Mar", reply, "Looking.", answers: 1, headers: "Reply-To: {north}")
   report = """
     Disputes as of 2026-03-17 (UTC): 0 open, 0 settled, 1 lapsed
     Messages: 1 placed, 1 unplaced
@@ -78,20 +68,10 @@ test "an answer that comes through the team's list is pointed out" with scenario
 
 // North's reply to message 2, which it also sent to a colleague, as Harbor's list passes it on.
 fn with_colleague_in_cc(subject: Str, body: Str) -> Text {
-  """
-    From x Thu Jan  1 00:00:00 2026
-    From: "'Raj' via Settlements" <settlements@harbor.example>
-    To: settlements@harbor.example
-    Date: 27 Mar 2026 10:00:00 +0000
-    Subject: {subject}
-    Message-ID: <3@x>
-    In-Reply-To: <2@x>
-    Cc: li@north.example
-    Reply-To: raj@north.example
-    List-Id: <settlements.harbor.example>
-
-    {body}
-    """
+  list = "settlements@harbor.example"
+  from = "\"'Raj' via Settlements\" <{list}>"
+  headers = "Cc: li@north.example\nReply-To: {north}\nList-Id: <settlements.harbor.example>"
+  letter(3, from, "27 Mar", subject, body, answers: 2, to: list, headers: headers)
 }
 
 test "so is one that's copied to a colleague" with scenarios {
@@ -179,15 +159,19 @@ test "a plain reply through the list is pointed out, however far down the chain"
   expect labels(mailbox) == ["NW-2041 lapsed, may_restart(2), may_restart(3)"]
 }
 
+const list_reply_to = "Reply-To: team@harbor.example"
+
 test "a copy is still a copy if a list added a Reply-To" {
-  listed = dispute_then([]).replace("\nTo:", "\nReply-To: team@harbor.example\nTo:")
-  expect report_on(dispute_then([]) + listed).contains("it's a copy of #1")
+  direct = letter(1, harbor, "2 Mar", "Dispute NW-2041", "We dispute this.")
+  listed = letter(1, harbor, "2 Mar", "Dispute NW-2041", "We dispute this.", headers: list_reply_to)
+  expect report_on(direct + listed).contains("it's a copy of #1")
 }
 
 test "if that's another carrier's, the copy without it is in the history, whichever is first" {
   opening = thread("Dispute: invoice AB-7", [(harbor, "2 Mar", "")])
-  direct = thread(each("Invoice AB-7", "AB-7"), [(north, "30 Mar", "Looking.")], first_id: 2)
-  listed = direct.replace("\nTo:", "\nReply-To: team@harbor.example\nTo:")
+  subject = each("Invoice AB-7", "AB-7")
+  direct = letter(2, north, "30 Mar", subject, "Looking.")
+  listed = letter(2, north, "30 Mar", subject, "Looking.", headers: list_reply_to)
   expect labels(opening + listed) == ["AB-7 lapsed, may_belong(2)"]
   expect labels(opening + listed + direct) == ["AB-7 open, may_belong(2)"]
   expect labels(opening + direct + listed) == ["AB-7 open"]

@@ -1,6 +1,6 @@
 // Different invoices are different disputes, and a dispute is named for a real invoice.
 import server/scenarios
-import ./helpers { expect_report, harbor, letter, north }
+import ./helpers { expect_report, harbor, letter, north, south }
 
 const objection = "We dispute this."
 
@@ -63,8 +63,7 @@ test "no dispute is named for a year or a month" with scenarios {
   mailbox = letter(1, harbor, "2 Mar", "Dispute: March invoice 2026", "We dispute invoice 55310.")
     + letter(2, harbor, "3 Mar", "Dispute of invoice Feb-2026", "We dispute invoice 55290.")
     + letter(3, harbor, "4 Mar", "Dispute: invoice 2026 0412", objection)
-    + letter(4, harbor, "24 Mar", "Dispute: invoice #2031", objection)
-      .replace(north, "mei@south.example")
+    + letter(4, harbor, "24 Mar", "Dispute: invoice #2031", objection, to: south)
     + letter(5, north, "27 Mar", "Invoice 55310", "We will check.")
   report = """
     Disputes as of 2026-03-31 (UTC): 2 open, 0 settled, 1 lapsed

@@ -1,6 +1,6 @@
 // What the sender writes below a line that ends in "wrote:".
 import server/scenarios
-import ./helpers { dispute_then, expect_report, harbor, labels, north, thread }
+import ./helpers { dispute_then, expect_report, harbor, html, labels, north, thread }
 
 test "an objection isn't lost below \"you wrote:\", or below a quoted \"wrote:\"" with scenarios {
   recalled = "Last week you wrote:\n\n\"A credit note will follow.\"\n\n"
@@ -89,8 +89,7 @@ fn labels_after(bodies: [Text], is_html: Bool) -> List<Text> {
   }
 
   pages = bodies.map(body => body.replace("<", "&lt;").replace(">", "&gt;").replace("\n", "<br>"))
-  mailbox = dispute_then(pages.map(page => (harbor, "4 Mar", page[..])))
-  labels(mailbox.replace("In-Reply-To:", "Content-Type: text/html\nIn-Reply-To:"))
+  labels(dispute_then(pages.map(page => (harbor, "4 Mar", page[..])), reply_headers: html))
 }
 
 test "whatever is above it, an objection is read, and a form only settles as the sender's" (

@@ -1,6 +1,6 @@
 // Which carrier is taken to have sent an invoice that has no prefix.
 import server/scenarios
-import ./helpers { expect_report, harbor, north, thread }
+import ./helpers { expect_report, harbor, north, south, thread }
 
 test "\"our dispute team\" doesn't swap the two sides" with scenarios {
   mailbox = thread("Dispute: invoice 55310", [
@@ -33,11 +33,12 @@ test "nor does \"we billed\", but the invoicing carrier may begin with \"your di
   from_south = thread(
     "Your dispute on invoice 7788",
     [
-      (north, "23 Mar", "We are checking the calls that you raised by phone."),
+      (south, "23 Mar", "We are checking the calls that you raised by phone."),
       (harbor, "27 Mar", "Any news?"),
     ],
     first_id: 3,
-  ).replace(north, "mei@south.example")
+    other: south,
+  )
   report = """
     Disputes as of 2026-03-31 (UTC): 1 open, 0 settled, 0 lapsed
     Messages: 2 placed, 2 unplaced

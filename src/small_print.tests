@@ -1,6 +1,6 @@
 // Legal footers, which say nothing about a dispute.
 import server/scenarios
-import ./helpers { dispute_then, expect_report, harbor, labels, north, report_on, thread }
+import ./helpers { dispute_then, expect_report, harbor, labels, letter, north, report_on, thread }
 
 const footer = "Harbor does not accept liability for viruses."
 
@@ -125,8 +125,8 @@ fn mailbox_of(subject: Str, mails: [Mail]) -> Text {
   for at, mail in mails {
     body = if mail.footer is some(added) { added.added_to(mail.body.text) } else { mail.body.text }
     from = if mail.is_from_north { north } else { harbor }
-    entry = thread(subject, [(from, "{mail.day} Mar", body)], first_id: at)
-    mailbox += if mail.is_astray { entry.replace("\nTo: ", "\nTo: a@b\nX-To: ") } else { entry }
+    to: Str? = if mail.is_astray { "a@b" } else { none }
+    mailbox += letter(at, from, "{mail.day} Mar", subject, body, to: to)
   }
 
   mailbox
@@ -149,8 +149,8 @@ test "a copy is still a copy if a mail server added small print to it" (added: F
 test "HTML is still read if a blank plain version was given small print" (added: Footer) {
   body = "--b\nContent-Type: text/plain\n\n{added.added_to("")}\n"
     + "--b\nContent-Type: text/html\n\n<p>{added.added_to("</p>The rate is wrong.<p>")}</p>\n--b--"
-  mailbox = thread("Invoice NW-2041", [(harbor, "2 Mar", body)])
-    .replace("\nSubject:", "\nContent-Type: multipart/alternative; boundary=b\nSubject:")
+  header = "Content-Type: multipart/alternative; boundary=b"
+  mailbox = letter(1, harbor, "2 Mar", "Invoice NW-2041", body, headers: header)
   expect labels(mailbox) == ["NW-2041 lapsed"]
 }
 

@@ -2,7 +2,8 @@
 import server/scenarios
 import ./analysis { Analysis }
 import ./helpers {
-  analysis_of, dispute_then, expect_report, harbor, is_dispute, labels, north, thread,
+  analysis_of, dispute_then, expect_report, harbor, html, is_dispute, labels, letter, north, reply,
+  south, thread,
 }
 import ./samples { monday }
 
@@ -100,8 +101,10 @@ test "a plain sentence in a longer letter settles a dispute" with scenarios {
 }
 
 test "a chaser that's wrapped in HTML doesn't settle a dispute" with scenarios {
-  mailbox = dispute_then([(harbor, "4 Mar", "Please let us know as soon as<br>this is resolved.")])
-    .replace("In-Reply-To:", "Content-Type: text/html\nIn-Reply-To:")
+  mailbox = dispute_then(
+    [(harbor, "4 Mar", "Please let us know as soon as<br>this is resolved.")],
+    reply_headers: html,
+  )
   expect_report(mailbox, "2026-04-10", chaser_report)
 }
 
@@ -214,22 +217,22 @@ test "a column that's headed Settled doesn't settle a dispute" {
 
 // Harbor disputes NW-2041, and then writes each of `bodies`, the last with one more header line.
 fn harbor_then_writes(bodies: [Str], header: Str) -> Text {
-  dispute_then(bodies.map(body => (harbor, "4 Mar", body)))
-    .replace("In-Reply-To: <{bodies.size}@x>", "{header}\nIn-Reply-To: <{bodies.size}@x>")
+  last = bodies.size - 1
+  dispute_then(bodies[..last].map(body => (harbor, "4 Mar", body)))
+    + letter(last + 2, harbor, "4 Mar", reply, bodies[last], answers: last + 1, headers: header)
 }
 
 test "a line break in HTML doesn't cut a sentence in two" {
-  header = "Content-Type: text/html"
   chaser = "Please let us know as soon as<br>Invoice NW-2041 is settled."
-  expect labels(harbor_then_writes([chaser], header)) == ["NW-2041 lapsed, may_settle(2)"]
+  expect labels(harbor_then_writes([chaser], html)) == ["NW-2041 lapsed, may_settle(2)"]
   expect labels(
-    harbor_then_writes(["Settled.", "No credit came, so this is not<br>settled."], header)
+    harbor_then_writes(["Settled.", "No credit came, so this is not<br>settled."], html)
   ) == ["NW-2041 lapsed"]
 }
 
 test "quoted lines in preformatted HTML aren't the sender's" {
   body = "<pre>Why do you say so?\n\n&gt; Hello.\n&gt; This is settled.\n</pre>"
-  expect labels(harbor_then_writes([body], "Content-Type: text/html")) == ["NW-2041 lapsed"]
+  expect labels(harbor_then_writes([body], html)) == ["NW-2041 lapsed"]
 }
 
 test "an objection in HTML is read if the plain version is blank" {
@@ -302,9 +305,10 @@ test "so does one whose settlement is denied in an answer that a slow clock date
 }
 
 test "and one whose settlement has the same time as an objection that it doesn't answer" {
-  mailbox = dispute_then([(north, "4 Mar", "Not settled."), (harbor, "4 Mar", "Settled.")])
-  expect labels(mailbox) == ["NW-2041 settled"]
-  expect labels(mailbox.replace("In-Reply-To: <2@x>", "In-Reply-To: <1@x>"))
+  objected = dispute_then([(north, "4 Mar", "Not settled.")])
+  expect labels(objected + letter(3, harbor, "4 Mar", reply, "Settled.", answers: 2))
+    == ["NW-2041 settled"]
+  expect labels(objected + letter(3, harbor, "4 Mar", reply, "Settled.", answers: 1))
     == ["NW-2041 settled, may_reopen(2)"]
 }
 
@@ -415,11 +419,15 @@ test "an answer whose reply headers are missing doesn't make its sender the disp
 }
 
 test "an audit of invoices doesn't make the billed carrier the invoicing one" with scenarios {
-  mailbox = thread("Dispute: invoice 55310", [
-    (harbor, "2 Mar", "Our invoice audit found a wrong rate."),
-    (north, "4 Mar", "Looking."),
-    (harbor, "1 Apr", "Any news?"),
-  ]).replace(north, "mei@south.example")
+  mailbox = thread(
+    "Dispute: invoice 55310",
+    [
+      (harbor, "2 Mar", "Our invoice audit found a wrong rate."),
+      (south, "4 Mar", "Looking."),
+      (harbor, "1 Apr", "Any news?"),
+    ],
+    other: south,
+  )
   report = """
     Disputes as of 2026-04-10 (UTC): 0 open, 0 settled, 0 lapsed
     Messages: 0 placed, 3 unplaced
