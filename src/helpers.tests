@@ -74,6 +74,15 @@ pub fn dispute_then(rows: List<(Str, Str, Str)>, reply_headers: Str = "") -> Tex
 // The subject of those replies.
 pub const reply = "Re: Dispute: invoice NW-2041"
 
+// North sends NW-2041 and Harbor pays it, in messages 1 and 2. `rows` are the further replies.
+pub fn paid_invoice_then(rows: List<(Str, Str, Str)>) -> Text {
+  opening: List<(Str, Str, Str)> = [
+    (north, "2 Mar", "Please find attached our invoice. If you dispute a charge, tell us."),
+    (harbor, "3 Mar", "Received, thanks. Paid today.\n\n> If you dispute a charge, tell us."),
+  ]
+  thread("Invoice NW-2041", opening + rows)
+}
+
 // Runs main on a simulated machine. `options` may name the file `decided`, which has `decisions`.
 pub fn run_tool(mailbox: Str, options: Str, decisions: Str = "") -> CommandResult {
   files = [("mail", mailbox.bytes), ("carriers", carrier_list.bytes), ("decided", decisions.bytes)]

@@ -1,4 +1,4 @@
-// Leaves out complaints, which any mention of a dispute is. threads.tests tries those.
+// Leaves out complaints, which any mention of a dispute is. complaints.tests tries those.
 fn meanings_of(text: Str) -> List<Meaning> {
   read(text, []).statements.map(statement => statement.meaning).filter(each => each != :complains)
 }
