@@ -1,8 +1,8 @@
-// The Check lines for a doubtful settlement, and for a dispute that was raised late.
+// The Check lines for a doubtful settlement, a dispute that was raised late and unplaced mail.
 import server/scenarios
 import ./analysis { Analysis }
 import ./helpers {
-  analysis_of, dispute_then, expect_report, harbor, is_dispute, labels, letter, north, reply,
+  analysis_of, dispute_then, expect_report, harbor, is_dispute, labels, letter, north, reply, south,
   thread,
 }
 import ./samples { monday }
@@ -101,4 +101,54 @@ test "a lapse is pointed out just if there was no dispute yet on its deadline" (
   deadline = dispute.standing.deadline else panic("the window is short")
   in_time = replies.filter(each => monday + each.day - 2 <= deadline)
   expect cautions[0].has(:raised_late) == not is_dispute(invoice_with(in_time))
+}
+
+test "each unplaced message has its reason, and those that answer a history are pointed out"
+    with scenarios {
+  subject = "Re: Dispute NW-2041"
+  mailbox = thread("Dispute NW-2041", [
+    (harbor, "2 Mar", "We dispute this."),
+    (north, "3 Mar", "We will check."),
+  ])
+    + letter(3, north, "20 Mar", subject, "Still checking.", answers: 2, to: "{harbor}, {south}")
+    + letter(4, north, "30 Feb", subject, "Records attached.", answers: 2)
+    + letter(5, "{north}, li@north.example", "23 Mar", subject, "More records.", answers: 2)
+    + letter(6, north, "24 Mar", "Lisbon", "See NW-2077.", answers: 2)
+    + letter(7, south, "25 Mar", "Invoice 55310", "Attached.")
+    + letter(8, harbor, "26 Mar", "Open items", "See NW-3001 and NW-3002.")
+    + letter(9, north, "27 Mar", "Re: Open items", "We will check.", answers: 8)
+  report = """
+    Disputes as of 2026-03-31 (UTC): 0 open, 0 settled, 1 lapsed
+    Messages: 2 placed, 7 unplaced
+
+    Invoice NW-2041: LAPSED, to be checked
+      Invoiced by    north.example, going by the prefix NW-
+      Disputed by    harbor.example
+      Wrote last     north.example (invoicing), on 2026-03-03
+      Window closes  2026-03-17, 10 business days after north.example last wrote, on 2026-03-03
+      Check          #3 isn't in this history, but would restart the clock if it belongs here
+      Check          #4 isn't in this history, but would restart the clock if it belongs here
+      Check          #5 isn't in this history, but may belong here
+      Check          #6 isn't in this history, but would restart the clock if it belongs here
+      #1  2026-03-02 10:00  disputing  objects  ann@harbor.example  Dispute NW-2041
+      #2  2026-03-03 10:00  invoicing  -        raj@north.example   Re: Dispute NW-2041
+
+    Unplaced messages
+      #3  2026-03-20 10:00  raj@north.example  Re: Dispute NW-2041
+        it's addressed to more than one other carrier
+      #4  (no date)  raj@north.example  Re: Dispute NW-2041
+        its date can't be read
+      #5  2026-03-23 10:00  (no sender)  Re: Dispute NW-2041
+        its sender can't be read
+      #6  2026-03-24 10:00  raj@north.example  Lisbon
+        it answers one dispute, but only names other invoices
+      #7  2026-03-25 10:00  mei@south.example  Invoice 55310
+        nothing shows which carrier sent its invoice
+      #8  2026-03-26 10:00  ann@harbor.example  Open items
+        it names more than one invoice
+      #9  2026-03-27 10:00  raj@north.example  Re: Open items
+        it names no invoice, and its reply chain is about more than one
+
+    """
+  expect_report(mailbox, "2026-03-31", report)
 }

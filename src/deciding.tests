@@ -494,3 +494,39 @@ test "drafts count if no other mail has their ID" with scenarios {
   expect lines_with(one + draft(3, "6 Mar", "Credit note"), "3@x,ignore,", starts)
     == ["it's a draft", "it's a draft", "line 2 <3@x> more than one message has that ID"]
 }
+
+test "the direct copy is placed and decided, before a list's copy or after it" with scenarios {
+  listed = "Reply-To: team@harbor.example"
+  subject = "Re: Dispute NW-2041"
+  mailbox = letter(1, harbor, "2 Mar", "Dispute NW-2041", "We dispute this.")
+    + letter(2, north, "27 Mar", "Lisbon", "We will check.", headers: listed)
+    + letter(2, north, "27 Mar", "Lisbon", "We will check.")
+    + letter(4, north, "30 Mar", subject, "Records attached.", answers: 1)
+    + letter(4, north, "30 Mar", subject, "Records attached.", answers: 1, headers: listed)
+  report = """
+    Disputes as of 2026-03-31 (UTC): 1 open, 0 settled, 0 lapsed
+    Messages: 3 placed, 2 unplaced
+
+    Invoice NW-2041: OPEN
+      Invoiced by    north.example, going by the prefix NW-
+      Disputed by    harbor.example
+      Wrote last     north.example (invoicing), on 2026-03-30
+      Window closes  2026-04-13, 10 business days after north.example last wrote, on 2026-03-30
+      Decided        #3 belongs
+      #1  2026-03-02 10:00  disputing  objects  ann@harbor.example  Dispute NW-2041
+      #3  2026-03-27 10:00  invoicing  -        raj@north.example   Lisbon
+      #4  2026-03-30 10:00  invoicing  -        raj@north.example   Re: Dispute NW-2041
+
+    Unplaced messages
+      #2  2026-03-27 10:00  raj@north.example  Lisbon
+        it may have come through a list
+      #5  2026-03-30 10:00  raj@north.example  Re: Dispute NW-2041
+        it's a copy of #4
+
+    """
+  expect run_tool(
+    mailbox,
+    "--as-of 2026-03-31 --decisions decided",
+    columns + "<2@x>,belongs,NW-2041\n",
+  ) == CommandResult { stdout: report }
+}

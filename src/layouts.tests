@@ -1,6 +1,8 @@
 // HTML, quotes and included mail, which change what is read as the sender's own words.
+import server/scenarios
 import ./helpers {
-  dispute_then, harbor, html, is_dispute, labels, letter, north, paid_invoice_then, reply,
+  dispute_then, expect_report, harbor, html, is_dispute, labels, letter, north, paid_invoice_then,
+  reply,
 }
 
 // Harbor disputes NW-2041, and then writes each of `bodies`, the last with one more header line.
@@ -51,4 +53,41 @@ test "a billing period isn't an included message's header" {
   body = "From: 1 March\nTo: 31 March\n\nThis is not settled."
   expect labels(dispute_then([(harbor, "4 Mar", "Settled."), (harbor, "5 Mar", body)]))
     == ["NW-2041 lapsed"]
+}
+
+test "quotes and attachments say nothing, but HTML beside a blank plain version does"
+    with scenarios {
+  quoting = "<p>We will check.</p><blockquote>We dispute this.</blockquote>"
+  german =
+    "Where is the credit?\n\nAm 03.03.2026 um 10:00 schrieb Raj <{north}>:\n\nThis is settled."
+  plain = "--b\nContent-Type: text/plain\n"
+  attached = "{plain}\nOur records are attached.\n"
+    + "{plain}Content-Disposition: attachment; filename=notes.txt\n\nThis is settled.\n--b--"
+  versions =
+    "{plain}\n\n--b\n{html}\n\n<p>The credit came.</p><p>This dispute is settled.</p>\n--b--"
+  mixed = "Content-Type: multipart/mixed; boundary=b"
+  alternative = "Content-Type: multipart/alternative; boundary=b"
+  subject = "Re: Dispute NW-2041"
+  mailbox = letter(1, harbor, "2 Mar", "Dispute NW-2041", "We dispute this.")
+    + letter(2, north, "3 Mar", subject, quoting, answers: 1, headers: html)
+    + letter(3, harbor, "4 Mar", subject, german, answers: 2)
+    + letter(4, harbor, "5 Mar", subject, attached, answers: 3, headers: mixed)
+    + letter(5, harbor, "6 Mar", subject, versions, answers: 4, headers: alternative)
+  report = """
+    Disputes as of 2026-03-31 (UTC): 0 open, 1 settled, 0 lapsed
+    Messages: 5 placed, 0 unplaced
+
+    Invoice NW-2041: SETTLED
+      Invoiced by    north.example, going by the prefix NW-
+      Disputed by    harbor.example
+      Wrote last     harbor.example (disputing), on 2026-03-06
+      Window closes  2026-03-17, 10 business days after north.example last wrote, on 2026-03-03
+      #1  2026-03-02 10:00  disputing  objects  ann@harbor.example  Dispute NW-2041
+      #2  2026-03-03 10:00  invoicing  -        raj@north.example   Re: Dispute NW-2041
+      #3  2026-03-04 10:00  disputing  -        ann@harbor.example  Re: Dispute NW-2041
+      #4  2026-03-05 10:00  disputing  -        ann@harbor.example  Re: Dispute NW-2041
+      #5  2026-03-06 10:00  disputing  settles  ann@harbor.example  Re: Dispute NW-2041
+
+    """
+  expect_report(mailbox, "2026-03-31", report)
 }

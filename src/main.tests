@@ -1,5 +1,6 @@
 // These tests run the real main on a simulated machine.
 import server/scenarios { CommandResult, run_command, start_command, write_file }
+import ./helpers { harbor, letter, south }
 
 const mailbox: [u8] = embed "../example/mailbox.mbox"
 const carrier_list: [u8] = embed "../example/carriers.csv"
@@ -124,10 +125,55 @@ test "bad input is refused, with no report" with scenarios {
   })
 }
 
+test "a domain that's listed twice is refused, in any case" with scenarios {
+  with_tool(() => {
+    write_file("twice", carrier_list.utf8_lossy() + "North.example,5,\n")
+    expect run_command("mail --carriers twice")
+      == refusal("twice: line 5: north.example is listed twice")
+  })
+}
+
 test "a reader that goes away ends the tool with 141" with scenarios {
   with_tool(() => {
     process = start_command("mail {lists}")
     process.close_output()
     expect process.wait_for_exit(1m) == 141
+  })
+}
+
+test "a zone, holidays, a second domain and the other side's window work together" with scenarios {
+  branch = "mei@ap.south-billing.example"
+  subject = "Dispute HB-0877"
+  input = letter(1, branch, "25 Mar", subject, "We dispute this.")
+    + letter(
+      2,
+      harbor,
+      "26 Mar",
+      "Re: {subject}",
+      "We will check.",
+      answers: 1,
+      to: branch,
+      time: "23:30:00",
+    )
+    + letter(3, south, "20 Apr", "Re: {subject}", "Any news?", answers: 2)
+  easter = "# Easter\n2026-04-03 Good Friday\n2026-04-04\n2026-04-06 Easter Monday\n"
+  report = """
+    Disputes as of 2026-04-21 (Asia/Tokyo): 1 open, 0 settled, 0 lapsed
+    Messages: 3 placed, 0 unplaced
+
+    Invoice HB-0877: OPEN
+      Invoiced by    harbor.example, going by the prefix HB-
+      Disputed by    south.example
+      Wrote last     south.example (disputing), on 2026-04-20
+      Window closes  2026-04-21, 15 business days after harbor.example last wrote, on 2026-03-27
+      #1  2026-03-25 19:00  disputing  objects  mei@ap.south-billing.example  Dispute HB-0877
+      #2  2026-03-27 08:30  invoicing  -        ann@harbor.example            Re: Dispute HB-0877
+      #3  2026-04-20 19:00  disputing  -        mei@south.example             Re: Dispute HB-0877
+
+    """
+  with_tool(() => {
+    write_file("holidays", easter)
+    expect run_command("- {lists} --as-of 2026-04-21 --zone Asia/Tokyo", input: input)
+      == CommandResult { stdout: report }
   })
 }

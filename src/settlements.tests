@@ -2,7 +2,7 @@
 import server/scenarios
 import ./helpers {
   dispute_then, expect_report, harbor, html, is_dispute, labels, letter, north, paid_invoice_then,
-  reply,
+  reply, thread,
 }
 
 const chaser_report = """
@@ -148,4 +148,66 @@ test "a dispute that's formally raised again is open" with scenarios {
 
     """
   expect_report(mailbox, "2026-03-10", report)
+}
+
+test "\"unresolved/unsettled\" reopens, and a settlement beside another invoice is doubted"
+    with scenarios {
+  reopened = thread("Dispute NW-2041", [
+    (harbor, "2 Mar", "We dispute this."),
+    (harbor, "4 Mar", "This is settled."),
+    (harbor, "5 Mar", "Our ledger has it as unresolved/unsettled."),
+  ])
+  mailbox = reopened + thread(
+    "Dispute NW-2050",
+    [
+      (harbor, "9 Mar", "We dispute this."),
+      (harbor, "10 Mar", "The credit for NW-2077 came today. This is settled."),
+    ],
+    first_id: 4,
+  )
+  report = """
+    Disputes as of 2026-03-31 (UTC): 0 open, 1 settled, 1 lapsed
+    Messages: 5 placed, 0 unplaced
+
+    Invoice NW-2041: LAPSED
+      Invoiced by    north.example, going by the prefix NW-
+      Disputed by    harbor.example
+      Wrote last     harbor.example (disputing), on 2026-03-05
+      Window closes  2026-03-16, 10 business days after the first message, as north.example has never written
+      #1  2026-03-02 10:00  disputing  objects  ann@harbor.example  Dispute NW-2041
+      #2  2026-03-04 10:00  disputing  settles  ann@harbor.example  Re: Dispute NW-2041
+      #3  2026-03-05 10:00  disputing  objects  ann@harbor.example  Re: Dispute NW-2041
+
+    Invoice NW-2050: SETTLED, to be checked
+      Invoiced by    north.example, going by the prefix NW-
+      Disputed by    harbor.example
+      Wrote last     harbor.example (disputing), on 2026-03-10
+      Window closes  2026-03-23, 10 business days after the first message, as north.example has never written
+      Check          #5 names another invoice, and may only settle that one
+      #4  2026-03-09 10:00  disputing  objects  ann@harbor.example  Dispute NW-2050
+      #5  2026-03-10 10:00  disputing  settles  ann@harbor.example  Re: Dispute NW-2050
+
+    """
+  expect_report(mailbox, "2026-03-31", report)
+}
+
+test "an objection that answers a settlement in the same second reopens it" with scenarios {
+  mailbox = letter(1, harbor, "24 Mar", "Re: Lisbon rates", "This is not settled.", answers: 3)
+    + letter(2, harbor, "23 Mar", "Lisbon rates", "The rate is wrong.")
+    + letter(3, north, "24 Mar", "Re: Lisbon rates", "NW-2041 is settled.", answers: 2)
+  report = """
+    Disputes as of 2026-03-31 (UTC): 1 open, 0 settled, 0 lapsed
+    Messages: 3 placed, 0 unplaced
+
+    Invoice NW-2041: OPEN
+      Invoiced by    north.example, going by the prefix NW-
+      Disputed by    harbor.example
+      Wrote last     harbor.example (disputing), on 2026-03-24
+      Window closes  2026-04-07, 10 business days after north.example last wrote, on 2026-03-24
+      #2  2026-03-23 10:00  disputing  -        ann@harbor.example  Lisbon rates
+      #3  2026-03-24 10:00  invoicing  settles  raj@north.example   Re: Lisbon rates
+      #1  2026-03-24 10:00  disputing  objects  ann@harbor.example  Re: Lisbon rates
+
+    """
+  expect_report(mailbox, "2026-03-31", report)
 }

@@ -1,6 +1,8 @@
 // Legal footers, which say nothing about a dispute.
 import server/scenarios
-import ./helpers { dispute_then, expect_report, harbor, labels, letter, north, report_on, thread }
+import ./helpers {
+  dispute_then, expect_report, harbor, labels, letter, north, report_on, south, thread,
+}
 
 const footer = "Harbor does not accept liability for viruses."
 
@@ -188,4 +190,36 @@ test "nor is one that has only half of its words" (duty: Duty, hazard: Hazard) {
 test "a form that runs on into small print isn't a whole sentence" {
   body = "This is settled{each(";", "\n\n")} once you take responsibility for this message."
   expect labels(dispute_then([(harbor, "3 Mar", body)])) == ["NW-2041 lapsed, may_settle(2)"]
+}
+
+test "a bare number only keeps a sentence from being small print where it's known" with scenarios {
+  objection = "We do not accept liability for AB-7 or for this message."
+  mailbox = letter(1, harbor, "2 Mar", "Dispute: invoice AB-7", "We dispute this.", to: south)
+    + letter(2, south, "3 Mar", "AB-7 update", "We will check.")
+    + letter(3, harbor, "4 Mar", "Re: AB-7 update", "This is settled.", answers: 2, to: south)
+    + letter(4, harbor, "5 Mar", "One more thing", objection, answers: 3, to: south)
+    + letter(5, north, "6 Mar", "AB-7 update", "We will check.")
+    + letter(6, harbor, "9 Mar", "We dispute liability for this message", "NW-2100 is paid.")
+  report = """
+    Disputes as of 2026-03-31 (UTC): 0 open, 0 settled, 1 lapsed
+    Messages: 4 placed, 2 unplaced
+
+    Invoice AB-7: LAPSED
+      Invoiced by    south.example, going by message #1
+      Disputed by    harbor.example
+      Wrote last     harbor.example (disputing), on 2026-03-05
+      Window closes  2026-03-24, 15 business days after south.example last wrote, on 2026-03-03
+      #1  2026-03-02 10:00  disputing  objects  ann@harbor.example  Dispute: invoice AB-7
+      #2  2026-03-03 10:00  invoicing  -        mei@south.example   AB-7 update
+      #3  2026-03-04 10:00  disputing  settles  ann@harbor.example  Re: AB-7 update
+      #4  2026-03-05 10:00  disputing  objects  ann@harbor.example  One more thing
+
+    Unplaced messages
+      #5  2026-03-06 10:00  raj@north.example  AB-7 update
+        it names no invoice, and nor does its reply chain
+      #6  2026-03-09 10:00  ann@harbor.example  We dispute liability for this message
+        its invoice was answered, but nothing says that it's disputed
+
+    """
+  expect_report(mailbox, "2026-03-31", report)
 }
