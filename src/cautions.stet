@@ -73,12 +73,9 @@ fn build_index(outcome: Outcome, carriers: Carriers, today: Day) -> Index {
   }
 
   for each in outcome.unplaced {
-    writer = presumed_writer(each, carriers)
-    if writer is some(address) {
-      index.writers[each.message.number] = address
-    } else if not could_count(each, carriers, today) {
-      continue
-    }
+    if not could_count(each, carriers, today) { continue }
+    writer = screening.writer_behind_list(each.message, carriers, today)
+    if writer is some(address) { index.writers[each.message.number] = address }
 
     is_plain = each.reason is :no_invoice | :mixed_chain
       or (writer is not none and each.message.invoice_keys().is_empty())
@@ -105,22 +102,18 @@ fn Index.add_names(edit self, message: Message, except: Key? = none) {
   }
 }
 
-// Mail that's left out for its date or its kind is taken for its sender's, as any other would be.
-fn presumed_writer(each: Unplaced, carriers: Carriers) -> Text? {
-  if each.reason is not :flaw(:no_other_carrier | :several_carriers | :through_list) { return none }
-  screening.writer_behind_list(each.message, carriers)
-}
-
 // Copies, drafts, later mail, notes between colleagues and mail that the analyst set aside wouldn't
 // count, whatever they're about.
 fn could_count(each: Unplaced, carriers: Carriers, today: Day) -> Bool {
-  // Later mail may have been set aside for another reason.
+  // Later mail may be listed with another reason.
   if each.message.sent is some(sent) and sent.day > today { return false }
   match each.reason {
     :copy_of(_) | :flaw(:set_aside) | :flaw(:draft) => false
     :flaw(:no_other_carrier) => {
       recipients = each.message.to + each.message.copied_to
-      recipients.is_empty() or recipients.any(address => carriers.owner_of(address) is none)
+      recipients.is_empty()
+        or recipients.any(address => carriers.owner_of(address) is none)
+        or screening.writer_behind_list(each.message, carriers, today) is not none
     }
     else => true
   }

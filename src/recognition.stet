@@ -40,24 +40,12 @@ spec fn is_same_mail(a: Message, b: Message) -> Bool {
     == Message { ..b, subject_invoices: [], body_invoices: [], statements: [] }
 }
 
-// This takes no notice of Reply-To, so that two copies stay alike if a list added one to just one.
-fn find_pair(message: Message, carriers: Carriers, today: Day) -> (Name, Name)? {
-  route = screening.find_route(message, carriers, today) catch flaw {
-    if flaw is not :through_list { return none }
-    direct = Message { ..message, reply_to: none }
-    screening.find_route(direct, carriers, today) catch _ {
-      panic("a list is the last flaw that's looked for")
-    }
-  }
-
-  pair_of(route)
-}
-
 fn recognize(edit message: Message, by_pair: Known, carriers: Carriers, today: Day) {
   claim is_same_mail(message, old message)
 
-  pair = find_pair(message, carriers, today) else return
-  known = by_pair.get(pair) else return
+  // Copies have to stay alike, even if a list added its Reply-To to just one.
+  route = screening.find_stated_route(message, carriers, today) catch _ { return }
+  known = by_pair.get(pair_of(route)) else return
   message.subject_invoices += message.subject_codes.filter(code => known.has(code.key))
   message.body_invoices += message.body_codes.filter(code => known.has(code.key))
 

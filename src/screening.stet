@@ -1,4 +1,5 @@
-// Sets aside the messages that aren't a dated exchange between two of the listed carriers.
+// Says whose mail a message is and whom it went to, or else the flaw that keeps it out of every
+// history.
 import ./calendar { Day }
 import ./carriers { Carriers, Name }
 import ./mail { Message }
@@ -97,6 +98,49 @@ pub fn find_route(message: Message, carriers: Carriers, today: Day) -> Route fai
     }
   }
 
+  route = find_stated_route(message, carriers, today)
+  if foreign_reply_to(message, route.sender, carriers) is not none { fail Flaw.through_list }
+  route
+}
+
+pub fn has_route(message: Message, carriers: Carriers, today: Day) -> Bool {
+  _ = find_route(message, carriers, today) catch _ { return false }
+  true
+}
+
+// The route that From and the recipients give, whatever Reply-To says. So it's the same for all of
+// a message's copies, even if a list added its Reply-To to some.
+pub fn find_stated_route(message: Message, carriers: Carriers, today: Day) -> Route fails Flaw {
+  sender = find_sender(message, carriers, today)
+  Route { sender, recipient: find_recipient(message, sender, carriers) }
+}
+
+// A team's list puts its own address in From and the writer's in Reply-To, which makes another
+// carrier's mail look like the team's own. Returns that writer's address, even if the list changed
+// the recipients too. Mail that's left out for its kind or its date is taken for its sender's.
+pub fn writer_behind_list(message: Message, carriers: Carriers, today: Day) -> Str? {
+  from message
+
+  if message.reply_to is none { return none }
+  sender = find_sender(message, carriers, today) catch _ { return none }
+  foreign_reply_to(message, sender, carriers)
+}
+
+// The Reply-To address, if it belongs to a listed carrier other than `sender`.
+fn foreign_reply_to(message: Message, sender: Name, carriers: Carriers) -> Str? {
+  from message
+
+  if message.reply_to is some(address)
+      and carriers.owner_of(address) is some(owner)
+      and owner != sender {
+    address
+  } else {
+    none
+  }
+}
+
+// The carrier in From, unless the message's kind or date rules it out.
+fn find_sender(message: Message, carriers: Carriers, today: Day) -> Name fails Flaw {
   if message.is_set_aside() { fail Flaw.set_aside }
   if message.is_draft { fail Flaw.draft }
   if message.is_bounce() { fail Flaw.bounce }
@@ -104,8 +148,11 @@ pub fn find_route(message: Message, carriers: Carriers, today: Day) -> Route fai
   sender = carriers.owner_of(address) else fail Flaw.unknown_sender
   sent = message.sent else fail Flaw.no_date
   if sent.day > today { fail Flaw.after_report_date }
+  sender
+}
 
-  // A third carrier on the Cc line doesn't make it unclear who is being answered.
+// A third carrier on the Cc line doesn't make it unclear who is being answered.
+fn find_recipient(message: Message, sender: Name, carriers: Carriers) -> Name fails Flaw {
   addressed = other_carriers(message.to, sender, carriers)
   recipients = if addressed.is_empty() {
     other_carriers(message.copied_to, sender, carriers)
@@ -115,22 +162,7 @@ pub fn find_route(message: Message, carriers: Carriers, today: Day) -> Route fai
 
   recipient = recipients.first() else fail Flaw.no_other_carrier
   if recipients.any(other => other != recipient) { fail Flaw.several_carriers }
-  if writer_behind_list(message, carriers) is not none { fail Flaw.through_list }
-  Route { sender, recipient }
-}
-
-pub fn has_route(message: Message, carriers: Carriers, today: Day) -> Bool {
-  _ = find_route(message, carriers, today) catch _ { return false }
-  true
-}
-
-// A team's list puts its own address in From and the writer's in Reply-To, which makes another
-// carrier's mail look like the team's own.
-pub fn writer_behind_list(message: Message, carriers: Carriers) -> Text? {
-  address = try message.reply_to
-  writer = try carriers.owner_of(address)
-  sender = try carriers.owner_of(try message.sender)
-  if writer == sender { none } else { address }
+  recipient
 }
 
 fn other_carriers(addresses: [Text], sender: Str, carriers: Carriers) -> List<Name> {

@@ -15,7 +15,7 @@ test "Cc only counts if To has no other carrier" {
     == north_to_harbor
 }
 
-test "a message with no clear route is set aside" {
+test "a message with no clear route has a flaw" {
   good = message("north", "harbor")
   expect route_of(Message { ..good, is_draft: true }) fails :draft
   expect route_of(Message { ..good, sender: none }) fails :no_sender
@@ -28,6 +28,22 @@ test "a message with no clear route is set aside" {
     ..good,
     reply_to: each("cy@harbor.x", "cy@south.x"),
   }) fails :through_list
+}
+
+test "a list's mail is its Reply-To carrier's, unless its kind or date rules it out" {
+  listed = Message {
+    ..message("north", each("harbor", "north", "harbor south")),
+    reply_to: "cy@south.x",
+  }
+
+  expect writer_behind_list(listed, three_carriers(), monday) == "cy@south.x"
+  senders_own = each(
+    Message { ..listed, is_draft: true },
+    Message { ..listed, sent: none },
+    Message { ..listed, reply_to: "cy@north.x" },
+    Message { ..listed, reply_to: "cy@auditor.x" },
+  )
+  expect writer_behind_list(senders_own, three_carriers(), monday) is none
 }
 
 test "a copy has the same ID and says the same things" {
