@@ -19,10 +19,10 @@ pub fn analyze(
   calendar: Calendar,
   today: Day,
 ) -> Analysis {
-  holders = matching.attach(edit messages, decided, carriers, today)
+  matches = matching.attach(edit messages, decided, carriers, today)
   recognition.add_known_invoices(edit messages, carriers, today)
   outcome = disputes.track(messages, carriers, calendar, today)
   checks = cautions.find(outcome, carriers, today)
-  leftovers = matching.find_leftovers(decided, holders, outcome)
+  leftovers = matching.find_leftovers(decided, matches, outcome)
   Analysis { outcome, cautions: checks, leftovers }
 }

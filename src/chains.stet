@@ -1,5 +1,6 @@
 // Works out which invoice each message is about, from its own words and its reply chain.
 import graph
+import ./grouping { positions_by }
 import ./invoices { Key }
 
 // One message between a pair of carriers. Neither list of invoices has repeats.
@@ -61,28 +62,19 @@ pub fn find_invoices(links: [Link]) -> List<Finding> {
     if link.in_subject is [only] { result[at] == :invoice(only) }
   }
 
-  holders = id_holders(links)
-  var findings = follow_replies(links, links.map(link => find_parent(link, holders)))
-  fill_from_threads(edit findings, links, label_threads(links, holders))
+  by_id = positions_by(links, link => link.id)
+  var findings = follow_replies(links, links.map(link => find_parent(link, by_id)))
+  fill_from_threads(edit findings, links, label_threads(links, by_id))
   findings
 }
 
 // The positions of the messages with each ID. Faulty mail programs give one ID to several.
-type Holders = Map<Text, List<Size>>
-
-fn id_holders(links: [Link]) -> Holders {
-  var holders = Holders()
-  for at, link in links {
-    if link.id is some(id) { holders.get_or_insert(id, []).push(at) }
-  }
-
-  holders
-}
+type PositionsById = Map<Text, List<Size>>
 
 // The nearest ancestor that's in the mailbox, unless its ID could mean several messages.
-fn find_parent(link: Link, holders: Holders) -> Size? {
-  nearest = try link.ancestors.first_where(id => link.id != id and holders.has(id))
-  if holders.get(nearest) is some([only]) { only } else { none }
+fn find_parent(link: Link, by_id: PositionsById) -> Size? {
+  nearest = try link.ancestors.first_where(id => link.id != id and by_id.has(id))
+  if by_id.get(nearest) is some([only]) { only } else { none }
 }
 
 // Returns each position after its parent's. Forged IDs can make a cycle, and then one of them has
@@ -135,12 +127,12 @@ fn follow_replies(links: [Link], parents: [Size?]) -> List<Finding> {
 }
 
 // Gives two messages the same label if replies connect them, even through mail that's missing.
-fn label_threads(links: [Link], holders: Holders) -> List<Size> {
+fn label_threads(links: [Link], by_id: PositionsById) -> List<Size> {
   var threads = graph.UnionFind.new(), first_to_mention = Map<Text, Size>()
   for at, link in links {
     own_id: List<Text> = if link.id is some(id) { [id] } else { [] }
     for id in own_id + link.ancestors {
-      if holders.get(id) is some([_, _, ..]) { continue }
+      if by_id.get(id) is some([_, _, ..]) { continue }
       _ = threads.union(at, first_to_mention.get_or_insert(id, at))
     }
   }

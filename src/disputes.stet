@@ -98,7 +98,8 @@ pub spec fn Dispute.lapses_fairly(
   }
 }
 
-// The claims here are the rules in NOTES.md, for the messages as they were read.
+// The claims here cover placing, order, the deadline and the label, for the messages as they were
+// read. README.md says how the other rules are checked.
 pub fn track(
   take messages: List<Message>,
   carriers: Carriers,

@@ -3,16 +3,17 @@ import ./calendar { Day }
 import ./carriers { Carriers }
 import ./decisions { Decision }
 import ./disputes { Outcome }
+import ./grouping { positions_by }
 import ./mail { Message }
 import ./recognition { Known }
 import ./screening { essence_of }
 
 // The messages that have a decision's ID, not counting copies, or drafts if other mail has it. One
 // is given by its number.
-pub type Holder = nobody | several | one(Int)
+pub type Match = nobody | several | one(Int)
 
 // A decision that no history and no reason shows.
-pub data Leftover { decision: Decision, holder: Holder }
+pub data Leftover { decision: Decision, found: Match }
 
 spec fn has_same_envelope(a: Message, b: Message) -> Bool {
   a.id == b.id
@@ -23,13 +24,13 @@ spec fn has_same_envelope(a: Message, b: Message) -> Bool {
     and a.is_draft == b.is_draft
 }
 
-// `messages` are as they were read, in the mailbox's order. Returns a holder for each decision.
+// `messages` are as they were read, in the mailbox's order. Returns a match for each decision.
 pub fn attach(
   edit messages: [Message],
   decisions: [Decision],
   carriers: Carriers,
   today: Day,
-) -> List<Holder> {
+) -> List<Match> {
   claim result.size == decisions.size
   claim every at in 0..messages.size { has_same_envelope(messages[at], (old messages)[at]) }
   claim every at in 0..messages.size { messages[at].reply_to == (old messages)[at].reply_to }
@@ -56,40 +57,23 @@ pub fn attach(
   if decisions.is_empty() { return [] }
 
   known = recognition.find_known(messages, carriers, today)
-  positions = positions_by_id(messages)
-  var holders = List<Holder>()
+  positions = positions_by(messages, message => message.id)
+  var matches = List<Match>()
   for decision in decisions {
     with_id = pass_over_drafts(messages, positions.get(decision.id) else [])
-    holder = find_holder(messages, with_id, known, carriers, today)
+    found = find_match(messages, with_id, known, carriers, today)
 
     // An earlier copy that came through a list is left as it was.
-    if holder is :one(_)
+    if found is :one(_)
         and with_id.find_where(at => can_take(messages[at], decision, carriers, today))
           is some(first) {
       give(edit messages, with_id[first..], decision)
     }
 
-    holders.push(holder)
+    matches.push(found)
   }
 
-  holders
-}
-
-fn positions_by_id(messages: [Message]) -> Map<Text, List<Size>> {
-  claim every id, with_id in result {
-    every at in with_id { at < messages.size and messages[at].id == id }
-  }
-
-  claim every at in 0..messages.size {
-    if messages[at].id is some(id) { result.get(id) is some(with_id) and with_id.has(at) }
-  }
-
-  var positions = Map<Text, List<Size>>()
-  for at, message in messages {
-    if message.id is some(id) { positions.get_or_insert(id, []).push(at) }
-  }
-
-  positions
+  matches
 }
 
 // A draft often has the ID of the message that was then sent.
@@ -99,13 +83,13 @@ fn pass_over_drafts(messages: [Message], with_id: [Size]) -> List<Size> {
 }
 
 // A known number in one message's small print keeps it from being another's copy.
-fn find_holder(
+fn find_match(
   messages: [Message],
   with_id: [Size],
   known: Known,
   carriers: Carriers,
   today: Day,
-) -> Holder {
+) -> Match {
   claim if result is :one(_) {
     with_id.size > 0
       and every at in with_id { has_same_envelope(messages[at], messages[with_id[0]]) }
@@ -146,12 +130,8 @@ fn give(edit messages: [Message], with_id: [Size], decision: Decision) {
   }
 }
 
-// `holders` has one for each decision. The leftovers are in the file's order.
-pub fn find_leftovers(
-  decisions: [Decision],
-  holders: [Holder],
-  outcome: Outcome,
-) -> List<Leftover> {
+// `matches` has one for each decision. The leftovers are in the file's order.
+pub fn find_leftovers(decisions: [Decision], matches: [Match], outcome: Outcome) -> List<Leftover> {
   var shown = Set<Int>()
   for dispute in outcome.disputes {
     shown.extend(dispute.history.filter_map(entry => entry.message.decision?.line))
@@ -165,7 +145,7 @@ pub fn find_leftovers(
 
   var leftovers = List<Leftover>()
   for at, decision in decisions {
-    if not shown.has(decision.line) { leftovers.push(Leftover { decision, holder: holders[at] }) }
+    if not shown.has(decision.line) { leftovers.push(Leftover { decision, found: matches[at] }) }
   }
 
   leftovers

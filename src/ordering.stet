@@ -42,15 +42,15 @@ fn correct_depths(messages: [Message]) -> Map<Int, Int> {
 
 // Mail that's set aside has no say in the order of the rest.
 fn parents_in_same_second(messages: [Message]) -> List<Size?> {
-  var holders = Map<(Int, Str), Size>()
+  var first_with_id = Map<(Int, Str), Size>()
   for at, message in messages {
     if message.is_set_aside() { continue }
-    if message.id is some(id) { _ = holders.get_or_insert((time_of(message), id), at) }
+    if message.id is some(id) { _ = first_with_id.get_or_insert((time_of(message), id), at) }
   }
 
   messages.map(message => {
     if message.is_set_aside() { return none }
     others = message.ancestors.filter(id => message.id != id)
-    others.filter_map(id => holders.get((time_of(message), id))).first()
+    others.filter_map(id => first_with_id.get((time_of(message), id))).first()
   })
 }

@@ -210,7 +210,7 @@ fn reason_text(reason: Reason) -> Text {
 
 fn leftover_section(leftovers: [Leftover]) -> Text {
   rows: List<List<Text>> = leftovers.map(each => {
-    problem = match each.holder {
+    problem = match each.found {
       :nobody => "no message has that ID"
       :several => "more than one message has that ID"
       :one(number) => "#{number} is unplaced"

@@ -1,0 +1,25 @@
+// Finds the items of a list that share a key, such as the messages that share an ID.
+
+// Returns each key's positions in ascending order. An item with no key is left out.
+pub fn positions_by<T, K: Key + Copy>(items: [T], key_of: fn(T) -> K?) -> Map<K, List<Size>> {
+  claim every key, positions in result {
+    every at in positions { at < items.size and key_of(items[at]) == key }
+  }
+
+  claim every at in 0..items.size {
+    if key_of(items[at]) is some(key) { result.get(key) is some(positions) and positions.has(at) }
+  }
+
+  claim every _, positions in result {
+    every j in 0..positions.size {
+      every i in 0..j { positions[i] < positions[j] }
+    }
+  }
+
+  var by_key = Map<K, List<Size>>()
+  for at, item in items {
+    if key_of(item) is some(key) { by_key.get_or_insert(key, []).push(at) }
+  }
+
+  by_key
+}
