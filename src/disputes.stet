@@ -1,6 +1,7 @@
 // Rebuilds every dispute from a mailbox's messages.
 import ./calendar { Calendar, Day, Window }
 import ./carriers { Carriers }
+import ./copies
 import ./filing
 import ./invoices { Key }
 import ./mail { Message }
@@ -199,9 +200,9 @@ fn rebuild(
       any entry in history { entry.message.is_like(messages[at]) }
     }
   } by {
-    screening.has_first(messages, at, carriers)
+    copies.has_first(messages, at, carriers)
     prove every first in 0..messages.size {
-      if screening.is_first(messages, first, carriers) and messages[first].is_like(messages[at]) {
+      if copies.is_first(messages, first, carriers) and messages[first].is_like(messages[at]) {
         any entry in history { entry.message.is_like(messages[at]) }
       }
     } by {

@@ -1,12 +1,12 @@
 // Gives each decision to the one message that has its ID, and finds those that came to nothing.
 import ./calendar { Day }
 import ./carriers { Carriers }
+import ./copies { delivered_as, essence_of }
 import ./decisions { Decision }
 import ./disputes { Outcome }
 import ./grouping { positions_by }
 import ./mail { Message }
 import ./recognition { Known }
-import ./screening { essence_of }
 
 // The messages that have a decision's ID, not counting copies, or drafts if other mail has it. One
 // is given by its number.
@@ -62,12 +62,8 @@ pub fn attach(
   for decision in decisions {
     with_id = pass_over_drafts(messages, positions.get(decision.id) else [])
     found = find_match(messages, with_id, known, carriers, today)
-
-    // An earlier copy that came through a list is left as it was.
-    if found is :one(_)
-        and with_id.find_where(at => can_take(messages[at], decision, carriers, today))
-          is some(first) {
-      give(edit messages, with_id[first..], decision)
+    if found is :one(_) {
+      give(edit messages, find_takers(messages, with_id, decision, carriers, today), decision)
     }
 
     matches.push(found)
@@ -101,17 +97,27 @@ fn find_match(
   if essences.all(each => each == first) { :one(messages[with_id[0]].number) } else { :several }
 }
 
-// Mail that can't be placed keeps its Check lines, unless it's ignored.
-fn can_take(message: Message, decision: Decision, carriers: Carriers, today: Day) -> Bool {
-  decision.ruling == :ignore or screening.has_route(message, carriers, today)
+// The copies that get a decision. Mail that can't be placed keeps its Check lines, unless it's
+// ignored.
+fn find_takers(
+  messages: [Message],
+  alike: [Size],
+  decision: Decision,
+  carriers: Carriers,
+  today: Day,
+) -> [Size] {
+  from alike
+
+  if decision.ruling == :ignore { return alike }
+  copies.divide(alike, messages, carriers, today).counted
 }
 
-// The copies take the first one's words, so that they're still copies whatever numbers the
-// decisions make known.
-fn give(edit messages: [Message], with_id: [Size], decision: Decision) {
+// The copies take the first one's words, even its small print, so that they're still copies
+// whatever numbers the decisions make known.
+fn give(edit messages: [Message], takers: [Size], decision: Decision) {
   claim every at in 0..messages.size {
-    if with_id.has(at) {
-      has_same_envelope(messages[at], (old messages)[with_id[0]])
+    if takers.has(at) {
+      has_same_envelope(messages[at], (old messages)[takers[0]])
         and messages[at].reply_to == (old messages)[at].reply_to
         and messages[at].decision is some(own)
         and own.value == decision
@@ -120,14 +126,9 @@ fn give(edit messages: [Message], with_id: [Size], decision: Decision) {
     }
   }
 
-  decided = Message { ..messages[with_id[0]], decision: Frozen.of(decision) }
-  for at in with_id {
-    messages[at] = Message {
-      ..decided,
-      number: messages[at].number,
-      reply_to: messages[at].reply_to,
-    }
-  }
+  first = takers.first() else return
+  decided = Message { ..messages[first], decision: Frozen.of(decision) }
+  for at in takers { messages[at] = delivered_as(decided, messages[at]) }
 }
 
 // `matches` has one for each decision. The leftovers are in the file's order.

@@ -4,10 +4,11 @@ part proofs/placing
 import ./calendar { Day }
 import ./carriers { Carriers, Name }
 import ./chains { Finding, Link }
+import ./copies { is_first }
 import ./invoices { Invoice, Key }
 import ./mail { Message }
 import ./parties { Doubt, Letter, Parties, has_sign_of_dispute }
-import ./screening { Flaw, Route, goes, is_first, pair_of, counts_on }
+import ./screening { Flaw, Route, goes, pair_of, counts_on }
 import ./standing { Side }
 
 // What a dispute is about. Other carriers may use the same invoice number.
@@ -130,7 +131,7 @@ fn sort_by_pair(
   claim every _, exchange in result { has_whole_pair(exchange, messages, carriers, today) }
 
   var exchanges = Map<(Name, Name), List<Candidate>>()
-  for at, original in screening.find_originals(messages, carriers, today) {
+  for at, original in copies.find_originals(messages, carriers, today) {
     invariant every pair, exchange in exchanges {
       every each in exchange { each.at < at and pair_of(each.route) == pair }
     }
@@ -300,6 +301,16 @@ fn place_group(
   prove every each in group { identified.are_ends_of(each.route) }
   prove any each in group {
     has_sign_of_dispute(messages[each.at], key, each.route.sender == identified.invoicing)
+  }
+
+  // The group has all the mail that plainly belongs in this dispute.
+  prove every at in 0..messages.size {
+    if is_first(messages, at, carriers) and plainly_belongs(messages[at], case, carriers, today) {
+      includes(group, at)
+    }
+  } by {
+    prove identified.are_ends_of(group[0].route)
+    prove is_between(messages, at, group[0].route, carriers, today)
   }
 
   for index, candidate in group {

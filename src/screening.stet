@@ -3,7 +3,6 @@
 import ./calendar { Day }
 import ./carriers { Carriers, Name }
 import ./mail { Message }
-import ./wording { SmallPrint }
 
 pub data Route { sender: Name, recipient: Name }
 
@@ -175,78 +174,4 @@ fn other_carriers(addresses: [Text], sender: Str, carriers: Carriers) -> List<Na
   }
 
   addresses.filter_map(address => carriers.owner_of(address)).filter(name => name != sender)
-}
-
-// Whether this is the first of a message's copies, among those that have one writer.
-pub spec fn is_first(messages: [Message], at: Int, carriers: Carriers) -> Bool {
-  opaque
-  0 <= at < messages.size
-    and not has_two_writers(messages[at], carriers)
-    and every earlier in 0..at {
-      has_two_writers(messages[earlier], carriers) or not messages[earlier].is_like(messages[at])
-    }
-}
-
-pub proof fn has_first(messages: [Message], at: Int, carriers: Carriers) {
-  require 0 <= at < messages.size, not has_two_writers(messages[at], carriers)
-  claim any first in 0..messages.size {
-    is_first(messages, first, carriers) and messages[first].is_like(messages[at])
-  }
-
-  decreases at
-
-  found = messages[..at].find_where(each => {
-    each.is_like(messages[at]) and not has_two_writers(each, carriers)
-  })
-
-  if found is some(earlier) { has_first(messages, earlier, carriers) }
-}
-
-// For each message that repeats an earlier one, returns that one's number. An export has a message
-// twice if it was in two folders. A shared ID isn't enough, since faulty mail programs reuse them.
-pub fn find_originals(messages: [Message], carriers: Carriers, today: Day) -> List<Int?> {
-  claim result.size == messages.size
-  claim every at in 0..messages.size {
-    if is_first(messages, at, carriers) and has_route(messages[at], carriers, today) {
-      result[at] is none
-    }
-  }
-
-  var seen = Map<Message, Size>(), originals = List<Int?>()
-  for at, message in messages {
-    invariant every key, done in seen {
-      done < at
-        and key == Message {
-          ..messages[done],
-          number: 0,
-          reply_to: none,
-          is_automatic: false,
-          small_print: SmallPrint {},
-        }
-    }
-
-    invariant every done in 0..at {
-      if is_first(messages, done, carriers) and has_route(messages[done], carriers, today) {
-        originals[done] is none
-      }
-    }
-
-    // If a list added its Reply-To to the first copy, the one that came directly still counts.
-    edit first = seen.get_or_insert(essence_of(message), at)
-    if first != at
-        and has_route(message, carriers, today)
-        and not has_route(messages[first], carriers, today) {
-      first = at
-    }
-
-    is_copy = message.id is not none and first != at
-    originals.push(if is_copy { messages[first].number } else { none })
-  }
-
-  originals
-}
-
-// All that a copy has in common with its original.
-pub fn essence_of(take message: Message) -> Message {
-  Message { ..message, number: 0, reply_to: none, is_automatic: false, small_print: SmallPrint {} }
 }

@@ -45,16 +45,3 @@ test "a list's mail is its Reply-To carrier's, unless its kind or date rules it 
   )
   expect writer_behind_list(senders_own, three_carriers(), monday) is none
 }
-
-test "a copy has the same ID and says the same things" {
-  first = message("north", "harbor")
-  anonymous = Message { ..first, id: none }
-  messages = [
-    first,
-    Message { ..first, number: 2, sent: sent_on(monday + 1) },
-    Message { ..first, number: 3 },
-    Message { ..anonymous, number: 4 },
-    Message { ..anonymous, number: 5 },
-  ]
-  expect find_originals(messages, three_carriers(), monday) == [none, none, 1, none, none]
-}
