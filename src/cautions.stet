@@ -1,12 +1,12 @@
 // Finds what the analyst should read before relying on a dispute's label. None of it changes one.
 import ./calendar { Day }
 import ./carriers { Carriers }
-import ./disputes { Dispute, Entry, Outcome, Unplaced }
+import ./disputes { Dispute, Entry, Outcome }
 import ./invoices { Key }
 import ./mail { Message }
 import ./parties { shows_dispute }
-import ./screening
 import ./standing { Turn }
+import ./strays { Stray }
 
 // A message is given by its number.
 pub type Caution =
@@ -19,15 +19,6 @@ pub type Caution =
   | one_sided
   | raised_late
   | automatic(Int)
-
-// Finds the messages that may concern a dispute, by an invoice that they name or an ID they answer.
-type Index {
-  messages: Map<Int, read Message> = Map(),
-  naming: Map<Key, List<Int>>,  // for each disputed invoice
-  answering: Map<Text, List<Int>> = Map(),
-  plain_replies: Map<Text, List<Int>> = Map(),  // those in `answering` that name no invoice
-  writers: Map<Int, Text> = Map(),              // for each message that a list passed on
-}
 
 // Whether the dispute isn't settled, and the message at `at` is the invoicing carrier's last, is
 // automatic and has no decision.
@@ -53,105 +44,21 @@ pub fn find(outcome: Outcome, carriers: Carriers, today: Day) -> List<List<Cauti
     }
   }
 
-  index = build_index(outcome, carriers, today)
+  index = strays.Index.new(outcome, carriers, today)
   outcome.disputes.map(dispute => {
-    about_other_mail(dispute, index, carriers) + about_history(dispute) + about_clock(dispute)
+    about_other_mail(dispute, index.find(dispute), carriers)
+      + about_history(dispute)
+      + about_clock(dispute)
   })
 }
 
-fn build_index(outcome: Outcome, carriers: Carriers, today: Day) -> Index {
-  var index = Index {
-    naming: Map.of(outcome.disputes, dispute => (dispute.case.invoice.key, List<Int>())),
-  }
-
-  for dispute in outcome.disputes {
-    for entry in dispute.history {
-      index.messages[entry.message.number] = entry.message
-      if entry.message.is_assigned() { continue }
-      index.add_names(entry.message, except: dispute.case.invoice.key)
-    }
-  }
-
-  for each in outcome.unplaced {
-    if not could_count(each, carriers, today) { continue }
-    writer = screening.writer_behind_list(each.message, carriers, today)
-    if writer is some(address) { index.writers[each.message.number] = address }
-
-    is_plain = each.reason is :no_invoice | :mixed_chain
-      or (writer is not none and each.message.invoice_keys().is_empty())
-    index.messages[each.message.number] = each.message
-    index.add_names(each.message)
-    for id in each.message.ancestors {
-      index.answering.get_or_insert(id, []).push(each.message.number)
-      if is_plain {
-        index.plain_replies.get_or_insert(id, []).push(each.message.number)
-      }
-    }
-  }
-
-  index
-}
-
-fn Index.add_names(edit self, message: Message, except: Key? = none) {
-  var codes = message.subject_codes + message.body_codes + message.small_print.codes
-  if message.is_assigned() { codes += message.subject_invoices }  // The decision may be a slip.
-  loose = invoices.keys_within(message.subject)
-    + message.body_invoices.flat_map(invoice => invoices.keys_within(invoice.written))
-  for key in message.invoice_keys() + codes.map(code => code.key) + loose {
-    if except != key and edit @naming.get(key) is some(numbers) { numbers.push(message.number) }
-  }
-}
-
-// Copies, drafts, later mail, notes between colleagues and mail that the analyst set aside wouldn't
-// count, whatever they're about.
-fn could_count(each: Unplaced, carriers: Carriers, today: Day) -> Bool {
-  // Later mail may be listed with another reason.
-  if each.message.sent is some(sent) and sent.day > today { return false }
-  match each.reason {
-    :copy_of(_) | :flaw(:set_aside) | :flaw(:draft) => false
-    :flaw(:no_other_carrier) => {
-      recipients = each.message.to + each.message.copied_to
-      recipients.is_empty()
-        or recipients.any(address => carriers.owner_of(address) is none)
-        or screening.writer_behind_list(each.message, carriers, today) is not none
-    }
-    else => true
-  }
-}
-
-fn Index.message(self, number: Int) -> read Message {
-  @messages.get(number) else panic("each listed number is indexed")
-}
-
-// Returns the messages outside a dispute's history that may concern it.
-fn Index.strays(self, dispute: Dispute) -> List<Int> {
-  var numbers = Set.of(@naming.get(dispute.case.invoice.key) else [])
-  own_ids = Set.of(dispute.history.filter_map(entry => entry.message.id))
-  for id in own_ids { numbers.extend(@answering.get(id) else []) }
-
-  // A plain reply may be about whatever its chain is, as when it answers mail about two invoices.
-  var pending = dispute.history.map(entry => entry.message.number) + numbers.keys()
-  var seen = Set<Text>()
-  while pending.pop() is some(current) {
-    for id in @message(current).chain_ids() {
-      if not seen.add(id) { continue }
-      for number in @plain_replies.get(id) else [] {
-        if numbers.add(number) { pending.push(number) }
-      }
-    }
-  }
-
-  numbers.keys().sorted()
-}
-
-fn about_other_mail(dispute: Dispute, index: Index, carriers: Carriers) -> List<Caution> {
+fn about_other_mail(dispute: Dispute, others: [Stray], carriers: Carriers) -> List<Caution> {
   parties = dispute.case.parties
   past = summarize(dispute)
   var cautions = List<Caution>()
-  for number in index.strays(dispute) {
-    message = index.message(number)
+  for Stray { message, writer } in others {
+    number = message.number
     is_early = message.sent is some(sent) and sent.day < dispute.standing.clock_start
-    writer = index.writers.get(number) else message.sender
     if writer is some(address) and mail.is_mail_server(address) {
       if not is_early { cautions.push(:bounced(number)) }
       continue
