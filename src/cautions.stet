@@ -46,15 +46,18 @@ pub fn find(outcome: Outcome, carriers: Carriers, today: Day) -> List<List<Cauti
 
   index = strays.Index.new(outcome, carriers, today)
   outcome.disputes.map(dispute => {
-    about_other_mail(dispute, index.find(dispute), carriers)
-      + about_history(dispute)
-      + about_clock(dispute)
+    outside = about_other_mail(dispute, index.find(dispute), carriers)
+    if dispute.standing.label == :settled {
+      outside + about_settlement(dispute)
+    } else {
+      outside + about_possible_settlement(dispute) + about_clock(dispute)
+    }
   })
 }
 
 fn about_other_mail(dispute: Dispute, others: [Stray], carriers: Carriers) -> List<Caution> {
   parties = dispute.case.parties
-  past = summarize(dispute)
+  early_mail = EarlyMailFilter.new(dispute)
   var cautions = List<Caution>()
   for Stray { message, writer } in others {
     number = message.number
@@ -64,7 +67,7 @@ fn about_other_mail(dispute: Dispute, others: [Stray], carriers: Carriers) -> Li
       continue
     }
 
-    if is_early and not matters_early(message, dispute.case.invoice.key, past) { continue }
+    if is_early and not early_mail.could_matter(message) { continue }
     owner = if writer is some(address) { carriers.owner_of(address) } else { none }
     if owner == parties.invoicing and not is_early {
       cautions.push(:may_restart(number))
@@ -76,58 +79,63 @@ fn about_other_mail(dispute: Dispute, others: [Stray], carriers: Carriers) -> Li
   cautions
 }
 
-// `last_word` is the last message that settled the dispute or objected.
-data Past { was_answered: Bool, last_word: Turn? }
+// Picks out the mail from before the clock started that could still change a dispute's label. It
+// holds what that depends on, so that the history is read once and not for each message.
+data EarlyMailFilter {
+  invoice: Key,
+  has_invoicing_mail: Bool,
+  deciding_turn: Turn?,  // the last that settled the dispute or objected
+}
 
-fn summarize(dispute: Dispute) -> Past {
+fn EarlyMailFilter.new(dispute: Dispute) -> EarlyMailFilter {
   turns = dispute.history.map(entry => entry.turn)
-  Past {
-    was_answered: turns.any(turn => turn.side == :invoicing),
-    last_word: turns.last_where(turn => turn.stance != :neither),
+  EarlyMailFilter {
+    invoice: dispute.case.invoice.key,
+    has_invoicing_mail: turns.any(turn => turn.side == :invoicing),
+    deciding_turn: turns.last_where(turn => turn.stance != :neither),
   }
 }
 
-// Mail from before the clock started can't restart it. But it may have the last word on whether the
-// dispute is settled, and it would start the clock if the invoicing carrier has never written.
-fn matters_early(message: Message, invoice: Key, past: Past) -> Bool {
-  if not past.was_answered { return true }
-  if past.last_word is some(turn) {
+// Early mail can't restart the clock. But it would start the clock if the invoicing carrier has
+// never written, and it may overturn the turn that decides whether the dispute is settled.
+fn EarlyMailFilter.could_matter(self, message: Message) -> Bool {
+  if not @has_invoicing_mail { return true }
+  if @deciding_turn is some(turn) {
     if message.sent is some(sent) and sent.day < turn.day { return false }
-    if turn.stance == :settles { return message.says(:objects, invoice) }
+    if turn.stance == :settles { return message.says(:objects, @invoice) }
   }
 
-  speaks_of_settling(message, invoice)
+  speaks_of_settling(message, @invoice)
 }
 
-fn about_history(dispute: Dispute) -> List<Caution> {
-  turns = dispute.history.map(entry => entry.turn)
-  if standing.find_settlement(turns) is not none { return about_settlement(dispute) }
-
-  // A message that objects and also speaks of settling counts as an objection, but it may be
-  // misread.
-  var cautions = List<Caution>()
+// Points to the last message that hints at a settlement, unless a later one objects.
+fn about_possible_settlement(dispute: Dispute) -> List<Caution> {
   invoice = dispute.case.invoice.key
-  last_hint = dispute.history.last_where(entry => {
+  last = dispute.history.last_where(entry => {
     entry.turn.stance == :objects
       or speaks_of_settling(entry.message, invoice)
       or entry.message.says(:hints_at_end, invoice)
-  })
+  }) else return []
 
-  if last_hint is some(entry)
-      and (entry.turn.stance != :objects or speaks_of_settling(entry.message, invoice)) {
-    cautions.push(:may_settle(entry.message.number))
-  }
-
-  if was_raised_late(dispute) { cautions.push(:raised_late) }
-  cautions
+  // A message that objects and also speaks of settling counts as an objection, but it may be
+  // misread.
+  if last.turn.stance == :objects and not speaks_of_settling(last.message, invoice) { return [] }
+  [:may_settle(last.message.number)]
 }
 
-// Whether an automatic reply should count is the analyst's call.
+// The doubts about when the window of a dispute that isn't settled closes.
 fn about_clock(dispute: Dispute) -> List<Caution> {
-  if dispute.standing.label == :settled { return [] }
-  last = dispute.history.last_where(entry => entry.turn.side == :invoicing) else return []
-  if not last.message.is_automatic or last.message.decision is not none { return [] }
-  [:automatic(last.message.number)]
+  var cautions = List<Caution>()
+  if was_raised_late(dispute) { cautions.push(:raised_late) }
+
+  // Whether an automatic reply should count is the analyst's call.
+  if dispute.history.last_where(entry => entry.turn.side == :invoicing) is some(last)
+      and last.message.is_automatic
+      and last.message.decision is none {
+    cautions.push(:automatic(last.message.number))
+  }
+
+  cautions
 }
 
 fn was_raised_late(dispute: Dispute) -> Bool {
@@ -142,9 +150,7 @@ fn was_raised_late(dispute: Dispute) -> Bool {
 // Nobody looks at a settled dispute again, so any doubt is pointed out.
 fn about_settlement(dispute: Dispute) -> List<Caution> {
   history = dispute.history
-  last_word = history.find_last_where(entry => entry.turn.stance == :objects or is_agreement(entry))
-  at = last_word else return [:one_sided]
-  if history[at].turn.stance == :objects { return [:one_sided] }
+  at = find_agreement(history) else return [:one_sided]
 
   var cautions = List<Caution>()
   agreement = history[at].message
@@ -163,6 +169,12 @@ fn about_settlement(dispute: Dispute) -> List<Caution> {
   }
 
   cautions
+}
+
+// The position of the disputing side's last settlement, unless anyone has objected since.
+fn find_agreement(history: [Entry]) -> Size? {
+  at = try history.find_last_where(entry => entry.turn.stance == :objects or is_agreement(entry))
+  if history[at].turn.stance == :objects { none } else { at }
 }
 
 // A decision stands for the disputing side's word, whoever sent the message.
