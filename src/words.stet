@@ -1,5 +1,6 @@
 // Splits what people write into sentences of lower-case words.
 import unicode
+import ./slashes
 
 // Besides words, a sentence keeps the marks # : , & and a closing ?, each as a word of its own.
 pub type Sentence = List<Text>
@@ -25,7 +26,7 @@ pub fn passages(text: Str) -> List<Passage> {
       end = word_end(folded, at)
       word = folded[at..end]
       if word.has('/') and not has_digit(word) {
-        sentence += split_alternatives(word)
+        sentence += slashes.split_alternatives(word)
       } else {
         sentence.push(word)
       }
@@ -110,37 +111,10 @@ fn joins(text: [u8], start: Size, at: Size) -> Bool {
     '-' | '_' => is_word_byte(next)
     // The s in "inv-1's" isn't part of the number.
     '\'' => is_word_byte(next) and not (next == 's' and text[at - 1].is_digit())
-    '/' => is_word_byte(next) and not letters_begin_again(text[start..at], text[at + 1..])
+    '/' => is_word_byte(next) and not slashes.ends_word(text[start..at], text[at + 1..])
     '.' | ',' => text[at - 1].is_digit() and next.is_digit()
     else => false
   }
-}
-
-// So it's two numbers in "inv-1/inv-2", but one in "inv/2026/int/1".
-fn letters_begin_again(word: [u8], rest: [u8]) -> Bool {
-  size = count_leading_letters(rest)
-  size > 0
-    and word.starts_with(rest[..size])
-    and count_leading_letters(word.first_items(size + 1)) == size
-}
-
-fn count_leading_letters(text: [u8]) -> Size {
-  text.find_where(byte => byte.is_digit() or not is_word_byte(byte)) else text.size
-}
-
-// Words that begin with the same two letters are read apart, as in "unresolved/unsettled".
-fn split_alternatives(joined: Str) -> List<Text> {
-  var found = List<Text>()
-  for piece in joined.split('/') {
-    if edit found.last() is some(word)
-        and not (piece[0].is_letter() and piece.bytes.first_items(2) == word.bytes.first_items(2)) {
-      word += "/{piece}"
-    } else {
-      found.push(piece)
-    }
-  }
-
-  found
 }
 
 fn ends_sentence(byte: u8, sentence: Sentence, rest: [u8]) -> Bool {

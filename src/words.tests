@@ -32,3 +32,8 @@ test "a slash parts two words that begin alike, if they aren't a number" {
     == "unresolved unsettled , rejected reopened"
   expect shown("and/or INV/INT/7") == "and/or inv/int/7"
 }
+
+test "a number needs all of its letters again, and another word only two" {
+  expect shown("nw-1/nw-2 nw-1/nwi-2 un-1/uns-2") == "nw-1 nw-2 nw-1/nwi-2 un-1/uns-2"
+  expect shown("nw/nwi settled/said é/é") == "nw nwi settled/said é é"
+}
