@@ -38,7 +38,9 @@ pub fn read(text: Str, prefixes: [Text]) -> Reading {
 
   // A short note may do without stops, but anything that has a table or headings has one or a
   // number.
-  is_note = passages.all(passage => passage.is_bare or is_small_print(passage.sentence, prefixes))
+  is_note = passages.all(
+    passage => not passage.has_figure_or_stop or is_small_print(passage.sentence, prefixes)
+  )
 
   // Below "you wrote:", a form may be the other side's words.
   own_count =

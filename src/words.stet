@@ -5,10 +5,17 @@ import ./slashes
 // Besides words, a sentence keeps the marks # : , & and a closing ?, each as a word of its own.
 pub type Sentence = List<Text>
 
-// `is_whole` is false if the sentence is in quotation marks, or if a reader would take it for part
-// of a longer one, as after a semicolon. `has_stop` is false if only a blank line or the end of the
-// text ends it. `is_bare` is true if there's no digit and no . ! or ? up to the next passage.
-pub data Passage { sentence: Sentence, is_whole: Bool, has_stop: Bool, is_bare: Bool }
+// A sentence, and how it stands in its text.
+pub data Passage {
+  sentence: Sentence,
+  // False if it's in quotation marks, or if a reader would take it for part of a longer sentence,
+  // as after a semicolon.
+  is_whole: Bool,
+  has_stop: Bool,  // false if only a blank line or the end of the text ends it
+  // Whether there's a digit or one of . ! ? in it, or between it and the next passage. A text with
+  // none is a short note, and can't be a table or have headings.
+  has_figure_or_stop: Bool,
+}
 
 // A full stop after one of these doesn't end the sentence, if a number follows.
 const abbreviations = ["no", "nos", "nr", "inv", "ref"]
@@ -18,59 +25,95 @@ const abbreviations = ["no", "nos", "nr", "inv", "ref"]
 pub fn passages(text: Str) -> List<Passage> {
   cased = fold(text)
   folded = cased.lower_ascii()
-  var all = List<Passage>(), sentence = Sentence(), at = 0
-  var last_word: Size? = none, is_whole = true, in_quotes = false, is_bare = true
-  while at < folded.size {
-    byte = folded[at]
-    if is_word_byte(byte) {
-      end = word_end(folded, at)
-      word = folded[at..end]
-      if word.has('/') and not has_digit(word) {
-        sentence += slashes.split_alternatives(word)
-      } else {
-        sentence.push(word)
-      }
-
-      last_word = at
-      if is_bare and has_digit(word) { is_bare = false }
-      if in_quotes { is_whole = false }
-      at = end
-      continue
-    }
-
-    if byte is '#' | ':' | ',' | '&' | '?' { sentence.push(folded[at..at + 1]) }
-    if byte == '"' { in_quotes = not in_quotes }
-    if byte is '.' | '!' | '?' {
-      if sentence.is_empty() and edit all.last() is some(previous) {
-        previous.is_bare = false
-      } else {
-        is_bare = false
-      }
-    }
-
-    at += 1
-    if not ends_sentence(byte, sentence, folded.bytes[at..]) { continue }
-    if byte == '\n' { in_quotes = false }  // A stray mark only spoils its own paragraph.
-    if sentence.is_empty() { continue }
-
-    is_cut =
-      last_word.take() is some(start) and runs_on(cased, start, word_end(folded, start), byte)
+  var scanner = Scanner { text: folded }, all = List<Passage>(), follows_cut = false
+  while scanner.next_span() is some(span) {
+    is_cut = span.end_mark is some(mark)
+      and span.last_word is some(start)
+      and runs_on(cased, start, word_end(folded, start), mark)
     all.push(Passage {
-      sentence: replace(edit sentence, []),
-      is_whole: is_whole and not is_cut,
-      has_stop: byte != '\n',
-      is_bare: replace(edit is_bare, true),
+      is_whole: not (span.is_quoted or follows_cut or is_cut),
+      has_stop: span.end_mark is some(mark) and mark != '\n',
+      has_figure_or_stop: span.has_figure_or_stop,
+      sentence: span.sentence,
     })
 
-    is_whole = not is_cut
-  }
-
-  if not sentence.is_empty() {
-    all.push(Passage { sentence, is_whole, has_stop: false, is_bare })
+    follows_cut = is_cut
   }
 
   all
 }
+
+// What the scanner saw of one sentence.
+data Span {
+  sentence: Sentence = [],
+  last_word: Size? = none,  // where that begins
+  end_mark: u8? = none,     // none at the end of the text
+  is_quoted: Bool = false,  // whether any of its words is
+  has_figure_or_stop: Bool = false,
+}
+
+// Walks through folded, lower-case text, a sentence at a time.
+type Scanner { text: Str, at: Size = 0, in_quotes: Bool = false }
+
+fn Scanner.next_span(edit self) -> Span? {
+  start = @at
+  @skip_gap()
+  if @at == @text.size { return none }
+
+  var span = Span {}
+  while @at < @text.size and span.end_mark is none {
+    match @text[@at] {
+      ' ' => @at += 1  // This is the commonest mark, and changes nothing.
+      byte if is_word_byte(byte) => @read_word(edit span)
+      else => @read_mark(edit span)
+    }
+  }
+
+  @skip_gap()
+  span.has_figure_or_stop = @text.bytes[start..@at].any(byte => byte is '0'..='9' | '.' | '!' | '?')
+  span
+}
+
+fn Scanner.read_word(edit self, edit span: Span) {
+  end = word_end(@text, @at)
+  word = @text[@at..end]
+  if word.has('/') and not has_digit(word) {
+    span.sentence += slashes.split_alternatives(word)
+  } else {
+    span.sentence.push(word)
+  }
+
+  span.last_word = @at
+  if @in_quotes { span.is_quoted = true }
+  @at = end
+}
+
+// Reads one byte that's no part of a word.
+fn Scanner.read_mark(edit self, edit span: Span) {
+  mark = @text[@at]
+  if is_kept_mark(mark) { span.sentence.push(@text[@at..@at + 1]) }
+  @pass_mark()
+  if ends_sentence(mark, span.sentence, @text.bytes[@at..]) { span.end_mark = mark }
+}
+
+// Moves on to where the next sentence begins.
+fn Scanner.skip_gap(edit self) {
+  while @text.get(@at) is some(byte) and not is_word_byte(byte) and not is_kept_mark(byte) {
+    @pass_mark()
+  }
+}
+
+// A stray quotation mark only spoils its own paragraph.
+fn Scanner.pass_mark(edit self) {
+  mark = @text[@at]
+  @at += 1
+  if mark == '"' { @in_quotes = not @in_quotes }
+  if mark == '\n' and begins_blank_line(@text.bytes[@at..]) { @in_quotes = false }
+}
+
+fn is_kept_mark(byte: u8) -> Bool { byte is '#' | ':' | ',' | '&' | '?' }
+
+fn begins_blank_line(rest: [u8]) -> Bool { rest.get(rest.skip(0, ascii_set(" \t\r"))) == '\n' }
 
 // Undoes the typography that mail programs add, and lowers the case of letters outside ASCII.
 fn fold(text: Str) -> Text {
@@ -121,7 +164,7 @@ fn ends_sentence(byte: u8, sentence: Sentence, rest: [u8]) -> Bool {
   match byte {
     '!' | '?' | ';' => true
     '.' => not (sentence.last() is some(word) and abbreviations.has(word) and has_number_next(rest))
-    '\n' => rest.get(rest.skip(0, ascii_set(" \t\r"))) == '\n'
+    '\n' => begins_blank_line(rest)
     else => false
   }
 }
