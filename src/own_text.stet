@@ -55,17 +55,8 @@ fn has_time_of_day(word: Str) -> Bool {
   }
 }
 
-// Returns the sender's text up to the end of its first line such as "Last week you wrote:".
-pub fn before_recalled_words(own: Str) -> Str? {
-  var end = 0
-  for line in own.split('\n') {
-    end += line.size
-    if recalls(line) { return own[..end] }
-    end += 1
-  }
-
-  none
-}
+// Returns the position of the sender's first line such as "Last week you wrote:", from 0.
+pub fn find_recalling_line(own: Str) -> Size? { own.lines().find_where(line => recalls(line)) }
 
 // After "Ann wrote:", the sender may answer between quoted lines. Without them, it's all Ann's.
 fn has_unmarked_text(following: [Str]) -> Bool {

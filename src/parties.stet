@@ -155,7 +155,7 @@ fn by_statements(invoice: Key, letters: [Letter]) -> Parties? fails Doubt {
   // A phrase may be a stray one, such as "our dispute team", so it doesn't outrank the subject
   // under which the mail began.
   if by_opening(letters[0])?.disputing == first.invoicing
-      and not has_your_dispute_in_subject(letters[0].message) {
+      and not subject_says(letters[0].message, wording.says_your_dispute) {
     fail Doubt.both_sides
   }
 
@@ -169,20 +169,16 @@ fn by_opening(first: Letter) -> Parties? {
 }
 
 fn has_dispute_in_subject(message: Message) -> Bool {
-  words.passages(message.subject).any(passage => {
-    passage.sentence.any(word => word is "dispute" | "disputed" | "disputing")
-      and not is_small_print(passage.sentence, message.subject_invoices)
-  })
+  subject_says(
+    message,
+    sentence => sentence.any(word => word is "dispute" | "disputed" | "disputing"),
+  )
 }
 
-fn has_your_dispute_in_subject(message: Message) -> Bool {
+// Whether a sentence of the subject is a match, outside small print.
+fn subject_says(message: Message, is_match: fn(Sentence) -> Bool) -> Bool {
   words.passages(message.subject).any(passage => {
-    wording.says_your_dispute(passage.sentence)
-      and not is_small_print(passage.sentence, message.subject_invoices)
+    is_match(passage.sentence)
+      and not wording.is_small_print_given(passage.sentence, message.subject_invoices)
   })
-}
-
-fn is_small_print(sentence: Sentence, named: [Invoice]) -> Bool {
-  wording.is_worded_as_small_print(sentence)
-    and not sentence.any(word => named.has(Invoice.from_word(word)))
 }

@@ -119,3 +119,9 @@ test "a name, an address or a time of day still introduces earlier mail" {
   )
   expect labels_after(["Settled.", "{line}\n\nThis is not settled."], false) == ["NW-2041 settled"]
 }
+
+test "a form settles on the line of \"you wrote:\", but not on the next" {
+  expect labels_after(["This is settled. You wrote:\nHello."], false) == ["NW-2041 settled"]
+  expect labels_after(["You wrote:\nHello. This is settled."], false)
+    == ["NW-2041 lapsed, may_settle(2)"]
+}

@@ -223,3 +223,10 @@ test "a bare number only keeps a sentence from being small print where it's know
     """
   expect_report(mailbox, "2026-03-31", report)
 }
+
+test "a known bare number keeps a subject from being small print" {
+  subject = "We dispute liability for AB-7 and this message"
+  mailbox =
+    letter(1, north, "2 Mar", "Our invoice AB-7") + letter(2, harbor, "3 Mar", "Re: {subject}")
+  expect labels(mailbox) == ["AB-7 lapsed"]
+}

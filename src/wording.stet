@@ -35,67 +35,82 @@ pub data Reading {
 
 pub fn read(text: Str, prefixes: [Text]) -> Reading {
   passages = words.passages(text)
-
-  // A short note may do without stops, but anything that has a table or headings has one or a
-  // number.
-  is_note = passages.all(
-    passage => not passage.has_figure_or_stop or is_small_print(passage.sentence, prefixes)
-  )
-
-  // Below "you wrote:", a form may be the other side's words.
-  own_count =
-    own_text.before_recalled_words(text).map(above => words.passages(above).size) else passages.size
+  setting = Setting.new(text, passages, prefixes)
   var reading = Reading { is_only_small_print: not passages.is_empty() }
-  for position, passage in take passages {
-    settlement = if position < own_count and (is_note or not may_be_heading(passage)) {
-      find_settlement(passage)
-    } else {
-      none
-    }
-
+  for passage in take passages {
+    settlement = if setting.lets_settle(passage) { find_settlement(passage) } else { none }
     is_silent = is_small_print(passage.sentence, prefixes)
-    var plain = spell_out_number(take passage.sentence), about = List<Key>()
-    for (at, invoice) in invoices.find(plain, prefixes) {
-      plain[at] = "invoice"  // "Our INV-7" then reads like "our invoice".
-      about.push(invoice.key)
-      reading.invoices.push(invoice)
-    }
-
-    var found = meanings(plain)
+    var said = read_sentence(take passage.sentence, prefixes)
     if settlement is some(statement) {
-      // "AB-7 is settled" settles invoice AB-7. In other disputes it still may, since nothing here
-      // says that AB-7 is an invoice.
-      if statement.about == about { found.retain(meaning => meaning != :may_settle) }
+      said.drop_doubt_about(statement.about)
       reading.statements.push(statement)
     }
 
-    codes = plain.filter(word => invoices.is_code(word)).map(word => Invoice.from_word(word))
-    statements =
-      found.map(meaning => Statement { meaning, about, codes: codes.map(code => code.key) })
-    if is_silent {
-      reading.small_print.codes += codes
-      reading.small_print.statements += statements
-    } else {
-      reading.is_only_small_print = false
-      reading.codes += codes
-      reading.statements += statements
-    }
+    if is_silent { reading.add_small_print(said) } else { reading.add(said) }
   }
 
   reading
 }
 
+// What one sentence names and says, apart from a form that settles.
+data Said { invoices: List<Invoice>, codes: List<Invoice>, statements: List<Statement> }
+
+fn read_sentence(take sentence: Sentence, prefixes: [Text]) -> Said {
+  var plain = spell_out_number(sentence), named = List<Invoice>()
+  for (at, invoice) in invoices.find(plain, prefixes) {
+    plain[at] = "invoice"  // "Our INV-7" then reads like "our invoice".
+    named.push(invoice)
+  }
+
+  codes = plain.filter(word => invoices.is_code(word)).map(word => Invoice.from_word(word))
+  statements = meanings(plain).map(meaning => {
+    Statement { meaning, about: keys_of(named), codes: keys_of(codes) }
+  })
+
+  Said { invoices: named, codes, statements }
+}
+
+fn keys_of(numbers: [Invoice]) -> List<Key> { numbers.map(number => number.key) }
+
+// A form leaves no doubt about the invoices that it settles. But "AB-7 is settled" still may settle
+// other disputes, since nothing in it says that AB-7 is an invoice.
+fn Said.drop_doubt_about(edit self, settled: [Key]) {
+  @statements.retain(each => each.meaning != :may_settle or each.about != settled)
+}
+
+fn Reading.add(edit self, take said: Said) {
+  @is_only_small_print = false
+  @invoices += said.invoices
+  @codes += said.codes
+  @statements += said.statements
+}
+
+// Small print names no invoice.
+fn Reading.add_small_print(edit self, take said: Said) {
+  @small_print.codes += said.codes
+  @small_print.statements += said.statements
+}
+
+// A sentence is small print if it's worded so and names no invoice. As the mail is being read, it
+// can only name one by a prefix or by the word "invoice".
 fn is_small_print(sentence: Sentence, prefixes: [Text]) -> Bool {
   is_worded_as_small_print(sentence) and invoices.find(sentence, prefixes).is_empty()
+}
+
+// The same question, once all the mail has been read. `named` then has the invoices that were
+// found, and also any bare number such as AB-7 that other mail made known, which no prefix would
+// show.
+pub fn is_small_print_given(sentence: Sentence, named: [Invoice]) -> Bool {
+  is_worded_as_small_print(sentence)
+    and not sentence.any(word => named.has(Invoice.from_word(word)))
 }
 
 const duties = phrases("liability, responsibility")
 
 const hazards = phrases("virus, viruses, this email, this e mail, this message, this communication")
 
-// Such a sentence is small print unless it names an invoice. A word may be joined to another, as in
-// "viruses/malware" and "e-mail".
-pub fn is_worded_as_small_print(sentence: Sentence) -> Bool {
+// A word may be joined to another, as in "viruses/malware" and "e-mail".
+fn is_worded_as_small_print(sentence: Sentence) -> Bool {
   // This spares most sentences the split.
   if not sentence.any(word => word.size >= "liability".size and word.contains("bility")) {
     return false
@@ -246,6 +261,23 @@ fn mentions_settling(sentence: [Text], line: Str) -> Bool {
     "settlement" => not has_any(line, job_titles)
     else => false
   })
+}
+
+// What the rest of a text shows about whether a form in it is the sender's own sentence.
+data Setting { is_note: Bool, recalling_line: Size? }
+
+fn Setting.new(text: Str, passages: [Passage], prefixes: [Text]) -> Setting {
+  // A short note may do without stops, but anything that has a table or headings has one or a
+  // number.
+  is_note =
+    passages.all(each => not each.has_figure_or_stop or is_small_print(each.sentence, prefixes))
+  Setting { is_note, recalling_line: own_text.find_recalling_line(text) }
+}
+
+fn Setting.lets_settle(self, passage: Passage) -> Bool {
+  // Below "you wrote:", a form may be the other side's words.
+  if @recalling_line is some(line) and passage.line > line { return false }
+  @is_note or not may_be_heading(passage)
 }
 
 // "Settled" may be a heading or a table's cell, unless a stop makes it a sentence.

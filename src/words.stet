@@ -8,6 +8,7 @@ pub type Sentence = List<Text>
 // A sentence, and how it stands in its text.
 pub data Passage {
   sentence: Sentence,
+  line: Size,  // where it begins, from 0
   // False if it's in quotation marks, or if a reader would take it for part of a longer sentence,
   // as after a semicolon.
   is_whole: Bool,
@@ -31,6 +32,7 @@ pub fn passages(text: Str) -> List<Passage> {
       and span.last_word is some(start)
       and runs_on(cased, start, word_end(folded, start), mark)
     all.push(Passage {
+      line: span.line,
       is_whole: not (span.is_quoted or follows_cut or is_cut),
       has_stop: span.end_mark is some(mark) and mark != '\n',
       has_figure_or_stop: span.has_figure_or_stop,
@@ -45,6 +47,7 @@ pub fn passages(text: Str) -> List<Passage> {
 
 // What the scanner saw of one sentence.
 data Span {
+  line: Size,
   sentence: Sentence = [],
   last_word: Size? = none,  // where that begins
   end_mark: u8? = none,     // none at the end of the text
@@ -53,14 +56,14 @@ data Span {
 }
 
 // Walks through folded, lower-case text, a sentence at a time.
-type Scanner { text: Str, at: Size = 0, in_quotes: Bool = false }
+type Scanner { text: Str, at: Size = 0, line: Size = 0, in_quotes: Bool = false }
 
 fn Scanner.next_span(edit self) -> Span? {
   start = @at
   @skip_gap()
   if @at == @text.size { return none }
 
-  var span = Span {}
+  var span = Span { line: @line }
   while @at < @text.size and span.end_mark is none {
     match @text[@at] {
       ' ' => @at += 1  // This is the commonest mark, and changes nothing.
@@ -103,12 +106,16 @@ fn Scanner.skip_gap(edit self) {
   }
 }
 
-// A stray quotation mark only spoils its own paragraph.
 fn Scanner.pass_mark(edit self) {
   mark = @text[@at]
   @at += 1
   if mark == '"' { @in_quotes = not @in_quotes }
-  if mark == '\n' and begins_blank_line(@text.bytes[@at..]) { @in_quotes = false }
+  if mark == '\n' {
+    @line += 1
+
+    // A stray quotation mark only spoils its own paragraph.
+    if begins_blank_line(@text.bytes[@at..]) { @in_quotes = false }
+  }
 }
 
 fn is_kept_mark(byte: u8) -> Bool { byte is '#' | ':' | ',' | '&' | '?' }

@@ -37,3 +37,7 @@ test "a number needs all of its letters again, and another word only two" {
   expect shown("nw-1/nw-2 nw-1/nwi-2 un-1/uns-2") == "nw-1 nw-2 nw-1/nwi-2 un-1/uns-2"
   expect shown("nw/nwi settled/said é/é") == "nw nwi settled/said é é"
 }
+
+test "a passage knows the line that it begins on" {
+  expect passages("\nOne. Two\r\nwraps.\n\n\u{201c}\nThree").map(each => each.line) == [1, 1, 5]
+}
