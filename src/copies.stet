@@ -54,6 +54,7 @@ pub fn find_originals(messages: [Message], carriers: Carriers, today: Day) -> Li
       }
     }
 
+    if alike.size == 1 { continue }  // This spares most messages the search for a route.
     Division { passed_over, counted } = divide(alike, messages, carriers, today)
     mark_copies(edit originals, passed_over, messages)
     mark_copies(edit originals, counted, messages)

@@ -56,7 +56,15 @@ fn has_time_of_day(word: Str) -> Bool {
 }
 
 // Returns the position of the sender's first line such as "Last week you wrote:", from 0.
-pub fn find_recalling_line(own: Str) -> Size? { own.lines().find_where(line => recalls(line)) }
+pub fn find_recalling_line(own: Str) -> Size? {
+  var position = 0
+  for line in own.split('\n') {
+    if recalls(line) { return position }
+    position += 1
+  }
+
+  none
+}
 
 // After "Ann wrote:", the sender may answer between quoted lines. Without them, it's all Ann's.
 fn has_unmarked_text(following: [Str]) -> Bool {

@@ -149,7 +149,7 @@ fn fold(text: Str) -> Text {
 fn is_word_byte(byte: u8) -> Bool { byte.is_letter() or byte.is_digit() or byte >= 0x80 }
 
 // Keeps "inv-2026/03", "don't" and "12,500.00" whole.
-fn word_end(text: [u8], start: Size) -> Size {
+inline fn word_end(text: [u8], start: Size) -> Size {
   var end = start + 1
   while end < text.size and (is_word_byte(text[end]) or joins(text, start, end)) { end += 1 }
   end
