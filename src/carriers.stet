@@ -1,7 +1,7 @@
 // The analyst's list of carriers, with their mail domains and their contracts' response windows.
-import csv
 import unicode
 import ./calendar { Window }
+import ./csv_files { BadFile, required_cell }
 
 // A carrier goes by the first of its domains.
 pub type Name = Text
@@ -15,37 +15,22 @@ pub type Carriers { by_name: Map<Name, Carrier> = Map(), by_domain: Map<Text, Na
   // So a row whose domains are all new never replaces another.
   claim every name, _ in @by_name { @by_domain.has(name) }
 
-// A mistake in the list, worded for the analyst.
-pub data BadList { message: Text }
-
-const columns = ["domain", "window", "invoice_prefix"]
-
 // Reads CSV with the columns domain, window and, optionally, invoice_prefix.
-pub fn read(text: Str) -> Carriers fails BadList {
-  var reader = csv.named_reader(text, ',') catch e { fail BadList { message: "{e}" } }
-  reader.rename_columns(name => name.trim().lower_ascii()) catch e {
-    fail BadList { message: "{e}" }
-  }
-
-  // A misspelled invoice_prefix would otherwise be ignored without a word.
-  has_unknown_column = reader.names.any(name => not columns.has(name))
-  if has_unknown_column or not reader.names.has("domain") or not reader.names.has("window") {
-    fail BadList { message: "the first line must be domain,window or domain,window,invoice_prefix" }
-  }
-
+pub fn read(text: Str) -> Carriers fails BadFile {
   var carriers = Carriers {}
-  while (reader.next() catch e { fail BadList { message: "{e}" } }) {
-    carriers.add_row(
-      reader.get("domain") else panic("the column was checked"),
-      reader.get("window") else panic("the column was checked"),
-      reader.get("invoice_prefix") else "",
-    ) catch e {
-      fail BadList { message: "line {reader.line}: {e.message}" }
-    }
-  }
+  csv_files.each_row(
+    text,
+    ["domain", "window"],
+    "invoice_prefix",
+    name => name.trim(),
+    row => {
+      prefixes = row.get("invoice_prefix") else ""
+      carriers.add_row(required_cell(row, "domain"), required_cell(row, "window"), prefixes)
+    },
+  )
 
   if carriers.by_name.size < 2 {
-    fail BadList { message: "list at least two carriers, including your own" }
+    fail BadFile { message: "list at least two carriers, including your own" }
   }
 
   carriers
@@ -66,20 +51,20 @@ fn Carriers.add_row(edit self, domain_cell: Str, window_cell: Str, prefix_cell: 
   claim every name, carrier in old @by_name { @by_name.get(name) == carrier }
 
   domains = read_domains(domain_cell)
-  name = domains.first() else fail BadList { message: "the domain is missing" }
+  name = domains.first() else fail BadFile { message: "the domain is missing" }
   for at, domain in domains {
     invariant every done in 0..at { @by_domain.get(domains[done]) == name }
     invariant every listed, owner in old @by_domain { @by_domain.get(listed) == owner }
     invariant at == 0 or not (old @by_domain).has(name)
 
-    if not is_domain(domain) { fail BadList { message: "{domain} isn't a domain" } }
-    if @by_domain.has(domain) { fail BadList { message: "{domain} is listed twice" } }
+    if not is_domain(domain) { fail BadFile { message: "{domain} isn't a domain" } }
+    if @by_domain.has(domain) { fail BadFile { message: "{domain} is listed twice" } }
     @by_domain[domain] = name
   }
 
   window = read_window(window_cell.trim())
   if window is none and @by_name.any((_, carrier) => carrier.window is none) {
-    fail BadList { message: "only one carrier can be your own" }
+    fail BadFile { message: "only one carrier can be your own" }
   }
 
   invoice_prefixes = prefix_cell.words().map(prefix => unicode.upper(prefix))
@@ -98,7 +83,7 @@ spec fn is_written_as(window: Window?, cell: Str) -> Bool {
 fn read_window(cell: Str) -> Window? {
   if cell.equals_no_case_ascii("own") { return none }
   if cell.to_int() is some(days) and days >= 1 { return days }
-  fail BadList { message: "the window must be a whole number of business days from 1 up, or own" }
+  fail BadFile { message: "the window must be a whole number of business days from 1 up, or own" }
 }
 
 fn normalize_domain(domain: Str) -> Text { domain.trim_suffix(".").lower_ascii() }

@@ -1,6 +1,7 @@
 // Reads the analyst's file of decisions about messages.
 import csv
 import unicode
+import ./csv_files { BadFile, required_cell }
 import ./invoices { Invoice }
 import ./standing { Stance }
 import ./words { has_digit }
@@ -21,40 +22,26 @@ pub data Decision {
   note: Text = "",
 }
 
-// A mistake in the file, worded for the analyst.
-pub data BadFile { message: Text }
-
 const required_columns = ["message", "decision", "invoice"]
 
 // Returns the decisions in the file's order. No two have the same ID.
 pub fn read(text: Str) -> List<Decision> fails BadFile {
   strict = csv.repair(text, ',', csv.Leniency { trim_around_quotes: true })
-  var reader = csv.named_reader(strict, ',') catch e { fail BadFile { message: "{e}" } }
-  reader.rename_columns(name => unicode.trim(name).lower_ascii()) catch e {
-    fail BadFile { message: "{e}" }
-  }
-
-  has_unknown_column = reader.names.any(name => name != "note" and not required_columns.has(name))
-  if has_unknown_column or not required_columns.all(name => reader.names.has(name)) {
-    fail BadFile {
-      message: "the first line must be message,decision,invoice or message,decision,invoice,note",
-    }
-  }
-
   var by_id = Map<Text, Decision>()
-  while (reader.next() catch e { fail BadFile { message: "{e}" } }) {
-    decision = read_row(reader) catch e {
-      fail BadFile { message: "line {reader.line}: {e.message}" }
-    }
-
-    if by_id.get(decision.id) is some(earlier) {
-      fail BadFile {
-        message: "line {reader.line}: <{decision.id}> already has a decision, on line {earlier.line}",
+  csv_files.each_row(
+    strict,
+    required_columns,
+    "note",
+    name => unicode.trim(name),
+    row => {
+      decision = read_row(row)
+      if by_id.get(decision.id) is some(earlier) {
+        fail BadFile { message: "<{decision.id}> already has a decision, on line {earlier.line}" }
       }
-    }
 
-    by_id[decision.id] = decision
-  }
+      by_id[decision.id] = decision
+    },
+  )
 
   by_id.values()
 }
@@ -89,7 +76,7 @@ fn read_row(reader: csv.Reader) -> Decision fails BadFile {
 fn cell(reader: csv.Reader, column: Str) -> Str {
   from reader
 
-  unicode.trim(reader.get(column) else panic("the column was checked"))
+  unicode.trim(required_cell(reader, column))
 }
 
 fn read_invoice(number: Str) -> Invoice fails BadFile {
