@@ -6,6 +6,7 @@ const mailbox: [u8] = embed "../example/mailbox.mbox"
 const carrier_list: [u8] = embed "../example/carriers.csv"
 const holiday_list: [u8] = embed "../example/holidays.txt"
 const decision_list: [u8] = embed "../example/decisions.csv"
+const readme: [u8] = embed "../README.md"
 const example_report: [u8] = embed "../example/report.txt"
 
 fn with_tool(scene: fn()) {
@@ -21,6 +22,11 @@ test "the example gives its report, from a file or from standard input" with sce
     expect run_command("mail {lists} --as-of 2026-04-10") == expected
     expect run_command("- {lists} --as-of 2026-04-10", input: mailbox) == expected
   })
+}
+
+test "README.md shows the example's whole report" {
+  shown = example_report.utf8_lossy().lines().map(line => "    {line}".trim_end() + "\n")
+  expect readme.contains(shown.join(""))
 }
 
 test "a file of decisions with only its first line changes nothing" with scenarios {
