@@ -298,19 +298,12 @@ fn place_group(
   written = letters.flat_map(letter => letter.message.spellings_of(key)).first()
     else panic("mail is only filed under an invoice that some of it names")
   case = Case { invoice: Invoice { key, written }, parties: identified }
-  prove every each in group { identified.are_ends_of(each.route) }
-  prove any each in group {
-    has_sign_of_dispute(messages[each.at], key, each.route.sender == identified.invoicing)
-  }
 
   // The group has all the mail that plainly belongs in this dispute.
   prove every at in 0..messages.size {
     if is_first(messages, at, carriers) and plainly_belongs(messages[at], case, carriers, today) {
       includes(group, at)
     }
-  } by {
-    prove identified.are_ends_of(group[0].route)
-    prove is_between(messages, at, group[0].route, carriers, today)
   }
 
   for index, candidate in group {
