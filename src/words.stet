@@ -26,7 +26,8 @@ const abbreviations = ["no", "nos", "nr", "inv", "ref"]
 pub fn passages(text: Str) -> List<Passage> {
   cased = fold(text)
   folded = cased.lower_ascii()
-  var scanner = Scanner { text: folded }, all = List<Passage>(), follows_cut = false
+  var scanner = Scanner { text: folded, has_slash: folded.has('/') }
+  var all = List<Passage>(), follows_cut = false
   while scanner.next_span() is some(span) {
     is_cut = span.end_mark is some(mark)
       and span.last_word is some(start)
@@ -55,8 +56,16 @@ data Span {
   has_figure_or_stop: Bool = false,
 }
 
+const figures_and_stops = ascii_set("0123456789.!?")
+
 // Walks through folded, lower-case text, a sentence at a time.
-type Scanner { text: Str, at: Size = 0, line: Size = 0, in_quotes: Bool = false }
+type Scanner {
+  text: Str,
+  has_slash: Bool,  // If not, no word needs to be searched for one.
+  at: Size = 0,
+  line: Size = 0,
+  in_quotes: Bool = false,
+}
 
 fn Scanner.next_span(edit self) -> Span? {
   start = @at
@@ -73,14 +82,14 @@ fn Scanner.next_span(edit self) -> Span? {
   }
 
   @skip_gap()
-  span.has_figure_or_stop = @text.bytes[start..@at].any(byte => byte is '0'..='9' | '.' | '!' | '?')
+  span.has_figure_or_stop = @text.bytes[start..@at].find_in(figures_and_stops) is not none
   span
 }
 
 fn Scanner.read_word(edit self, edit span: Span) {
   end = word_end(@text, @at)
   word = @text[@at..end]
-  if word.has('/') and not has_digit(word) {
+  if @has_slash and word.has('/') and not has_digit(word) {
     span.sentence += slashes.split_alternatives(word)
   } else {
     span.sentence.push(word)
